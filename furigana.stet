@@ -1,0 +1,3 @@
+// Reads and writes the notation for ruby and emphasis in Japanese manuscripts.
+
+pub module

@@ -1,0 +1,115 @@
+// Turns a manuscript into a record.
+
+import ./classes { implied_start }
+import ./notation { first_token, is_line_break }
+import ./records { Gloss, Record, Span, glosses_are_apart }
+
+pub table ProblemKind | message: Str {
+  stray_bracket       | "this bracket has no partner on its line"
+  unused_start_mark   | "this start mark isn't followed by a word and its gloss"
+  empty_gloss         | "this gloss is empty"
+  gloss_without_word  | "there's no word before this gloss"
+}
+
+// A slip in the notation. Its line and column in the manuscript count code points, from 1.
+pub data Problem { kind: ProblemKind, line: Int, column: Int }
+
+pub data Parsed { record: Record, problems: List<Problem> }
+
+pub fn read(source: [Char]) -> Parsed {
+  claim glosses_are_apart(result.record.glosses, result.record.text.size)
+
+  var draft = Draft {}, problems = List<Problem>()
+  var at = 0, line = 1, line_start = 0
+  while at < source.size {
+    (token, size) = first_token(source[at..])
+    rest = source[at + size..]
+    if draft.add(token, rest) is some(kind) {
+      problems.push(Problem { kind, line, column: at - line_start + 1 })
+    }
+
+    at += size
+    if token is :plain(c) and ends_line(c, rest) {
+      line += 1
+      line_start = at
+    }
+  }
+
+  Parsed { record: take draft.record, problems }
+}
+
+// CR LF counts as one line break.
+fn ends_line(c: Char, rest: [Char]) -> Bool { c == '\n' or (c == '\r' and rest.first() != '\n') }
+
+// The record so far. `marked` is where a start mark stood, until its gloss arrives.
+type Draft { record: Record = Record {}, marked: Int? = none }
+  claim glosses_are_apart(@record.glosses, @record.text.size)
+  claim if @marked is some(start) {
+    unglossed_from(@record.glosses) <= start <= @record.text.size
+  }
+
+fn unglossed_from(glosses: [Gloss]) -> Int { glosses.last()?.span.end else 0 }
+
+// Adds a token, and returns what's wrong with it. Notation that can't be used is kept as text.
+fn Draft.add(edit self, token: notation.Token, rest: [Char]) -> ProblemKind? {
+  match token {
+    :plain(c) => @record.text.push(c)
+    :stray(c) => {
+      @record.text.push(c)
+      return :stray_bracket
+    }
+    :start_mark => {
+      if not leads_to_gloss(rest) {
+        @record.text.push('｜')
+        return :unused_start_mark
+      }
+
+      @marked = @record.text.size
+    }
+    :reading(reading) => {
+      problem = try @add_gloss(reading)
+      @record.text.push('《')
+      @record.text.extend(reading)
+      @record.text.push('》')
+      return problem
+    }
+  }
+
+  none
+}
+
+// Adds a gloss that ends where the text does, or returns why it can't.
+fn Draft.add_gloss(edit self, reading: [Char]) -> ProblemKind? {
+  if reading.is_empty() { return :empty_gloss }
+
+  end = @record.text.size
+  start = @marked.take() else @implied_gloss_start() else end
+  if start == end { return :gloss_without_word }
+
+  @record.glosses.push(Gloss { span: Span { start, end }, reading })
+  none
+}
+
+// An implied word never reaches back into the previous gloss.
+fn Draft.implied_gloss_start(self) -> Int? {
+  from = unglossed_from(@record.glosses)
+  from + try implied_start(@record.text[from..])
+}
+
+// Whether a start mark before `source` has a word and then a gloss after it, on the same line.
+fn leads_to_gloss(source: [Char]) -> Bool {
+  var rest = source, has_word = false
+  while not rest.is_empty() {
+    (token, size) = first_token(rest)
+    match token {
+      :reading(reading) => return has_word and not reading.is_empty()
+      :start_mark => return false
+      :plain(c) if is_line_break(c) => return false
+      :plain(_) | :stray(_) => has_word = true
+    }
+
+    rest = rest[size..]
+  }
+
+  false
+}

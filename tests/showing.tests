@@ -1,0 +1,20 @@
+// Shows records as short strings, for tests to compare.
+
+import furigana { Record, Span, parse }
+
+pub fn covered(record: Record, span: Span) -> Text {
+  Text.from_chars(record.text[span.start..span.end])
+}
+
+pub fn text_of(manuscript: Str) -> Text { Text.from_chars(parse(manuscript).record.text) }
+
+// Each gloss, as "word=reading".
+pub fn glosses_of(manuscript: Str) -> List<Text> {
+  record = parse(manuscript).record
+  record.glosses.map(gloss => "{covered(record, gloss.span)}={Text.from_chars(gloss.reading)}")
+}
+
+// Each problem, as "line:column kind".
+pub fn problems_of(manuscript: Str) -> List<Text> {
+  parse(manuscript).problems.map(problem => "{problem.line}:{problem.column} {problem.kind.name}")
+}

@@ -1,0 +1,44 @@
+// Reads a manuscript from standard input, and lists what a typesetter would be told to set.
+// Problems go to standard error. It exits with 1 if there were any, and with 2 if it couldn't run.
+#include <iostream>
+#include <iterator>
+
+#include "furigana.hpp"
+
+static std::string utf8(std::u32string_view text) {
+  static const unsigned char first_byte[] = {0x00, 0xc0, 0xe0, 0xf0};
+  std::string bytes;
+  for (char32_t c : text) {
+    int more = (c >= 0x80) + (c >= 0x800) + (c >= 0x10000);
+    bytes += char(first_byte[more] | c >> 6 * more);
+    while (more--) bytes += char(0x80 | (c >> 6 * more & 0x3f));
+  }
+  return bytes;
+}
+
+static void list(const furigana::Record &record) {
+  auto show = [&](furigana::Span span) {
+    return std::to_string(span.start) + ".." + std::to_string(span.end) + " " +
+           utf8(std::u32string_view(record.text).substr(span.start, span.end - span.start));
+  };
+
+  for (auto &gloss : record.glosses) std::cout << "gloss " << show(gloss.span) << " " << utf8(gloss.reading) << "\n";
+}
+
+int main(int argc, char **) try {
+  if (argc > 1) throw std::runtime_error("usage: annotations < MANUSCRIPT");
+
+  std::ios::sync_with_stdio(false);
+  std::string manuscript(std::istreambuf_iterator<char>(std::cin), {});
+  furigana::Parsed parsed = furigana::parse(manuscript);
+  for (auto &problem : parsed.problems) {
+    std::clog << problem.line << ":" << problem.column << ": " << problem.message << "\n";
+  }
+
+  list(parsed.record);
+  if (!std::cout.flush()) throw std::runtime_error("can't write the output");
+  return parsed.problems.empty() ? 0 : 1;
+} catch (const std::exception &error) {
+  std::cerr << error.what() << "\n";
+  return 2;
+}

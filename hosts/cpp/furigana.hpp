@@ -1,0 +1,96 @@
+// The library in C++17's own types. Results are ordinary values, so there's nothing to free.
+//
+// Manuscripts are UTF-8. A record's text is UTF-32, and its spans are indexes into that text.
+// If an argument isn't valid Unicode, or memory runs out, a function throws std::runtime_error.
+#pragma once
+
+#include <cstdint>
+#include <stdexcept>
+#include <string>
+#include <string_view>
+#include <vector>
+
+#include "furigana.h"
+
+namespace furigana {
+
+// The characters from `start` up to, but not including, `end`.
+struct Span {
+  std::int64_t start, end;
+};
+
+struct Gloss {
+  Span span;
+  std::u32string reading;
+};
+
+struct Record {
+  std::u32string text;
+  std::vector<Gloss> glosses;
+};
+
+struct Problem {
+  furigana_ProblemKind kind;
+  std::int64_t line, column;  // These count from 1.
+  std::string message;
+};
+
+struct Parsed {
+  Record record;
+  std::vector<Problem> problems;
+};
+
+namespace detail {
+
+// Holds all that one call allocates, until its result has been copied out. It's hidden, as
+// the C header's types are.
+struct [[gnu::visibility("hidden")]] Heap : furigana_Heap {
+  Heap() : furigana_Heap{} {}
+  Heap(const Heap &) = delete;
+  Heap &operator=(const Heap &) = delete;
+  ~Heap() { furigana_free_heap(this); }
+};
+
+inline void check(furigana_TryStatus status) {
+  if (status != furigana_RETURNED) throw std::runtime_error(furigana_stopped());
+}
+
+inline Span copy(furigana_Span span) { return {span.start, span.end}; }
+
+inline std::u32string copy(const furigana_CharList &chars) { return {chars.data, chars.data + chars.size}; }
+
+inline std::string copy(furigana_Str text) { return {text.data, text.size}; }
+
+// Makes a vector from one of the library's lists.
+template <class List, class Convert>
+auto copy_each(const List &list, Convert convert) {
+  std::vector<decltype(convert(*list.data))> items;
+  items.reserve(list.size);
+  for (std::size_t i = 0; i < list.size; i++) items.push_back(convert(list.data[i]));
+  return items;
+}
+
+}  // namespace detail
+
+// Separates a manuscript's text from its annotations, and lists the slips in its notation.
+inline Parsed parse(std::string_view manuscript) {
+  using namespace detail;
+  Heap heap;
+  furigana_Parsed parsed;
+  furigana_TryStatus status = furigana_try_parse(&heap, {manuscript.data(), manuscript.size()}, &parsed);
+  // Parsing is proved not to panic, so this can only be the test of its argument.
+  if (status == furigana_PANICKED) throw std::runtime_error("the manuscript isn't UTF-8");
+  check(status);
+
+  Parsed result;
+  result.record.text = copy(parsed.record.text);
+  result.record.glosses = copy_each(parsed.record.glosses, [](auto &gloss) {
+    return Gloss{copy(gloss.span), copy(gloss.reading)};
+  });
+  result.problems = copy_each(parsed.problems, [](auto &problem) {
+    return Problem{problem.kind, problem.line, problem.column, copy(furigana_problem_message(problem.kind))};
+  });
+  return result;
+}
+
+}  // namespace furigana

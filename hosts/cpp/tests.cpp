@@ -1,0 +1,49 @@
+// Checks that values and errors cross between C++ and the library intact.
+#include <cstdlib>
+#include <iostream>
+
+#include "furigana.hpp"
+
+#define EXPECT(condition) expect(condition, #condition, __LINE__)
+
+static void expect(bool is_true, const char *what, int line) {
+  if (is_true) return;
+  std::cerr << "tests.cpp:" << line << ": failed: " << what << "\n";
+  std::exit(1);
+}
+
+template <class Error, class Call>
+static bool throws(Call call) {
+  try {
+    call();
+  } catch (const Error &) {
+    return true;
+  }
+  return false;
+}
+
+static std::u32string covered(const furigana::Record &record, furigana::Span span) {
+  return record.text.substr(span.start, span.end - span.start);
+}
+
+static void reads_glosses() {
+  auto [record, problems] = furigana::parse("𠮷田《よしだ》は一番｜獰悪《どうあく》だ\n》");
+  EXPECT(record.text == U"𠮷田は一番獰悪だ\n》");
+  EXPECT(record.glosses.size() == 2);
+  EXPECT(covered(record, record.glosses[0].span) == U"𠮷田" && record.glosses[0].reading == U"よしだ");
+  EXPECT(covered(record, record.glosses[1].span) == U"獰悪" && record.glosses[1].reading == U"どうあく");
+  EXPECT(problems.size() == 1 && problems[0].kind == furigana_ProblemKind_stray_bracket);
+  EXPECT(problems[0].line == 2 && problems[0].column == 1);
+}
+
+static void survives_odd_input() {
+  EXPECT(furigana::parse({}).record.text.empty());
+  EXPECT(furigana::parse(std::string("a\0b", 3)).record.text == std::u32string(U"a\0b", 3));
+  EXPECT(throws<std::runtime_error>([] { furigana::parse("\x8a\xbf\x8e\x9a"); }));  // Shift JIS
+  EXPECT(furigana::parse("字《じ》").record.glosses.size() == 1);
+}
+
+int main() {
+  reads_glosses();
+  survives_odd_input();
+}

@@ -1,0 +1,24 @@
+#!/bin/sh
+# Builds the library for C++, and runs the caller and its tests. It runs in the package's folder.
+set -eu
+
+out=dist/test
+stet build --lib c furigana.stet -o $out
+cc -O2 -c $out/furigana_try.c -o $out/furigana_try.o
+
+compile() {
+  name=$1
+  shift
+  c++ -std=c++17 -Wall -Wextra -Werror "$@" -I$out hosts/cpp/$name.cpp \
+    $out/furigana_try.o $out/libfurigana.a -pthread -o $out/$name
+}
+
+compile tests -g -fsanitize=undefined -fno-sanitize-recover=all
+$out/tests
+
+compile annotations -O2
+status=0
+$out/annotations < examples/sample.txt > $out/sample.out 2> $out/sample.err || status=$?
+test $status = 1
+diff examples/sample.out $out/sample.out
+test "$(cat $out/sample.err)" = "3:2: this bracket has no partner on its line"

@@ -9,6 +9,9 @@ import ./src/records
 
 pub type Span = records.Span
 pub type Gloss = records.Gloss
+pub type Style = records.Style
+pub type Emphasis = records.Emphasis
+pub type LooseNote = records.LooseNote
 pub type Record = records.Record
 pub type Parsed = reader.Parsed
 pub type Problem = reader.Problem
@@ -26,3 +29,6 @@ export fn parse(manuscript: Str) -> Parsed {
 
 // Returns a problem's message, in English.
 export fn problem_message(kind: ProblemKind) -> Str { kind.message }
+
+// Returns a name such as "sesame_dots".
+export fn style_name(style: Style) -> Str { style.name }

@@ -1,2 +1,4 @@
 gloss 0..2 吾輩 わがはい
 gloss 15..17 獰悪 どうあく
+emphasis 3..7 猫である sesame_dots
+note 36 「ない」に傍線

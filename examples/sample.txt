@@ -1,3 +1,3 @@
-吾輩《わがはい》は猫である。
+吾輩《わがはい》は猫である［＃「猫である」に傍点］。
 人間中で一番｜獰悪《どうあく》な種族であったそうだ。
-掌《てのひらに載せられた。
+名前はまだ無い［＃「ない」に傍線］。

@@ -1,9 +1,12 @@
 // How the notation is spelled.
 
+import ./records { Style }
+
 pub type Token =
   | plain(Char)
   | start_mark       // ｜
   | reading([Char])  // What's between 《 and 》.
+  | note([Char])     // What's between ［＃ and ］.
   | stray(Char)      // A bracket that has no partner on its line.
 
 pub fn is_line_break(c: Char) -> Bool { c is '\n' | '\r' }
@@ -26,6 +29,45 @@ pub fn first_token(source: [Char]) -> (Token, Int) {
       }
     }
     '》' => (:stray('》'), 1)
+    '［' if source.get(1) == '＃' => {
+      inside = source[2..]
+      if note_end(inside) is some(size) {
+        (:note(inside[..size]), size + 3)
+      } else {
+        (:stray('［'), 1)
+      }
+    }
     c => (:plain(c), 1)
   }
+}
+
+// Finds the ］ that ends a note, given what follows its ［＃. A note may hold pairs of brackets,
+// but those can't hold more. That keeps a line of unclosed notes from being searched over and over.
+pub fn note_end(inside: [Char]) -> Int? {
+  claim if result is some(at) { 0 <= at < inside.size }
+
+  var is_in_pair = false
+  for at, c in inside {
+    match c {
+      '［' if is_in_pair => return none
+      '［' => is_in_pair = true
+      '］' if is_in_pair => is_in_pair = false
+      '］' => return at
+      else => if is_line_break(c) { return none }
+    }
+  }
+
+  none
+}
+
+// What a note such as 「ここ」に傍点 asks for.
+pub data Request { quotation: List<Char>, style: Style }
+
+// Returns none if the note isn't a request for emphasis.
+pub fn request_in(body: [Char]) -> Request? {
+  rest = try body.strip_prefix(['「'])
+  end = try rest.find_last('」')
+  words = Text.from_chars(rest[end + 1..])
+  style = try Style.all.first_where(style => style.request == words)
+  Request { quotation: rest[..end], style }
 }

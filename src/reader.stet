@@ -1,14 +1,16 @@
 // Turns a manuscript into a record.
 
 import ./classes { implied_start }
-import ./notation { first_token, is_line_break }
-import ./records { Gloss, Record, Span, glosses_are_apart }
+import ./notation { Request, Token, first_token, is_line_break, request_in }
+import ./records { Emphasis, Gloss, LooseNote, Record, Span, glosses_are_apart }
 
 pub table ProblemKind | message: Str {
   stray_bracket       | "this bracket has no partner on its line"
   unused_start_mark   | "this start mark isn't followed by a word and its gloss"
   empty_gloss         | "this gloss is empty"
   gloss_without_word  | "there's no word before this gloss"
+  unmatched_quotation | "this note's quotation doesn't match the text before it"
+  unknown_request     | "this note quotes some text, but doesn't ask for a known kind of emphasis"
 }
 
 // A slip in the notation. Its line and column in the manuscript count code points, from 1.
@@ -51,7 +53,7 @@ type Draft { record: Record = Record {}, marked: Int? = none }
 fn unglossed_from(glosses: [Gloss]) -> Int { glosses.last()?.span.end else 0 }
 
 // Adds a token, and returns what's wrong with it. Notation that can't be used is kept as text.
-fn Draft.add(edit self, token: notation.Token, rest: [Char]) -> ProblemKind? {
+fn Draft.add(edit self, token: Token, rest: [Char]) -> ProblemKind? {
   match token {
     :plain(c) => @record.text.push(c)
     :stray(c) => {
@@ -73,6 +75,7 @@ fn Draft.add(edit self, token: notation.Token, rest: [Char]) -> ProblemKind? {
       @record.text.push('》')
       return problem
     }
+    :note(body) => return add_note(edit @record, body)
   }
 
   none
@@ -96,6 +99,46 @@ fn Draft.implied_gloss_start(self) -> Int? {
   from + try implied_start(@record.text[from..])
 }
 
+// Adds a note that stands at the end of the text, and returns what's wrong with it.
+fn add_note(edit record: Record, body: [Char]) -> ProblemKind? {
+  spec before = old record
+  spec end = before.text.size
+
+  // A request that quotes the text before it emphasizes exactly those characters.
+  claim if request_in(body) is some(request) and is_quoting(request.quotation, before.text) {
+    span = Span { start: end - request.quotation.size, end }
+    result is none
+      and record.emphases == before.emphases + [Emphasis { span, style: request.style }]
+      and record.loose_notes == before.loose_notes
+  } else {
+    // Any other note is kept as it was written, and is attached to nothing.
+    record.emphases == before.emphases
+      and record.loose_notes == before.loose_notes + [LooseNote { at: end, body }]
+      and (result == :unmatched_quotation) == (request_in(body) is not none)
+  }
+
+  claim record.text == before.text and record.glosses == before.glosses
+
+  at = record.text.size
+  request = request_in(body)
+  if request is some(Request { quotation, style })
+      and not quotation.is_empty()
+      and record.text.ends_with(quotation) {
+    record.emphases.push(Emphasis { span: Span { start: at - quotation.size, end: at }, style })
+    return none
+  }
+
+  record.loose_notes.push(LooseNote { at, body })
+  if request is not none { return :unmatched_quotation }
+
+  // A note after ※ describes a glyph, and often begins with 「 too.
+  if body.first() == '「' and record.text.last() != '※' { :unknown_request } else { none }
+}
+
+spec fn is_quoting(quotation: [Char], text: [Char]) -> Bool {
+  0 < quotation.size <= text.size and text[text.size - quotation.size..] == quotation
+}
+
 // Whether a start mark before `source` has a word and then a gloss after it, on the same line.
 fn leads_to_gloss(source: [Char]) -> Bool {
   var rest = source, has_word = false
@@ -106,6 +149,7 @@ fn leads_to_gloss(source: [Char]) -> Bool {
       :start_mark => return false
       :plain(c) if is_line_break(c) => return false
       :plain(_) | :stray(_) => has_word = true
+      :note(_) => {}
     }
 
     rest = rest[size..]

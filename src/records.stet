@@ -7,10 +7,39 @@ pub data Span { start: Int, end: Int }
 // Ruby: a reading that's set in small type beside the characters of its span.
 pub data Gloss { span: Span, reading: List<Char> }
 
+// A way to emphasize text, and the words that ask for it after a note's quotation.
+pub table Style     | request: Str {
+  sesame_dots       | "に傍点"
+  white_sesame_dots | "に白ゴマ傍点"
+  circles           | "に丸傍点"
+  white_circles     | "に白丸傍点"
+  triangles         | "に黒三角傍点"
+  white_triangles   | "に白三角傍点"
+  double_circles    | "に二重丸傍点"
+  fisheyes          | "に蛇の目傍点"
+  crosses           | "にばつ傍点"
+  line              | "に傍線"
+  double_line       | "に二重傍線"
+  dotted_line       | "に鎖線"
+  dashed_line       | "に破線"
+  wavy_line         | "に波線"
+  bold              | "は太字"
+  italic            | "は斜体"
+}
+
+// Emphasis may overlap glosses and other emphasis.
+pub data Emphasis { span: Span, style: Style }
+
+// A note that governs no characters, such as a page break or one whose quotation doesn't match.
+// It stands before `text[at]`, and `body` is what's between its ［＃ and ］.
+pub data LooseNote { at: Int, body: List<Char> }
+
 pub data Record {
   // What's printed, without any notation. It keeps the manuscript's line breaks.
   text: List<Char> = [],
   glosses: List<Gloss> = [],
+  emphases: List<Emphasis> = [],
+  loose_notes: List<LooseNote> = [],
 }
 
 // Whether the span has at least one character, and all of them are in the text.

@@ -21,4 +21,4 @@ status=0
 $out/annotations < examples/sample.txt > $out/sample.out 2> $out/sample.err || status=$?
 test $status = 1
 diff examples/sample.out $out/sample.out
-test "$(cat $out/sample.err)" = "3:2: this bracket has no partner on its line"
+test "$(cat $out/sample.err)" = "3:8: this note's quotation doesn't match the text before it"

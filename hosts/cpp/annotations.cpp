@@ -22,7 +22,13 @@ static void list(const furigana::Record &record) {
            utf8(std::u32string_view(record.text).substr(span.start, span.end - span.start));
   };
 
-  for (auto &gloss : record.glosses) std::cout << "gloss " << show(gloss.span) << " " << utf8(gloss.reading) << "\n";
+  for (auto &gloss : record.glosses) {
+    std::cout << "gloss " << show(gloss.span) << " " << utf8(gloss.reading) << "\n";
+  }
+  for (auto &emphasis : record.emphases) {
+    std::cout << "emphasis " << show(emphasis.span) << " " << furigana::style_name(emphasis.style) << "\n";
+  }
+  for (auto &note : record.loose_notes) std::cout << "note " << note.at << " " << utf8(note.body) << "\n";
 }
 
 int main(int argc, char **) try {

@@ -24,9 +24,22 @@ struct Gloss {
   std::u32string reading;
 };
 
+struct Emphasis {
+  Span span;
+  furigana_Style style;  // Such as furigana_Style_sesame_dots.
+};
+
+// A note that governs no characters. It stands before `text[at]`.
+struct LooseNote {
+  std::int64_t at;
+  std::u32string body;
+};
+
 struct Record {
   std::u32string text;
   std::vector<Gloss> glosses;
+  std::vector<Emphasis> emphases;
+  std::vector<LooseNote> loose_notes;
 };
 
 struct Problem {
@@ -87,10 +100,24 @@ inline Parsed parse(std::string_view manuscript) {
   result.record.glosses = copy_each(parsed.record.glosses, [](auto &gloss) {
     return Gloss{copy(gloss.span), copy(gloss.reading)};
   });
+  result.record.emphases = copy_each(parsed.record.emphases, [](auto &emphasis) {
+    return Emphasis{copy(emphasis.span), emphasis.style};
+  });
+  result.record.loose_notes = copy_each(parsed.record.loose_notes, [](auto &note) {
+    return LooseNote{note.at, copy(note.body)};
+  });
   result.problems = copy_each(parsed.problems, [](auto &problem) {
     return Problem{problem.kind, problem.line, problem.column, copy(furigana_problem_message(problem.kind))};
   });
   return result;
+}
+
+// Returns a name such as "sesame_dots".
+inline std::string style_name(furigana_Style style) {
+  detail::Heap heap;
+  furigana_Str name;
+  detail::check(furigana_try_style_name(&heap, style, &name));
+  return detail::copy(name);
 }
 
 }  // namespace furigana

@@ -36,6 +36,15 @@ static void reads_glosses() {
   EXPECT(problems[0].line == 2 && problems[0].column == 1);
 }
 
+static void reads_notes() {
+  auto [record, problems] = furigana::parse("その猫だ［＃「猫だ」に波線］［＃「犬」に傍点］");
+  EXPECT(record.emphases.size() == 1 && covered(record, record.emphases[0].span) == U"猫だ");
+  EXPECT(record.emphases[0].style == furigana_Style_wavy_line);
+  EXPECT(record.loose_notes.size() == 1 && record.loose_notes[0].at == 4);
+  EXPECT(record.loose_notes[0].body == U"「犬」に傍点");
+  EXPECT(problems.size() == 1 && problems[0].kind == furigana_ProblemKind_unmatched_quotation);
+}
+
 static void survives_odd_input() {
   EXPECT(furigana::parse({}).record.text.empty());
   EXPECT(furigana::parse(std::string("a\0b", 3)).record.text == std::u32string(U"a\0b", 3));
@@ -45,5 +54,6 @@ static void survives_odd_input() {
 
 int main() {
   reads_glosses();
+  reads_notes();
   survives_odd_input();
 }

@@ -9,6 +9,44 @@ pub type Token =
   | note([Char])     // What's between ［＃ and ］.
   | stray(Char)      // A bracket that has no partner on its line.
 
+// The notation's own characters are written as ※ and a note that names them, with their place in
+// JIS X 0213, as in ※［＃縦線、1-1-35］.
+table Escape      | char: Char | body: Str {
+  opening_angles  | '《'       | "始め二重山括弧、1-1-52"
+  closing_angles  | '》'       | "終わり二重山括弧、1-1-53"
+  opening_bracket | '［'       | "始め角括弧、1-1-46"
+  closing_bracket | '］'       | "終わり角括弧、1-1-47"
+  bar             | '｜'       | "縦線、1-1-35"
+  number_sign     | '＃'       | "井げた、1-1-84"
+  reference_mark  | '※'        | "米印、1-2-8"
+}
+
+// Returns the character that a note names, if it's the second half of an escape.
+pub fn escaped_by(body: [Char]) -> Char? {
+  name = Text.from_chars(body)
+  Escape.all.first_where(escape => escape.body == name)?.char
+}
+
+// Returns the character and size of the escape that `source` begins with, if there is one.
+fn first_escape(source: [Char]) -> (Char, Int)? {
+  claim if result is some((_, size)) { 1 <= size <= source.size }
+
+  inside = try source.strip_prefix(['※', '［', '＃'])
+  size = try note_end(inside)
+  (try escaped_by(inside[..size]), size + 4)
+}
+
+fn unescaped(source: [Char]) -> List<Char> {
+  var chars = List<Char>(), rest = source
+  while not rest.is_empty() {
+    (c, size) = first_escape(rest) else (rest[0], 1)
+    chars.push(c)
+    rest = rest[size..]
+  }
+
+  chars
+}
+
 pub fn is_line_break(c: Char) -> Bool { c is '\n' | '\r' }
 
 pub fn ends_reading(c: Char) -> Bool { c is '《' | '》' or is_line_break(c) }
@@ -37,6 +75,7 @@ pub fn first_token(source: [Char]) -> (Token, Int) {
         (:stray('［'), 1)
       }
     }
+    '※' if first_escape(source) is some((c, size)) => (:plain(c), size)
     c => (:plain(c), 1)
   }
 }
@@ -69,5 +108,5 @@ pub fn request_in(body: [Char]) -> Request? {
   end = try rest.find_last('」')
   words = Text.from_chars(rest[end + 1..])
   style = try Style.all.first_where(style => style.request == words)
-  Request { quotation: rest[..end], style }
+  Request { quotation: unescaped(rest[..end]), style }
 }

@@ -80,6 +80,14 @@ pub fn first_token(source: [Char]) -> (Token, Int) {
   }
 }
 
+pub fn has_note(source: [Char]) -> Bool {
+  for at in 1..source.size {
+    if source[at - 1] == '［' and source[at] == '＃' { return true }
+  }
+
+  false
+}
+
 // Finds the ］ that ends a note, given what follows its ［＃. A note may hold pairs of brackets,
 // but those can't hold more. That keeps a line of unclosed notes from being searched over and over.
 pub fn note_end(inside: [Char]) -> Int? {

@@ -1,7 +1,7 @@
 // Turns a manuscript into a record.
 
 import ./classes { implied_start }
-import ./notation { Request, Token, first_token, is_line_break, request_in }
+import ./notation { Request, Token, first_token, has_note, is_line_break, request_in }
 import ./records { Emphasis, Gloss, LooseNote, Record, Span, glosses_are_apart }
 
 pub table ProblemKind | message: Str {
@@ -9,6 +9,7 @@ pub table ProblemKind | message: Str {
   unused_start_mark   | "this start mark isn't followed by a word and its gloss"
   empty_gloss         | "this gloss is empty"
   gloss_without_word  | "there's no word before this gloss"
+  note_in_gloss       | "this gloss holds a note, which would be printed with the reading"
   unmatched_quotation | "this note's quotation doesn't match the text before it"
   unknown_request     | "this note quotes some text, but doesn't ask for a known kind of emphasis"
 }
@@ -69,11 +70,14 @@ fn Draft.add(edit self, token: Token, rest: [Char]) -> ProblemKind? {
       @marked = @record.text.size
     }
     :reading(reading) => {
-      problem = try @add_gloss(reading)
-      @record.text.push('《')
-      @record.text.extend(reading)
-      @record.text.push('》')
-      return problem
+      if @add_gloss(reading) is some(problem) {
+        @record.text.push('《')
+        @record.text.extend(reading)
+        @record.text.push('》')
+        return problem
+      }
+
+      if has_note(reading) { return :note_in_gloss }
     }
     :note(body) => return add_note(edit @record, body)
   }

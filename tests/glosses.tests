@@ -54,3 +54,9 @@ test "a word takes only one gloss" {
   expect text_of("字《じ》《あざ》") == "字《あざ》"
   expect problems_of("字《じ》《あざ》") == ["1:5 gloss_without_word"]
 }
+
+test "a note inside a gloss is reported, and stays in the reading" {
+  manuscript = "字《じ［＃「じ」に傍点］》"
+  expect glosses_of(manuscript) == ["字=じ［＃「じ」に傍点］"]
+  expect problems_of(manuscript) == ["1:2 note_in_gloss"]
+}

@@ -6,6 +6,8 @@ must only panic explicitly
 
 import ./src/reader
 import ./src/records
+import ./src/refusals
+import ./src/writer
 
 pub type Span = records.Span
 pub type Gloss = records.Gloss
@@ -16,6 +18,8 @@ pub type Record = records.Record
 pub type Parsed = reader.Parsed
 pub type Problem = reader.Problem
 pub type ProblemKind = reader.ProblemKind
+pub type Refusal = refusals.Refusal
+pub type Reason = refusals.Reason
 
 // Separates a manuscript's text from its annotations. Any manuscript can be read: notation that
 // can't be used is kept, and is listed among the problems.
@@ -27,8 +31,29 @@ export fn parse(manuscript: Str) -> Parsed {
   reader.read(manuscript.char_list())
 }
 
+// Writes a record as a manuscript, with a start mark wherever a gloss needs one. Its annotations
+// may be in any order. It fails if the notation can't express one of them.
+export fn write(record: Record) -> Text fails Refusal {
+  claim if succeeds { parse(result).record.text == record.text }
+  claim if succeeds { is_permutation(parse(result).record.glosses, record.glosses) }
+
+  ordered = Record { ..record, glosses: record.glosses.sorted_by(gloss => gloss.span.start) }
+  manuscript = writer.write(ordered)
+
+  // The caller may save this over the only copy, so a bug here mustn't get as far as the file.
+  reread = parse(manuscript).record
+  if reread.text != ordered.text or reread.glosses != ordered.glosses {
+    panic("the manuscript didn't read back as the record that it was written from")
+  }
+
+  manuscript
+}
+
 // Returns a problem's message, in English.
 export fn problem_message(kind: ProblemKind) -> Str { kind.message }
+
+// Returns a refusal's message, in English.
+export fn refusal_message(refusal: Refusal) -> Text { refusal.text() }
 
 // Returns a name such as "sesame_dots".
 export fn style_name(style: Style) -> Str { style.name }

@@ -70,6 +70,9 @@ pub spec fn is_last_word(text: [Char], start: Int) -> Bool {
 pub fn implied_start(text: [Char]) -> Int? {
   claim (result is none) == (class_at(text, text.size - 1) == :separator)
   claim if result is some(start) { is_last_word(text, start) }
+  claim every start in 0..text.size {
+    if is_last_word(text, start) { result == start }
+  }
 
   // A line break, a space or a bracket is never swept into a word.
   claim if result is some(start) {

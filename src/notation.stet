@@ -118,3 +118,40 @@ pub fn request_in(body: [Char]) -> Request? {
   style = try Style.all.first_where(style => style.request == words)
   Request { quotation: unescaped(rest[..end]), style }
 }
+
+// Writes text, with an escape for each character that would be taken for notation.
+pub fn add_text(edit out: Text, text: [Char]) {
+  for at, c in text {
+    if c is '《' | '》' | '｜' or (c == '［' and text.get(at + 1) == '＃') {
+      add_escape(edit out, c)
+    } else {
+      out.push_char(c)
+    }
+  }
+}
+
+pub fn add_reading(edit out: Text, reading: [Char]) { out.add("《{Text.from_chars(reading)}》") }
+
+pub fn add_request(edit out: Text, quotation: [Char], style: Style) {
+  out.add("［＃「")
+  for c in quotation {
+    if c is '《' | '》' | '｜' | '［' | '］' { add_escape(edit out, c) } else { out.push_char(c) }
+  }
+
+  out.add("」{style.request}］")
+}
+
+pub fn add_note(edit out: Text, body: [Char]) {
+  // A ※ in the text and this note would read as one escape, so that ※ is given an escape of its
+  // own.
+  if out.ends_with("※") and escaped_by(body) is not none {
+    out.add("［＃{Escape.reference_mark.body}］")
+  }
+
+  out.add("［＃{Text.from_chars(body)}］")
+}
+
+fn add_escape(edit out: Text, c: Char) {
+  escape = Escape.all.first_where(escape => escape.char == c) else panic("{c} has no escape")
+  out.add("※［＃{escape.body}］")
+}

@@ -1,0 +1,103 @@
+import furigana { Emphasis, Gloss, LooseNote, Record, Refusal, Span, parse, write }
+
+fn gloss(start: Int, end: Int, reading: Str = "よみ") -> Gloss {
+  Gloss { span: Span { start, end }, reading: reading.char_list() }
+}
+
+fn dots(start: Int, end: Int) -> Emphasis {
+  Emphasis { span: Span { start, end }, style: :sesame_dots }
+}
+
+fn note(at: Int, body: Str) -> LooseNote { LooseNote { at, body: body.char_list() } }
+
+fn glossed(text: Str, glosses: [Gloss]) -> Record { Record { text: text.char_list(), glosses } }
+
+test "a start mark is written only where the implied span would be wrong" {
+  expect write(glossed("あの東京駅", [gloss(2, 5)])) == "あの東京駅《よみ》"
+  expect write(glossed("あの東京駅", [gloss(4, 5)])) == "あの東京｜駅《よみ》"
+  expect write(glossed("あの東京駅", [gloss(1, 4)])) == "あ｜の東京《よみ》駅"
+  expect write(glossed("あの東京駅", [gloss(2, 4), gloss(4, 5)])) == "あの東京《よみ》駅《よみ》"
+  expect write(glossed("あの東京駅", [gloss(2, 3), gloss(4, 5)])) == "あの東《よみ》京｜駅《よみ》"
+  expect write(glossed("あ。", [gloss(1, 2)])) == "あ｜。《よみ》"
+}
+
+test "a needless start mark is dropped" {
+  expect write(parse("｜吾輩《わがはい》は｜猫《ねこ》").record) == "吾輩《わがはい》は猫《ねこ》"
+}
+
+test "a tidy manuscript is written back as it was" {
+  manuscript = each(
+    "",
+    "\u{feff}一\r\n二《に》\r\n",
+    "大｜東京《とうきょう》［＃「京」は太字］［＃「東京」に傍点］の夜［＃「大東京の夜」に傍線］",
+    "［＃３字下げ］ねこ［＃「いぬ」に傍点］［＃改行］｜お茶《ちゃ》［＃改ページ］",
+    "その※［＃「てへん＋劣」、第3水準1-84-77］《むし》り",
+  )
+  expect write(parse(manuscript).record) == manuscript
+}
+
+test "annotations may be in any order" {
+  record = Record {
+    ..glossed("上と下", [gloss(2, 3, "した"), gloss(0, 1, "うえ")]),
+    emphases: [dots(2, 3), dots(0, 1)],
+    loose_notes: [note(3, "後"), note(0, "前")],
+  }
+
+  expect write(record)
+    == "［＃前］上《うえ》［＃「上」に傍点］と下《した》［＃「下」に傍点］［＃後］"
+}
+
+test "text that looks like notation is escaped" {
+  expect write(glossed("《｜》", []))
+    == "※［＃始め二重山括弧、1-1-52］※［＃縦線、1-1-35］※［＃終わり二重山括弧、1-1-53］"
+  expect write(glossed("［注］※［＃注］", [])) == "［注］※※［＃始め角括弧、1-1-46］＃注］"
+  expect write(Record { ..glossed("］", []), emphases: [dots(0, 1)] })
+    == "］［＃「※［＃終わり角括弧、1-1-47］」に傍点］"
+  expect write(Record { ..glossed("※", []), loose_notes: [note(1, "縦線、1-1-35")] })
+    == "※［＃米印、1-2-8］［＃縦線、1-1-35］"
+}
+
+test "a loose note attaches on rereading, once the text is corrected to match it" {
+  var record = parse("ねご［＃「ねこ」に傍点］").record
+  record.text[1] = 'こ'
+  expect parse(write(record)).record.emphases == [dots(0, 2)]
+}
+
+test "a span outside the text is refused" {
+  (start, end) = each((-1, 1), (1, 1), (2, 1), (1, 3), (Int.min_value(), Int.max_value()))
+  refusal = Refusal { reason: :outside_text, span: Span { start, end } }
+  expect write(glossed("上下", [gloss(start, end)])) fails refusal
+  expect write(Record { ..glossed("上下", []), emphases: [dots(start, end)] }) fails refusal
+  expect write(Record {
+    ..glossed("上下", []),
+    loose_notes: [note(each(-1, 3), "注")],
+  }) fails Refusal { reason: :outside_text, .. }
+}
+
+test "an annotation that the notation can't express is refused" {
+  lines = glossed(each("上\n下", "上\r下"), [])
+  expect write(Record { ..lines, glosses: [gloss(0, 3)] }) fails Refusal {
+    reason: :crosses_line,
+    ..,
+  }
+
+  expect write(Record { ..lines, emphases: [dots(0, 2)] }) fails Refusal {
+    reason: :crosses_line,
+    ..,
+  }
+
+  expect write(glossed("上中下", [gloss(1, 3), gloss(each(0, 1), 2)])) fails Refusal {
+    reason: :overlapping_glosses,
+    ..,
+  }
+
+  expect write(glossed("上", [gloss(0, 1, each("", "う》", "《う", "う\nえ"))])) fails Refusal {
+    reason: :bad_reading,
+    ..,
+  }
+}
+
+test "a note that wouldn't end at its own bracket is refused" {
+  body = each("］", "［", "］［", "［［］］", "一\n二")
+  expect write(Record { loose_notes: [note(0, body)] }) fails Refusal { reason: :bad_note, .. }
+}

@@ -22,3 +22,6 @@ $out/annotations < examples/sample.txt > $out/sample.out 2> $out/sample.err || s
 test $status = 1
 diff examples/sample.out $out/sample.out
 test "$(cat $out/sample.err)" = "3:8: this note's quotation doesn't match the text before it"
+
+$out/annotations --rewrite < examples/sample.txt > $out/rewritten.txt 2> /dev/null || test $? = 1
+cmp examples/sample.txt $out/rewritten.txt

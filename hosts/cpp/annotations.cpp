@@ -1,4 +1,6 @@
-// Reads a manuscript from standard input, and lists what a typesetter would be told to set.
+// Reads a manuscript from standard input, and lists what a typesetter would be told to set. With
+// --rewrite, it prints the manuscript as the library writes it instead.
+//
 // Problems go to standard error. It exits with 1 if there were any, and with 2 if it couldn't run.
 #include <iostream>
 #include <iterator>
@@ -31,8 +33,9 @@ static void list(const furigana::Record &record) {
   for (auto &note : record.loose_notes) std::cout << "note " << note.at << " " << utf8(note.body) << "\n";
 }
 
-int main(int argc, char **) try {
-  if (argc > 1) throw std::runtime_error("usage: annotations < MANUSCRIPT");
+int main(int argc, char **argv) try {
+  bool is_rewriting = argc == 2 && std::string_view(argv[1]) == "--rewrite";
+  if (argc > 1 && !is_rewriting) throw std::runtime_error("usage: annotations [--rewrite] < MANUSCRIPT");
 
   std::ios::sync_with_stdio(false);
   std::string manuscript(std::istreambuf_iterator<char>(std::cin), {});
@@ -41,7 +44,12 @@ int main(int argc, char **) try {
     std::clog << problem.line << ":" << problem.column << ": " << problem.message << "\n";
   }
 
-  list(parsed.record);
+  if (is_rewriting) {
+    std::cout << furigana::write(parsed.record);
+  } else {
+    list(parsed.record);
+  }
+
   if (!std::cout.flush()) throw std::runtime_error("can't write the output");
   return parsed.problems.empty() ? 0 : 1;
 } catch (const std::exception &error) {

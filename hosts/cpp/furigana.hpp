@@ -53,6 +53,15 @@ struct Parsed {
   std::vector<Problem> problems;
 };
 
+// Why a record can't be written, and the span of the annotation at fault.
+struct Refusal : std::runtime_error {
+  furigana_Reason reason;
+  Span span;
+
+  Refusal(const std::string &message, furigana_Reason reason, Span span)
+      : std::runtime_error(message), reason(reason), span(span) {}
+};
+
 namespace detail {
 
 // Holds all that one call allocates, until its result has been copied out. It's hidden, as
@@ -73,6 +82,15 @@ inline Span copy(furigana_Span span) { return {span.start, span.end}; }
 inline std::u32string copy(const furigana_CharList &chars) { return {chars.data, chars.data + chars.size}; }
 
 inline std::string copy(furigana_Str text) { return {text.data, text.size}; }
+
+inline std::string copy(const furigana_Text &text) { return {text.data, text.size}; }
+
+// A list whose capacity is 0 is the caller's, and the library only reads it.
+inline furigana_CharList lend(const std::u32string &chars) {
+  return {reinterpret_cast<std::uint32_t *>(const_cast<char32_t *>(chars.data())), chars.size(), 0};
+}
+
+inline furigana_Span lend(Span span) { return {span.start, span.end}; }
 
 // Makes a vector from one of the library's lists.
 template <class List, class Convert>
@@ -110,6 +128,32 @@ inline Parsed parse(std::string_view manuscript) {
     return Problem{problem.kind, problem.line, problem.column, copy(furigana_problem_message(problem.kind))};
   });
   return result;
+}
+
+// Writes a record as a manuscript. It throws Refusal if the notation can't express an annotation.
+inline std::string write(const Record &record) {
+  using namespace detail;
+  std::vector<furigana_Gloss> glosses;
+  for (auto &gloss : record.glosses) glosses.push_back({lend(gloss.span), lend(gloss.reading)});
+  std::vector<furigana_Emphasis> emphases;
+  for (auto &emphasis : record.emphases) emphases.push_back({lend(emphasis.span), emphasis.style});
+  std::vector<furigana_LooseNote> notes;
+  for (auto &note : record.loose_notes) notes.push_back({note.at, lend(note.body)});
+
+  furigana_Record lent{};
+  lent.text = lend(record.text);
+  lent.glosses = {glosses.data(), glosses.size(), 0};
+  lent.emphases = {emphases.data(), emphases.size(), 0};
+  lent.loose_notes = {notes.data(), notes.size(), 0};
+
+  Heap heap;
+  furigana_TextOrRefusal written;
+  check(furigana_try_write(&heap, &lent, &written));
+  if (written.kind == furigana_TextOrRefusal_ok) return copy(written.ok);
+
+  furigana_Text message;
+  check(furigana_try_refusal_message(&heap, &written.failed, &message));
+  throw Refusal(copy(message), written.failed.reason, copy(written.failed.span));
 }
 
 // Returns a name such as "sesame_dots".

@@ -45,6 +45,33 @@ static void reads_notes() {
   EXPECT(problems.size() == 1 && problems[0].kind == furigana_ProblemKind_unmatched_quotation);
 }
 
+static void writes_an_edited_record() {
+  furigana::Record record = furigana::parse("東京駅《とうきょうえき》へ［＃改行］").record;
+  record.glosses[0] = {{2, 3}, U"えき"};
+  record.emphases.push_back({{0, 2}, furigana_Style_bold});
+  EXPECT(furigana::write(record) == "東京［＃「東京」は太字］｜駅《えき》へ［＃改行］");
+
+  record.glosses.push_back({{0, 2}, U"とうきょう"});
+  EXPECT(furigana::write(record) == "東京《とうきょう》［＃「東京」は太字］駅《えき》へ［＃改行］");
+  EXPECT(record.glosses[0].reading == U"えき");  // The library sorts a copy.
+  EXPECT(furigana::write({}).empty());
+}
+
+static void refuses_a_bad_record() {
+  try {
+    furigana::write({U"東京駅", {{{0, 2}, U"とうきょう"}, {{1, 3}, U"えき"}}, {}, {}});
+    EXPECT(!"it was written");
+  } catch (const furigana::Refusal &refusal) {
+    EXPECT(refusal.reason == furigana_Reason_overlapping_glosses);
+    EXPECT(refusal.span.start == 1 && refusal.span.end == 3);
+    EXPECT(std::string(refusal.what()) == "a gloss overlaps another, at 1..3");
+  }
+
+  EXPECT(throws<furigana::Refusal>([] { furigana::write({U"字", {{{-1, 1}, U"じ"}}, {}, {}}); }));
+  EXPECT(throws<std::runtime_error>([] { furigana::write({{char32_t(0xd800)}, {}, {}, {}}); }));
+  EXPECT(throws<std::runtime_error>([] { furigana::write({U"字", {}, {{{0, 1}, 200}}, {}}); }));
+}
+
 static void survives_odd_input() {
   EXPECT(furigana::parse({}).record.text.empty());
   EXPECT(furigana::parse(std::string("a\0b", 3)).record.text == std::u32string(U"a\0b", 3));
@@ -55,5 +82,7 @@ static void survives_odd_input() {
 int main() {
   reads_glosses();
   reads_notes();
+  writes_an_edited_record();
+  refuses_a_bad_record();
   survives_odd_input();
 }

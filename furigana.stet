@@ -7,6 +7,7 @@ must only panic explicitly
 import ./src/reader
 import ./src/records
 import ./src/refusals
+import ./src/upright
 import ./src/writer
 
 pub type Span = records.Span
@@ -47,6 +48,15 @@ export fn write(record: Record) -> Text fails Refusal {
   }
 
   manuscript
+}
+
+// Finds the half-width numbers of at most `max_digits` that should stand upright in vertical text,
+// in order. Pass it a record's text, and ask again after an edit. Most house styles use 2.
+export fn upright_runs(text: [Char], max_digits: Int) -> List<Span> {
+  claim never panics
+  claim terminates
+
+  upright.runs(text, max_digits)
 }
 
 // Returns a problem's message, in English.

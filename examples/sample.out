@@ -1,4 +1,5 @@
 gloss 0..2 吾輩 わがはい
 gloss 15..17 獰悪 どうあく
 emphasis 3..7 猫である sesame_dots
+upright 40..42 38
 note 36 「ない」に傍線

@@ -1,3 +1,4 @@
 吾輩《わがはい》は猫である［＃「猫である」に傍点］。
 人間中で一番｜獰悪《どうあく》な種族であったそうだ。
 名前はまだ無い［＃「ない」に傍線］。
+明治38年、1905年のことである。

@@ -30,6 +30,7 @@ static void list(const furigana::Record &record) {
   for (auto &emphasis : record.emphases) {
     std::cout << "emphasis " << show(emphasis.span) << " " << furigana::style_name(emphasis.style) << "\n";
   }
+  for (auto span : furigana::upright_runs(record.text)) std::cout << "upright " << show(span) << "\n";
   for (auto &note : record.loose_notes) std::cout << "note " << note.at << " " << utf8(note.body) << "\n";
 }
 

@@ -156,6 +156,16 @@ inline std::string write(const Record &record) {
   throw Refusal(copy(message), written.failed.reason, copy(written.failed.span));
 }
 
+// Finds the short half-width numbers in a record's text that should stand upright in vertical text.
+inline std::vector<Span> upright_runs(std::u32string_view text, std::int64_t max_digits = 2) {
+  using namespace detail;
+  Heap heap;
+  furigana_CharSlice lent{reinterpret_cast<const std::uint32_t *>(text.data()), text.size()};
+  furigana_SpanList runs;
+  check(furigana_try_upright_runs(&heap, lent, max_digits, &runs));
+  return copy_each(runs, [](auto &span) { return copy(span); });
+}
+
 // Returns a name such as "sesame_dots".
 inline std::string style_name(furigana_Style style) {
   detail::Heap heap;

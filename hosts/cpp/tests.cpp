@@ -72,6 +72,14 @@ static void refuses_a_bad_record() {
   EXPECT(throws<std::runtime_error>([] { furigana::write({U"字", {}, {{{0, 1}, 200}}, {}}); }));
 }
 
+static void finds_upright_runs() {
+  furigana::Record record = furigana::parse("昭和《しょうわ》64年から365日").record;
+  auto runs = furigana::upright_runs(record.text);
+  EXPECT(runs.size() == 1 && covered(record, runs[0]) == U"64");
+  EXPECT(furigana::upright_runs(record.text, 3).size() == 2);
+  EXPECT(furigana::upright_runs({}).empty());
+}
+
 static void survives_odd_input() {
   EXPECT(furigana::parse({}).record.text.empty());
   EXPECT(furigana::parse(std::string("a\0b", 3)).record.text == std::u32string(U"a\0b", 3));
@@ -84,5 +92,6 @@ int main() {
   reads_notes();
   writes_an_edited_record();
   refuses_a_bad_record();
+  finds_upright_runs();
   survives_odd_input();
 }

@@ -1,0 +1,70 @@
+// Finds the short numbers that stand upright in vertical text (tate-chu-yoko). Other half-width
+// text is turned on its side, and full-width digits already stand upright one by one.
+
+import ./classes { class_of }
+import ./records { Span }
+
+// Whether `text[start..end]` is a whole number of at most `max_digits`, and not part of anything
+// longer.
+pub spec fn is_upright(text: [Char], start: Int, end: Int, max_digits: Int) -> Bool {
+  0 <= start < end <= text.size
+    and end - start <= max_digits
+    and (every at in start..end { text[at] is '0'..='9' })
+    and stands_alone(text, start, end)
+}
+
+pub fn runs(text: [Char], max_digits: Int) -> List<Span> {
+  claim every span in result { is_upright(text, span.start, span.end, max_digits) }
+  claim every start in 0..text.size {
+    every end in 0..=text.size {
+      if is_upright(text, start, end, max_digits) { result.has(Span { start, end }) }
+    }
+  }
+
+  claim every i in 1..result.size { result[i - 1].end < result[i].start }
+
+  // A number is never cut in two.
+  claim every span in result {
+    text.get(span.start - 1) is not some('0'..='9') and text.get(span.end) is not some('0'..='9')
+  }
+
+  var spans = List<Span>(), start = 0
+  for end in 0..text.size + 1 {
+    invariant 0 <= start <= end and every at in start..end { text.get(at) is some('0'..='9') }
+    invariant text.get(start - 1) is not some('0'..='9')
+    invariant every from in 0..text.size {
+      every to in 0..end {
+        if is_upright(text, from, to, max_digits) { spans.has(Span { start: from, end: to }) }
+      }
+    }
+
+    if text.get(end) is some('0'..='9') { continue }
+    if 0 < end - start <= max_digits and stands_alone(text, start, end) {
+      spans.push(Span { start, end })
+    }
+
+    start = end + 1
+  }
+
+  spans
+}
+
+fn stands_alone(text: [Char], start: Size, end: Size) -> Bool {
+  // A modifier, as in a keycap emoji, can't be parted from its digit.
+  if text.get(end) is some(c) and class_of(c) == :modifier { return false }
+
+  not is_joined(text.get(start - 1), text.get(start - 2))
+    and not is_joined(text.get(end), text.get(end + 1))
+}
+
+// Whether digits belong to a longer word, number or phrase, given the next two characters on one
+// side.
+fn is_joined(neighbor: Char?, beyond: Char?) -> Bool {
+  c = neighbor else return false
+  is_latin_beyond = beyond is some(next) and class_of(next) == :latin
+  match c {
+    '.' | ',' | ':' | '/' => is_latin_beyond                  // 3.14, 1,000, 12:30
+    ' ' => is_latin_beyond and beyond is not some('0'..='9')  // Apollo 11
+    else => class_of(c) == :latin                             // A4, 3-4
+  }
+}

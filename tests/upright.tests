@@ -1,0 +1,40 @@
+import furigana { Span, upright_runs }
+
+fn upright(text: Str, max_digits: Int = 2) -> List<Text> {
+  chars = text.char_list()
+  upright_runs(chars, max_digits).map(span => Text.from_chars(chars[span.start..span.end]))
+}
+
+test "numbers of one or two digits stand upright" {
+  expect upright("2027年1月09日") == ["1", "09"]
+  expect upright_runs("12月は31".char_list(), 2)
+    == [Span { start: 0, end: 2 }, Span { start: 4, end: 6 }]
+  expect upright("").is_empty()
+}
+
+test "the caller says how short a number has to be" {
+  text = "1と22と333と4444"
+  expect upright(text, 3) == ["1", "22", "333"]
+  expect upright(text, Int.max_value()) == ["1", "22", "333", "4444"]
+  expect upright(text, each(0, Int.min_value())).is_empty()
+}
+
+test "a piece of a longer number, word or phrase isn't set upright" {
+  piece =
+    each("123", "3.14", "1,000", "12:30", "1/2", "3-4", "A4", "10km", "v1.x", "Apollo 11", "12 men")
+  expect upright("その{piece}の").is_empty()
+}
+
+test "punctuation, spaces and line breaks alone don't join a number to anything" {
+  expect upright("1. 序") == ["1"]
+  expect upright("第 12 章(3)、50%") == ["12", "3", "50"]
+  expect upright("1, 2 3") == ["1", "2", "3"]
+  expect upright("12\n34\nab") == ["12", "34"]
+}
+
+test "full-width digits are left alone" { expect upright("１２月").is_empty() }
+
+test "a digit isn't parted from its modifier" {
+  expect upright("1\u{fe0f}\u{20e3}").is_empty()
+  expect upright("辻\u{e0100}12") == ["12"]
+}

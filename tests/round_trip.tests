@@ -1,0 +1,120 @@
+// Tries the writer and the reader against each other, on generated records and manuscripts.
+
+import furigana { Emphasis, Gloss, LooseNote, Record, Span, Style, parse, write }
+
+// A few characters of each kind, and all that mean something to the notation.
+const alphabet: List<Char> = "漢字漢字かカa○\u{3099}。\n\r《》｜［］＃※「」".char_list()
+const readings: List<Text> = ["よみ", "a b", "［＃注］", "］", "※"]
+const bodies: List<Text> = ["改行", "", "「無」に傍点", "縦線、1-1-35", "※［＃注］", "《注》"]
+
+type Length = Int where 1 <= it <= 4
+
+// An annotation covers the last few characters that were typed.
+type Step = typed(List<u8>) | gloss(Length, u8) | emphasis(Length, Style) | note(u8)
+
+fn record_from(steps: [Step]) -> Record {
+  var record = Record {}
+  for step in steps {
+    end = record.text.size
+    line_start = (record.text.find_last_where(c => c is '\n' | '\r') else -1) + 1
+    match step {
+      :typed(keys) => for key in keys { record.text.push(alphabet[Int(key) % alphabet.size]) }
+      :gloss(length, choice) => {
+        start = max(max(end - length, line_start), record.glosses.last()?.span.end else 0)
+        reading = readings[Int(choice) % readings.size].char_list()
+        if start < end {
+          record.glosses.push(Gloss { span: Span { start, end }, reading })
+        }
+      }
+      :emphasis(length, style) => {
+        start = max(end - length, line_start)
+        if start < end {
+          record.emphases.push(Emphasis { span: Span { start, end }, style })
+        }
+      }
+      :note(choice) => {
+        body = bodies[Int(choice) % bodies.size].char_list()
+        record.loose_notes.push(LooseNote { at: end, body })
+      }
+    }
+  }
+
+  record
+}
+
+// The record reads back whole, and wouldn't if any one start mark were left out.
+fn expect_round_trip(record: Record) {
+  manuscript = write(record)
+  expect parse(manuscript).record == record
+
+  chars = manuscript.char_list()
+  for at, c in chars {
+    if c != '｜' { continue }
+    without_mark = Text.from_chars(chars[..at] + chars[at + 1..])
+    expect parse(without_mark).record.glosses != record.glosses
+  }
+}
+
+test "a record reads back whole, with no needless start mark" (steps: List<Step>) {
+  expect_round_trip(record_from(steps))
+}
+
+test "so does every way of glossing every text of four characters" {
+  letters = "字か\u{3099}。｜".char_list()
+  for spelling in 0..letters.size.pow(4) {
+    text = [1, 5, 25, 125].map(place => letters[spelling / place % letters.size])
+
+    // Each character is bare (0), begins a gloss (1), or joins the gloss before it (2).
+    for layout in 0..81 {
+      var glosses = List<Gloss>()
+      for at, place in [1, 3, 9, 27] {
+        role = layout / place % 3
+        if role == 1 {
+          glosses.push(Gloss { span: Span { start: at, end: at + 1 }, reading: ['よ'] })
+        }
+
+        if role == 2 and edit glosses.last() is some(gloss) { gloss.span.end = at + 1 }
+      }
+
+      expect_round_trip(Record { text, glosses })
+    }
+  }
+}
+
+// Pieces of notation, which are mostly slips when they're put together at random.
+const fragments: List<Text> = [
+  "字", "字", "か", "。", "\n", "\r", "｜", "《", "》", "《よみ》", "［", "＃", "］", "［＃", "※",
+  "「", "［＃「字」に傍点］", "［＃「", "」は太字］", "［＃改行］", "［＃縦線、1-1-35］",
+  "※［＃米印、1-2-8］",
+]
+
+fn manuscript_from(keys: [u8]) -> Text {
+  keys.map(key => fragments[Int(key) % fragments.size]).join("")
+}
+
+test "whatever is read can be written, and reads back the same" (keys: List<u8>) {
+  record = parse(manuscript_from(keys)).record
+  expect parse(write(record)).record == record
+}
+
+test "so can any text at all" (manuscript: Text) {
+  record = parse(manuscript).record
+  expect parse(write(record)).record == record
+}
+
+test "every character of a manuscript is accounted for, whatever its slips" (keys: List<u8>) {
+  // Escapes and start marks leave nothing in the record to count, so they have tests of their own.
+  manuscript = manuscript_from(keys).replace("※", "")
+  record = parse(manuscript).record
+
+  var kept = Text.from_chars(record.text)
+  for gloss in record.glosses { kept.add("《{Text.from_chars(gloss.reading)}》") }
+  for note in record.loose_notes { kept.add("［＃{Text.from_chars(note.body)}］") }
+  for emphasis in record.emphases {
+    quotation = Text.from_chars(record.text[emphasis.span.start..emphasis.span.end])
+    kept.add("［＃「{quotation}」{emphasis.style.request}］")
+  }
+
+  expect kept.replace("｜", "").char_list().sorted()
+    == manuscript.replace("｜", "").char_list().sorted()
+}

@@ -25,3 +25,6 @@ test "$(cat $out/sample.err)" = "3:8: this note's quotation doesn't match the te
 
 $out/annotations --rewrite < examples/sample.txt > $out/rewritten.txt 2> /dev/null || test $? = 1
 cmp examples/sample.txt $out/rewritten.txt
+
+compile large -O2
+timeout 100 $out/large

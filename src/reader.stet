@@ -1,6 +1,6 @@
 // Turns a manuscript into a record.
 
-import ./classes { implied_start }
+import ./classes { class_at, implied_start, is_last_word }
 import ./notation { Request, Token, first_token, has_note, is_line_break, request_in }
 import ./records { Emphasis, Gloss, LooseNote, Record, Span, glosses_are_apart }
 
@@ -87,6 +87,31 @@ fn Draft.add(edit self, token: Token, rest: [Char]) -> ProblemKind? {
 
 // Adds a gloss that ends where the text does, or returns why it can't.
 fn Draft.add_gloss(edit self, reading: [Char]) -> ProblemKind? {
+  spec text = old @record.text
+  spec from = unglossed_from(old @record.glosses)
+
+  // The gloss begins at its start mark, or else covers the last word since the previous gloss.
+  claim if result is none {
+    @record.glosses.last() is some(gloss)
+      and @record.glosses == old @record.glosses + [gloss]
+      and gloss.reading == reading
+      and gloss.span.end == text.size
+      and if old @marked is some(mark) {
+        gloss.span.start == mark
+      } else {
+        is_last_word(text[from..], gloss.span.start - from)
+      }
+  }
+
+  // It's only turned down if it has no reading, or nothing to cover.
+  claim (result is not none)
+    == (reading.is_empty()
+      or if old @marked is some(mark) {
+        mark == text.size
+      } else {
+        class_at(text[from..], text.size - from - 1) == :separator
+      })
+
   if reading.is_empty() { return :empty_gloss }
 
   end = @record.text.size

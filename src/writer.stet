@@ -75,8 +75,7 @@ fn start_marks(text: [Char], glosses: [Gloss]) -> List<Int> {
   proved require glosses_are_apart(glosses, text.size)
   claim every at in result { 0 <= at < text.size }
 
-  // A gloss gets a mark unless it covers just the word that would be implied, and nothing else
-  // does.
+  // The marks are at the starts of just those glosses that the implied word would get wrong.
   claim result == range_list(0, glosses.size)
     .filter(i => not is_implied(text, glosses, i))
     .map(i => glosses[i].span.start)

@@ -84,9 +84,7 @@ pub fn implied_start(text: [Char]) -> Int? {
   if class is :separator { return none }
 
   var start = last
-  proof modifiers_follow(text, last, text.size)
   for at in reverse 0..last {
-    invariant at <= start <= last and class_of(text[start]) == class
     invariant every i in at..start { class_of(text[i]) == :modifier }
     invariant every i in start..text.size { class_at(text, i) == class }
     invariant class_at(text, start - 1) == class_at(text, at - 1)
@@ -95,13 +93,4 @@ pub fn implied_start(text: [Char]) -> Int? {
   }
 
   start
-}
-
-proof fn modifiers_follow(text: [Char], owner: Int, end: Int) {
-  require 0 <= owner < end <= text.size
-  require every at in owner + 1..end { class_of(text[at]) == :modifier }
-  claim every at in owner..end { class_at(text, at) == class_at(text, owner) }
-  decreases end
-
-  if end > owner + 1 { modifiers_follow(text, owner, end - 1) }
 }

@@ -15,3 +15,29 @@ SPEC.md gives no exact notation. Each of these is a guess that the publisher sho
 4. Emphasis lands only on the words that its note quotes. A note that doesn't match is reported and left unattached.
 5. A slip in my notation never costs me text or a note, and never crashes or hangs the typesetter.
 6. Only a whole short number stands upright, and never a piece of a longer number or word.
+
+## Other rules
+Words
+- 々, 〆, 〇, 〻, ヶ, ヵ, ※ and the private use characters U+E000 to U+F8FF count as kanji. ー counts as katakana, even after hiragana.
+- The half-width apostrophe and hyphen count as half-width letters.
+- An accent or a variation selector has the class of the character before it.
+- Punctuation and spaces are never an implied word, so a gloss on them needs a start mark.
+
+Reading
+- No gloss or note crosses a line break. LF, CR LF and CR each end a line, and they stay in the text as they were, as does a byte order mark.
+- An unpaired 《 or 》, an unclosed ［＃, an unused start mark, an empty gloss and a gloss with no word are reported, and stay in the text. Of two start marks before one gloss, the second is used.
+- A reading is taken as it's written. A note inside one is reported, and stays in the reading.
+- A quotation is compared code point by code point with the printed text, so it leaves out glosses and notes. An empty one never matches. Nor does one that includes a glyph's description, as in ※［＃…］.
+- A note that begins with 「 but asks for no known emphasis is reported and kept loose, unless it follows ※. That includes headings, 縦中横 and marks on the left side.
+- Paired notes, such as ［＃傍点］…［＃傍点終わり］, are two loose notes, and aren't reported.
+- A note may hold pairs of ［ ］, one level deep. A deeper one counts as unclosed.
+
+Writing
+- Needless start marks are dropped, and notation that stayed in the text is written with escapes, so it isn't reported again.
+- What falls in one place is written in this order: reading, emphasis, loose notes, start mark. Loose notes go first if they follow ※.
+- A loose note is written as it was. If the text has been edited to match its quotation, it's attached when it's next read.
+- A reading can't be empty, or hold 《, 》 or a line break.
+
+Upright runs
+- Only the digits 0 to 9 form a run. They're found in the printed text alone, without regard to glosses or notes.
+- A number doesn't stand alone if it touches a half-width letter (A4, 3-4), if `.`, `,`, `:` or `/` joins it to a half-width letter or digit (3.14), if one space joins it to a half-width letter (Apollo 11), or if an accent or a variation selector follows it.

@@ -88,7 +88,7 @@ fn Draft.add(edit self, token: Token, rest: [Char]) -> ProblemKind? {
 // Adds a gloss that ends where the text does, or returns why it can't.
 fn Draft.add_gloss(edit self, reading: [Char]) -> ProblemKind? {
   spec text = old @record.text
-  spec from = unglossed_from(old @record.glosses)
+  spec from = (old @record.glosses).last()?.span.end else 0
 
   // The gloss begins at its start mark, or else covers the last word since the previous gloss.
   claim if result is none {

@@ -19,9 +19,9 @@ SPEC.md gives no exact notation. Each of these is a guess that the publisher sho
 ## Other rules
 Words
 - 々, 〆, 〇, 〻, ヶ, ヵ, ※ and the private use characters U+E000 to U+F8FF count as kanji. ー counts as katakana, even after hiragana.
-- The half-width apostrophe and hyphen count as half-width letters.
-- An accent or a variation selector has the class of the character before it.
-- Punctuation and spaces are never an implied word, so a gloss on them needs a start mark.
+- The half-width apostrophe and hyphen count as half-width letters. %, & and @ count as symbols, in either width.
+- An accent, a variation selector or a zero-width joiner has the class of the character before it.
+- Other punctuation and spaces are never an implied word, so a gloss on them needs a start mark.
 
 Reading
 - No gloss or note crosses a line break. LF, CR LF and CR each end a line, and they stay in the text as they were, as does a byte order mark.

@@ -25,7 +25,8 @@ pub fn class_of(c: Char) -> Class {
     // Unicode counts these as punctuation, but they're read aloud as words.
     '%' | '&' | '@' | '％' | '＆' | '＠' => :symbol
     '｜' => :separator
-    '\u{200d}' => :modifier  // The zero-width joiner.
+    '\u{16fe2}' => :separator  // The only punctuation that Unicode puts in the Han script.
+    '\u{200d}' => :modifier    // The zero-width joiner.
     // A publisher's own glyphs, in the private use area, are nearly always variants of kanji.
     '\u{e000}'..='\u{f8ff}' => :kanji
     else => class_by_unicode(c)

@@ -1,3 +1,5 @@
+import unicode
+
 fn last_word(text: Str) -> Text? {
   chars = text.char_list()
   Text.from_chars(chars[try implied_start(chars)..])
@@ -35,4 +37,74 @@ test "punctuation and spaces aren't words" {
     is none
   expect last_word("ジョン・スミス") == "スミス"
   expect last_word("上\n下") == "下"
+}
+
+fn chars_between(first: Char, last: Char) -> List<Char> {
+  var chars = List<Char>()
+  for code in u32(first)..=u32(last) {
+    if Char.of(code) is some(c) { chars.push(c) }
+  }
+
+  chars
+}
+
+test "each alphabet has its class, from its first character to its last" {
+  (first, last, class) = each(
+    ('一', '\u{9fff}', Class.kanji),
+    ('\u{3400}', '\u{4dbf}', :kanji),    // Extension A.
+    ('\u{20000}', '\u{2a6df}', :kanji),  // Extension B.
+    ('\u{f900}', '\u{fa6d}', :kanji),    // Compatibility ideographs.
+    ('\u{e000}', '\u{f8ff}', :kanji),    // Private use.
+    ('ぁ', 'ゖ', :hiragana),
+    ('ァ', 'ヴ', :katakana),
+    ('ヷ', 'ヺ', :katakana),
+    ('ㇰ', 'ㇿ', :katakana),
+    ('ｦ', 'ﾟ', :katakana),
+    ('0', '9', :latin),
+    ('A', 'Z', :latin),
+    ('a', 'z', :latin),
+    ('０', '９', :full_width),
+    ('Ａ', 'Ｚ', :full_width),
+    ('ａ', 'ｚ', :full_width),
+    ('α', 'ω', :other_letter),
+    ('А', 'я', :other_letter),
+    ('가', '힣', :other_letter),
+    ('①', '⑳', :symbol),
+    ('\u{300}', '\u{36f}', :modifier),      // Accents.
+    ('\u{fe00}', '\u{fe0f}', :modifier),    // Variation selectors.
+    ('\u{e0100}', '\u{e01ef}', :modifier),  // Variation selectors for kanji.
+  )
+  for c in chars_between(first, last) { expect (c, class_of(c)) == (c, class) }
+}
+
+test "each sign has its class" {
+  (signs, class) = each(
+    ("々〆〇〻ヶヵ※", Class.kanji),
+    ("ゝゞゟ", :hiragana),
+    ("ーヽヾヿ", :katakana),
+    ("'-éÅōß", :latin),
+    ("%&@％＆＠+=＋×$￥€○★℃½〒", :symbol),
+    ("\u{3099}\u{309a}\u{200d}\u{93e}\u{20e3}", :modifier),
+    ("｜《》［］＃「」、。・！？….,:/ 　\t\n\r\u{feff}\u{200b}", :separator),
+    // These are next to an alphabet, and aren't part of it.
+    ("\u{3040}\u{3097}゠･`[\{\u{ff0f}：\u{ff40}\u{ff5b}\u{f0000}", :separator),
+  )
+  for c in signs.chars { expect (c, class_of(c)) == (c, class) }
+}
+
+test "no other punctuation, space or control character is part of a word" {
+  var exceptions = ""
+  for c in chars_between('\u{0}', '\u{10ffff}') {
+    label = unicode.category(c).label
+    is_unspoken = label.starts_with("P") or label.starts_with("Z") or label == "Cc"
+    if is_unspoken and class_of(c) != :separator { exceptions.push_char(c) }
+  }
+
+  expect exceptions == "%&'-@※％＆＠"
+}
+
+test "a joiner doesn't split a word" { expect last_word("の👩\u{200d}🔬") == "👩\u{200d}🔬" }
+
+test "ー is katakana, even after hiragana" {
+  expect last_word("すごーい") == "い" and last_word("すごー") == "ー"
 }

@@ -53,8 +53,14 @@ fn stands_alone(text: [Char], start: Size, end: Size) -> Bool {
   // A modifier, as in a keycap emoji, can't be parted from its digit.
   if text.get(end) is some(c) and class_of(c) == :modifier { return false }
 
-  not is_joined(text.get(start - 1), text.get(start - 2))
-    and not is_joined(text.get(end), text.get(end + 1))
+  not is_joined(base_of(text, start - 1), base_of(text, start - 2))
+    and not is_joined(base_of(text, end), base_of(text, end + 1))
+}
+
+// Returns `text[at]`, or if that's a modifier, the character that it belongs to.
+fn base_of(text: [Char], at: Int) -> Char? {
+  if not 0 <= at < text.size { return none }
+  text[try text[..at + 1].find_last_where(c => class_of(c) != :modifier)]
 }
 
 // Whether digits belong to a longer word, number or phrase, given the next two characters on one

@@ -32,9 +32,33 @@ test "punctuation, spaces and line breaks alone don't join a number to anything"
   expect upright("12\n34\nab") == ["12", "34"]
 }
 
-test "full-width digits are left alone" { expect upright("１２月").is_empty() }
+test "full-width digits are left alone" {
+  expect upright("１２月").is_empty()
+  expect upright("Ａ4と１2") == ["4", "2"]
+}
 
 test "a digit isn't parted from its modifier" {
   expect upright("1\u{fe0f}\u{20e3}").is_empty()
   expect upright("辻\u{e0100}12") == ["12"]
+}
+
+test "a sign joins a number to a letter as well as to a digit, on either side" {
+  sign = each(".", ",", ":", "/")
+  other = each("No", "é", "345")
+  expect upright("その{other}{sign}1の").is_empty()
+  expect upright("その1{sign}{other}の").is_empty()
+  expect upright("その{sign}1{sign}の") == ["1"]
+  expect upright("{other}{sign}{sign}1{sign}{sign}{other}") == ["1"]
+}
+
+test "a letter joins a number in the same way when its accent is a character of its own" {
+  word = each("café", "cafe\u{301}", "Vie\u{323}\u{302}")
+  expect upright("{word}{each("", " ", ".", "/")}12").is_empty()
+  expect upright("{word}の12") == ["12"]
+}
+
+test "a keycap counts as the digit in it" {
+  keycap = "1\u{fe0f}\u{20e3}"
+  expect upright("{keycap}{each("", ".")}2").is_empty()
+  expect upright("{keycap} 2") == ["2"]
 }

@@ -40,6 +40,7 @@ int main() {
   run("glosses", repeat("字《じ》", n), n, 0);
   run("modifiers", "字" + repeat("\u0301", n) + "《じ》", 1, 0);
   run("digits", repeat("1", n), 0, 0);
+  run("accented digits", "e" + repeat("\u0301", n) + repeat("1\u0301 1 ", n), 0, 0);
   run("open glosses", repeat("《字", n), 0, n);
   run("open notes", repeat("［＃字", n), 0, n);
   run("open escapes", repeat("※［＃［字］", n), 0, n);

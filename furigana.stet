@@ -56,8 +56,29 @@ export fn upright_runs(text: [Char], max_digits: Int) -> List<Span> {
   claim never panics
   claim terminates
 
+  // It finds the short numbers that stand alone, and nothing else, each once and in order.
+  claim every span in result { upright.is_upright(text, span.start, span.end, max_digits) }
+  claim every start in 0..text.size {
+    every end in 0..=text.size {
+      if upright.is_upright(text, start, end, max_digits) { result.has(Span { start, end }) }
+    }
+  }
+
+  claim every i in 1..result.size { result[i - 1].end < result[i].start }
+
+  // A word or a number is never cut in two, even at a decimal point or a comma.
+  claim every span in result {
+    not is_alphanumeric(text.get(span.start - 1))
+      and not is_alphanumeric(text.get(span.end))
+      and not (text.get(span.start - 1) is some('.' | ',')
+        and is_alphanumeric(text.get(span.start - 2)))
+      and not (text.get(span.end) is some('.' | ',') and is_alphanumeric(text.get(span.end + 1)))
+  }
+
   upright.runs(text, max_digits)
 }
+
+spec fn is_alphanumeric(c: Char?) -> Bool { c is some('0'..='9' | 'A'..='Z' | 'a'..='z') }
 
 // Returns a problem's message, in English.
 export fn problem_message(kind: ProblemKind) -> Str { kind.message }

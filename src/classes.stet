@@ -14,6 +14,9 @@ pub type Class =
   | separator  // Punctuation, spaces and line breaks, which are never part of a word.
 
 pub fn class_of(c: Char) -> Class {
+  claim if c is '0'..='9' | 'A'..='Z' | 'a'..='z' { result == :latin }
+  claim if c is '.' | ',' | ':' | '/' | ' ' | '\n' | '\r' { result == :separator }
+
   match c {
     // ヶ and ヵ are read as kanji in words such as 一ヶ月, and ※ stands in for a kanji that has no
     // code.

@@ -1,7 +1,7 @@
 // Finds the short numbers that stand upright in vertical text (tate-chu-yoko). Other half-width
 // text is turned on its side, and full-width digits already stand upright one by one.
 
-import ./classes { class_of }
+import ./classes { class_at, class_of }
 import ./records { Span }
 
 // Whether `text[start..end]` is a whole number of at most `max_digits`, and not part of anything
@@ -10,7 +10,27 @@ pub spec fn is_upright(text: [Char], start: Int, end: Int, max_digits: Int) -> B
   0 <= start < end <= text.size
     and end - start <= max_digits
     and (every at in start..end { text[at] is '0'..='9' })
-    and stands_alone(text, start, end)
+    and not (text.get(end) is some(c) and class_of(c) == :modifier)
+    and not goes_on(text, start - 1, start - 2)
+    and not goes_on(text, end, end + 1)
+}
+
+// Whether a word, a number or a phrase goes on past some digits, given the next two positions on
+// one side of them.
+spec fn goes_on(text: [Char], near: Int, far: Int) -> Bool {
+  class_at(text, near) == :latin
+    or (class_at(text, far) == :latin
+      and (base_at(text, near) is some('.' | ',' | ':' | '/')
+        or (base_at(text, near) == ' ' and base_at(text, far) is not some('0'..='9'))))
+}
+
+// The character at a position, where a modifier counts as the character that it belongs to.
+spec fn base_at(text: [Char], at: Int) -> Char? {
+  decreases at + 1
+  claim class_at(text, at) == if result is some(c) { class_of(c) } else { :separator }
+
+  c = try text.get(at)
+  if class_of(c) is :modifier { base_at(text, at - 1) } else { c }
 }
 
 pub fn runs(text: [Char], max_digits: Int) -> List<Span> {
@@ -22,11 +42,6 @@ pub fn runs(text: [Char], max_digits: Int) -> List<Span> {
   }
 
   claim every i in 1..result.size { result[i - 1].end < result[i].start }
-
-  // A number is never cut in two.
-  claim every span in result {
-    text.get(span.start - 1) is not some('0'..='9') and text.get(span.end) is not some('0'..='9')
-  }
 
   var spans = List<Span>(), start = 0
   for end in 0..text.size + 1 {
@@ -59,6 +74,8 @@ fn stands_alone(text: [Char], start: Size, end: Size) -> Bool {
 
 // Returns `text[at]`, or if that's a modifier, the character that it belongs to.
 fn base_of(text: [Char], at: Int) -> Char? {
+  claim result == base_at(text, at)
+
   if not 0 <= at < text.size { return none }
   text[try text[..at + 1].find_last_where(c => class_of(c) != :modifier)]
 }

@@ -1,6 +1,7 @@
 // Tries the writer and the reader against each other, on generated records and manuscripts.
 
 import furigana { Emphasis, Gloss, LooseNote, Record, Span, Style, parse, write }
+import ./slips { manuscript_from }
 
 // A few characters of each kind, and all that mean something to the notation.
 const alphabet: List<Char> = "漢字漢字かカa○\u{3099}。\n\r《》｜［］＃※「」".char_list()
@@ -81,17 +82,6 @@ test "so does every way of glossing every text of four characters" {
   }
 }
 
-// Pieces of notation, which are mostly slips when they're put together at random.
-const fragments: List<Text> = [
-  "字", "字", "か", "。", "\n", "\r", "｜", "《", "》", "《よみ》", "［", "＃", "］", "［＃", "※",
-  "「", "［＃「字」に傍点］", "［＃「", "」は太字］", "［＃改行］", "［＃縦線、1-1-35］",
-  "※［＃米印、1-2-8］",
-]
-
-fn manuscript_from(keys: [u8]) -> Text {
-  keys.map(key => fragments[Int(key) % fragments.size]).join("")
-}
-
 test "whatever is read can be written, and reads back the same" (keys: List<u8>) {
   record = parse(manuscript_from(keys)).record
   expect parse(write(record)).record == record
@@ -100,21 +90,4 @@ test "whatever is read can be written, and reads back the same" (keys: List<u8>)
 test "so can any text at all" (manuscript: Text) {
   record = parse(manuscript).record
   expect parse(write(record)).record == record
-}
-
-test "every character of a manuscript is accounted for, whatever its slips" (keys: List<u8>) {
-  // Escapes and start marks leave nothing in the record to count, so they have tests of their own.
-  manuscript = manuscript_from(keys).replace("※", "")
-  record = parse(manuscript).record
-
-  var kept = Text.from_chars(record.text)
-  for gloss in record.glosses { kept.add("《{Text.from_chars(gloss.reading)}》") }
-  for note in record.loose_notes { kept.add("［＃{Text.from_chars(note.body)}］") }
-  for emphasis in record.emphases {
-    quotation = Text.from_chars(record.text[emphasis.span.start..emphasis.span.end])
-    kept.add("［＃「{quotation}」{emphasis.style.request}］")
-  }
-
-  expect kept.replace("｜", "").char_list().sorted()
-    == manuscript.replace("｜", "").char_list().sorted()
 }

@@ -1,0 +1,126 @@
+// A slip in the notation never costs any text or any note.
+
+import furigana { Record, parse }
+
+// Pieces of notation, which are mostly slips when they're put together at random.
+const fragments: List<Text> = [
+  "字", "字", "か", "。", "\n", "\r", "｜", "《", "》", "《よみ》", "［", "＃", "］", "［＃", "※",
+  "「", "［＃「字」に傍点］", "［＃「", "」は太字］", "［＃改行］", "［＃縦線、1-1-35］",
+  "※［＃米印、1-2-8］", "※［＃縦線、1-1-35］", "［＃「※［＃縦線、1-1-35］」に傍点］",
+]
+
+pub fn manuscript_from(keys: [u8]) -> Text {
+  keys.map(key => fragments[Int(key) % fragments.size]).join("")
+}
+
+// The escapes that those fragments can make.
+const escapes: List<(Text, Char)> = [("※［＃米印、1-2-8］", '※'), ("※［＃縦線、1-1-35］", '｜')]
+
+// Returns what follows `text` in a manuscript that begins with it, written plainly or with escapes.
+fn after_text(manuscript: Str, text: [Char]) -> Str? {
+  var rest = manuscript
+  for at in 0..text.size { rest = try after_char(rest, text[at..]) }
+  rest
+}
+
+// The same, for just the first character of `text`.
+fn after_char(manuscript: Str, text: [Char]) -> Str? {
+  for (escape, c) in escapes {
+    // An escape is left as it is in a gloss that stays in the text.
+    if text[0] == c
+        and not text.starts_with(escape.char_list())
+        and manuscript.starts_with(escape) {
+      return manuscript.strip_prefix(escape)
+    }
+  }
+
+  manuscript.strip_prefix("{text[0]}")
+}
+
+// If the manuscript begins with an annotation that belongs before `text[at]`, takes that out of the
+// record, and returns what follows it.
+fn after_annotation(manuscript: Str, edit record: Record, at: Int) -> Str? {
+  if record.glosses.first() is some(gloss)
+      and gloss.span.end == at
+      and manuscript.strip_prefix("《{Text.from_chars(gloss.reading)}》") is some(rest) {
+    record.glosses.remove(0)
+    return rest
+  }
+
+  if record.loose_notes.first() is some(note)
+      and note.at == at
+      and manuscript.strip_prefix("［＃{Text.from_chars(note.body)}］") is some(rest) {
+    record.loose_notes.remove(0)
+    return rest
+  }
+
+  emphasis = try record.emphases.first()
+  if emphasis.span.end != at { return none }
+  quoted = try manuscript.strip_prefix("［＃「")
+  request = try after_text(quoted, record.text[emphasis.span.start..at])
+  rest = try request.strip_prefix("」{emphasis.style.request}］")
+  record.emphases.remove(0)
+  rest
+}
+
+// Crosses the manuscript off against its record, from start to end, and expects to use up both.
+fn expect_nothing_lost(manuscript: Str) {
+  var record = parse(manuscript).record, rest = manuscript
+  for at in 0..=record.text.size {
+    // A gloss may have one start mark, anywhere among the notes where it begins.
+    var may_mark = record.glosses.any(gloss => gloss.span.start == at)
+    loop {
+      if after_annotation(rest, edit record, at) is some(after) {
+        rest = after
+      } else if may_mark and rest.strip_prefix("｜") is some(after) {
+        rest = after
+        may_mark = false
+      } else {
+        break
+      }
+    }
+
+    if at < record.text.size {
+      rest = after_char(rest, record.text[at..]) else panic("{manuscript} differs at {rest}")
+    }
+  }
+
+  expect (manuscript, rest) == (manuscript, "")
+  expect record == Record { text: record.text }
+}
+
+// Each problem's line and column hold the character that such a slip begins with.
+fn expect_problems_in_place(manuscript: Str) {
+  lines =
+    manuscript.replace("\r\n", "\n").replace("\r", "\n").split('\n').map(line => line.char_list())
+  for problem in parse(manuscript).problems {
+    beginnings = match problem.kind {
+      :stray_bracket => "《》［"
+      :unused_start_mark => "｜"
+      :empty_gloss | :gloss_without_word | :note_in_gloss => "《"
+      :unmatched_quotation | :unknown_request => "［"
+    }
+
+    expect beginnings.char_list().has(lines[problem.line - 1][problem.column - 1])
+  }
+}
+
+test "every character of a manuscript is accounted for, in order, whatever its slips" (
+  keys: List<u8>,
+) {
+  expect_nothing_lost(manuscript_from(keys))
+  expect_problems_in_place(manuscript_from(keys))
+}
+
+test "so is every character of any three fragments, before a gloss or not" {
+  for first in fragments {
+    for second in fragments {
+      for third in fragments {
+        manuscript = "{first}{second}{third}"
+        expect_nothing_lost(manuscript)
+        expect_nothing_lost("{manuscript}字《じ》")
+        expect_problems_in_place(manuscript)
+      }
+    }
+  }
+}

@@ -1,5 +1,6 @@
 // How the notation is spelled.
 
+import ./grammar { Piece }
 import ./records { Style }
 
 pub type Token =
@@ -9,27 +10,39 @@ pub type Token =
   | note([Char])     // What's between ［＃ and ］.
   | stray(Char)      // A bracket that has no partner on its line.
 
+pub spec fn Token.piece(self) -> Piece {
+  match self {
+    :plain(c) => :plain(c)
+    :start_mark => :start_mark
+    :reading(reading) => :reading(reading)
+    :note(body) => :note(body)
+    :stray(c) => :stray(c)
+  }
+}
+
 // The notation's own characters are written as ※ and a note that names them, with their place in
 // JIS X 0213, as in ※［＃縦線、1-1-35］.
-table Escape      | char: Char | body: Str {
-  opening_angles  | '《'       | "始め二重山括弧、1-1-52"
-  closing_angles  | '》'       | "終わり二重山括弧、1-1-53"
-  opening_bracket | '［'       | "始め角括弧、1-1-46"
-  closing_bracket | '］'       | "終わり角括弧、1-1-47"
-  bar             | '｜'       | "縦線、1-1-35"
-  number_sign     | '＃'       | "井げた、1-1-84"
-  reference_mark  | '※'        | "米印、1-2-8"
+pub table Escape  | char: Char | body: List<Char> {
+  opening_angles  | '《'       | "始め二重山括弧、1-1-52".char_list()
+  closing_angles  | '》'       | "終わり二重山括弧、1-1-53".char_list()
+  opening_bracket | '［'       | "始め角括弧、1-1-46".char_list()
+  closing_bracket | '］'       | "終わり角括弧、1-1-47".char_list()
+  bar             | '｜'       | "縦線、1-1-35".char_list()
+  number_sign     | '＃'       | "井げた、1-1-84".char_list()
+  reference_mark  | '※'        | "米印、1-2-8".char_list()
 }
 
 // Returns the character that a note names, if it's the second half of an escape.
 pub fn escaped_by(body: [Char]) -> Char? {
-  name = Text.from_chars(body)
-  Escape.all.first_where(escape => escape.body == name)?.char
+  claim result == grammar.named_by(body)
+
+  Escape.all.first_where(escape => escape.body == body)?.char
 }
 
 // Returns the character and size of the escape that `source` begins with, if there is one.
 fn first_escape(source: [Char]) -> (Char, Int)? {
   claim if result is some((_, size)) { 1 <= size <= source.size }
+  claim result == grammar.escape_at(source)
 
   inside = try source.strip_prefix(['※', '［', '＃'])
   size = try note_end(inside)
@@ -37,8 +50,12 @@ fn first_escape(source: [Char]) -> (Char, Int)? {
 }
 
 fn unescaped(source: [Char]) -> List<Char> {
+  claim result == grammar.unescaped(source)
+
   var chars = List<Char>(), rest = source
   while not rest.is_empty() {
+    invariant chars + grammar.unescaped(rest) == grammar.unescaped(source)
+
     (c, size) = first_escape(rest) else (rest[0], 1)
     chars.push(c)
     rest = rest[size..]
@@ -55,6 +72,7 @@ pub fn ends_reading(c: Char) -> Bool { c is '《' | '》' or is_line_break(c) }
 pub fn first_token(source: [Char]) -> (Token, Int) {
   require not source.is_empty()
   claim 1 <= result.1 <= source.size
+  claim (result.0.piece(), result.1) == grammar.first_piece(source)
 
   match source[0] {
     '｜' => (:start_mark, 1)
@@ -92,9 +110,13 @@ pub fn has_note(source: [Char]) -> Bool {
 // but those can't hold more. That keeps a line of unclosed notes from being searched over and over.
 pub fn note_end(inside: [Char]) -> Int? {
   claim if result is some(at) { 0 <= at < inside.size }
+  claim result == grammar.body_size(inside, false)
 
   var is_in_pair = false
   for at, c in inside {
+    invariant grammar.body_size(inside, false)
+      == grammar.body_size(inside[at..], is_in_pair).map(size => at + size)
+
     match c {
       '［' if is_in_pair => return none
       '［' => is_in_pair = true
@@ -112,11 +134,32 @@ pub data Request { quotation: List<Char>, style: Style }
 
 // Returns none if the note isn't a request for emphasis.
 pub fn request_in(body: [Char]) -> Request? {
+  claim (result is none) == (grammar.request_in(body) is none)
+  claim if result is some(request) {
+    grammar.request_in(body) is some((quotation, style))
+      and request.quotation == quotation
+      and request.style == style
+  }
+
   rest = try body.strip_prefix(['「'])
   end = try rest.find_last('」')
   words = Text.from_chars(rest[end + 1..])
+  prove every style in Style.all {
+    (style.request == words) == (style.request.char_list() == rest[end + 1..])
+  } by {
+    same_text(style.request, words, rest[end + 1..])
+  }
+
   style = try Style.all.first_where(style => style.request == words)
   Request { quotation: unescaped(rest[..end]), style }
+}
+
+// Comparing two texts comes to the same as comparing their characters.
+proof fn same_text(a: Str, b: Str, chars: [Char]) {
+  require utf8_chars(b) == chars.map(c => Int(u32(c)))
+  claim (a == b) == (a.char_list() == chars)
+
+  utf8_back(a, b)
 }
 
 // Writes text, with an escape for each character that would be taken for notation.
@@ -145,7 +188,7 @@ pub fn add_note(edit out: Text, body: [Char]) {
   // A ※ in the text and this note would read as one escape, so that ※ is given an escape of its
   // own.
   if out.ends_with("※") and escaped_by(body) is not none {
-    out.add("［＃{Escape.reference_mark.body}］")
+    out.add("［＃{Text.from_chars(Escape.reference_mark.body)}］")
   }
 
   out.add("［＃{Text.from_chars(body)}］")
@@ -153,5 +196,5 @@ pub fn add_note(edit out: Text, body: [Char]) {
 
 fn add_escape(edit out: Text, c: Char) {
   escape = Escape.all.first_where(escape => escape.char == c) else panic("{c} has no escape")
-  out.add("※［＃{escape.body}］")
+  out.add("※［＃{Text.from_chars(escape.body)}］")
 }

@@ -1,0 +1,97 @@
+// The notation's grammar, for claims to use. None of this runs, and it shares only the tables of
+// escapes and styles with the code that it checks.
+
+import ./notation { Escape }
+import ./records { Style }
+
+pub spec type Piece = plain(Char) | start_mark | reading([Char]) | note([Char]) | stray(Char)
+
+// A manuscript, cut into its pieces.
+pub spec fn pieces(source: [Char]) -> [Piece] {
+  decreases source.size
+
+  if source.size == 0 { return [] }
+  (piece, size) = first_piece(source)
+  [piece] + pieces(source[size..])
+}
+
+// The piece that `source` begins with, and its size.
+pub spec fn first_piece(source: [Char]) -> (Piece, Int) {
+  require source.size > 0
+  claim 1 <= result.1 <= source.size
+
+  if escape_at(source) is some((c, size)) { return (:plain(c), size) }
+  if reading_at(source) is some(reading) { return (:reading(reading), reading.size + 2) }
+  if note_at(source) is some(body) { return (:note(body), body.size + 3) }
+  if source[0] == '｜' { return (:start_mark, 1) }
+  if source[0] is '《' | '》' or opens_note(source) { return (:stray(source[0]), 1) }
+  (:plain(source[0]), 1)
+}
+
+pub spec fn breaks_line(c: Char) -> Bool { c == '\n' or c == '\r' }
+
+pub spec fn fits_in_reading(c: Char) -> Bool { c != '《' and c != '》' and not breaks_line(c) }
+
+// What's between the 《 that `source` begins with and its 》.
+pub spec fn reading_at(source: [Char]) -> [Char]? {
+  claim if result is some(reading) { reading.size + 2 <= source.size }
+
+  if source.first() != '《' { return none }
+  inside = source[1..]
+  size = try inside.find_where(c => not fits_in_reading(c))
+  if inside[size] == '》' { inside[..size] } else { none }
+}
+
+pub spec fn opens_note(source: [Char]) -> Bool { source.get(0) == '［' and source.get(1) == '＃' }
+
+// What's between the ［＃ that `source` begins with and its ］.
+pub spec fn note_at(source: [Char]) -> [Char]? {
+  claim if result is some(body) { body.size + 3 <= source.size }
+
+  if not opens_note(source) { return none }
+  source[2..][..try body_size(source[2..], false)]
+}
+
+// How many characters there are before the ］ that ends a note. They may include pairs of brackets,
+// one level deep.
+pub spec fn body_size(inside: [Char], is_in_pair: Bool) -> Int? {
+  decreases inside.size
+  claim if result is some(size) { 0 <= size < inside.size }
+
+  c = try inside.first()
+  if breaks_line(c) or (c == '［' and is_in_pair) { return none }
+  if c == '］' and not is_in_pair { return 0 }
+  1 + try body_size(inside[1..], c == '［' or (is_in_pair and c != '］'))
+}
+
+// The character and the size of the escape that `source` begins with.
+pub spec fn escape_at(source: [Char]) -> (Char, Int)? {
+  claim if result is some((_, size)) { 4 <= size <= source.size }
+
+  if source.first() != '※' { return none }
+  body = try note_at(source[1..])
+  (try named_by(body), body.size + 4)
+}
+
+// The character that an escape with this body stands for.
+pub spec fn named_by(body: [Char]) -> Char? {
+  Escape.all.first_where(escape => escape.body == body)?.char
+}
+
+// The quotation and the style of a note that asks for emphasis.
+pub spec fn request_in(body: [Char]) -> ([Char], Style)? {
+  if body.first() != '「' { return none }
+  rest = body[1..]
+  end = try rest.find_last('」')
+  style = try Style.all.first_where(style => style.request.char_list() == rest[end + 1..])
+  (unescaped(rest[..end]), style)
+}
+
+// Some text, with each escape replaced by the character that it stands for.
+pub spec fn unescaped(source: [Char]) -> [Char] {
+  decreases source.size
+
+  if source.size == 0 { return [] }
+  (c, size) = escape_at(source) else (source[0], 1)
+  [c] + unescaped(source[size..])
+}

@@ -4,6 +4,7 @@ pub module
 
 must only panic explicitly
 
+import ./src/meaning
 import ./src/reader
 import ./src/records
 import ./src/refusals
@@ -28,6 +29,10 @@ export fn parse(manuscript: Str) -> Parsed {
   claim never panics
   claim terminates
   claim records.glosses_are_apart(result.record.glosses, result.record.text.size)
+
+  // It reads every manuscript, and reports its slips, just as the rules in meaning.stet say.
+  claim meaning.of_record(result.record) == meaning.of_manuscript(manuscript.char_list())
+  claim result.problems.map(problem => problem.kind) == meaning.problems_in(manuscript.char_list())
 
   reader.read(manuscript.char_list())
 }

@@ -82,9 +82,22 @@ pub spec fn named_by(body: [Char]) -> Char? {
 pub spec fn request_in(body: [Char]) -> ([Char], Style)? {
   if body.first() != '「' { return none }
   rest = body[1..]
-  end = try rest.find_last('」')
+  end = try last_closing_quote(rest)
   style = try Style.all.first_where(style => style.request.char_list() == rest[end + 1..])
   (unescaped(rest[..end]), style)
+}
+
+pub spec fn last_closing_quote(chars: [Char]) -> Int? {
+  decreases chars.size
+  claim (result is none) == not chars.has('」')
+  claim if result is some(at) {
+    0 <= at < chars.size
+      and chars[at] == '」'
+      and every i in at + 1..chars.size { chars[i] != '」' }
+  }
+
+  at = chars.size - 1
+  if try chars.last() == '」' { at } else { last_closing_quote(chars[..at]) }
 }
 
 // Some text, with each escape replaced by the character that it stands for.

@@ -1,6 +1,8 @@
 // Turns a manuscript into a record.
 
 import ./classes { class_at, implied_start, is_last_word }
+import ./grammar { pieces }
+import ./meaning { State }
 import ./notation { Request, Token, first_token, has_note, is_line_break, request_in }
 import ./records { Emphasis, Gloss, LooseNote, Record, Span, glosses_are_apart }
 
@@ -21,10 +23,16 @@ pub data Parsed { record: Record, problems: List<Problem> }
 
 pub fn read(source: [Char]) -> Parsed {
   claim glosses_are_apart(result.record.glosses, result.record.text.size)
+  claim meaning.of_record(result.record) == meaning.of_manuscript(source)
+  claim result.problems.map(problem => problem.kind) == meaning.problems_in(source)
 
   var draft = Draft {}, problems = List<Problem>()
   var at = 0, line = 1, line_start = 0
   while at < source.size {
+    invariant draft.state().after(pieces(source[at..])).record == meaning.of_manuscript(source)
+    invariant problems.map(problem => problem.kind) + draft.state().problems(pieces(source[at..]))
+      == meaning.problems_in(source)
+
     (token, size) = first_token(source[at..])
     rest = source[at + size..]
     if draft.add(token, rest) is some(kind) {
@@ -51,10 +59,16 @@ type Draft { record: Record = Record {}, marked: Int? = none }
     unglossed_from(@record.glosses) <= start <= @record.text.size
   }
 
+spec fn Draft.state(self) -> State {
+  State { record: meaning.of_record(@record), marked: @marked }
+}
+
 fn unglossed_from(glosses: [Gloss]) -> Int { glosses.last()?.span.end else 0 }
 
 // Adds a token, and returns what's wrong with it. Notation that can't be used is kept as text.
 fn Draft.add(edit self, token: Token, rest: [Char]) -> ProblemKind? {
+  claim (@state(), result) == (old self).state().step(token.piece(), pieces(rest))
+
   match token {
     :plain(c) => @record.text.push(c)
     :stray(c) => {
@@ -124,6 +138,8 @@ fn Draft.add_gloss(edit self, reading: [Char]) -> ProblemKind? {
 
 // An implied word never reaches back into the previous gloss.
 fn Draft.implied_gloss_start(self) -> Int? {
+  claim result == meaning.last_word_start(@record.text, unglossed_from(@record.glosses))
+
   from = unglossed_from(@record.glosses)
   from + try implied_start(@record.text[from..])
 }
@@ -147,6 +163,7 @@ fn add_note(edit record: Record, body: [Char]) -> ProblemKind? {
   }
 
   claim record.text == before.text and record.glosses == before.glosses
+  claim (meaning.of_record(record), result) == meaning.of_record(before).with_note(body)
 
   at = record.text.size
   request = request_in(body)
@@ -170,8 +187,13 @@ spec fn is_quoting(quotation: [Char], text: [Char]) -> Bool {
 
 // Whether a start mark before `source` has a word and then a gloss after it, on the same line.
 fn leads_to_gloss(source: [Char]) -> Bool {
+  claim result == meaning.leads_to_gloss(pieces(source), false)
+
   var rest = source, has_word = false
   while not rest.is_empty() {
+    invariant meaning.leads_to_gloss(pieces(rest), has_word)
+      == meaning.leads_to_gloss(pieces(source), false)
+
     (token, size) = first_token(rest)
     match token {
       :reading(reading) => return has_word and not reading.is_empty()

@@ -1,0 +1,157 @@
+// What a manuscript means, for claims to use. None of this runs, and it shares only the grammar's
+// tables and `class_of` with the code that it checks.
+
+import ./classes { is_last_word }
+import ./grammar { Piece, breaks_line, request_in }
+import ./reader { ProblemKind }
+import ./records { Style }
+
+// These are the types of records.stet, without the limits that code's numbers and lists have.
+pub spec data Gloss { start: Int, end: Int, reading: [Char] }
+pub spec data Emphasis { start: Int, end: Int, style: Style }
+pub spec data LooseNote { at: Int, body: [Char] }
+
+pub spec data Record {
+  text: [Char] = [],
+  glosses: [Gloss] = [],
+  emphases: [Emphasis] = [],
+  loose_notes: [LooseNote] = [],
+}
+
+pub spec fn of_record(record: records.Record) -> Record {
+  Record {
+    text: record.text,
+    glosses: record.glosses.map(of_gloss),
+    emphases: record.emphases.map(emphasis => Emphasis {
+      start: emphasis.span.start,
+      end: emphasis.span.end,
+      style: emphasis.style,
+    }),
+    loose_notes: record.loose_notes.map(note => LooseNote { at: note.at, body: note.body }),
+  }
+}
+
+pub spec fn of_gloss(gloss: records.Gloss) -> Gloss {
+  Gloss { start: gloss.span.start, end: gloss.span.end, reading: gloss.reading }
+}
+
+// The record that a manuscript stands for.
+pub spec fn of_manuscript(source: [Char]) -> Record {
+  State {}.after(grammar.pieces(source)).record
+}
+
+// What's wrong with a manuscript, in order.
+pub spec fn problems_in(source: [Char]) -> [ProblemKind] {
+  State {}.problems(grammar.pieces(source))
+}
+
+// What has been read so far. `marked` is where a start mark stood, until its gloss arrives.
+pub spec data State { record: Record = Record {}, marked: Int? = none }
+
+pub spec fn State.after(self, pieces: [Piece]) -> State {
+  decreases pieces.size
+
+  piece = pieces.first() else return self
+  @step(piece, pieces[1..]).0.after(pieces[1..])
+}
+
+pub spec fn State.problems(self, pieces: [Piece]) -> [ProblemKind] {
+  decreases pieces.size
+
+  piece = pieces.first() else return []
+  (next, problem) = @step(piece, pieces[1..])
+  if problem is some(kind) {
+    [kind] + next.problems(pieces[1..])
+  } else {
+    next.problems(pieces[1..])
+  }
+}
+
+// Reads one piece, and says what's wrong with it. Notation that can't be used stays in the text.
+pub spec fn State.step(self, piece: Piece, later: [Piece]) -> (State, ProblemKind?) {
+  match piece {
+    :plain(c) => (@with_text([c]), none)
+    :stray(c) => (@with_text([c]), :stray_bracket)
+    :start_mark => if leads_to_gloss(later, false) {
+      (State { ..self, marked: @record.text.size }, none)
+    } else {
+      (@with_text(['｜']), :unused_start_mark)
+    }
+    :reading(reading) => @with_reading(reading)
+    :note(body) => {
+      (record, problem) = @record.with_note(body)
+      (State { ..self, record }, problem)
+    }
+  }
+}
+
+pub spec fn State.with_text(self, text: [Char]) -> State {
+  State { ..self, record: Record { ..@record, text: @record.text + text } }
+}
+
+// Whether some text and then a gloss come before the next start mark or line break.
+pub spec fn leads_to_gloss(pieces: [Piece], has_word: Bool) -> Bool {
+  decreases pieces.size
+
+  piece = pieces.first() else return false
+  match piece {
+    :reading(reading) => has_word and reading.size > 0
+    :start_mark => false
+    :plain(c) => not breaks_line(c) and leads_to_gloss(pieces[1..], true)
+    :stray(_) => leads_to_gloss(pieces[1..], true)
+    :note(_) => leads_to_gloss(pieces[1..], has_word)
+  }
+}
+
+// A gloss begins at its start mark, or else covers the last word since the previous gloss.
+pub spec fn State.with_reading(self, reading: [Char]) -> (State, ProblemKind?) {
+  kept = @with_text(['《'] + reading + ['》'])
+  if reading.size == 0 { return (kept, :empty_gloss) }
+
+  end = @record.text.size
+  start = @marked else last_word_start(@record.text, @record.unglossed_from()) else end
+  if start == end { return (State { ..kept, marked: none }, :gloss_without_word) }
+
+  glosses = @record.glosses + [Gloss { start, end, reading }]
+  has_note = any at in 0..reading.size - 1 { reading[at] == '［' and reading[at + 1] == '＃' }
+  (State { record: Record { ..@record, glosses } }, if has_note { :note_in_gloss } else { none })
+}
+
+pub spec fn Record.unglossed_from(self) -> Int { @glosses.last()?.end else 0 }
+
+// Where the word at the end of `text[from..]` begins, if that ends in a word.
+pub spec fn last_word_start(text: [Char], from: Int) -> Int? {
+  claim if result is some(start) {
+    0 <= from <= text.size and is_last_word(text[from..], start - from)
+  }
+
+  claim if result is none and 0 <= from <= text.size {
+    every start in 0..text.size - from { not is_last_word(text[from..], start) }
+  }
+
+  if not 0 <= from <= text.size { return none }
+  for start in 0..text.size - from {
+    if is_last_word(text[from..], start) { return from + start }
+  }
+
+  none
+}
+
+// A request that quotes the text before it emphasizes exactly those characters. Any other note is
+// kept as it was written, and is attached to nothing.
+pub spec fn Record.with_note(self, body: [Char]) -> (Record, ProblemKind?) {
+  end = @text.size
+  kept = Record { ..self, loose_notes: @loose_notes + [LooseNote { at: end, body }] }
+  (quotation, style) = request_in(body)
+    else return (
+      kept,
+      if body.first() == '「' and @text.last() != '※' { :unknown_request } else { none },
+    )
+
+  start = end - quotation.size
+  if 0 <= start < end and @text[start..] == quotation {
+    (Record { ..self, emphases: @emphases + [Emphasis { start, end, style }] }, none)
+  } else {
+    (kept, :unmatched_quotation)
+  }
+}

@@ -34,16 +34,23 @@ export fn parse(manuscript: Str) -> Parsed {
   claim meaning.of_record(result.record) == meaning.of_manuscript(manuscript.char_list())
   claim result.problems.map(problem => problem.kind) == meaning.problems_in(manuscript.char_list())
 
-  reader.read(manuscript.char_list())
+  // Every annotation is inside the text and on one line, so `write` accepts the record.
+  claim refusals.is_writable(result.record)
+
+  parsed = reader.read(manuscript.char_list())
+  proof refusals.ready_is_writable(parsed.record)
+  parsed
 }
 
 // Writes a record as a manuscript, with a start mark wherever a gloss needs one. Its annotations
 // may be in any order. It fails if the notation can't express one of them.
 export fn write(record: Record) -> Text fails Refusal {
+  claim succeeds == refusals.is_writable(record)
   claim if succeeds { parse(result).record.text == record.text }
   claim if succeeds { is_permutation(parse(result).record.glosses, record.glosses) }
 
   ordered = Record { ..record, glosses: record.glosses.sorted_by(gloss => gloss.span.start) }
+  proof refusals.sorting_makes_ready(record, ordered)
   manuscript = writer.write(ordered)
 
   // The caller may save this over the only copy, so a bug here mustn't get as far as the file.

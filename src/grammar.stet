@@ -1,6 +1,8 @@
 // The notation's grammar, for claims to use. None of this runs, and it shares only the tables of
 // escapes and styles with the code that it checks.
 
+part proofs/grammar
+
 import ./notation { Escape }
 import ./records { Style }
 
@@ -13,6 +15,16 @@ pub spec fn pieces(source: [Char]) -> [Piece] {
   if source.size == 0 { return [] }
   (piece, size) = first_piece(source)
   [piece] + pieces(source[size..])
+}
+
+// Whether a piece could be cut from a manuscript.
+pub spec fn Piece.is_valid(self) -> Bool {
+  match self {
+    :reading(reading) => every c in reading { fits_in_reading(c) }
+    :note(body) => is_note_body(body)
+    :stray(c) => not breaks_line(c)
+    :plain(_) | :start_mark => true
+  }
 }
 
 // The piece that `source` begins with, and its size.
@@ -31,6 +43,14 @@ pub spec fn first_piece(source: [Char]) -> (Piece, Int) {
 pub spec fn breaks_line(c: Char) -> Bool { c == '\n' or c == '\r' }
 
 pub spec fn fits_in_reading(c: Char) -> Bool { c != '《' and c != '》' and not breaks_line(c) }
+
+pub spec fn holds_note(reading: [Char]) -> Bool {
+  any at in 1..reading.size { reading[at - 1] == '［' and reading[at] == '＃' }
+}
+
+pub spec fn is_one_line(text: [Char]) -> Bool {
+  every c in text { not breaks_line(c) }
+}
 
 // What's between the 《 that `source` begins with and its 》.
 pub spec fn reading_at(source: [Char]) -> [Char]? {
@@ -52,11 +72,14 @@ pub spec fn note_at(source: [Char]) -> [Char]? {
   source[2..][..try body_size(source[2..], false)]
 }
 
+// Whether a note with this body would end at its own ］.
+pub spec fn is_note_body(body: [Char]) -> Bool { body_size(body + ['］'], false) == body.size }
+
 // How many characters there are before the ］ that ends a note. They may include pairs of brackets,
 // one level deep.
 pub spec fn body_size(inside: [Char], is_in_pair: Bool) -> Int? {
   decreases inside.size
-  claim if result is some(size) { 0 <= size < inside.size }
+  claim if result is some(size) { 0 <= size < inside.size and inside[size] == '］' }
 
   c = try inside.first()
   if breaks_line(c) or (c == '［' and is_in_pair) { return none }
@@ -87,7 +110,7 @@ pub spec fn request_in(body: [Char]) -> ([Char], Style)? {
   (unescaped(rest[..end]), style)
 }
 
-pub spec fn last_closing_quote(chars: [Char]) -> Int? {
+spec fn last_closing_quote(chars: [Char]) -> Int? {
   decreases chars.size
   claim (result is none) == not chars.has('」')
   claim if result is some(at) {

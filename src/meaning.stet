@@ -2,7 +2,7 @@
 // tables and `class_of` with the code that it checks.
 
 import ./classes { is_last_word }
-import ./grammar { Piece, breaks_line, request_in }
+import ./grammar { Piece, breaks_line, holds_note, request_in }
 import ./reader { ProblemKind }
 import ./records { Style }
 
@@ -113,8 +113,8 @@ pub spec fn State.with_reading(self, reading: [Char]) -> (State, ProblemKind?) {
   if start == end { return (State { ..kept, marked: none }, :gloss_without_word) }
 
   glosses = @record.glosses + [Gloss { start, end, reading }]
-  has_note = any at in 0..reading.size - 1 { reading[at] == '［' and reading[at + 1] == '＃' }
-  (State { record: Record { ..@record, glosses } }, if has_note { :note_in_gloss } else { none })
+  problem: ProblemKind? = if holds_note(reading) { :note_in_gloss } else { none }
+  (State { record: Record { ..@record, glosses } }, problem)
 }
 
 pub spec fn Record.unglossed_from(self) -> Int { @glosses.last()?.end else 0 }

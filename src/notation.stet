@@ -99,6 +99,8 @@ pub fn first_token(source: [Char]) -> (Token, Int) {
 }
 
 pub fn has_note(source: [Char]) -> Bool {
+  claim result == grammar.holds_note(source)
+
   for at in 1..source.size {
     if source[at - 1] == '［' and source[at] == '＃' { return true }
   }
@@ -143,9 +145,6 @@ pub fn request_in(body: [Char]) -> Request? {
 
   rest = try body.strip_prefix(['「'])
   end = try rest.find_last('」')
-
-  // This saves a long search.
-  prove rest == body[1..] and grammar.last_closing_quote(body[1..]) == end
   words = Text.from_chars(rest[end + 1..])
   prove every style in Style.all {
     (style.request == words) == (style.request.char_list() == rest[end + 1..])

@@ -1,10 +1,11 @@
 // Turns a manuscript into a record.
 
 import ./classes { class_at, implied_start, is_last_word }
-import ./grammar { pieces }
+import ./grammar { is_one_line, pieces }
 import ./meaning { State }
 import ./notation { Request, Token, first_token, has_note, is_line_break, request_in }
 import ./records { Emphasis, Gloss, LooseNote, Record, Span, glosses_are_apart }
+import ./refusals { each_is_writable }
 
 pub table ProblemKind | message: Str {
   stray_bracket       | "this bracket has no partner on its line"
@@ -23,18 +24,22 @@ pub data Parsed { record: Record, problems: List<Problem> }
 
 pub fn read(source: [Char]) -> Parsed {
   claim glosses_are_apart(result.record.glosses, result.record.text.size)
+  claim each_is_writable(result.record)
   claim meaning.of_record(result.record) == meaning.of_manuscript(source)
   claim result.problems.map(problem => problem.kind) == meaning.problems_in(source)
 
   var draft = Draft {}, problems = List<Problem>()
   var at = 0, line = 1, line_start = 0
   while at < source.size {
+    invariant draft.is_sound_before(pieces(source[at..]))
     invariant draft.state().after(pieces(source[at..])).record == meaning.of_manuscript(source)
     invariant problems.map(problem => problem.kind) + draft.state().problems(pieces(source[at..]))
       == meaning.problems_in(source)
 
     (token, size) = first_token(source[at..])
     rest = source[at + size..]
+    proof grammar.first_piece_is_valid(source[at..])
+    prove pieces(source[at..]) == [token.piece()] + pieces(rest)
     if draft.add(token, rest) is some(kind) {
       problems.push(Problem { kind, line, column: at - line_start + 1 })
     }
@@ -63,11 +68,26 @@ spec fn Draft.state(self) -> State {
   State { record: meaning.of_record(@record), marked: @marked }
 }
 
+// Whether the annotations so far can be written, and a start mark will reach its gloss on this
+// line.
+spec fn Draft.is_sound_before(self, later: [grammar.Piece]) -> Bool {
+  each_is_writable(@record)
+    and if @marked is some(start) {
+      is_one_line(@record.text[start..])
+        and meaning.leads_to_gloss(later, start < @record.text.size)
+    } else {
+      true
+    }
+}
+
 fn unglossed_from(glosses: [Gloss]) -> Int { glosses.last()?.span.end else 0 }
 
 // Adds a token, and returns what's wrong with it. Notation that can't be used is kept as text.
 fn Draft.add(edit self, token: Token, rest: [Char]) -> ProblemKind? {
   claim (@state(), result) == (old self).state().step(token.piece(), pieces(rest))
+  claim if token.piece().is_valid() and (old self).is_sound_before([token.piece()] + pieces(rest)) {
+    @is_sound_before(pieces(rest))
+  }
 
   match token {
     :plain(c) => @record.text.push(c)
@@ -93,7 +113,10 @@ fn Draft.add(edit self, token: Token, rest: [Char]) -> ProblemKind? {
 
       if has_note(reading) { return :note_in_gloss }
     }
-    :note(body) => return add_note(edit @record, body)
+    :note(body) => {
+      proof if grammar.is_note_body(body) { grammar.quotation_is_one_line(body) }
+      return add_note(edit @record, body)
+    }
   }
 
   none

@@ -1,7 +1,8 @@
 // Decides whether the notation can express a record that a caller has edited.
 
+import ./grammar { fits_in_reading, is_note_body, is_one_line }
 import ./notation { ends_reading, is_line_break, note_end }
-import ./records { Record, Span, glosses_are_apart }
+import ./records { Gloss, Record, Span, glosses_are_apart }
 
 pub table Reason      | message: Str {
   outside_text        | "an annotation covers no characters, or isn't inside the text"
@@ -18,17 +19,45 @@ Refusal is Shown {
   fn text(self) -> Text { "{@reason.message}, at {@span.start}..{@span.end}" }
 }
 
-// Whether the record's positions are all in its text, and its glosses are in order and apart.
-pub spec fn is_in_bounds(record: Record) -> Bool {
-  size = record.text.size
-  glosses_are_apart(record.glosses, size)
-    and (every emphasis in record.emphases { 0 <= emphasis.span.start < emphasis.span.end <= size })
-    and every note in record.loose_notes { 0 <= note.at <= size }
+// Whether the notation can express a record, whatever the order of its annotations.
+pub spec fn is_writable(record: Record) -> Bool {
+  each_is_writable(record) and every j in 0..record.glosses.size {
+    every i in 0..j { not overlap(record.glosses[i], record.glosses[j]) }
+  }
+}
+
+// Whether the notation can express each annotation, taken by itself.
+pub spec fn each_is_writable(record: Record) -> Bool {
+  (every gloss in record.glosses { is_writable_gloss(gloss, record.text) })
+    and (every emphasis in record.emphases { is_in_one_line(emphasis.span, record.text) })
+    and every note in record.loose_notes {
+      0 <= note.at <= record.text.size and is_note_body(note.body)
+    }
+}
+
+pub spec fn is_writable_gloss(gloss: Gloss, text: [Char]) -> Bool {
+  is_in_one_line(gloss.span, text)
+    and gloss.reading.size > 0
+    and every c in gloss.reading { fits_in_reading(c) }
+}
+
+// Whether a span covers some of the text, and no line break.
+pub spec fn is_in_one_line(span: Span, text: [Char]) -> Bool {
+  0 <= span.start < span.end <= text.size and is_one_line(text[span.start..span.end])
+}
+
+pub spec fn overlap(a: Gloss, b: Gloss) -> Bool {
+  a.span.start < b.span.end and b.span.start < a.span.end
+}
+
+// Whether a record is writable, and has its glosses in order.
+pub spec fn is_ready(record: Record) -> Bool {
+  each_is_writable(record) and glosses_are_apart(record.glosses, record.text.size)
 }
 
 // Fails if the record can't be written. Its glosses have to be in order.
 pub fn check(record: Record) fails Refusal {
-  claim if succeeds { is_in_bounds(record) }
+  claim succeeds == is_ready(record)
 
   for i, gloss in record.glosses {
     span = gloss.span
@@ -54,4 +83,31 @@ pub fn check(record: Record) fails Refusal {
 fn check_span(span: Span, text: [Char]) fails Refusal {
   if not span.is_in(text) { fail Refusal { reason: :outside_text, span } }
   if text[span.start..span.end].any(is_line_break) { fail Refusal { reason: :crosses_line, span } }
+}
+
+// Once they're sorted by their starts, glosses that don't overlap are each before the next.
+pub proof fn sorting_makes_ready(record: Record, ordered: Record) {
+  require ordered == Record { ..record, glosses: ordered.glosses }
+  require is_permutation(ordered.glosses, record.glosses)
+  require every i in 1..ordered.glosses.size {
+    ordered.glosses[i - 1].span.start <= ordered.glosses[i].span.start
+  }
+
+  claim is_writable(record) == is_ready(ordered)
+
+  permutation_has_same_items(ordered.glosses, record.glosses)
+  permutation_all_pairs(ordered.glosses, record.glosses, (a, b) => not overlap(a, b))
+  prove each_is_writable(record) == each_is_writable(ordered)
+  prove is_writable(record) == is_writable(ordered)
+  if is_ready(ordered) { ready_is_writable(ordered) }
+}
+
+pub proof fn ready_is_writable(record: Record) {
+  require is_ready(record)
+  claim is_writable(record)
+
+  glosses = record.glosses
+  prove every j in 0..glosses.size {
+    every i in 0..j { glosses[i].span.end <= glosses[j].span.start }
+  }
 }

@@ -3,7 +3,7 @@
 import ./classes { implied_start, is_last_word }
 import ./notation
 import ./records { Gloss, Record, Style, glosses_are_apart }
-import ./refusals { Refusal, is_in_bounds }
+import ./refusals { Refusal, is_ready }
 
 // Notation that goes before `text[at]`.
 data Insertion { at: Int, item: Item }
@@ -12,6 +12,8 @@ type Item = loose_note([Char]) | reading([Char]) | emphasis([Char], Style) | sta
 
 // The record's glosses have to be in order.
 pub fn write(record: Record) -> Text fails Refusal {
+  claim succeeds == is_ready(record)
+
   refusals.check(record)
 
   var out = Text(), done = 0
@@ -33,7 +35,7 @@ pub fn write(record: Record) -> Text fails Refusal {
 // Lists the notation in the order that it's written. The sort is stable, so where several things
 // fall in one place, they keep the order in which they're added here.
 fn insertions(record: Record) -> List<Insertion> {
-  proved require is_in_bounds(record)
+  proved require is_ready(record)
   claim every insertion in result { 0 <= insertion.at <= record.text.size }
   claim every i in 1..result.size { result[i - 1].at <= result[i].at }
 

@@ -1,0 +1,53 @@
+// Lemmas about the grammar.
+
+part of grammar
+
+pub proof fn first_piece_is_valid(source: [Char]) {
+  require source.size > 0
+  claim first_piece(source).0.is_valid()
+
+  if note_at(source) is some(body) { body_ignores_the_rest(source[2..], body + ['］'], false) }
+}
+
+// Where a note ends doesn't depend on what follows it.
+proof fn body_ignores_the_rest(a: [Char], b: [Char], is_in_pair: Bool) {
+  require body_size(a, is_in_pair) is some(size)
+    and size < b.size
+    and a[..size + 1] == b[..size + 1]
+  decreases a.size
+  claim body_size(b, is_in_pair) == body_size(a, is_in_pair)
+
+  if body_size(a, is_in_pair) != 0 {
+    body_ignores_the_rest(a[1..], b[1..], a[0] == '［' or (is_in_pair and a[0] != '］'))
+  }
+}
+
+proof fn body_is_one_line(inside: [Char], is_in_pair: Bool) {
+  decreases inside.size
+  claim if body_size(inside, is_in_pair) is some(size) { is_one_line(inside[..size]) }
+
+  if inside.first() is some(c) {
+    body_is_one_line(inside[1..], c == '［' or (is_in_pair and c != '］'))
+  }
+}
+
+proof fn unescaped_is_one_line(source: [Char]) {
+  require is_one_line(source)
+  decreases source.size
+  claim is_one_line(unescaped(source))
+
+  if source.size > 0 {
+    unescaped_is_one_line(source[(escape_at(source) else (source[0], 1)).1..])
+  }
+}
+
+pub proof fn quotation_is_one_line(body: [Char]) {
+  require is_note_body(body)
+  claim if request_in(body) is some((quotation, _)) { is_one_line(quotation) }
+
+  body_is_one_line(body + ['］'], false)
+  prove is_one_line(body)
+  if body.size > 0 and last_closing_quote(body[1..]) is some(end) {
+    unescaped_is_one_line(body[1..][..end])
+  }
+}

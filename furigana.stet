@@ -51,7 +51,7 @@ export fn write(record: Record) -> Text fails Refusal {
 
   ordered = Record { ..record, glosses: record.glosses.sorted_by(gloss => gloss.span.start) }
   proof refusals.sorting_makes_ready(record, ordered)
-  manuscript = writer.write(ordered)
+  manuscript = Text.from_chars(writer.write(ordered))
 
   // The caller may save this over the only copy, so a bug here mustn't get as far as the file.
   reread = parse(manuscript).record

@@ -106,8 +106,14 @@ pub spec fn request_in(body: [Char]) -> ([Char], Style)? {
   if body.first() != '「' { return none }
   rest = body[1..]
   end = try last_closing_quote(rest)
-  style = try Style.all.first_where(style => style.request.char_list() == rest[end + 1..])
+  style = try style_asked_by(rest[end + 1..])
   (unescaped(rest[..end]), style)
+}
+
+pub spec fn style_asked_by(words: [Char]) -> Style? {
+  opaque
+
+  Style.all.first_where(style => style.request.char_list() == words)
 }
 
 spec fn last_closing_quote(chars: [Char]) -> Int? {

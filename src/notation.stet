@@ -2,6 +2,7 @@
 
 import ./grammar { Piece }
 import ./records { Style }
+import ./spelling
 
 pub type Token =
   | plain(Char)
@@ -145,15 +146,21 @@ pub fn request_in(body: [Char]) -> Request? {
 
   rest = try body.strip_prefix(['「'])
   end = try rest.find_last('」')
-  words = Text.from_chars(rest[end + 1..])
+  style = try style_asked_by(rest[end + 1..])
+  Request { quotation: unescaped(rest[..end]), style }
+}
+
+fn style_asked_by(chars: [Char]) -> Style? {
+  claim result == grammar.style_asked_by(chars)
+
+  words = Text.from_chars(chars)
   prove every style in Style.all {
-    (style.request == words) == (style.request.char_list() == rest[end + 1..])
+    (style.request == words) == (style.request.char_list() == chars)
   } by {
-    same_text(style.request, words, rest[end + 1..])
+    same_text(style.request, words, chars)
   }
 
-  style = try Style.all.first_where(style => style.request == words)
-  Request { quotation: unescaped(rest[..end]), style }
+  Style.all.first_where(style => style.request == words)
 }
 
 // Comparing two texts comes to the same as comparing their characters.
@@ -165,38 +172,72 @@ proof fn same_text(a: Str, b: Str, chars: [Char]) {
 }
 
 // Writes text, with an escape for each character that would be taken for notation.
-pub fn add_text(edit out: Text, text: [Char]) {
+pub fn add_text(edit out: List<Char>, text: [Char]) {
+  claim out == old out + spelling.of_text(text)
+
   for at, c in text {
+    invariant out + spelling.of_text(text[at..]) == old out + spelling.of_text(text)
+
     if c is '《' | '》' | '｜' or (c == '［' and text.get(at + 1) == '＃') {
       add_escape(edit out, c)
     } else {
-      out.push_char(c)
+      out.push(c)
     }
   }
 }
 
-pub fn add_reading(edit out: Text, reading: [Char]) { out.add("《{Text.from_chars(reading)}》") }
-
-pub fn add_request(edit out: Text, quotation: [Char], style: Style) {
-  out.add("［＃「")
-  for c in quotation {
-    if c is '《' | '》' | '｜' | '［' | '］' { add_escape(edit out, c) } else { out.push_char(c) }
-  }
-
-  out.add("」{style.request}］")
+pub fn add_reading(edit out: List<Char>, reading: [Char]) {
+  out.push('《')
+  out.extend(reading)
+  out.push('》')
 }
 
-pub fn add_note(edit out: Text, body: [Char]) {
+pub fn add_request(edit out: List<Char>, quotation: [Char], style: Style) {
+  claim out == old out + spelling.of_note(spelling.of_request(quotation, style))
+
+  out.extend(['［', '＃', '「'])
+  add_quotation(edit out, quotation)
+  out.push('」')
+  out.extend(style.request.char_list())
+  out.push('］')
+}
+
+fn add_quotation(edit out: List<Char>, quotation: [Char]) {
+  claim out == old out + spelling.of_quotation(quotation)
+
+  for at, c in quotation {
+    invariant out + spelling.of_quotation(quotation[at..])
+      == old out + spelling.of_quotation(quotation)
+
+    if c is '《' | '》' | '｜' | '［' | '］' { add_escape(edit out, c) } else { out.push(c) }
+  }
+}
+
+pub fn add_note(edit out: List<Char>, body: [Char]) {
+  claim out == old out + spelling.guard(old out, :note(body)) + spelling.of_note(body)
+
   // A ※ in the text and this note would read as one escape, so that ※ is given an escape of its
   // own.
-  if out.ends_with("※") and escaped_by(body) is not none {
-    out.add("［＃{Text.from_chars(Escape.reference_mark.body)}］")
+  if out.last() == '※' and escaped_by(body) is not none {
+    add_in_brackets(edit out, Escape.reference_mark.body)
   }
 
-  out.add("［＃{Text.from_chars(body)}］")
+  add_in_brackets(edit out, body)
 }
 
-fn add_escape(edit out: Text, c: Char) {
+fn add_escape(edit out: List<Char>, c: Char) {
+  proved require spelling.has_escape(c)
+  claim out == old out + spelling.of_escape(c)
+
   escape = Escape.all.first_where(escape => escape.char == c) else panic("{c} has no escape")
-  out.add("※［＃{Text.from_chars(escape.body)}］")
+  out.push('※')
+  add_in_brackets(edit out, escape.body)
+}
+
+fn add_in_brackets(edit out: List<Char>, body: [Char]) {
+  claim out == old out + spelling.of_note(body)
+
+  out.extend(['［', '＃'])
+  out.extend(body)
+  out.push('］')
 }

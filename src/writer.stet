@@ -1,43 +1,81 @@
 // Turns a record back into a manuscript.
 
 import ./classes { implied_start, is_last_word }
+import ./grammar { Piece, pieces }
 import ./notation
 import ./records { Gloss, Record, Style, glosses_are_apart }
 import ./refusals { Refusal, is_ready }
+import ./spelling { Placed, is_notation, spelled, woven }
 
 // Notation that goes before `text[at]`.
 data Insertion { at: Int, item: Item }
 
 type Item = loose_note([Char]) | reading([Char]) | emphasis([Char], Style) | start_mark
 
+spec fn Insertion.placed(self) -> Placed {
+  piece: Piece = match @item {
+    :loose_note(body) => :note(body)
+    :reading(reading) => :reading(reading)
+    :emphasis(quotation, style) => :note(spelling.of_request(quotation, style))
+    :start_mark => :start_mark
+  }
+
+  Placed { at: @at, piece }
+}
+
+spec fn all_placed(list: [Insertion]) -> [Placed] { list.map(insertion => insertion.placed()) }
+
 // The record's glosses have to be in order.
-pub fn write(record: Record) -> Text fails Refusal {
+pub fn write(record: Record) -> List<Char> fails Refusal {
   claim succeeds == is_ready(record)
 
   refusals.check(record)
+  with_insertions(record.text, insertions(record))
+}
 
-  var out = Text(), done = 0
-  for Insertion { at, item } in insertions(record) {
-    notation.add_text(edit out, record.text[done..at])
-    done = at
-    match item {
-      :loose_note(body) => notation.add_note(edit out, body)
-      :reading(reading) => notation.add_reading(edit out, reading)
-      :emphasis(quotation, style) => notation.add_request(edit out, quotation, style)
-      :start_mark => out.push_char('｜')
-    }
+fn with_insertions(text: [Char], list: [Insertion]) -> List<Char> {
+  spec placed = all_placed(list)
+  proved require spelling.fits(placed, 0, text.size)
+  claim pieces(result) == woven(text, placed, 0)
+
+  var out = List<Char>(), done = 0
+  for i, insertion in list {
+    invariant spelling.fits(placed[i..], done, text.size) and out.last() != '※'
+    invariant out + spelled(text, placed[i..], done) == spelled(text, placed, 0)
+
+    prove placed[i..][0] == insertion.placed() and placed[i..][1..] == placed[i + 1..]
+    add_up_to(edit out, text[done..insertion.at], insertion)
+    done = insertion.at
   }
 
-  notation.add_text(edit out, record.text[done..])
+  notation.add_text(edit out, text[done..])
+  proof spelling.reads_as_woven(text, placed, 0)
   out
+}
+
+// Writes the text that's before an insertion, and then the insertion.
+fn add_up_to(edit out: List<Char>, before: [Char], insertion: Insertion) {
+  spec piece = insertion.placed().piece
+  proved require out.last() != '※'
+  claim out
+    == old out + spelling.of_text(before) + spelling.guard(before, piece) + spelling.of_piece(piece)
+  claim out.last() != '※'
+
+  notation.add_text(edit out, before)
+  prove (out.last() == '※') == (before.last() == '※')
+  match insertion.item {
+    :loose_note(body) => notation.add_note(edit out, body)
+    :reading(reading) => notation.add_reading(edit out, reading)
+    :emphasis(quotation, style) => notation.add_request(edit out, quotation, style)
+    :start_mark => out.push('｜')
+  }
 }
 
 // Lists the notation in the order that it's written. The sort is stable, so where several things
 // fall in one place, they keep the order in which they're added here.
 fn insertions(record: Record) -> List<Insertion> {
   proved require is_ready(record)
-  claim every insertion in result { 0 <= insertion.at <= record.text.size }
-  claim every i in 1..result.size { result[i - 1].at <= result[i].at }
+  claim spelling.fits(all_placed(result), 0, record.text.size)
 
   text = record.text[..]
   var list = List<Insertion>()
@@ -55,6 +93,7 @@ fn insertions(record: Record) -> List<Insertion> {
 
   for emphasis in record.emphases {
     quotation = text[emphasis.span.start..emphasis.span.end]
+    proof spelling.request_is_note(quotation, emphasis.style)
     list.push(Insertion { at: emphasis.span.end, item: :emphasis(quotation, emphasis.style) })
   }
 
@@ -65,6 +104,10 @@ fn insertions(record: Record) -> List<Insertion> {
   }
 
   for at in start_marks(text, record.glosses) { list.push(Insertion { at, item: :start_mark }) }
+
+  prove every insertion in list {
+    0 <= insertion.at <= text.size and is_notation(insertion.placed().piece)
+  }
 
   list.sort_by_int(insertion => insertion.at)
   list

@@ -10,7 +10,7 @@ pub proof fn first_piece_is_valid(source: [Char]) {
 }
 
 // Where a note ends doesn't depend on what follows it.
-proof fn body_ignores_the_rest(a: [Char], b: [Char], is_in_pair: Bool) {
+pub proof fn body_ignores_the_rest(a: [Char], b: [Char], is_in_pair: Bool) {
   require body_size(a, is_in_pair) is some(size)
     and size < b.size
     and a[..size + 1] == b[..size + 1]

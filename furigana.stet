@@ -4,6 +4,7 @@ pub module
 
 must only panic explicitly
 
+import ./src/grammar
 import ./src/meaning
 import ./src/reader
 import ./src/records
@@ -45,20 +46,24 @@ export fn parse(manuscript: Str) -> Parsed {
 // Writes a record as a manuscript, with a start mark wherever a gloss needs one. Its annotations
 // may be in any order. It fails if the notation can't express one of them.
 export fn write(record: Record) -> Text fails Refusal {
+  claim never panics
+  claim terminates
   claim succeeds == refusals.is_writable(record)
   claim if succeeds { parse(result).record.text == record.text }
   claim if succeeds { is_permutation(parse(result).record.glosses, record.glosses) }
 
-  ordered = Record { ..record, glosses: record.glosses.sorted_by(gloss => gloss.span.start) }
-  proof refusals.sorting_makes_ready(record, ordered)
-  manuscript = Text.from_chars(writer.write(ordered))
-
-  // The caller may save this over the only copy, so a bug here mustn't get as far as the file.
-  reread = parse(manuscript).record
-  if reread.text != ordered.text or reread.glosses != ordered.glosses {
-    panic("the manuscript didn't read back as the record that it was written from")
+  // There's a start mark before each gloss that the implied word would get wrong, and no other.
+  claim if succeeds {
+    meaning.marks_among(grammar.pieces(result.char_list()), 0)
+      == meaning.needed_marks(record.text, parse(result).record.glosses)
   }
 
+  ordered = Record { ..record, glosses: record.glosses.sorted_by(gloss => gloss.span.start) }
+  proof refusals.sorting_makes_ready(record, ordered)
+  chars = writer.write(ordered)
+  manuscript = Text.from_chars(chars)
+  prove manuscript.char_list() == chars
+  prove parse(manuscript).record.glosses == ordered.glosses
   manuscript
 }
 

@@ -4,7 +4,7 @@
 import ./classes { is_last_word }
 import ./grammar { Piece, breaks_line, holds_note, request_in }
 import ./reader { ProblemKind }
-import ./records { Style }
+import ./records { Style, glosses_are_apart }
 
 // These are the types of records.stet, without the limits that code's numbers and lists have.
 pub spec data Gloss { start: Int, end: Int, reading: [Char] }
@@ -153,5 +153,34 @@ pub spec fn Record.with_note(self, body: [Char]) -> (Record, ProblemKind?) {
     (Record { ..self, emphases: @emphases + [Emphasis { start, end, style }] }, none)
   } else {
     (kept, :unmatched_quotation)
+  }
+}
+
+// Whether gloss `i` covers exactly the last word of the text since the previous gloss.
+pub spec fn is_implied(text: [Char], glosses: [records.Gloss], i: Int) -> Bool {
+  require 0 <= i < glosses.size and glosses_are_apart(glosses, text.size)
+
+  from = if i == 0 { 0 } else { glosses[i - 1].span.end }
+  is_last_word(text[from..glosses[i].span.end], glosses[i].span.start - from)
+}
+
+// The starts of just those glosses that the implied word would get wrong.
+pub spec fn needed_marks(text: [Char], glosses: [records.Gloss]) -> [Int] {
+  require glosses_are_apart(glosses, text.size)
+
+  range_list(0, glosses.size)
+    .filter(i => not is_implied(text, glosses, i))
+    .map(i => glosses[i].span.start)
+}
+
+// Where a manuscript's start marks stand, used or not, counting its plain characters from `at`.
+pub spec fn marks_among(pieces: [Piece], at: Int) -> [Int] {
+  decreases pieces.size
+
+  piece = pieces.first() else return []
+  match piece {
+    :start_mark => [at] + marks_among(pieces[1..], at)
+    :plain(_) | :stray(_) => marks_among(pieces[1..], at + 1)
+    :reading(_) | :note(_) => marks_among(pieces[1..], at)
   }
 }

@@ -1,10 +1,12 @@
 // Turns a record back into a manuscript.
 
-import ./classes { implied_start, is_last_word }
+import ./classes { implied_start }
 import ./grammar { Piece, pieces }
+import ./meaning { needed_marks }
 import ./notation
 import ./records { Gloss, Record, Style, glosses_are_apart }
 import ./refusals { Refusal, is_ready }
+import ./round_trip { glossing, mark_at, reading_of, without_notes }
 import ./spelling { Placed, is_notation, spelled, woven }
 
 // Notation that goes before `text[at]`.
@@ -28,9 +30,20 @@ spec fn all_placed(list: [Insertion]) -> [Placed] { list.map(insertion => insert
 // The record's glosses have to be in order.
 pub fn write(record: Record) -> List<Char> fails Refusal {
   claim succeeds == is_ready(record)
+  claim if succeeds {
+    meaning.of_manuscript(result).text == record.text
+      and meaning.of_manuscript(result).glosses == record.glosses.map(meaning.of_gloss)
+      and meaning.marks_among(pieces(result), 0) == needed_marks(record.text, record.glosses)
+  }
 
   refusals.check(record)
-  with_insertions(record.text, insertions(record))
+  list = insertions(record)
+  proof {
+    round_trip.reads_back(meaning.State {}, record.text, all_placed(list), 0, record.glosses, 0)
+    round_trip.has_just_needed_marks(record.text, all_placed(list), record.glosses)
+  }
+
+  with_insertions(record.text, list)
 }
 
 fn with_insertions(text: [Char], list: [Insertion]) -> List<Char> {
@@ -76,40 +89,72 @@ fn add_up_to(edit out: List<Char>, before: [Char], insertion: Insertion) {
 fn insertions(record: Record) -> List<Insertion> {
   proved require is_ready(record)
   claim spelling.fits(all_placed(result), 0, record.text.size)
+  claim without_notes(all_placed(result)) == glossing(record.text, record.glosses, 0)
 
   text = record.text[..]
   var list = List<Insertion>()
 
   // A note that describes a glyph has to stay next to its ※.
   for note in record.loose_notes {
+    invariant without_notes(all_placed(list)).size == 0
+
     if follows_glyph(text, note.at) {
       list.push(Insertion { at: note.at, item: :loose_note(note.body) })
     }
   }
 
-  for gloss in record.glosses {
+  for i, gloss in record.glosses {
+    invariant without_notes(all_placed(list)) == record.glosses[..i].map(reading_of)
+
     list.push(Insertion { at: gloss.span.end, item: :reading(gloss.reading) })
   }
 
+  spec readings = record.glosses.map(reading_of)
   for emphasis in record.emphases {
+    invariant without_notes(all_placed(list)) == readings
+
     quotation = text[emphasis.span.start..emphasis.span.end]
     proof spelling.request_is_note(quotation, emphasis.style)
     list.push(Insertion { at: emphasis.span.end, item: :emphasis(quotation, emphasis.style) })
   }
 
   for note in record.loose_notes {
+    invariant without_notes(all_placed(list)) == readings
+
     if not follows_glyph(text, note.at) {
       list.push(Insertion { at: note.at, item: :loose_note(note.body) })
     }
   }
 
-  for at in start_marks(text, record.glosses) { list.push(Insertion { at, item: :start_mark }) }
+  spec first_mark = list.size
+  marks = start_marks(text, record.glosses)
+  for i, at in marks {
+    invariant without_notes(all_placed(list)) == readings + marks[..i].map(mark_at)
+    invariant first_mark <= list.size
+      and every j, insertion in list { (insertion.item is :start_mark) == (j >= first_mark) }
+
+    list.push(Insertion { at, item: :start_mark })
+  }
 
   prove every insertion in list {
     0 <= insertion.at <= text.size and is_notation(insertion.placed().piece)
   }
 
+  spec unsorted = list
   list.sort_by_int(insertion => insertion.at)
+  proof {
+    prove every j in 0..list.size {
+      every i in 0..j {
+        list[i].at < list[j].at or list[i].item is not :start_mark or list[j].item is :start_mark
+      }
+    } by {
+      tied_items_kept_order(list, unsorted, i, j, (a, b) => a.at < b.at)
+    }
+
+    permutation_map(list, unsorted, insertion => insertion.placed())
+    round_trip.sorting_interleaves(all_placed(list), all_placed(unsorted), text, record.glosses)
+  }
+
   list
 }
 
@@ -119,11 +164,7 @@ fn follows_glyph(text: [Char], at: Size) -> Bool { text.get(at - 1) == '※' }
 fn start_marks(text: [Char], glosses: [Gloss]) -> List<Int> {
   proved require glosses_are_apart(glosses, text.size)
   claim every at in result { 0 <= at < text.size }
-
-  // The marks are at the starts of just those glosses that the implied word would get wrong.
-  claim result == range_list(0, glosses.size)
-    .filter(i => not is_implied(text, glosses, i))
-    .map(i => glosses[i].span.start)
+  claim result == needed_marks(text, glosses)
 
   var marks = List<Int>()
   for i, gloss in glosses {
@@ -134,12 +175,4 @@ fn start_marks(text: [Char], glosses: [Gloss]) -> List<Int> {
   }
 
   marks
-}
-
-// Whether gloss `i` covers exactly the last word of the text since the previous gloss.
-spec fn is_implied(text: [Char], glosses: [Gloss], i: Int) -> Bool {
-  require 0 <= i < glosses.size and glosses_are_apart(glosses, text.size)
-
-  from = if i == 0 { 0 } else { glosses[i - 1].span.end }
-  is_last_word(text[from..glosses[i].span.end], glosses[i].span.start - from)
 }

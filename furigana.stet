@@ -38,9 +38,7 @@ export fn parse(manuscript: Str) -> Parsed {
   // Every annotation is inside the text and on one line, so `write` accepts the record.
   claim refusals.is_writable(result.record)
 
-  parsed = reader.read(manuscript.char_list())
-  proof refusals.ready_is_writable(parsed.record)
-  parsed
+  reader.read(manuscript.char_list())
 }
 
 // Writes a record as a manuscript, with a start mark wherever a gloss needs one. Its annotations
@@ -59,7 +57,6 @@ export fn write(record: Record) -> Text fails Refusal {
   }
 
   ordered = Record { ..record, glosses: record.glosses.sorted_by(gloss => gloss.span.start) }
-  proof refusals.sorting_makes_ready(record, ordered)
   chars = writer.write(ordered)
   manuscript = Text.from_chars(chars)
   prove manuscript.char_list() == chars

@@ -89,6 +89,7 @@ pub fn implied_start(text: [Char]) -> Int? {
 
   var start = last
   for at in reverse 0..last {
+    // Only modifiers have been passed over since the word last grew.
     invariant every i in at..start { class_of(text[i]) == :modifier }
     invariant every i in start..text.size { class_at(text, i) == class }
     invariant class_at(text, start - 1) == class_at(text, at - 1)

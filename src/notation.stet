@@ -176,8 +176,6 @@ pub fn add_text(edit out: List<Char>, text: [Char]) {
   claim out == old out + spelling.of_text(text)
 
   for at, c in text {
-    invariant out + spelling.of_text(text[at..]) == old out + spelling.of_text(text)
-
     if c is '《' | '》' | '｜' or (c == '［' and text.get(at + 1) == '＃') {
       add_escape(edit out, c)
     } else {
@@ -205,10 +203,7 @@ pub fn add_request(edit out: List<Char>, quotation: [Char], style: Style) {
 fn add_quotation(edit out: List<Char>, quotation: [Char]) {
   claim out == old out + spelling.of_quotation(quotation)
 
-  for at, c in quotation {
-    invariant out + spelling.of_quotation(quotation[at..])
-      == old out + spelling.of_quotation(quotation)
-
+  for c in quotation {
     if c is '《' | '》' | '｜' | '［' | '］' { add_escape(edit out, c) } else { out.push(c) }
   }
 }

@@ -84,30 +84,3 @@ fn check_span(span: Span, text: [Char]) fails Refusal {
   if not span.is_in(text) { fail Refusal { reason: :outside_text, span } }
   if text[span.start..span.end].any(is_line_break) { fail Refusal { reason: :crosses_line, span } }
 }
-
-// Once they're sorted by their starts, glosses that don't overlap are each before the next.
-pub proof fn sorting_makes_ready(record: Record, ordered: Record) {
-  require ordered == Record { ..record, glosses: ordered.glosses }
-  require is_permutation(ordered.glosses, record.glosses)
-  require every i in 1..ordered.glosses.size {
-    ordered.glosses[i - 1].span.start <= ordered.glosses[i].span.start
-  }
-
-  claim is_writable(record) == is_ready(ordered)
-
-  permutation_has_same_items(ordered.glosses, record.glosses)
-  permutation_all_pairs(ordered.glosses, record.glosses, (a, b) => not overlap(a, b))
-  prove each_is_writable(record) == each_is_writable(ordered)
-  prove is_writable(record) == is_writable(ordered)
-  if is_ready(ordered) { ready_is_writable(ordered) }
-}
-
-pub proof fn ready_is_writable(record: Record) {
-  require is_ready(record)
-  claim is_writable(record)
-
-  glosses = record.glosses
-  prove every j in 0..glosses.size {
-    every i in 0..j { glosses[i].span.end <= glosses[j].span.start }
-  }
-}

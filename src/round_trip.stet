@@ -61,23 +61,13 @@ pub proof fn reads_back(
     reached = state.with_text(text[done..next.at])
     stepped = reached.step(next.piece, later).0
     plain_is_kept(state, text[done..next.at], [next.piece] + later)
-    prove reached.record.text == text[..next.at]
-    prove ([next.piece] + later)[1..] == later
-    prove state.after(woven(text, placed, done)) == stepped.after(later)
-    prove fits(placed[1..], next.at, text.size)
     first_without_notes(placed)
     if next.piece is :note(_) {
       reads_back(stepped, text, placed[1..], next.at, glosses, k)
     } else if next.piece is :start_mark {
-      prove without_notes(placed)[0] == next
-        and without_notes(placed)[1..] == without_notes(placed[1..])
-      prove k < glosses.size and next.at == glosses[k].span.start
-      prove without_notes(placed[1..]) == [reading_of(glosses[k])] + glossing(text, glosses, k + 1)
       mark_is_used(text, placed[1..], next.at, glosses[k], false)
       reads_back(stepped, text, placed[1..], next.at, glosses, k)
     } else {
-      prove without_notes(placed)[0] == next
-        and without_notes(placed)[1..] == without_notes(placed[1..])
       prove k < glosses.size and next == reading_of(glosses[k])
       prove without_notes(placed[1..]) == glossing(text, glosses, k + 1)
       reading_is_attached(reached, text, glosses, k)
@@ -85,7 +75,6 @@ pub proof fn reads_back(
     }
   } else {
     plain_is_kept(state, text[done..], [])
-    prove k == glosses.size
   }
 }
 
@@ -97,19 +86,13 @@ proof fn first_without_notes(placed: [Placed]) {
     } else {
       [placed[0]] + without_notes(placed[1..])
     }
-
-  prove placed == [placed[0]] + placed[1..]
 }
 
 proof fn plain_is_kept(state: State, text: [Char], later: [Piece]) {
   decreases text.size
   claim state.after(plain(text) + later) == state.with_text(text).after(later)
 
-  if text.first() is some(c) {
-    prove (plain(text) + later)[1..] == plain(text[1..]) + later
-    plain_is_kept(state.with_text([c]), text[1..], later)
-    prove state.with_text([c]).with_text(text[1..]) == state.with_text(text)
-  }
+  if text.first() is some(c) { plain_is_kept(state.with_text([c]), text[1..], later) }
 }
 
 // A reading lands on its own span, by its start mark or because the span is implied.
@@ -125,15 +108,6 @@ proof fn reading_is_attached(state: State, text: [Char], glosses: [Gloss], k: In
 
   claim state.with_reading(glosses[k].reading).0
     == State { record: meaning.Record { ..state.record, glosses: glosses[..k + 1].map(of_gloss) } }
-
-  from = if k == 0 { 0 } else { glosses[k - 1].span.end }
-  prove state.record.unglossed_from() == from
-  prove state.record.text[from..] == text[from..glosses[k].span.end]
-  prove if state.marked is none {
-    last_word_start(state.record.text, from) == glosses[k].span.start
-  }
-
-  prove glosses[..k + 1].map(of_gloss) == glosses[..k].map(of_gloss) + [of_gloss(glosses[k])]
 }
 
 // A start mark finds its gloss, past any text and notes.
@@ -146,12 +120,7 @@ proof fn mark_is_used(text: [Char], placed: [Placed], done: Int, gloss: Gloss, h
 
   next = placed[0]
   later = woven(text, placed[1..], next.at)
-  first_without_notes(placed)
-  prove placed.has(reading_of(gloss))
-  prove next.at <= gloss.span.end
-  prove is_one_line(text[done..next.at])
   plain_is_passed(text[done..next.at], [next.piece] + later, has_word)
-  prove ([next.piece] + later)[1..] == later
   if next.piece is :note(_) {
     mark_is_used(text, placed[1..], next.at, gloss, has_word or done < next.at)
   }
@@ -163,10 +132,7 @@ proof fn plain_is_passed(text: [Char], later: [Piece], has_word: Bool) {
   claim leads_to_gloss(plain(text) + later, has_word)
     == leads_to_gloss(later, has_word or text.size > 0)
 
-  if text.size > 0 {
-    prove (plain(text) + later)[1..] == plain(text[1..]) + later
-    plain_is_passed(text[1..], later, true)
-  }
+  if text.size > 0 { plain_is_passed(text[1..], later, true) }
 }
 
 // Where a piece comes in the manuscript. In one place, a reading comes before a start mark.
@@ -196,7 +162,6 @@ pub proof fn sorting_interleaves(
 
   permutation_filter(sorted, unsorted, one => one.piece is not :note(_))
   glossing_has_all(text, glosses, 0)
-  prove glosses[0..] == glosses
   permutation_transitive(without_notes(sorted), without_notes(unsorted), glossing(text, glosses, 0))
   glossing_is_in_order(text, glosses, 0)
   permutation_sorted(without_notes(sorted), glossing(text, glosses, 0), (a, b) => rank(a) < rank(b))
@@ -246,12 +211,7 @@ proof fn glossing_is_in_order(text: [Char], glosses: [Gloss], k: Int) {
   spec list = glossing(text, glosses, k)
   claim every i in 1..list.size { rank(list[i - 1]) < rank(list[i]) }
 
-  if k < glosses.size {
-    glossing_is_in_order(text, glosses, k + 1)
-    prove if glossing(text, glosses, k + 1).first() is some(one) {
-      rank(reading_of(glosses[k])) < rank(one)
-    }
-  }
+  if k < glosses.size { glossing_is_in_order(text, glosses, k + 1) }
 }
 
 // The only start marks among the writer's pieces are those that the glosses need.
@@ -277,8 +237,6 @@ proof fn marks_stay_in_place(text: [Char], placed: [Placed], done: Int) {
     later = woven(text, placed[1..], next.at)
     marks_stay_in_place(text, placed[1..], next.at)
     plain_is_counted(text[done..next.at], [next.piece] + later, done)
-    prove ([next.piece] + later)[1..] == later
-    first_without_notes(placed)
   } else {
     plain_is_counted(text[done..], [], done)
   }
@@ -288,10 +246,7 @@ proof fn plain_is_counted(text: [Char], later: [Piece], at: Int) {
   decreases text.size
   claim marks_among(plain(text) + later, at) == marks_among(later, at + text.size)
 
-  if text.size > 0 {
-    prove (plain(text) + later)[1..] == plain(text[1..]) + later
-    plain_is_counted(text[1..], later, at + 1)
-  }
+  if text.size > 0 { plain_is_counted(text[1..], later, at + 1) }
 }
 
 proof fn glossing_has_marks(text: [Char], glosses: [Gloss], k: Int) {

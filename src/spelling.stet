@@ -109,12 +109,6 @@ pub proof fn reads_as_woven(text: [Char], placed: [Placed], done: Int) {
     rest = of_piece(next.piece) + later
     reads_as_woven(text, placed[1..], next.at)
     notation_reads_back(next.piece, later)
-    prove if guard(before, next.piece).size == 0 and before.last() == '※' {
-      escape_at(['※'] + rest) is none
-    } by {
-      prove (['※'] + rest)[1..] == rest
-      if next.piece is :note(body) { note_reads_back(body, later) }
-    }
 
     text_reads_back(before, guard(before, next.piece), rest)
   } else {
@@ -141,16 +135,13 @@ proof fn text_reads_back(text: [Char], guard: [Char], rest: [Char]) {
       escape_reads_back('※', rest)
     } else if c is '《' | '》' | '｜' or opens_note(text) {
       text_reads_back(text[1..], guard, rest)
-      prove of_text(text) + (guard + rest) == of_escape(c) + later
       escape_reads_back(c, later)
     } else {
       text_reads_back(text[1..], guard, rest)
       prove of_text(text) + (guard + rest) == [c] + later
       text_opens_no_note(text, guard + rest)
       if text.size > 1 { text_opens_no_note(text[1..], guard + rest) }
-      prove ([c] + later)[1..] == later
       prove escape_at([c] + later) is none
-      prove first_piece([c] + later) == (Piece.plain(c), 1)
     }
   }
 }
@@ -158,21 +149,15 @@ proof fn text_reads_back(text: [Char], guard: [Char], rest: [Char]) {
 proof fn text_opens_no_note(text: [Char], rest: [Char]) {
   require text.size > 0, rest.first() != '＃'
   claim not opens_note(of_text(text) + rest)
-
-  unfold of_text(text) 2
 }
 
 proof fn escape_reads_back(c: Char, rest: [Char]) {
   require has_escape(c)
   claim pieces(of_escape(c) + rest) == [Piece.plain(c)] + pieces(rest)
 
-  source = of_escape(c) + rest
   names_are_simple(c)
   simple_is_skipped(name_of(c), ['］'], false)
   note_reads_back(name_of(c), rest)
-  prove source[1..] == of_note(name_of(c)) + rest
-  prove first_piece(source) == (Piece.plain(c), of_escape(c).size)
-  prove source[of_escape(c).size..] == rest
 }
 
 proof fn notation_reads_back(piece: Piece, rest: [Char]) {
@@ -181,14 +166,7 @@ proof fn notation_reads_back(piece: Piece, rest: [Char]) {
 
   source = of_piece(piece) + rest
   if piece is :note(body) { note_reads_back(body, rest) }
-  if piece is :reading(reading) {
-    prove source[1..] == reading + (['》'] + rest)
-    prove source[1..][reading.size] == '》'
-    prove grammar.reading_at(source) == reading
-  }
-
-  prove first_piece(source) == (piece, of_piece(piece).size)
-  prove source[of_piece(piece).size..] == rest
+  if piece is :reading(reading) { prove grammar.reading_at(source) == reading }
 }
 
 proof fn note_reads_back(body: [Char], rest: [Char]) {
@@ -219,10 +197,7 @@ proof fn simple_is_skipped(chars: [Char], rest: [Char], is_in_pair: Bool) {
   decreases chars.size
   claim is_skipped(chars, rest, is_in_pair)
 
-  if chars.size > 0 {
-    prove (chars + rest)[1..] == chars[1..] + rest
-    simple_is_skipped(chars[1..], rest, is_in_pair)
-  }
+  if chars.size > 0 { simple_is_skipped(chars[1..], rest, is_in_pair) }
 }
 
 // A request for emphasis on one line is a note, and isn't half of an escape.
@@ -246,12 +221,7 @@ proof fn quotation_is_skipped(text: [Char], rest: [Char]) {
   if text.first() is some(c) {
     later = of_quotation(text[1..]) + rest
     quotation_is_skipped(text[1..], rest)
-    if c is '《' | '》' | '｜' | '［' | '］' {
-      prove of_quotation(text) + rest == of_escape(c) + later
-      escape_is_skipped(c, later)
-    } else {
-      prove (of_quotation(text) + rest)[1..] == later
-    }
+    if c is '《' | '》' | '｜' | '［' | '］' { escape_is_skipped(c, later) }
   }
 }
 
@@ -259,10 +229,5 @@ proof fn escape_is_skipped(c: Char, rest: [Char]) {
   require has_escape(c)
   claim is_skipped(of_escape(c), rest, false)
 
-  source = of_escape(c) + rest
-  names_are_simple(c)
   simple_is_skipped(['＃'] + name_of(c), ['］'] + rest, true)
-  prove source[1..][1..] == ['＃'] + name_of(c) + (['］'] + rest)
-  prove (['］'] + rest)[1..] == rest
-  unfold body_size(source, false) 2
 }

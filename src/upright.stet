@@ -47,6 +47,8 @@ pub fn runs(text: [Char], max_digits: Int) -> List<Span> {
   for end in 0..text.size + 1 {
     invariant 0 <= start <= end and every at in start..end { text.get(at) is some('0'..='9') }
     invariant text.get(start - 1) is not some('0'..='9')
+
+    // No number that ends before here has been missed.
     invariant every from in 0..text.size {
       every to in 0..end {
         if is_upright(text, from, to, max_digits) { spans.has(Span { start: from, end: to }) }

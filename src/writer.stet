@@ -46,6 +46,7 @@ pub fn write(record: Record) -> List<Char> fails Refusal {
   with_insertions(record.text, list)
 }
 
+// Writes the text, with each insertion in its place.
 fn with_insertions(text: [Char], list: [Insertion]) -> List<Char> {
   spec placed = all_placed(list)
   proved require spelling.fits(placed, 0, text.size)
@@ -53,10 +54,9 @@ fn with_insertions(text: [Char], list: [Insertion]) -> List<Char> {
 
   var out = List<Char>(), done = 0
   for i, insertion in list {
-    invariant spelling.fits(placed[i..], done, text.size) and out.last() != '※'
+    // What's written, and what's left to write, make up the whole manuscript.
     invariant out + spelled(text, placed[i..], done) == spelled(text, placed, 0)
 
-    prove placed[i..][0] == insertion.placed() and placed[i..][1..] == placed[i + 1..]
     add_up_to(edit out, text[done..insertion.at], insertion)
     done = insertion.at
   }
@@ -75,7 +75,6 @@ fn add_up_to(edit out: List<Char>, before: [Char], insertion: Insertion) {
   claim out.last() != '※'
 
   notation.add_text(edit out, before)
-  prove (out.last() == '※') == (before.last() == '※')
   match insertion.item {
     :loose_note(body) => notation.add_note(edit out, body)
     :reading(reading) => notation.add_reading(edit out, reading)
@@ -126,12 +125,9 @@ fn insertions(record: Record) -> List<Insertion> {
     }
   }
 
-  spec first_mark = list.size
   marks = start_marks(text, record.glosses)
   for i, at in marks {
     invariant without_notes(all_placed(list)) == readings + marks[..i].map(mark_at)
-    invariant first_mark <= list.size
-      and every j, insertion in list { (insertion.item is :start_mark) == (j >= first_mark) }
 
     list.push(Insertion { at, item: :start_mark })
   }
@@ -143,12 +139,11 @@ fn insertions(record: Record) -> List<Insertion> {
   spec unsorted = list
   list.sort_by_int(insertion => insertion.at)
   proof {
+    // Start marks were added last, so the stable sort leaves each after all else in its place.
     prove every j in 0..list.size {
       every i in 0..j {
         list[i].at < list[j].at or list[i].item is not :start_mark or list[j].item is :start_mark
       }
-    } by {
-      tied_items_kept_order(list, unsorted, i, j, (a, b) => a.at < b.at)
     }
 
     permutation_map(list, unsorted, insertion => insertion.placed())

@@ -46,7 +46,6 @@ pub proof fn quotation_is_one_line(body: [Char]) {
   claim if request_in(body) is some((quotation, _)) { is_one_line(quotation) }
 
   body_is_one_line(body + ['］'], false)
-  prove is_one_line(body)
   if body.size > 0 and last_closing_quote(body[1..]) is some(end) {
     unescaped_is_one_line(body[1..][..end])
   }

@@ -1,4 +1,4 @@
-import furigana { Emphasis, Gloss, LooseNote, Record, Refusal, Span, parse, write }
+import furigana { Emphasis, Gloss, LooseNote, Reason, Record, Refusal, Span, parse, write }
 
 fn gloss(start: Int, end: Int, reading: Str = "よみ") -> Gloss {
   Gloss { span: Span { start, end }, reading: reading.char_list() }
@@ -100,4 +100,29 @@ test "an annotation that the notation can't express is refused" {
 test "a note that wouldn't end at its own bracket is refused" {
   body = each("］", "［", "］［", "［［］］", "一\n二")
   expect write(Record { loose_notes: [note(0, body)] }) fails Refusal { reason: :bad_note, .. }
+}
+
+test "a refusal points at the annotation at fault, among others that are sound" {
+  var record = Record {
+    ..glossed("上中\n下左右", [gloss(0, 1), gloss(4, 6)]),
+    emphases: [dots(0, 2)],
+    loose_notes: [note(1, "注")],
+  }
+
+  (reason, start, end) = each(
+    (Reason.bad_reading, 3, 4),
+    (:overlapping_glosses, 5, 6),
+    (:crosses_line, 1, 4),
+    (:bad_note, 5, 5),
+    (:outside_text, 7, 7),
+  )
+  match reason {
+    :bad_reading => record.glosses.push(gloss(start, end, ""))
+    :overlapping_glosses => record.glosses.insert(0, gloss(start, end))
+    :crosses_line => record.emphases.push(dots(start, end))
+    :bad_note => record.loose_notes.push(note(start, "］"))
+    :outside_text => record.loose_notes.push(note(start, "注"))
+  }
+
+  expect write(record) fails Refusal { reason, span: Span { start, end } }
 }

@@ -50,6 +50,17 @@ export fn write(record: Record) -> Text fails Refusal {
   claim if succeeds { parse(result).record.text == record.text }
   claim if succeeds { is_permutation(parse(result).record.glosses, record.glosses) }
 
+  // No emphasis or note is lost. A loose note that now matches its quotation is read as emphasis.
+  claim if succeeds {
+    every emphasis in record.emphases { parse(result).record.emphases.has(emphasis) }
+  }
+
+  claim if succeeds {
+    every note in record.loose_notes {
+      meaning.of_record(parse(result).record).has_note(note.at, note.body)
+    }
+  }
+
   // There's a start mark before each gloss that the implied word would get wrong, and no other.
   claim if succeeds {
     meaning.marks_among(grammar.pieces(result.char_list()), 0)

@@ -22,17 +22,17 @@ pub spec fn of_record(record: records.Record) -> Record {
   Record {
     text: record.text,
     glosses: record.glosses.map(of_gloss),
-    emphases: record.emphases.map(emphasis => Emphasis {
-      start: emphasis.span.start,
-      end: emphasis.span.end,
-      style: emphasis.style,
-    }),
+    emphases: record.emphases.map(of_emphasis),
     loose_notes: record.loose_notes.map(note => LooseNote { at: note.at, body: note.body }),
   }
 }
 
 pub spec fn of_gloss(gloss: records.Gloss) -> Gloss {
   Gloss { start: gloss.span.start, end: gloss.span.end, reading: gloss.reading }
+}
+
+pub spec fn of_emphasis(emphasis: records.Emphasis) -> Emphasis {
+  Emphasis { start: emphasis.span.start, end: emphasis.span.end, style: emphasis.style }
 }
 
 // The record that a manuscript stands for.
@@ -137,23 +137,37 @@ pub spec fn last_word_start(text: [Char], from: Int) -> Int? {
   none
 }
 
-// A request that quotes the text before it emphasizes exactly those characters. Any other note is
-// kept as it was written, and is attached to nothing.
-pub spec fn Record.with_note(self, body: [Char]) -> (Record, ProblemKind?) {
-  end = @text.size
-  kept = Record { ..self, loose_notes: @loose_notes + [LooseNote { at: end, body }] }
-  (quotation, style) = request_in(body)
-    else return (
-      kept,
-      if body.first() == '「' and @text.last() != '※' { :unknown_request } else { none },
-    )
-
-  start = end - quotation.size
-  if 0 <= start < end and @text[start..] == quotation {
-    (Record { ..self, emphases: @emphases + [Emphasis { start, end, style }] }, none)
+// A request that quotes the text before it emphasizes exactly those characters.
+pub spec fn emphasis_after(text: [Char], body: [Char]) -> Emphasis? {
+  (quotation, style) = try request_in(body)
+  start = text.size - quotation.size
+  if 0 <= start < text.size and text[start..] == quotation {
+    Emphasis { start, end: text.size, style }
   } else {
-    (kept, :unmatched_quotation)
+    none
   }
+}
+
+// Any other note is kept as it was written, and is attached to nothing.
+pub spec fn Record.with_note(self, body: [Char]) -> (Record, ProblemKind?) {
+  if emphasis_after(@text, body) is some(emphasis) {
+    return (Record { ..self, emphases: @emphases + [emphasis] }, none)
+  }
+
+  kept = Record { ..self, loose_notes: @loose_notes + [LooseNote { at: @text.size, body }] }
+  if request_in(body) is not none { return (kept, :unmatched_quotation) }
+  (kept, if body.first() == '「' and @text.last() != '※' { :unknown_request } else { none })
+}
+
+// Whether the record has a note that stood before `text[at]`: as emphasis if it quotes the text
+// there, and otherwise loose.
+pub spec fn Record.has_note(self, at: Int, body: [Char]) -> Bool {
+  0 <= at <= @text.size
+    and if emphasis_after(@text[..at], body) is some(emphasis) {
+      @emphases.has(emphasis)
+    } else {
+      @loose_notes.has(LooseNote { at, body })
+    }
 }
 
 // Whether gloss `i` covers exactly the last word of the text since the previous gloss.

@@ -1,13 +1,13 @@
-// The proof that the writer's pieces mean the text and the glosses that they were made from. None
+// The proof that the writer's pieces mean the record that they were made from. None
 // of this runs, and the library's own claims don't mention it.
 
 import ./grammar { Piece, is_one_line }
 import ./meaning {
   State, is_implied, last_word_start, leads_to_gloss, marks_among, needed_marks, of_gloss,
 }
-import ./records { Gloss, glosses_are_apart }
-import ./refusals { is_writable_gloss }
-import ./spelling { Placed, fits, plain, woven }
+import ./records { Emphasis, Gloss, LooseNote, Record, glosses_are_apart }
+import ./refusals { is_ready, is_writable_gloss }
+import ./spelling { Placed, fits, is_notation, plain, woven }
 
 // Just the start marks and the readings, since notes have no bearing on glosses.
 pub spec fn without_notes(placed: [Placed]) -> [Placed] {
@@ -20,6 +20,32 @@ pub spec fn reading_of(gloss: Gloss) -> Placed {
   Placed { at: gloss.span.end, piece: :reading(gloss.reading) }
 }
 
+pub spec fn request_of(text: [Char], emphasis: Emphasis) -> Placed {
+  span = emphasis.span
+  quotation = if 0 <= span.start <= span.end <= text.size { text[span.start..span.end] } else { [] }
+  Placed { at: span.end, piece: :note(spelling.of_request(quotation, emphasis.style)) }
+}
+
+pub spec fn note_of(note: LooseNote) -> Placed { Placed { at: note.at, piece: :note(note.body) } }
+
+// The loose notes that follow a ※, or else the others.
+pub spec fn loose_notes_of(record: Record, after_glyph: Bool) -> [Placed] {
+  record.loose_notes
+    .filter(note => (record.text.get(note.at - 1) == '※') == after_glyph)
+    .map(note_of)
+}
+
+// All of a record's notation, before it's sorted by position.
+pub spec fn notation_of(record: Record) -> [Placed] {
+  require is_ready(record)
+
+  loose_notes_of(record, true)
+    + record.glosses.map(reading_of)
+    + record.emphases.map(emphasis => request_of(record.text, emphasis))
+    + loose_notes_of(record, false)
+    + needed_marks(record.text, record.glosses).map(mark_at)
+}
+
 // The notation for `glosses[k..]`, in the order that it has to be written.
 pub spec fn glossing(text: [Char], glosses: [Gloss], k: Int) -> [Placed] {
   require glosses_are_apart(glosses, text.size), 0 <= k
@@ -30,8 +56,8 @@ pub spec fn glossing(text: [Char], glosses: [Gloss], k: Int) -> [Placed] {
   if is_implied(text, glosses, k) { rest } else { [mark_at(glosses[k].span.start)] + rest }
 }
 
-// Reading the rest of the pieces gives the rest of the text and of the glosses. `state` has read
-// `k` glosses so far, and perhaps the next one's start mark.
+// Reading the rest of the pieces gives the rest of the text, the glosses and the notes. `state` has
+// read `k` glosses so far, and perhaps the next one's start mark.
 pub proof fn reads_back(
   state: State,
   text: [Char],
@@ -55,6 +81,11 @@ pub proof fn reads_back(
   decreases placed.size
   claim state.after(woven(text, placed, done)).record.text == text
   claim state.after(woven(text, placed, done)).record.glosses == glosses.map(of_gloss)
+  claim every one in placed {
+    if one.piece is :note(body) {
+      state.after(woven(text, placed, done)).record.has_note(one.at, body)
+    }
+  }
 
   if placed.first() is some(next) {
     later = woven(text, placed[1..], next.at)
@@ -62,7 +93,9 @@ pub proof fn reads_back(
     stepped = reached.step(next.piece, later).0
     plain_is_kept(state, text[done..next.at], [next.piece] + later)
     first_without_notes(placed)
+    prove every one in placed { one == next or placed[1..].has(one) }
     if next.piece is :note(_) {
+      notes_are_kept(stepped, later)
       reads_back(stepped, text, placed[1..], next.at, glosses, k)
     } else if next.piece is :start_mark {
       mark_is_used(text, placed[1..], next.at, glosses[k], false)
@@ -75,6 +108,16 @@ pub proof fn reads_back(
     }
   } else {
     plain_is_kept(state, text[done..], [])
+  }
+}
+
+proof fn notes_are_kept(state: State, pieces: [Piece]) {
+  decreases pieces.size
+  claim state.record.emphases.is_prefix_of(state.after(pieces).record.emphases)
+  claim state.record.loose_notes.is_prefix_of(state.after(pieces).record.loose_notes)
+
+  if pieces.first() is some(piece) {
+    notes_are_kept(state.step(piece, pieces[1..]).0, pieces[1..])
   }
 }
 
@@ -257,5 +300,52 @@ proof fn glossing_has_marks(text: [Char], glosses: [Gloss], k: Int) {
   if k < glosses.size {
     glossing_has_marks(text, glosses, k + 1)
     first_mark(text, glosses, k)
+  }
+}
+
+// A record's notation is valid and inside its text, and ends with its start marks.
+pub proof fn notation_is_sound(record: Record) {
+  require is_ready(record)
+
+  spec all = notation_of(record)
+  spec marks = needed_marks(record.text, record.glosses).map(mark_at)
+  claim every one in all { 0 <= one.at <= record.text.size and is_notation(one.piece) }
+  claim every i, one in all { (one.piece is :start_mark) == (i >= all.size - marks.size) }
+  claim without_notes(all) == record.glosses.map(reading_of) + marks
+
+  prove every emphasis in record.emphases {
+    is_notation(request_of(record.text, emphasis).piece)
+  } by {
+    spelling.request_is_note(record.text[emphasis.span.start..emphasis.span.end], emphasis.style)
+  }
+
+  prove without_notes(loose_notes_of(record, true)).size == 0
+  prove without_notes(loose_notes_of(record, false)).size == 0
+  prove without_notes(record.emphases.map(emphasis => request_of(record.text, emphasis))).size == 0
+  prove without_notes(marks) == marks
+  prove without_notes(record.glosses.map(reading_of)) == record.glosses.map(reading_of)
+}
+
+// If each note that was written is found on rereading, so is each emphasis and each loose note.
+pub proof fn has_all_notes(record: Record, placed: [Placed], reread: meaning.Record) {
+  require is_ready(record), is_permutation(placed, notation_of(record)), reread.text == record.text
+  require every one in placed {
+    if one.piece is :note(body) { reread.has_note(one.at, body) }
+  }
+
+  claim every emphasis in record.emphases { reread.emphases.has(meaning.of_emphasis(emphasis)) }
+  claim every note in record.loose_notes { reread.has_note(note.at, note.body) }
+
+  permutation_has_same_items(placed, notation_of(record))
+  prove every note in record.loose_notes { reread.has_note(note.at, note.body) } by {
+    prove loose_notes_of(record, record.text.get(note.at - 1) == '※').has(note_of(note))
+    prove notation_of(record).has(note_of(note))
+  }
+
+  prove every emphasis in record.emphases {
+    reread.emphases.has(meaning.of_emphasis(emphasis))
+  } by {
+    prove notation_of(record).has(request_of(record.text, emphasis))
+    spelling.request_reads_back(record.text[emphasis.span.start..emphasis.span.end], emphasis.style)
   }
 }

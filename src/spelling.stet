@@ -231,3 +231,43 @@ proof fn escape_is_skipped(c: Char, rest: [Char]) {
 
   simple_is_skipped(['＃'] + name_of(c), ['］'] + rest, true)
 }
+
+// A request for emphasis reads back with its quotation and its style.
+pub proof fn request_reads_back(quotation: [Char], style: Style) {
+  claim grammar.request_in(of_request(quotation, style)) == (quotation, style)
+
+  words = style.request.char_list()
+  rest = of_request(quotation, style)[1..]
+  end = of_quotation(quotation).size
+  prove not words.has('」')
+  prove grammar.style_asked_by(words) == style by {
+    cases style
+    unfold grammar.style_asked_by(words)
+  }
+
+  prove rest[end] == '」' and rest[..end] == of_quotation(quotation) and rest[end + 1..] == words
+  prove every i in end + 1..rest.size { rest[i] != '」' }
+  quotation_reads_back(quotation)
+}
+
+proof fn quotation_reads_back(text: [Char]) {
+  decreases text.size
+  claim grammar.unescaped(of_quotation(text)) == text
+
+  if text.first() is some(c) {
+    later = of_quotation(text[1..])
+    quotation_reads_back(text[1..])
+    if c is '《' | '》' | '｜' | '［' | '］' {
+      names_are_simple(c)
+      simple_is_skipped(name_of(c), ['］'], false)
+      note_reads_back(name_of(c), later)
+      prove of_quotation(text)[1..] == of_note(name_of(c)) + later
+      prove escape_at(of_quotation(text)) == (c, of_escape(c).size)
+      prove of_quotation(text)[of_escape(c).size..] == later
+    } else {
+      prove of_quotation(text)[1..] == later
+      prove later.first() != '［'
+      prove escape_at(of_quotation(text)) is none
+    }
+  }
+}

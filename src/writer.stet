@@ -6,8 +6,8 @@ import ./meaning { needed_marks }
 import ./notation
 import ./records { Gloss, Record, Style, glosses_are_apart }
 import ./refusals { Refusal, is_ready }
-import ./round_trip { glossing, mark_at, reading_of, without_notes }
-import ./spelling { Placed, is_notation, spelled, woven }
+import ./round_trip { glossing, mark_at, notation_of, reading_of, request_of, without_notes }
+import ./spelling { Placed, spelled, woven }
 
 // Notation that goes before `text[at]`.
 data Insertion { at: Int, item: Item }
@@ -36,11 +36,26 @@ pub fn write(record: Record) -> List<Char> fails Refusal {
       and meaning.marks_among(pieces(result), 0) == needed_marks(record.text, record.glosses)
   }
 
+  claim if succeeds {
+    every emphasis in record.emphases {
+      meaning.of_manuscript(result).emphases.has(meaning.of_emphasis(emphasis))
+    }
+  }
+
+  claim if succeeds {
+    every note in record.loose_notes { meaning.of_manuscript(result).has_note(note.at, note.body) }
+  }
+
   refusals.check(record)
   list = insertions(record)
   proof {
     round_trip.reads_back(meaning.State {}, record.text, all_placed(list), 0, record.glosses, 0)
     round_trip.has_just_needed_marks(record.text, all_placed(list), record.glosses)
+    round_trip.has_all_notes(
+      record,
+      all_placed(list),
+      meaning.State {}.after(woven(record.text, all_placed(list), 0)).record,
+    )
   }
 
   with_insertions(record.text, list)
@@ -84,73 +99,94 @@ fn add_up_to(edit out: List<Char>, before: [Char], insertion: Insertion) {
 }
 
 // Lists the notation in the order that it's written. The sort is stable, so where several things
-// fall in one place, they keep the order in which they're added here.
+// fall in one place, they keep the order in which they're added.
 fn insertions(record: Record) -> List<Insertion> {
   proved require is_ready(record)
   claim spelling.fits(all_placed(result), 0, record.text.size)
   claim without_notes(all_placed(result)) == glossing(record.text, record.glosses, 0)
+  claim is_permutation(all_placed(result), notation_of(record))
 
-  text = record.text[..]
-  var list = List<Insertion>()
-
-  // A note that describes a glyph has to stay next to its ※.
-  for note in record.loose_notes {
-    invariant without_notes(all_placed(list)).size == 0
-
-    if follows_glyph(text, note.at) {
-      list.push(Insertion { at: note.at, item: :loose_note(note.body) })
-    }
-  }
-
-  for i, gloss in record.glosses {
-    invariant without_notes(all_placed(list)) == record.glosses[..i].map(reading_of)
-
-    list.push(Insertion { at: gloss.span.end, item: :reading(gloss.reading) })
-  }
-
-  spec readings = record.glosses.map(reading_of)
-  for emphasis in record.emphases {
-    invariant without_notes(all_placed(list)) == readings
-
-    quotation = text[emphasis.span.start..emphasis.span.end]
-    proof spelling.request_is_note(quotation, emphasis.style)
-    list.push(Insertion { at: emphasis.span.end, item: :emphasis(quotation, emphasis.style) })
-  }
-
-  for note in record.loose_notes {
-    invariant without_notes(all_placed(list)) == readings
-
-    if not follows_glyph(text, note.at) {
-      list.push(Insertion { at: note.at, item: :loose_note(note.body) })
-    }
-  }
-
-  marks = start_marks(text, record.glosses)
-  for i, at in marks {
-    invariant without_notes(all_placed(list)) == readings + marks[..i].map(mark_at)
-
-    list.push(Insertion { at, item: :start_mark })
-  }
-
-  prove every insertion in list {
-    0 <= insertion.at <= text.size and is_notation(insertion.placed().piece)
-  }
-
+  var list = unsorted_insertions(record)
   spec unsorted = list
   list.sort_by_int(insertion => insertion.at)
   proof {
+    round_trip.notation_is_sound(record)
+    permutation_map(list, unsorted, insertion => insertion.placed())
+    prove every j in 0..unsorted.size {
+      every i in 0..j {
+        unsorted[i].item is not :start_mark or unsorted[j].item is :start_mark
+      }
+    }
+
     // Start marks were added last, so the stable sort leaves each after all else in its place.
     prove every j in 0..list.size {
       every i in 0..j {
         list[i].at < list[j].at or list[i].item is not :start_mark or list[j].item is :start_mark
       }
+    } by {
+      tied_items_kept_order(list, unsorted, i, j, (a, b) => a.at < b.at)
     }
 
-    permutation_map(list, unsorted, insertion => insertion.placed())
-    round_trip.sorting_interleaves(all_placed(list), all_placed(unsorted), text, record.glosses)
+    round_trip.sorting_interleaves(
+      all_placed(list),
+      all_placed(unsorted),
+      record.text,
+      record.glosses,
+    )
   }
 
   list
+}
+
+fn unsorted_insertions(record: Record) -> List<Insertion> {
+  proved require is_ready(record)
+  claim all_placed(result) == notation_of(record)
+
+  text = record.text[..]
+  var list = List<Insertion>()
+
+  // A note that describes a glyph has to stay next to its ※.
+  add_loose_notes(edit list, record, after_glyph: true)
+
+  spec first = all_placed(list)
+  for i, gloss in record.glosses {
+    invariant all_placed(list) == first + record.glosses[..i].map(reading_of)
+
+    list.push(Insertion { at: gloss.span.end, item: :reading(gloss.reading) })
+  }
+
+  spec second = all_placed(list)
+  for i, emphasis in record.emphases {
+    invariant all_placed(list) == second + record.emphases[..i].map(done => request_of(text, done))
+
+    quotation = text[emphasis.span.start..emphasis.span.end]
+    list.push(Insertion { at: emphasis.span.end, item: :emphasis(quotation, emphasis.style) })
+  }
+
+  add_loose_notes(edit list, record, after_glyph: false)
+
+  spec third = all_placed(list)
+  marks = start_marks(text, record.glosses)
+  for i, at in marks {
+    invariant all_placed(list) == third + marks[..i].map(mark_at)
+
+    list.push(Insertion { at, item: :start_mark })
+  }
+
+  list
+}
+
+fn add_loose_notes(edit list: List<Insertion>, record: Record, after_glyph: Bool) {
+  from record
+
+  proved require is_ready(record)
+  claim all_placed(list) == all_placed(old list) + round_trip.loose_notes_of(record, after_glyph)
+
+  for note in record.loose_notes {
+    if follows_glyph(record.text, note.at) == after_glyph {
+      list.push(Insertion { at: note.at, item: :loose_note(note.body) })
+    }
+  }
 }
 
 fn follows_glyph(text: [Char], at: Size) -> Bool { text.get(at - 1) == '※' }

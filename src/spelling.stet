@@ -164,9 +164,7 @@ proof fn notation_reads_back(piece: Piece, rest: [Char]) {
   require is_notation(piece)
   claim pieces(of_piece(piece) + rest) == [piece] + pieces(rest)
 
-  source = of_piece(piece) + rest
   if piece is :note(body) { note_reads_back(body, rest) }
-  if piece is :reading(reading) { prove grammar.reading_at(source) == reading }
 }
 
 proof fn note_reads_back(body: [Char], rest: [Char]) {
@@ -262,12 +260,6 @@ proof fn quotation_reads_back(text: [Char]) {
       simple_is_skipped(name_of(c), ['］'], false)
       note_reads_back(name_of(c), later)
       prove of_quotation(text)[1..] == of_note(name_of(c)) + later
-      prove escape_at(of_quotation(text)) == (c, of_escape(c).size)
-      prove of_quotation(text)[of_escape(c).size..] == later
-    } else {
-      prove of_quotation(text)[1..] == later
-      prove later.first() != '［'
-      prove escape_at(of_quotation(text)) is none
     }
   }
 }

@@ -111,20 +111,12 @@ fn insertions(record: Record) -> List<Insertion> {
   list.sort_by_int(insertion => insertion.at)
   proof {
     round_trip.notation_is_sound(record)
-    permutation_map(list, unsorted, insertion => insertion.placed())
-    prove every j in 0..unsorted.size {
-      every i in 0..j {
-        unsorted[i].item is not :start_mark or unsorted[j].item is :start_mark
-      }
-    }
 
     // Start marks were added last, so the stable sort leaves each after all else in its place.
     prove every j in 0..list.size {
       every i in 0..j {
         list[i].at < list[j].at or list[i].item is not :start_mark or list[j].item is :start_mark
       }
-    } by {
-      tied_items_kept_order(list, unsorted, i, j, (a, b) => a.at < b.at)
     }
 
     round_trip.sorting_interleaves(

@@ -58,19 +58,30 @@ The classes are kanji, hiragana, katakana, half-width letters and digits, full-w
 
 ## How sure it is
 
-**Proved**
-- Parsing and finding upright runs always finish, and never panic.
-- Each gloss that's read covers some of the text, and no two overlap.
-- A gloss with no start mark gets the whole run of one class before it, back as far as the previous gloss.
-- The places that the writer picks for start marks are the starts of exactly those glosses that this rule would get wrong.
-- A request for emphasis is attached to exactly the text that it quotes, if that's directly before it. Otherwise it's kept loose, and is judged an unmatched quotation.
-- An upright run is all digits, is within the limit, and has no digit next to it. Every such run that stands alone is found.
+The claims are on `parse`, `write` and `upright_runs` themselves, in [furigana.stet](furigana.stet). They compare the code with rules that are written out separately, in [src/grammar.stet](src/grammar.stet) and [src/meaning.stet](src/meaning.stet).
 
-**Checked on every call:** `write` reads its own output back, and throws rather than return a manuscript whose text or glosses differ from the record's.
+**Proved**
+- All three always finish, and never panic.
+- Writing a record and reading it again gives the same text and the same glosses. Each emphasis comes back too. So does each loose note, as emphasis if its quotation now matches.
+- A written manuscript has a start mark before each gloss that the implied word would get wrong, and nowhere else.
+- `write` refuses a record only for an annotation that covers nothing, lies outside the text or crosses a line break, for overlapping glosses, or for a reading or a note that the notation can't hold. It always refuses those, and it accepts whatever `parse` returns.
+- So each annotation that's read is inside the text, none crosses an LF or a CR, and no two glosses overlap.
+- A gloss begins at its start mark. With none, it gets the whole run of one class before it, back as far as the previous gloss.
+- A request for emphasis is attached to exactly the text that it quotes, if that's directly before it. Otherwise it's kept loose, and is reported. Every other note is kept loose.
+- Brackets, start marks and glosses that can't be used stay in the text, and each is reported as the right kind of problem, in order.
+- The upright runs are exactly the numbers within the limit that stand alone, in order. None has an ASCII letter or digit next to it, or just across a full stop or a comma.
+
+**Where the proofs stop**
+- The rules and the code share the function that gives each character its class. All that's proved of it is the class of ASCII letters and digits, of `.`, `,`, `:` and `/`, and of the space, LF and CR.
+- They also share the tables that spell the escapes and the requests for emphasis.
+- They assume that memory doesn't run out, and they don't reach the C++ code.
+
+**Checked on every call from C++:** a manuscript is UTF-8, and a record holds valid characters and styles.
 
 **Only tested**
-- Which class each character has, and whether a number stands alone.
-- Recognizing and spelling the notation, pairing a start mark with its gloss, and listing problems with their lines and columns.
-- That `write` accepts whatever `parse` returns, that emphasis and loose notes survive a round trip, and that no start mark in the output could be left out.
-- That a slip loses no text.
-- The C++ header, and speed. A 14 MB book is read in about 50 ms and written in about 80 ms. A line of a million unclosed brackets takes about as long.
+- The classes of other characters, over whole alphabets and all of Unicode's punctuation.
+- The spelling of escapes and requests.
+- A problem's line and column, and a refusal's reason and span.
+- That rereading adds no emphasis or loose note, and the order of notes that fall in one place.
+- That the rules themselves lose nothing: generated manuscripts, full of slips, are crossed off against their records character by character.
+- The C++ header, and speed. A 14 MB book is read in about 60 ms, and written in about as long. A line of a million unclosed brackets takes about as long too.

@@ -60,3 +60,8 @@ test "a note inside a gloss is reported, and stays in the reading" {
   expect glosses_of(manuscript) == ["字=じ［＃「じ」に傍点］"]
   expect problems_of(manuscript) == ["1:2 note_in_gloss"]
 }
+
+test "a voicing mark or a skin tone doesn't cut a word short" {
+  word = each("ウ゛ァイオリン", "あ゛あ", "あﾞ", "👩🏽\u{200d}🔬", "👍🏽")
+  expect glosses_of("名器{word}《よみ》") == ["{word}=よみ"]
+}

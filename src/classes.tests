@@ -103,6 +103,26 @@ test "no other punctuation, space or control character is part of a word" {
   expect exceptions == "%&'-@※％＆＠"
 }
 
+// Whether a reader sees `c` as part of the character before it. Unicode says so of most such marks,
+// and of ゛ and ゜ it says that they're the voicing marks, set in a space of their own.
+fn is_part_of_previous(c: Char) -> Bool {
+  unicode.grapheme_count("字{c}") == 1 or unicode.nfkd("{c}") is " \u{3099}" | " \u{309a}"
+}
+
+test "every mark in Unicode stays in the word of the character that it belongs to" {
+  marks = chars_between('\u{0}', '\u{10ffff}').filter(is_part_of_previous)
+  expect marks.size > 2000
+
+  for base in ["字", "あ", "ア", "a", "Ａ", "α", "○"] {
+    cutting = marks.filter(mark => {
+      word = "{base}{mark}{base}{mark}"
+      last_word("。{word}") != word
+    })
+
+    expect (base, cutting) == (base, [])
+  }
+}
+
 test "a joiner doesn't split a word" { expect last_word("の👩\u{200d}🔬") == "👩\u{200d}🔬" }
 
 test "ー is katakana, even after hiragana" {

@@ -20,7 +20,7 @@ SPEC.md gives no exact notation. Each of these is a guess that the publisher sho
 Words
 - 々, 〆, 〇, 〻, ヶ, ヵ, ※ and the private use characters U+E000 to U+F8FF count as kanji. ー counts as katakana, even after hiragana.
 - The half-width apostrophe and hyphen count as half-width letters. %, & and @ count as symbols, in either width.
-- An accent, a variation selector or a zero-width joiner has the class of the character before it.
+- A mark that a reader sees as part of the character before it has that character's class. That covers accents, voicing marks (゛ and ゜, in any width), variation selectors, joiners and skin tones.
 - Other punctuation and spaces are never an implied word, so a gloss on them needs a start mark.
 
 Reading
@@ -40,5 +40,5 @@ Writing
 
 Upright runs
 - Only the digits 0 to 9 form a run. They're found in the printed text alone, without regard to glosses or notes.
-- A number doesn't stand alone if it touches a half-width letter (A4, 3-4), if `.`, `,`, `:` or `/` joins it to a half-width letter or digit (3.14), if one space joins it to a half-width letter (Apollo 11), or if an accent or a variation selector follows it. A letter or digit counts as one whatever accents follow it.
+- A number doesn't stand alone if it touches a half-width letter (A4, 3-4), if `.`, `,`, `:` or `/` joins it to a half-width letter or digit (3.14), if one space joins it to a half-width letter (Apollo 11), or if a mark such as an accent follows it. A letter or digit counts as one whatever marks follow it.
 - A full-width letter or digit next to a number doesn't keep it from standing alone.

@@ -10,7 +10,7 @@ pub type Class =
   | full_width    // Full-width letters and digits.
   | other_letter  // Greek, Cyrillic, Hangul and so on.
   | symbol
-  | modifier   // An accent or a variation selector, which belongs to the character before it.
+  | modifier   // A mark, such as an accent, which belongs to the character before it.
   | separator  // Punctuation, spaces and line breaks, which are never part of a word.
 
 pub fn class_of(c: Char) -> Class {
@@ -22,14 +22,19 @@ pub fn class_of(c: Char) -> Class {
     // code.
     '一'..='\u{9fff}' | '々' | '〆' | '〇' | '〻' | 'ヶ' | 'ヵ' | '※' => :kanji
     'ぁ'..='ゖ' => :hiragana
-    'ァ'..='ヴ' | 'ー' | 'ｦ'..='ﾟ' => :katakana
+    'ァ'..='ヴ' | 'ー' | 'ｦ'..='ﾝ' => :katakana
     '0'..='9' | '\'' | '-' => :latin
     '０'..='９' | 'Ａ'..='Ｚ' | 'ａ'..='ｚ' => :full_width
     // Unicode counts these as punctuation, but they're read aloud as words.
     '%' | '&' | '@' | '％' | '＆' | '＠' => :symbol
     '｜' => :separator
     '\u{16fe2}' => :separator  // The only punctuation that Unicode puts in the Han script.
-    '\u{200d}' => :modifier    // The zero-width joiner.
+    // These belong to the character before them, though Unicode doesn't file them as marks.
+    '゛' | '゜' | 'ﾞ' | 'ﾟ' => :modifier  // Voicing marks, as in ウ゛.
+    '\u{e33}' | '\u{eb3}' => :modifier  // The vowel am of Thai and Lao.
+    '\u{200c}' | '\u{200d}' => :modifier  // The zero-width non-joiner and joiner.
+    '\u{1f3fb}'..='\u{1f3ff}' => :modifier  // Skin tones.
+    '\u{e0020}'..='\u{e007f}' => :modifier  // Tags, which spell a region's flag.
     // A publisher's own glyphs, in the private use area, are nearly always variants of kanji.
     '\u{e000}'..='\u{f8ff}' => :kanji
     else => class_by_unicode(c)

@@ -10,6 +10,7 @@ test "a word is a run of one class" {
   expect last_word("漢字とかな") == "とかな"
   expect last_word("黒いコーヒー") == "コーヒー"
   expect last_word("黒いｺｰﾋｰ") == "ｺｰﾋｰ"
+  expect last_word("黒いﾊﾟﾝﾀﾞ") == "ﾊﾟﾝﾀﾞ"
   expect last_word("un café") == "café"
   expect last_word("dit l'amour") == "l'amour"
   expect last_word("爆撃機B29") == "B29"
@@ -59,7 +60,8 @@ test "each alphabet has its class, from its first character to its last" {
     ('ァ', 'ヴ', :katakana),
     ('ヷ', 'ヺ', :katakana),
     ('ㇰ', 'ㇿ', :katakana),
-    ('ｦ', 'ﾟ', :katakana),
+    ('ｦ', 'ﾝ', :katakana),
+    ('ﾞ', 'ﾟ', :modifier),
     ('0', '9', :latin),
     ('A', 'Z', :latin),
     ('a', 'z', :latin),

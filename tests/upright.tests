@@ -62,3 +62,8 @@ test "a keycap counts as the digit in it" {
   expect upright("{keycap}{each("", ".")}2").is_empty()
   expect upright("{keycap} 2") == ["2"]
 }
+
+test "no piece of a number stands upright when its digits were typed in both widths" {
+  number = each("２０27", "20２７", "１2", "1２3", "２.5", "1,０００", "12:３０", "１\u{301}23")
+  expect upright("その{number}の").is_empty()
+}

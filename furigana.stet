@@ -103,7 +103,10 @@ export fn upright_runs(text: [Char], max_digits: Int) -> List<Span> {
   upright.runs(text, max_digits)
 }
 
-spec fn is_alphanumeric(c: Char?) -> Bool { c is some('0'..='9' | 'A'..='Z' | 'a'..='z') }
+// Whether it's an ASCII letter, or a digit of either width.
+spec fn is_alphanumeric(c: Char?) -> Bool {
+  c is some('0'..='9' | '０'..='９' | 'A'..='Z' | 'a'..='z')
+}
 
 // Returns a problem's message, in English.
 export fn problem_message(kind: ProblemKind) -> Str { kind.message }

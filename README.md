@@ -69,7 +69,7 @@ The claims are on `parse`, `write` and `upright_runs` themselves, in [furigana.s
 - A gloss begins at its start mark. With none, it gets the whole run of one class before it, back as far as the previous gloss.
 - A request for emphasis is attached to exactly the text that it quotes, if that's directly before it. Otherwise it's kept loose, and is reported. Every other note is kept loose.
 - Brackets, start marks and glosses that can't be used stay in the text, and each is reported as the right kind of problem, in order.
-- The upright runs are exactly the numbers within the limit that stand alone, in order. None has an ASCII letter or digit next to it, or just across a full stop or a comma.
+- The upright runs are exactly the numbers within the limit that stand alone, in order. None has an ASCII letter, or a digit of either width, next to it or just across a half-width full stop or comma.
 
 **Where the proofs stop**
 - The rules and the code share the function that gives each character its class. All that's proved of it is the class of ASCII letters and digits, of `.`, `,`, `:` and `/`, and of the space, LF and CR.

@@ -18,10 +18,16 @@ pub spec fn is_upright(text: [Char], start: Int, end: Int, max_digits: Int) -> B
 // Whether a word, a number or a phrase goes on past some digits, given the next two positions on
 // one side of them.
 spec fn goes_on(text: [Char], near: Int, far: Int) -> Bool {
-  class_at(text, near) == :latin
-    or (class_at(text, far) == :latin
-      and (base_at(text, near) is some('.' | ',' | ':' | '/')
-        or (base_at(text, near) == ' ' and base_at(text, far) is not some('0'..='9'))))
+  is_more_at(text, near)
+    or (base_at(text, near) is some('.' | ',' | ':' | '/') and is_more_at(text, far))
+    or (base_at(text, near) == ' '
+      and class_at(text, far) == :latin
+      and base_at(text, far) is not some('0'..='9'))
+}
+
+// Whether there's a half-width letter at a position, or a digit of either width.
+spec fn is_more_at(text: [Char], at: Int) -> Bool {
+  class_at(text, at) == :latin or base_at(text, at) is some('０'..='９')
 }
 
 // The character at a position, where a modifier counts as the character that it belongs to.
@@ -86,10 +92,13 @@ fn base_of(text: [Char], at: Int) -> Char? {
 // side.
 fn is_joined(neighbor: Char?, beyond: Char?) -> Bool {
   c = neighbor else return false
-  is_latin_beyond = beyond is some(next) and class_of(next) == :latin
+  next = beyond else return extends_number(c)
   match c {
-    '.' | ',' | ':' | '/' => is_latin_beyond                  // 3.14, 1,000, 12:30
-    ' ' => is_latin_beyond and beyond is not some('0'..='9')  // Apollo 11
-    else => class_of(c) == :latin                             // A4, 3-4
+    '.' | ',' | ':' | '/' => extends_number(next)              // 3.14, 1,000, 12:30
+    ' ' => class_of(next) == :latin and next is not '0'..='9'  // Apollo 11
+    else => extends_number(c)                                  // A4, 3-4, ２０27
   }
 }
+
+// A full-width letter doesn't, since it stands upright itself, as in Ｆ15.
+fn extends_number(c: Char) -> Bool { class_of(c) == :latin or c is '０'..='９' }

@@ -32,9 +32,11 @@ test "punctuation, spaces and line breaks alone don't join a number to anything"
   expect upright("12\n34\nab") == ["12", "34"]
 }
 
-test "full-width digits are left alone" {
-  expect upright("１２月").is_empty()
-  expect upright("Ａ4と１2") == ["4", "2"]
+test "full-width digits are left alone" { expect upright("１２月").is_empty() }
+
+test "a full-width letter, or a full-width number that's set apart, doesn't join a number" {
+  expect upright("Ａ4とＦ.15") == ["4", "15"]
+  expect upright("１ 2、３と4") == ["2", "4"]
 }
 
 test "a digit isn't parted from its modifier" {

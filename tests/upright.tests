@@ -69,3 +69,7 @@ test "no piece of a number stands upright when its digits were typed in both wid
   number = each("２０27", "20２７", "１2", "1２3", "２.5", "1,０００", "12:３０", "１\u{301}23")
   expect upright("その{number}の").is_empty()
 }
+
+test "a no-break space or a thin space joins a number to a word" {
+  expect upright(each("Apollo\u{a0}11号", "約12\u{2009}kg")).is_empty()
+}

@@ -1,4 +1,5 @@
 import furigana { Span, upright_runs }
+import unicode
 
 fn upright(text: Str, max_digits: Int = 2) -> List<Text> {
   chars = text.char_list()
@@ -72,4 +73,19 @@ test "no piece of a number stands upright when its digits were typed in both wid
 
 test "a no-break space or a thin space joins a number to a word" {
   expect upright(each("Apollo\u{a0}11号", "約12\u{2009}kg")).is_empty()
+}
+
+test "every space in Unicode but the full-width one does as the plain one does" {
+  var spaces = List<Char>()
+  for code in u32(0)..=0x10ffff {
+    if Char.of(code) is some(c) and unicode.category(c) is :space_separator { spaces.push(c) }
+  }
+
+  expect spaces.size >= 17
+  for space in spaces {
+    joined = upright("Apollo{space}11と12{space}kg")
+    expected: List<Text> = if space == '\u{3000}' { ["11", "12"] } else { [] }
+    expect (space, joined) == (space, expected)
+    expect (space, upright("第{space}1{space}2{space}{space}kg")) == (space, ["1", "2"])
+  }
 }

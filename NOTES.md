@@ -40,5 +40,5 @@ Writing
 
 Upright runs
 - Only the digits 0 to 9 form a run. They're found in the printed text alone, without regard to glosses or notes.
-- A number doesn't stand alone if it touches a half-width letter or a full-width digit (A4, 3-4, ２０27), if `.`, `,`, `:` or `/` joins it to a half-width letter or a digit of either width (3.14), if one space joins it to a half-width letter (Apollo 11), or if a mark such as an accent follows it. A letter or digit counts as one whatever marks follow it.
+- A number doesn't stand alone if it touches a half-width letter or a full-width digit (A4, 3-4, ２０27), if `.`, `,`, `:` or `/` joins it to a half-width letter or a digit of either width (3.14), if one space of any kind but the full-width one joins it to a half-width letter (Apollo 11), or if a mark such as an accent follows it. A letter or digit counts as one whatever marks follow it.
 - A full-width letter next to a number doesn't keep it from standing alone (Ｆ15).

@@ -20,7 +20,8 @@ pub spec fn is_upright(text: [Char], start: Int, end: Int, max_digits: Int) -> B
 spec fn goes_on(text: [Char], near: Int, far: Int) -> Bool {
   is_more_at(text, near)
     or (base_at(text, near) is some('.' | ',' | ':' | '/') and is_more_at(text, far))
-    or (base_at(text, near) == ' '
+    or (base_at(text, near)
+        is some(' ' | '\u{a0}' | '\u{1680}' | '\u{2000}'..='\u{200a}' | '\u{202f}' | '\u{205f}')
       and class_at(text, far) == :latin
       and base_at(text, far) is not some('0'..='9'))
 }
@@ -92,13 +93,17 @@ fn base_of(text: [Char], at: Int) -> Char? {
 // side.
 fn is_joined(neighbor: Char?, beyond: Char?) -> Bool {
   c = neighbor else return false
-  next = beyond else return extends_number(c)
-  match c {
-    '.' | ',' | ':' | '/' => extends_number(next)              // 3.14, 1,000, 12:30
-    ' ' => class_of(next) == :latin and next is not '0'..='9'  // Apollo 11
-    else => extends_number(c)                                  // A4, 3-4, ２０27
-  }
+  if extends_number(c) { return true }  // A4, 3-4, ２０27
+
+  next = beyond else return false
+  if c is '.' | ',' | ':' | '/' { return extends_number(next) }            // 3.14, 1,000, 12:30
+  is_word_space(c) and class_of(next) == :latin and next is not '0'..='9'  // Apollo 11
 }
 
 // A full-width letter doesn't, since it stands upright itself, as in Ｆ15.
 fn extends_number(c: Char) -> Bool { class_of(c) == :latin or c is '０'..='９' }
+
+// Any space but the full-width one, which belongs to the Japanese text.
+fn is_word_space(c: Char) -> Bool {
+  c is ' ' | '\u{a0}' | '\u{1680}' | '\u{2000}'..='\u{200a}' | '\u{202f}' | '\u{205f}'
+}

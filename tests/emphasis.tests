@@ -65,6 +65,17 @@ test "a misspelled request is reported, and other notes are just passed on" {
   expect glosses_of(manuscript) == ["※陀多=かんだた"]
 }
 
+test "a note that quotes the wrong words is reported after a glyph, as it is anywhere else" {
+  glyph = each(
+    "※［＃「てへん＋劣」、第3水準1-84-77］",
+    "※《むし》",
+    "※［＃「※」に傍点］",
+    "※［＃米印、1-2-8］",
+  )
+  note = each("［＃「犬」に傍店］", "［＃「犬」は大見出し］")
+  expect problems_of("{glyph}{note}") == ["1:{glyph.char_count() + 1} unknown_request"]
+}
+
 test "a note doesn't end a word" {
   expect glosses_of("東京［＃「東京」に傍点］駅《えき》") == ["東京駅=えき"]
   expect glosses_of("｜お［＃「お」に傍点］茶《ちゃ》") == ["お茶=ちゃ"]

@@ -1,12 +1,13 @@
 // A slip in the notation never costs any text or any note.
 
-import furigana { Record, parse }
+import furigana { Problem, Record, parse }
 
 // Pieces of notation, which are mostly slips when they're put together at random.
 const fragments: List<Text> = [
   "字", "字", "か", "。", "\n", "\r", "｜", "《", "》", "《よみ》", "［", "＃", "］", "［＃", "※",
   "「", "［＃「字」に傍点］", "［＃「", "」は太字］", "［＃改行］", "［＃縦線、1-1-35］",
   "※［＃米印、1-2-8］", "※［＃縦線、1-1-35］", "［＃「※［＃縦線、1-1-35］」に傍点］",
+  "［＃「犬」に傍店］",
 ]
 
 pub fn manuscript_from(keys: [u8]) -> Text {
@@ -63,14 +64,33 @@ fn after_annotation(manuscript: Str, edit record: Record, at: Int) -> Str? {
   rest
 }
 
+fn lines_of(manuscript: Str) -> List<List<Char>> {
+  manuscript.replace("\r\n", "\n").replace("\r", "\n").split('\n').map(line => line.char_list())
+}
+
+// A note that quotes some text and governs none is reported just where it stands, which is after
+// `before`. Only a glyph's description, directly after its ※, may go without a report.
+fn expect_reported(before: Str, problems: [Problem]) {
+  lines = lines_of(before)
+  column = lines[lines.size - 1].size + 1
+  is_reported = problems.any(problem => problem.line == lines.size and problem.column == column)
+  expect (before, is_reported or before.ends_with("※")) == (before, true)
+}
+
 // Crosses the manuscript off against its record, from start to end, and expects to use up both.
 fn expect_nothing_lost(manuscript: Str) {
-  var record = parse(manuscript).record, rest = manuscript
+  parsed = parse(manuscript)
+  var record = copy parsed.record, rest = manuscript
   for at in 0..=record.text.size {
     // A gloss may have one start mark, anywhere among the notes where it begins.
     var may_mark = record.glosses.any(gloss => gloss.span.start == at)
     loop {
+      loose_count = record.loose_notes.size
       if after_annotation(rest, edit record, at) is some(after) {
+        if record.loose_notes.size < loose_count and rest.starts_with("［＃「") {
+          expect_reported(manuscript[..manuscript.size - rest.size], parsed.problems)
+        }
+
         rest = after
       } else if may_mark and rest.strip_prefix("｜") is some(after) {
         rest = after
@@ -91,8 +111,7 @@ fn expect_nothing_lost(manuscript: Str) {
 
 // Each problem's line and column hold the character that such a slip begins with.
 fn expect_problems_in_place(manuscript: Str) {
-  lines =
-    manuscript.replace("\r\n", "\n").replace("\r", "\n").split('\n').map(line => line.char_list())
+  lines = lines_of(manuscript)
   for problem in parse(manuscript).problems {
     beginnings = match problem.kind {
       :stray_bracket => "《》［"

@@ -28,7 +28,7 @@ Reading
 - An unpaired 《 or 》, an unclosed ［＃, an unused start mark, an empty gloss and a gloss with no word are reported, and stay in the text. Of two start marks before one gloss, the second is used.
 - A reading is taken as it's written. A note inside one is reported, and stays in the reading.
 - A quotation is compared code point by code point with the printed text, so it leaves out glosses and notes. An empty one never matches. Nor does one that includes a glyph's description, as in ※［＃…］.
-- A note that begins with 「 but asks for no known emphasis is reported and kept loose, unless it follows ※. That includes headings, 縦中横 and marks on the left side.
+- A note that begins with 「 but asks for no known emphasis is reported and kept loose. That includes headings, 縦中横 and marks on the left side. Directly after a ※ in the manuscript, it describes a glyph, and isn't reported.
 - Paired notes, such as ［＃傍点］…［＃傍点終わり］, are two loose notes, and aren't reported.
 - A note may hold pairs of ［ ］, one level deep. A deeper one counts as unclosed.
 

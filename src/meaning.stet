@@ -41,9 +41,7 @@ pub spec fn of_manuscript(source: [Char]) -> Record {
 }
 
 // What's wrong with a manuscript, in order.
-pub spec fn problems_in(source: [Char]) -> [ProblemKind] {
-  State {}.problems(grammar.pieces(source))
-}
+pub spec fn problems_in(source: [Char]) -> [ProblemKind] { State {}.problems(source, 0) }
 
 // What has been read so far. `marked` is where a start mark stood, until its gloss arrives.
 pub spec data State { record: Record = Record {}, marked: Int? = none }
@@ -55,15 +53,18 @@ pub spec fn State.after(self, pieces: [Piece]) -> State {
   @step(piece, pieces[1..]).0.after(pieces[1..])
 }
 
-pub spec fn State.problems(self, pieces: [Piece]) -> [ProblemKind] {
-  decreases pieces.size
+// What's wrong with `source[at..]`. A note directly after ※ describes a glyph, so it needn't be a
+// request.
+pub spec fn State.problems(self, source: [Char], at: Int) -> [ProblemKind] {
+  decreases source.size - at
 
-  piece = pieces.first() else return []
-  (next, problem) = @step(piece, pieces[1..])
-  if problem is some(kind) {
-    [kind] + next.problems(pieces[1..])
+  if not 0 <= at < source.size { return [] }
+  (piece, size) = grammar.first_piece(source[at..])
+  (next, problem) = @step(piece, grammar.pieces(source[at + size..]))
+  if problem is some(kind) and (kind != :unknown_request or source.get(at - 1) != '※') {
+    [kind] + next.problems(source, at + size)
   } else {
-    next.problems(pieces[1..])
+    next.problems(source, at + size)
   }
 }
 
@@ -156,7 +157,7 @@ pub spec fn Record.with_note(self, body: [Char]) -> (Record, ProblemKind?) {
 
   kept = Record { ..self, loose_notes: @loose_notes + [LooseNote { at: @text.size, body }] }
   if request_in(body) is not none { return (kept, :unmatched_quotation) }
-  (kept, if body.first() == '「' and @text.last() != '※' { :unknown_request } else { none })
+  (kept, if body.first() == '「' { :unknown_request } else { none })
 }
 
 // Whether the record has a note that stood before `text[at]`: as emphasis if it quotes the text

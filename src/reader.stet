@@ -33,14 +33,14 @@ pub fn read(source: [Char]) -> Parsed {
   while at < source.size {
     invariant draft.is_sound_before(pieces(source[at..]))
     invariant draft.state().after(pieces(source[at..])).record == meaning.of_manuscript(source)
-    invariant problems.map(problem => problem.kind) + draft.state().problems(pieces(source[at..]))
+    invariant problems.map(problem => problem.kind) + draft.state().problems(source, at)
       == meaning.problems_in(source)
 
     (token, size) = first_token(source[at..])
     rest = source[at + size..]
     proof grammar.first_piece_is_valid(source[at..])
     prove pieces(source[at..]) == [token.piece()] + pieces(rest)
-    if draft.add(token, rest) is some(kind) {
+    if draft.add(token, rest) is some(kind) and not describes_glyph(kind, source[..at]) {
       problems.push(Problem { kind, line, column: at - line_start + 1 })
     }
 
@@ -52,6 +52,11 @@ pub fn read(source: [Char]) -> Parsed {
   }
 
   Parsed { record: take draft.record, problems }
+}
+
+// A note directly after ※ describes a glyph, and often begins with 「 without asking for anything.
+fn describes_glyph(kind: ProblemKind, before: [Char]) -> Bool {
+  kind == :unknown_request and before.last() == '※'
 }
 
 // CR LF counts as one line break.
@@ -199,9 +204,7 @@ fn add_note(edit record: Record, body: [Char]) -> ProblemKind? {
 
   record.loose_notes.push(LooseNote { at, body })
   if request is not none { return :unmatched_quotation }
-
-  // A note after ※ describes a glyph, and often begins with 「 too.
-  if body.first() == '「' and record.text.last() != '※' { :unknown_request } else { none }
+  if body.first() == '「' { :unknown_request } else { none }
 }
 
 spec fn is_quoting(quotation: [Char], text: [Char]) -> Bool {

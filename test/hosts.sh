@@ -16,6 +16,9 @@ compile() {
 compile tests -g -fsanitize=undefined -fno-sanitize-recover=all
 $out/tests
 
+compile memory -g
+$out/memory
+
 compile annotations -O2
 status=0
 $out/annotations < examples/sample.txt > $out/sample.out 2> $out/sample.err || status=$?

@@ -18,12 +18,53 @@ void *operator new(std::size_t size) {
 void operator delete(void *block) noexcept { std::free(block); }
 void operator delete(void *block, std::size_t) noexcept { std::free(block); }
 
-int main() {
-  allowance = 0;
-  try {
-    furigana::parse("吾輩《わがはい》は猫である。");
-  } catch (const std::runtime_error &) {
-    return 0;
+static const furigana_Allocator allocator = {
+    [](std::size_t size) { return may_allocate() ? std::malloc(size) : nullptr; },
+    [](std::size_t size) { return may_allocate() ? std::calloc(1, size) : nullptr; },
+    [](void *block, std::size_t size) { return may_allocate() ? std::realloc(block, size) : nullptr; },
+    std::free,
+};
+
+// Runs out at each allocation in turn, in the library or in the header, until the call has enough. The
+// call says whether its answer is right. Any other kind of exception ends the program.
+template <class Call>
+static void starve(const char *name, Call call) {
+  for (long limit = 0; limit < 1000; limit++) {
+    allowance = limit;
+    try {
+      bool is_right = call();
+      allowance = -1;
+      if (is_right && limit > 0) return;
+      break;
+    } catch (const std::runtime_error &error) {
+      allowance = -1;
+      if (std::string_view(error.what()) != "out of memory") break;
+    }
   }
-  return 1;
+
+  std::cerr << name << ": failed\n";
+  std::exit(1);
+}
+
+int main() {
+  furigana_use_allocator(&allocator);
+  const std::string manuscript = "12時に吾輩《わがはい》は猫である［＃「猫である」に傍点］。［＃「犬である」に傍点］";
+  const furigana::Record record = furigana::parse(manuscript).record;
+  const furigana::Record refused = {U"字", {{{0, 2}, U"じ"}}, {}, {}};
+
+  starve("parse", [&] {
+    auto parsed = furigana::parse(manuscript);
+    return parsed.record.text == record.text && parsed.problems.size() == 1;
+  });
+  starve("write", [&] { return furigana::write(record) == manuscript; });
+  starve("refusal", [&] {
+    try {
+      furigana::write(refused);
+      return false;
+    } catch (const furigana::Refusal &refusal) {
+      return refusal.reason == furigana_Reason_outside_text;
+    }
+  });
+  starve("upright_runs", [&] { return furigana::upright_runs(record.text).size() == 1; });
+  starve("style_name", [] { return furigana::style_name(furigana_Style_white_sesame_dots) == "white_sesame_dots"; });
 }

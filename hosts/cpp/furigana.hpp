@@ -5,6 +5,7 @@
 #pragma once
 
 #include <cstdint>
+#include <new>
 #include <stdexcept>
 #include <string>
 #include <string_view>
@@ -73,7 +74,11 @@ struct [[gnu::visibility("hidden")]] Heap : furigana_Heap {
   ~Heap() { furigana_free_heap(this); }
 };
 
+// It's made beforehand, since making one takes memory.
+inline const std::runtime_error out_of_memory("out of memory");
+
 inline void check(furigana_TryStatus status) {
+  if (status == furigana_OUT_OF_MEMORY) throw out_of_memory;
   if (status != furigana_RETURNED) throw std::runtime_error(furigana_stopped());
 }
 
@@ -104,7 +109,7 @@ auto copy_each(const List &list, Convert convert) {
 }  // namespace detail
 
 // Separates a manuscript's text from its annotations, and lists the slips in its notation.
-inline Parsed parse(std::string_view manuscript) {
+inline Parsed parse(std::string_view manuscript) try {
   using namespace detail;
   Heap heap;
   furigana_Parsed parsed;
@@ -128,10 +133,12 @@ inline Parsed parse(std::string_view manuscript) {
     return Problem{problem.kind, problem.line, problem.column, copy(furigana_problem_message(problem.kind))};
   });
   return result;
+} catch (const std::bad_alloc &) {
+  throw detail::out_of_memory;
 }
 
 // Writes a record as a manuscript. It throws Refusal if the notation can't express an annotation.
-inline std::string write(const Record &record) {
+inline std::string write(const Record &record) try {
   using namespace detail;
   std::vector<furigana_Gloss> glosses;
   for (auto &gloss : record.glosses) glosses.push_back({lend(gloss.span), lend(gloss.reading)});
@@ -154,24 +161,30 @@ inline std::string write(const Record &record) {
   furigana_Text message;
   check(furigana_try_refusal_message(&heap, &written.failed, &message));
   throw Refusal(copy(message), written.failed.reason, copy(written.failed.span));
+} catch (const std::bad_alloc &) {
+  throw detail::out_of_memory;
 }
 
 // Finds the short half-width numbers in a record's text that should stand upright in vertical text.
-inline std::vector<Span> upright_runs(std::u32string_view text, std::int64_t max_digits = 2) {
+inline std::vector<Span> upright_runs(std::u32string_view text, std::int64_t max_digits = 2) try {
   using namespace detail;
   Heap heap;
   furigana_CharSlice lent{reinterpret_cast<const std::uint32_t *>(text.data()), text.size()};
   furigana_SpanList runs;
   check(furigana_try_upright_runs(&heap, lent, max_digits, &runs));
   return copy_each(runs, [](auto &span) { return copy(span); });
+} catch (const std::bad_alloc &) {
+  throw detail::out_of_memory;
 }
 
 // Returns a name such as "sesame_dots".
-inline std::string style_name(furigana_Style style) {
+inline std::string style_name(furigana_Style style) try {
   detail::Heap heap;
   furigana_Str name;
   detail::check(furigana_try_style_name(&heap, style, &name));
   return detail::copy(name);
+} catch (const std::bad_alloc &) {
+  throw detail::out_of_memory;
 }
 
 }  // namespace furigana

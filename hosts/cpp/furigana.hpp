@@ -77,7 +77,9 @@ struct [[gnu::visibility("hidden")]] Heap : furigana_Heap {
 // It's made beforehand, since making one takes memory.
 inline const std::runtime_error out_of_memory("out of memory");
 
-inline void check(furigana_TryStatus status) {
+// The library's own code doesn't panic, so a panic means that an argument failed its test on the way in.
+inline void check(furigana_TryStatus status, const char *bad_argument) {
+  if (status == furigana_PANICKED) throw std::runtime_error(bad_argument);
   if (status == furigana_OUT_OF_MEMORY) throw out_of_memory;
   if (status != furigana_RETURNED) throw std::runtime_error(furigana_stopped());
 }
@@ -113,10 +115,7 @@ inline Parsed parse(std::string_view manuscript) try {
   using namespace detail;
   Heap heap;
   furigana_Parsed parsed;
-  furigana_TryStatus status = furigana_try_parse(&heap, {manuscript.data(), manuscript.size()}, &parsed);
-  // Parsing is proved not to panic, so this can only be the test of its argument.
-  if (status == furigana_PANICKED) throw std::runtime_error("the manuscript isn't UTF-8");
-  check(status);
+  check(furigana_try_parse(&heap, {manuscript.data(), manuscript.size()}, &parsed), "the manuscript isn't UTF-8");
 
   Parsed result;
   result.record.text = copy(parsed.record.text);
@@ -155,11 +154,11 @@ inline std::string write(const Record &record) try {
 
   Heap heap;
   furigana_TextOrRefusal written;
-  check(furigana_try_write(&heap, &lent, &written));
+  check(furigana_try_write(&heap, &lent, &written), "the record holds an invalid character or style");
   if (written.kind == furigana_TextOrRefusal_ok) return copy(written.ok);
 
   furigana_Text message;
-  check(furigana_try_refusal_message(&heap, &written.failed, &message));
+  check(furigana_try_refusal_message(&heap, &written.failed, &message), "the refusal is invalid");
   throw Refusal(copy(message), written.failed.reason, copy(written.failed.span));
 } catch (const std::bad_alloc &) {
   throw detail::out_of_memory;
@@ -171,7 +170,7 @@ inline std::vector<Span> upright_runs(std::u32string_view text, std::int64_t max
   Heap heap;
   furigana_CharSlice lent{reinterpret_cast<const std::uint32_t *>(text.data()), text.size()};
   furigana_SpanList runs;
-  check(furigana_try_upright_runs(&heap, lent, max_digits, &runs));
+  check(furigana_try_upright_runs(&heap, lent, max_digits, &runs), "the text holds an invalid character");
   return copy_each(runs, [](auto &span) { return copy(span); });
 } catch (const std::bad_alloc &) {
   throw detail::out_of_memory;
@@ -181,7 +180,7 @@ inline std::vector<Span> upright_runs(std::u32string_view text, std::int64_t max
 inline std::string style_name(furigana_Style style) try {
   detail::Heap heap;
   furigana_Str name;
-  detail::check(furigana_try_style_name(&heap, style, &name));
+  detail::check(furigana_try_style_name(&heap, style, &name), "the style is invalid");
   return detail::copy(name);
 } catch (const std::bad_alloc &) {
   throw detail::out_of_memory;

@@ -22,6 +22,16 @@ static bool throws(Call call) {
   return false;
 }
 
+template <class Call>
+static std::string error_of(Call call) {
+  try {
+    call();
+  } catch (const std::runtime_error &error) {
+    return error.what();
+  }
+  return "";
+}
+
 static std::u32string covered(const furigana::Record &record, furigana::Span span) {
   return record.text.substr(span.start, span.end - span.start);
 }
@@ -68,8 +78,18 @@ static void refuses_a_bad_record() {
   }
 
   EXPECT(throws<furigana::Refusal>([] { furigana::write({U"字", {{{-1, 1}, U"じ"}}, {}, {}}); }));
-  EXPECT(throws<std::runtime_error>([] { furigana::write({{char32_t(0xd800)}, {}, {}, {}}); }));
-  EXPECT(throws<std::runtime_error>([] { furigana::write({U"字", {}, {{{0, 1}, 200}}, {}}); }));
+}
+
+static void says_which_argument_is_invalid() {
+  const std::u32string surrogate(1, 0xd800), too_high(1, 0x110000);
+  const std::string bad_record = "the record holds an invalid character or style";
+  EXPECT(error_of([&] { furigana::write({surrogate, {}, {}, {}}); }) == bad_record);
+  EXPECT(error_of([&] { furigana::write({U"字", {{{0, 1}, too_high}}, {}, {}}); }) == bad_record);
+  EXPECT(error_of([&] { furigana::write({U"字", {}, {}, {{0, surrogate}}}); }) == bad_record);
+  EXPECT(error_of([] { furigana::write({U"字", {}, {{{0, 1}, 200}}, {}}); }) == bad_record);
+  EXPECT(error_of([&] { furigana::upright_runs(surrogate); }) == "the text holds an invalid character");
+  EXPECT(error_of([] { furigana::style_name(200); }) == "the style is invalid");
+  EXPECT(error_of([] { furigana::parse("字\xe3\x81"); }) == "the manuscript isn't UTF-8");
 }
 
 static void finds_upright_runs() {
@@ -92,6 +112,7 @@ int main() {
   reads_notes();
   writes_an_edited_record();
   refuses_a_bad_record();
+  says_which_argument_is_invalid();
   finds_upright_runs();
   survives_odd_input();
 }

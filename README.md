@@ -68,7 +68,7 @@ The claims are on `parse`, `write` and `upright_runs` themselves, in [furigana.s
 - So each annotation that's read is inside the text, none crosses an LF or a CR, and no two glosses overlap.
 - A gloss begins at its start mark. With none, it gets the whole run of one class before it, back as far as the previous gloss.
 - A request for emphasis is attached to exactly the text that it quotes, if that's directly before it. Otherwise it's kept loose, and is reported. Every other note is kept loose.
-- Brackets, start marks and glosses that can't be used stay in the text, and each is reported as the right kind of problem, in order.
+- Brackets, start marks and glosses that can't be used stay in the text, and each is reported as the right kind of problem, in order. Every problem has the line and column where its notation begins.
 - The upright runs are exactly the numbers within the limit that stand alone, in order. None has an ASCII letter, or a digit of either width, next to it or just across a half-width full stop or comma.
 
 **Where the proofs stop**
@@ -81,7 +81,7 @@ The claims are on `parse`, `write` and `upright_runs` themselves, in [furigana.s
 **Only tested**
 - The classes of other characters, over whole alphabets and all of Unicode's punctuation.
 - The spelling of escapes and requests.
-- A problem's line and column, and a refusal's reason and span.
+- A refusal's reason and span.
 - That rereading adds no emphasis or loose note, and the order of notes that fall in one place.
 - That the rules themselves lose nothing: generated manuscripts, full of slips, are crossed off against their records character by character.
 - The C++ header, and speed. A 14 MB book is read in about 60 ms, and written in about as long. A line of a million unclosed brackets takes about as long too.

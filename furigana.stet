@@ -33,7 +33,7 @@ export fn parse(manuscript: Str) -> Parsed {
 
   // It reads every manuscript, and reports its slips, just as the rules in meaning.stet say.
   claim meaning.of_record(result.record) == meaning.of_manuscript(manuscript.char_list())
-  claim result.problems.map(problem => problem.kind) == meaning.problems_in(manuscript.char_list())
+  claim result.problems.map(meaning.of_problem) == meaning.problems_in(manuscript.char_list())
 
   // Every annotation is inside the text and on one line, so `write` accepts the record.
   claim refusals.is_writable(result.record)

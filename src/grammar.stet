@@ -42,6 +42,16 @@ pub spec fn first_piece(source: [Char]) -> (Piece, Int) {
 
 pub spec fn breaks_line(c: Char) -> Bool { c == '\n' or c == '\r' }
 
+// Where `source[at]` stands, counting from 1. CR LF ends just one line.
+pub spec fn line_and_column(source: [Char], at: Int) -> (Int, Int) {
+  decreases at
+
+  if not 0 < at <= source.size { return (1, 1) }
+  (line, column) = line_and_column(source, at - 1)
+  is_in_cr_lf = source[at - 1] == '\r' and source.get(at) == '\n'
+  if breaks_line(source[at - 1]) and not is_in_cr_lf { (line + 1, 1) } else { (line, column + 1) }
+}
+
 pub spec fn fits_in_reading(c: Char) -> Bool { c != '《' and c != '》' and not breaks_line(c) }
 
 pub spec fn holds_note(reading: [Char]) -> Bool {

@@ -6,10 +6,11 @@ import ./grammar { Piece, breaks_line, holds_note, request_in }
 import ./reader { ProblemKind }
 import ./records { Style, glosses_are_apart }
 
-// These are the types of records.stet, without the limits that code's numbers and lists have.
+// These are the library's own types, without the limits that code's numbers and lists have.
 pub spec data Gloss { start: Int, end: Int, reading: [Char] }
 pub spec data Emphasis { start: Int, end: Int, style: Style }
 pub spec data LooseNote { at: Int, body: [Char] }
+pub spec data Problem { kind: ProblemKind, line: Int, column: Int }
 
 pub spec data Record {
   text: [Char] = [],
@@ -35,13 +36,17 @@ pub spec fn of_emphasis(emphasis: records.Emphasis) -> Emphasis {
   Emphasis { start: emphasis.span.start, end: emphasis.span.end, style: emphasis.style }
 }
 
+pub spec fn of_problem(problem: reader.Problem) -> Problem {
+  Problem { kind: problem.kind, line: problem.line, column: problem.column }
+}
+
 // The record that a manuscript stands for.
 pub spec fn of_manuscript(source: [Char]) -> Record {
   State {}.after(grammar.pieces(source)).record
 }
 
-// What's wrong with a manuscript, in order.
-pub spec fn problems_in(source: [Char]) -> [ProblemKind] { State {}.problems(source, 0) }
+// What's wrong with a manuscript, and where, in order.
+pub spec fn problems_in(source: [Char]) -> [Problem] { State {}.problems(source, 0) }
 
 // What has been read so far. `marked` is where a start mark stood, until its gloss arrives.
 pub spec data State { record: Record = Record {}, marked: Int? = none }
@@ -55,14 +60,15 @@ pub spec fn State.after(self, pieces: [Piece]) -> State {
 
 // What's wrong with `source[at..]`. A note directly after ※ describes a glyph, so it needn't be a
 // request.
-pub spec fn State.problems(self, source: [Char], at: Int) -> [ProblemKind] {
+pub spec fn State.problems(self, source: [Char], at: Int) -> [Problem] {
   decreases source.size - at
 
   if not 0 <= at < source.size { return [] }
   (piece, size) = grammar.first_piece(source[at..])
   (next, problem) = @step(piece, grammar.pieces(source[at + size..]))
   if problem is some(kind) and (kind != :unknown_request or source.get(at - 1) != '※') {
-    [kind] + next.problems(source, at + size)
+    (line, column) = grammar.line_and_column(source, at)
+    [Problem { kind, line, column }] + next.problems(source, at + size)
   } else {
     next.problems(source, at + size)
   }

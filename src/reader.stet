@@ -26,19 +26,21 @@ pub fn read(source: [Char]) -> Parsed {
   claim glosses_are_apart(result.record.glosses, result.record.text.size)
   claim each_is_writable(result.record)
   claim meaning.of_record(result.record) == meaning.of_manuscript(source)
-  claim result.problems.map(problem => problem.kind) == meaning.problems_in(source)
+  claim result.problems.map(meaning.of_problem) == meaning.problems_in(source)
 
   var draft = Draft {}, problems = List<Problem>()
   var at = 0, line = 1, line_start = 0
   while at < source.size {
     invariant draft.is_sound_before(pieces(source[at..]))
     invariant draft.state().after(pieces(source[at..])).record == meaning.of_manuscript(source)
-    invariant problems.map(problem => problem.kind) + draft.state().problems(source, at)
+    invariant grammar.line_and_column(source, at) == (line, at - line_start + 1)
+    invariant problems.map(meaning.of_problem) + draft.state().problems(source, at)
       == meaning.problems_in(source)
 
     (token, size) = first_token(source[at..])
     rest = source[at + size..]
     proof grammar.first_piece_is_valid(source[at..])
+    proof grammar.piece_stays_on_its_line(source, at)
     prove pieces(source[at..]) == [token.piece()] + pieces(rest)
     if draft.add(token, rest) is some(kind) and not describes_glyph(kind, source[..at]) {
       problems.push(Problem { kind, line, column: at - line_start + 1 })

@@ -50,3 +50,37 @@ pub proof fn quotation_is_one_line(body: [Char]) {
     unescaped_is_one_line(body[1..][..end])
   }
 }
+
+// A piece that isn't itself a line break moves the column on by its size.
+pub proof fn piece_stays_on_its_line(source: [Char], at: Int) {
+  require 0 <= at < source.size
+
+  spec size = first_piece(source[at..]).1
+  spec place = line_and_column(source, at)
+  claim if not breaks_line(source[at]) {
+    line_and_column(source, at + size) == (place.0, place.1 + size)
+  }
+
+  if not breaks_line(source[at]) {
+    first_piece_is_one_line(source[at..])
+    columns_add_up(source, at, at + size)
+  }
+}
+
+proof fn first_piece_is_one_line(source: [Char]) {
+  require source.size > 0, not breaks_line(source[0])
+  claim is_one_line(source[..first_piece(source).1])
+
+  if source.size >= 2 { body_is_one_line(source[2..], false) }
+  if source.size >= 3 { body_is_one_line(source[3..], false) }
+}
+
+proof fn columns_add_up(source: [Char], from: Int, to: Int) {
+  require 0 <= from <= to <= source.size, is_one_line(source[from..to])
+  decreases to
+
+  spec place = line_and_column(source, from)
+  claim line_and_column(source, to) == (place.0, place.1 + to - from)
+
+  if from < to { columns_add_up(source, from, to - 1) }
+}

@@ -62,7 +62,7 @@ The claims are on `parse`, `write` and `upright_runs` themselves, in [furigana.s
 
 **Proved**
 - All three always finish, and never panic.
-- Writing a record and reading it again gives the same text and the same glosses. Each emphasis comes back too. So does each loose note, as emphasis if its quotation now matches.
+- Writing a record and reading it again gives the same text and the same glosses. Each emphasis comes back too. So does each loose note, as emphasis if its quotation now matches. There are as many notes in all as there were.
 - A written manuscript has a start mark before each gloss that the implied word would get wrong, and nowhere else.
 - `write` refuses a record only for an annotation that covers nothing, lies outside the text or crosses a line break, for overlapping glosses, or for a reading or a note that the notation can't hold. It always refuses those, and it accepts whatever `parse` returns.
 - So each annotation that's read is inside the text, none crosses an LF or a CR, and no two glosses overlap.
@@ -82,6 +82,6 @@ The claims are on `parse`, `write` and `upright_runs` themselves, in [furigana.s
 - The classes of other characters, over whole alphabets and all of Unicode's punctuation.
 - The spelling of escapes and requests.
 - A refusal's reason and span.
-- That rereading adds no emphasis or loose note, and the order of notes that fall in one place.
+- The order of notes that fall in one place, and that a note that's there twice comes back twice.
 - That the rules themselves lose nothing: generated manuscripts, full of slips, are crossed off against their records character by character.
 - The C++ header, and speed. A 14 MB book is read in about 60 ms, and written in about as long. A line of a million unclosed brackets takes about as long too.

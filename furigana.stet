@@ -61,6 +61,12 @@ export fn write(record: Record) -> Text fails Refusal {
     }
   }
 
+  // Nor is one made up.
+  claim if succeeds {
+    meaning.of_record(parse(result).record).note_count()
+      == record.emphases.size + record.loose_notes.size
+  }
+
   // There's a start mark before each gloss that the implied word would get wrong, and no other.
   claim if succeeds {
     meaning.marks_among(grammar.pieces(result.char_list()), 0)

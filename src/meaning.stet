@@ -166,6 +166,8 @@ pub spec fn Record.with_note(self, body: [Char]) -> (Record, ProblemKind?) {
   (kept, if body.first() == '「' { :unknown_request } else { none })
 }
 
+pub spec fn Record.note_count(self) -> Int { @emphases.size + @loose_notes.size }
+
 // Whether the record has a note that stood before `text[at]`: as emphasis if it quotes the text
 // there, and otherwise loose.
 pub spec fn Record.has_note(self, at: Int, body: [Char]) -> Bool {

@@ -87,6 +87,9 @@ pub proof fn reads_back(
     }
   }
 
+  claim state.after(woven(text, placed, done)).record.note_count()
+    == state.record.note_count() + placed.size - without_notes(placed).size
+
   if placed.first() is some(next) {
     later = woven(text, placed[1..], next.at)
     reached = state.with_text(text[done..next.at])
@@ -348,4 +351,15 @@ pub proof fn has_all_notes(record: Record, placed: [Placed], reread: meaning.Rec
     prove notation_of(record).has(request_of(record.text, emphasis))
     spelling.request_reads_back(record.text[emphasis.span.start..emphasis.span.end], emphasis.style)
   }
+}
+
+// There's one note among the writer's pieces for each emphasis and each loose note.
+pub proof fn has_no_more_notes(record: Record, placed: [Placed]) {
+  require is_ready(record), is_permutation(placed, notation_of(record))
+  claim placed.size - without_notes(placed).size == record.emphases.size + record.loose_notes.size
+
+  notation_is_sound(record)
+  permutation_filter(placed, notation_of(record), one => one.piece is not :note(_))
+  prove loose_notes_of(record, true).size + loose_notes_of(record, false).size
+    == record.loose_notes.size
 }

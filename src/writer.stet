@@ -46,11 +46,16 @@ pub fn write(record: Record) -> List<Char> fails Refusal {
     every note in record.loose_notes { meaning.of_manuscript(result).has_note(note.at, note.body) }
   }
 
+  claim if succeeds {
+    meaning.of_manuscript(result).note_count() == record.emphases.size + record.loose_notes.size
+  }
+
   refusals.check(record)
   list = insertions(record)
   proof {
     round_trip.reads_back(meaning.State {}, record.text, all_placed(list), 0, record.glosses, 0)
     round_trip.has_just_needed_marks(record.text, all_placed(list), record.glosses)
+    round_trip.has_no_more_notes(record, all_placed(list))
     round_trip.has_all_notes(
       record,
       all_placed(list),

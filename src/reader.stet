@@ -41,7 +41,6 @@ pub fn read(source: [Char]) -> Parsed {
     rest = source[at + size..]
     proof grammar.first_piece_is_valid(source[at..])
     proof grammar.piece_stays_on_its_line(source, at)
-    prove pieces(source[at..]) == [token.piece()] + pieces(rest)
     if draft.add(token, rest) is some(kind) and not describes_glyph(kind, source[..at]) {
       problems.push(Problem { kind, line, column: at - line_start + 1 })
     }

@@ -67,8 +67,8 @@ The claims are on `parse`, `write` and `upright_runs` themselves, in [furigana.s
 - `write` refuses a record only for an annotation that covers nothing, lies outside the text or crosses a line break, for overlapping glosses, or for a reading or a note that the notation can't hold. It always refuses those, and it accepts whatever `parse` returns.
 - So each annotation that's read is inside the text, none crosses an LF or a CR, and no two glosses overlap.
 - A gloss begins at its start mark. With none, it gets the whole run of one class before it, back as far as the previous gloss.
-- A request for emphasis is attached to exactly the text that it quotes, if that's directly before it. Otherwise it's kept loose, and is reported. Every other note is kept loose.
-- Brackets, start marks and glosses that can't be used stay in the text, and each is reported as the right kind of problem, in order. Every problem has the line and column where its notation begins.
+- A request for emphasis is attached to exactly the printed text that it quotes, if that's directly before it. Otherwise it's kept loose, and is reported. Every other note is kept loose. None of this applies between 《 and 》, where a note stays as it was typed and the gloss is reported.
+- An unpaired 《, 》 or ［＃, and a start mark or a gloss that can't be used, stay in the text, and each is reported as the right kind of problem, in order. Every problem has the line and column where its notation begins.
 - The upright runs are exactly the numbers within the limit that stand alone, in order. None has an ASCII letter, or a digit of either width, next to it or just across a half-width full stop or comma.
 
 **Where the proofs stop**
@@ -79,9 +79,9 @@ The claims are on `parse`, `write` and `upright_runs` themselves, in [furigana.s
 **Checked on every call from C++:** a manuscript is UTF-8, and a record holds valid characters and styles.
 
 **Only tested**
-- The classes of other characters, over whole alphabets and all of Unicode's punctuation.
+- The classes of other characters, over whole alphabets and all of Unicode's punctuation and marks.
 - The spelling of escapes and requests.
 - A refusal's reason and span.
 - The order of notes that fall in one place, and that a note that's there twice comes back twice.
 - That the rules themselves lose nothing: generated manuscripts, full of slips, are crossed off against their records character by character.
-- The C++ header, and speed. A 14 MB book is read in about 60 ms, and written in about as long. A line of a million unclosed brackets takes about as long too.
+- The C++ header, including what it throws when memory runs out, and speed. A 14 MB book is read in about 60 ms, and written in about as long. A line of a million unclosed brackets takes about as long too.

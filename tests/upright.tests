@@ -89,3 +89,18 @@ test "every space in Unicode but the full-width one does as the plain one does" 
     expect (space, upright("第{space}1{space}2{space}{space}kg")) == (space, ["1", "2"])
   }
 }
+
+fn upright_spans(text: Str, max_digits: Int = 2) -> List<Text> {
+  upright_runs(text.char_list(), max_digits).map(span => "{span.start}..{span.end}")
+}
+
+test "no piece of a number with a full-width point or comma stands upright" {
+  expect upright(each("1，000円", "1，０００円", "3．14", "３．14"), each(2, 3)).is_empty()
+}
+
+test "full-width punctuation doesn't join what are two numbers" {
+  expect upright_spans("1，2日") == ["0..1", "2..3"]
+  expect upright_spans("1，2027年") == ["0..1"]
+  expect upright_spans("12：30") == ["0..2", "3..5"]
+  expect upright_spans("1．はじめに") == ["0..1"]
+}

@@ -4,6 +4,7 @@ pub module
 
 must only panic explicitly
 
+import ./src/classes
 import ./src/grammar
 import ./src/meaning
 import ./src/reader
@@ -106,8 +107,25 @@ export fn upright_runs(text: [Char], max_digits: Int) -> List<Span> {
       and not (text.get(span.end) is some('.' | ',') and is_alphanumeric(text.get(span.end + 1)))
   }
 
+  // Nor is a number cut where its point, or the comma before a group of three, is full-width.
+  claim every span in result {
+    not is_inside_number(text, span.start - 1) and not is_inside_number(text, span.end)
+  }
+
   upright.runs(text, max_digits)
 }
+
+// Whether `text[at]` is the point of a number such as 3．14, or the comma of one such as 1，000.
+spec fn is_inside_number(text: [Char], at: Int) -> Bool {
+  has_group = is_digit(text.get(at + 2))
+    and is_digit(text.get(at + 3))
+    and not (text.get(at + 4) is some(c) and (is_digit(c) or classes.class_of(c) == :modifier))
+  is_digit(text.get(at - 1))
+    and is_digit(text.get(at + 1))
+    and (text.get(at) == '．' or (text.get(at) == '，' and has_group))
+}
+
+spec fn is_digit(c: Char?) -> Bool { c is some('0'..='9' | '０'..='９') }
 
 // Whether it's an ASCII letter, or a digit of either width.
 spec fn is_alphanumeric(c: Char?) -> Bool {

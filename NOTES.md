@@ -12,7 +12,7 @@ SPEC.md gives no exact notation. Each of these is a guess that the publisher sho
 - **Which other ways of asking for emphasis do authors use?** `［＃傍点］…［＃傍点終わり］`, `［＃『猫』に傍点］` and `［＃猫」に傍点］` are loose notes, and half-width `[#…]` is text. None gives emphasis or a report. They could give either.
 - **Should notes inside 《 》 be read when there's no word to gloss?** In `「《題名［＃「題名」に傍点］》」`, the 《 is reported and all of it stays as text, so writing the record makes the note text for good. The alternative is to keep just the brackets as text.
 - **Where else does a word go on?** With no start mark, `らーめん《…》` covers めん, `いろ〳〵《…》` covers 〳〵 and `l’amour《…》` covers amour. A word also stops at 〓, a soft hyphen, a word joiner or a private use character above U+FFFF. Joining these would change what existing manuscripts mean.
-- **What else makes a number part of something longer, under rule 6?** The short runs in `Ｆ15`, `12μm`, `3．14`, `1，000`, `1 000`, `3–4` and `.5` stand upright, since some house styles want that. Each could be left on its side.
+- **What else makes a number part of something longer, under rule 6?** The short runs in `Ｆ15`, `12μm`, `1 000`, `3–4` and `.5` stand upright, since some house styles want that. Each could be left on its side.
 
 ## Rules that must always hold
 1. When I write a record and read it again, the text is the same, and every gloss has the same reading over exactly the same characters.
@@ -47,4 +47,5 @@ Writing
 Upright runs
 - Only the digits 0 to 9 form a run. They're found in the printed text alone, without regard to glosses or notes.
 - A number doesn't stand alone if it touches a half-width letter or a full-width digit (A4, 3-4, ２０27), if `.`, `,`, `:` or `/` joins it to a half-width letter or a digit of either width (3.14), if one space of any kind but the full-width one joins it to a half-width letter (Apollo 11), or if a mark such as an accent follows it. A letter or digit counts as one whatever marks follow it.
+- Between two digits of either width, a full-width ． joins them into one number (3．14). So does a full-width ，, but only when exactly three digits follow it (1，000, and not 1，2日).
 - A full-width letter next to a number doesn't keep it from standing alone (Ｆ15).

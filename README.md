@@ -69,7 +69,7 @@ The claims are on `parse`, `write` and `upright_runs` themselves, in [furigana.s
 - A gloss begins at its start mark. With none, it gets the whole run of one class before it, back as far as the previous gloss.
 - A request for emphasis is attached to exactly the printed text that it quotes, if that's directly before it. Otherwise it's kept loose, and is reported. Every other note is kept loose. None of this applies between 《 and 》, where a note stays as it was typed and the gloss is reported.
 - An unpaired 《, 》 or ［＃, and a start mark or a gloss that can't be used, stay in the text, and each is reported as the right kind of problem, in order. Every problem has the line and column where its notation begins.
-- The upright runs are exactly the numbers within the limit that stand alone, in order. None has an ASCII letter, or a digit of either width, next to it or just across a half-width full stop or comma.
+- The upright runs are exactly the numbers within the limit that stand alone, in order. None has an ASCII letter, or a digit of either width, next to it or just across a half-width full stop or comma. None is cut from other digits at a full-width ．, or at a full-width ， before a group of three.
 
 **Where the proofs stop**
 - The rules and the code share the function that gives each character its class. All that's proved of it is the class of ASCII letters and digits, of `.`, `,`, `:` and `/`, and of the space, LF and CR.

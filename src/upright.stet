@@ -19,11 +19,29 @@ pub spec fn is_upright(text: [Char], start: Int, end: Int, max_digits: Int) -> B
 // one side of them.
 spec fn goes_on(text: [Char], near: Int, far: Int) -> Bool {
   is_more_at(text, near)
+    or joins_digits(text, near)
     or (base_at(text, near) is some('.' | ',' | ':' | '/') and is_more_at(text, far))
     or (base_at(text, near)
         is some(' ' | '\u{a0}' | '\u{1680}' | '\u{2000}'..='\u{200a}' | '\u{202f}' | '\u{205f}')
       and class_at(text, far) == :latin
       and base_at(text, far) is not some('0'..='9'))
+}
+
+// Whether `text[at]` is a full-width point between digits, or a full-width comma between a digit
+// and exactly three more.
+spec fn joins_digits(text: [Char], at: Int) -> Bool {
+  base_at(text, at - 1) is some('0'..='9' | '０'..='９')
+    and text.get(at + 1) is some('0'..='9' | '０'..='９')
+    and (text.get(at) == '．' or (text.get(at) == '，' and digits_from(text, at + 1) == 3))
+}
+
+// How many digits of either width there are in a row, whatever modifiers follow them.
+spec fn digits_from(text: [Char], at: Int) -> Int {
+  decreases text.size - at
+
+  c = text.get(at) else return 0
+  if c is '0'..='9' | '０'..='９' { return 1 + digits_from(text, at + 1) }
+  if class_of(c) is :modifier { digits_from(text, at + 1) } else { 0 }
 }
 
 // Whether there's a half-width letter at a position, or a digit of either width.
@@ -79,7 +97,37 @@ fn stands_alone(text: [Char], start: Size, end: Size) -> Bool {
 
   not is_joined(base_of(text, start - 1), base_of(text, start - 2))
     and not is_joined(base_of(text, end), base_of(text, end + 1))
+    and not is_sign_in_number(text, start - 1)
+    and not is_sign_in_number(text, end)
 }
+
+// Whether `text[at]` is the full-width sign in 3．14 or 1，000. The one in 1，2日 parts two
+// numbers.
+fn is_sign_in_number(text: [Char], at: Int) -> Bool {
+  claim result == joins_digits(text, at)
+
+  if text.get(at) is not some('．' | '，') { return false }
+  before = base_of(text, at - 1) else return false
+  after = text.get(at + 1) else return false
+  is_digit(before) and is_digit(after) and (text[at] == '．' or count_digits(text, at + 1) == 3)
+}
+
+// Counts the digits in a row that begin at `start`. A digit's modifiers don't end the row.
+fn count_digits(text: [Char], start: Size) -> Int {
+  require start <= text.size
+  claim result == digits_from(text, start)
+
+  var count = 0
+  for at in start..text.size {
+    invariant count + digits_from(text, at) == digits_from(text, start)
+
+    if is_digit(text[at]) { count += 1 } else if class_of(text[at]) != :modifier { break }
+  }
+
+  count
+}
+
+fn is_digit(c: Char) -> Bool { c is '0'..='9' | '０'..='９' }
 
 // Returns `text[at]`, or if that's a modifier, the character that it belongs to.
 fn base_of(text: [Char], at: Int) -> Char? {

@@ -104,3 +104,18 @@ test "full-width punctuation doesn't join what are two numbers" {
   expect upright_spans("12：30") == ["0..2", "3..5"]
   expect upright_spans("1．はじめに") == ["0..1"]
 }
+
+test "a full-width comma joins just three digits, and a point any number, whatever their marks" {
+  before = each("1", "１", "1\u{301}")
+  digit = each("0", "０", "0\u{301}")
+  count = each(1..6)
+  expect upright("1，{digit.repeat(count)}円", 1).has("1") == (count != 3)
+  expect upright("1．{digit.repeat(count)}円", 1).is_empty()
+  expect upright("{before}，{"2".repeat(count)}円", 9).has("2".repeat(count)) == (count != 3)
+  expect upright("{before}．{"2".repeat(count)}円", 9).is_empty()
+}
+
+test "a full-width point or comma joins only digits" {
+  expect upright("No．1、2．a、x，345", 3) == ["1", "2", "345"]
+  expect upright("1．．2、3，，456", 3) == ["1", "2", "3", "456"]
+}

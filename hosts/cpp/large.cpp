@@ -41,6 +41,7 @@ int main() {
   run("modifiers", "字" + repeat("\u0301", n) + "《じ》", 1, 0);
   run("digits", repeat("1", n), 0, 0);
   run("accented digits", "e" + repeat("\u0301", n) + repeat("1\u0301 1 ", n), 0, 0);
+  run("groups of digits", repeat("1，2", n) + repeat("\u0301", n), 0, 0);
   run("open glosses", repeat("《字", n), 0, n);
   run("open notes", repeat("［＃字", n), 0, n);
   run("open escapes", repeat("※［＃［字］", n), 0, n);

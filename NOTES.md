@@ -7,7 +7,6 @@ SPEC.md gives no exact notation. Each of these is a guess that the publisher sho
 - **Must a quotation match the text directly before its note?** Assumed so. Searching further back could emphasize the wrong words without a report.
 - **Does a note in the middle of a word end the word?** Assumed not, so in `東京［＃「東京」に傍点］駅《えき》` the gloss covers 東京駅. The same goes for a page break, and for a number: `1［＃改ページ］2` is an upright 12.
 - **How short is a short run of digits?** House styles differ, so the caller says. Two is the usual choice.
-- **Is a ※ that's meant to be printed different from one that stands for a glyph?** A record doesn't say which it is. So `※注意《ちゅうい》` covers the ※ too, even if that's escaped, and `※［＃米印、1-2-8］［＃改ページ］` is written back as `※［＃改ページ］`, which looks like a glyph. Telling them apart needs a new field in the record.
 - **Should a quotation be able to repeat a glyph's description?** Aozora Bunko writes `※［＃甲］［＃「※［＃甲］」に傍点］`. Here that's reported as a mismatch, and only `「※」` matches. The alternative is to compare the descriptions too.
 - **Which other ways of asking for emphasis do authors use?** `［＃傍点］…［＃傍点終わり］`, `［＃『猫』に傍点］` and `［＃猫」に傍点］` are loose notes, and half-width `[#…]` is text. None gives emphasis or a report. They could give either.
 - **Should notes inside 《 》 be read when there's no word to gloss?** In `「《題名［＃「題名」に傍点］》」`, the 《 is reported and all of it stays as text, so writing the record makes the note text for good. The alternative is to keep just the brackets as text.
@@ -15,7 +14,7 @@ SPEC.md gives no exact notation. Each of these is a guess that the publisher sho
 - **What else makes a number part of something longer, under rule 6?** The short runs in `Ｆ15`, `12μm`, `1 000`, `3–4` and `.5` stand upright, since some house styles want that. Each could be left on its side.
 
 ## Rules that must always hold
-1. When I write a record and read it again, the text is the same, and every gloss has the same reading over exactly the same characters.
+1. When I write a record and read it again, the text is the same, and every gloss has the same reading over exactly the same characters. Every glyph is still a glyph with its description, and every printed ※ is still printed.
 2. A start mark is written only where the gloss would cover the wrong characters without one.
 3. A gloss with no start mark covers the whole run of one class of characters before it, and nothing that another gloss covers.
 4. Emphasis lands only on the words that its note quotes. A note that doesn't match is reported and left unattached.
@@ -24,23 +23,26 @@ SPEC.md gives no exact notation. Each of these is a guess that the publisher sho
 
 ## Other rules
 Words
-- 々, 〆, 〇, 〻, ヶ, ヵ, ※ and the private use characters U+E000 to U+F8FF count as kanji. ー counts as katakana, even after hiragana.
-- The half-width apostrophe and hyphen count as half-width letters. %, & and @ count as symbols, in either width.
+- 々, 〆, 〇, 〻, ヶ, ヵ, a glyph and the private use characters U+E000 to U+F8FF count as kanji. ー counts as katakana, even after hiragana.
+- The half-width apostrophe and hyphen count as half-width letters. %, & and @ count as symbols, in either width, and so does a printed ※.
 - A mark that a reader sees as part of the character before it has that character's class. That covers accents, voicing marks (゛ and ゜, in any width), variation selectors, joiners and skin tones.
 - Other punctuation and spaces are never an implied word, so a gloss on them needs a start mark.
 
 Reading
+- A ※ is a glyph when it's unescaped and directly followed by a note that is no escape and doesn't end in a known request, such as に傍点. That note is its description, even if it's empty, and is neither loose nor reported. Every other ※ is printed.
 - No gloss or note crosses a line break. LF, CR LF and CR each end a line, and they stay in the text as they were, as does a byte order mark.
 - An unpaired 《 or 》, an unclosed ［＃, an unused start mark, an empty gloss and a gloss with no word are reported, and stay in the text, along with any note or escape inside such a gloss. An unpaired ］ is just text. Of two start marks before one gloss, the second is used.
 - A reading is taken as it's written. A note inside one is reported, and stays in the reading.
 - A quotation is compared code point by code point with the printed text, so it leaves out glosses and notes. An empty one never matches. Nor does one that includes a glyph's description, as in ※［＃…］.
-- A note that begins with 「 but asks for no known emphasis is reported and kept loose. That includes headings, 縦中横 and marks on the left side. Directly after a ※ in the manuscript, it describes a glyph, and isn't reported.
+- A note that begins with 「 but asks for no known emphasis is reported and kept loose. That includes headings, 縦中横 and marks on the left side.
 - Paired notes, such as ［＃傍点］…［＃傍点終わり］, are two loose notes, and aren't reported.
 - A note may hold pairs of ［ ］, one level deep. A deeper one counts as unclosed.
 
 Writing
 - Needless start marks are dropped, and notation that stayed in the text is written with escapes, so it isn't reported again.
-- What falls in one place is written in this order: reading, emphasis, loose notes, start mark. Loose notes go first if they follow ※.
+- What falls in one place is written in this order: a glyph's description, reading, emphasis, loose notes, start mark.
+- A printed ※ is escaped only where the note that's written directly after it would make it a glyph or an escape.
+- Each glyph needs a ※ of its own in the text, and a description that wouldn't be read as an escape or a request.
 - A loose note is written as it was. If the text has been edited to match its quotation, it's attached when it's next read.
 - A reading can't be empty, or hold 《, 》 or a line break.
 

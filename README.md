@@ -42,7 +42,7 @@ int main() {
 }
 ```
 
-Manuscripts are UTF-8. A record's text is UTF-32, so a span is a pair of indexes into it. If you insert or delete text, move the spans after it too. `write` throws `Refusal` for what the notation can't express, such as overlapping glosses or a span that crosses a line break. The library keeps no state between calls.
+Manuscripts are UTF-8. A record's text is UTF-32, so a span is a pair of indexes into it. The text holds ※ both for a glyph and for a printed ※, and `record.glyphs` has each glyph's position and description. If you insert or delete text, move the spans, notes and glyphs after it too. `write` throws `Refusal` for what the notation can't express, such as overlapping glosses or a span that crosses a line break. The library keeps no state between calls.
 
 ## The notation
 
@@ -52,6 +52,7 @@ Manuscripts are UTF-8. A record's text is UTF-32, so a span is a pair of indexes
 | `一番｜獰悪《どうあく》` | A gloss that begins at its start mark |
 | `ねこ［＃「ねこ」に傍点］` | Emphasis on the quoted text. [src/records.stet](src/records.stet) lists the styles |
 | `［＃改ページ］` | Any other note, which is passed on as a *loose note* at its position |
+| `※［＃「てへん＋劣」、第3水準1-84-77］` | A *glyph*, which has no code, and its description. It counts as kanji. A ※ with no description is *printed*, and counts as a symbol |
 | `※［＃縦線、1-1-35］` | An escape for one of the notation's own characters, here ｜ |
 
 The classes are kanji, hiragana, katakana, half-width letters and digits, full-width letters and digits, other letters, and symbols. [NOTES.md](NOTES.md) has the finer rules, and the questions that the specification leaves open.

@@ -18,6 +18,7 @@ pub type Gloss = records.Gloss
 pub type Style = records.Style
 pub type Emphasis = records.Emphasis
 pub type LooseNote = records.LooseNote
+pub type Glyph = records.Glyph
 pub type Record = records.Record
 pub type Parsed = reader.Parsed
 pub type Problem = reader.Problem
@@ -31,6 +32,7 @@ export fn parse(manuscript: Str) -> Parsed {
   claim never panics
   claim terminates
   claim records.glosses_are_apart(result.record.glosses, result.record.text.size)
+  claim records.glyphs_are_apart(result.record.glyphs)
 
   // It reads every manuscript, and reports its slips, just as the rules in meaning.stet say.
   claim meaning.of_record(result.record) == meaning.of_manuscript(manuscript.char_list())
@@ -51,6 +53,9 @@ export fn write(record: Record) -> Text fails Refusal {
   claim if succeeds { parse(result).record.text == record.text }
   claim if succeeds { is_permutation(parse(result).record.glosses, record.glosses) }
 
+  // Each glyph keeps its place and its description, and no printed ※ becomes one.
+  claim if succeeds { is_permutation(parse(result).record.glyphs, record.glyphs) }
+
   // No emphasis or note is lost. A loose note that now matches its quotation is read as emphasis.
   claim if succeeds {
     every emphasis in record.emphases { parse(result).record.emphases.has(emphasis) }
@@ -70,15 +75,23 @@ export fn write(record: Record) -> Text fails Refusal {
 
   // There's a start mark before each gloss that the implied word would get wrong, and no other.
   claim if succeeds {
-    meaning.marks_among(grammar.pieces(result.char_list()), 0)
-      == meaning.needed_marks(record.text, parse(result).record.glosses)
+    meaning.marks_among(grammar.pieces(result.char_list()), 0) == meaning.needed_marks(
+      meaning.of_record(parse(result).record).letters(),
+      parse(result).record.glosses,
+    )
   }
 
-  ordered = Record { ..record, glosses: record.glosses.sorted_by(gloss => gloss.span.start) }
+  ordered = Record {
+    ..record,
+    glosses: record.glosses.sorted_by(gloss => gloss.span.start),
+    glyphs: record.glyphs.sorted_by(glyph => glyph.at),
+  }
+
   chars = writer.write(ordered)
   manuscript = Text.from_chars(chars)
   prove manuscript.char_list() == chars
   prove parse(manuscript).record.glosses == ordered.glosses
+  prove parse(manuscript).record.glyphs == ordered.glyphs
   manuscript
 }
 

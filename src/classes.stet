@@ -1,6 +1,8 @@
 // Sorts characters into classes, which decide where a glossed word begins.
 
 import unicode
+import ./meaning { of_glyph, with_kanji }
+import ./records { Glyph, find_glyph, glyphs_are_apart }
 
 pub type Class =
   | kanji
@@ -16,17 +18,18 @@ pub type Class =
 pub fn class_of(c: Char) -> Class {
   claim if c is '0'..='9' | 'A'..='Z' | 'a'..='z' { result == :latin }
   claim if c is '.' | ',' | ':' | '/' | ' ' | '\n' | '\r' { result == :separator }
+  claim if c == '※' { result == :symbol }
+  claim if c == '字' { result == :kanji }
 
   match c {
-    // ヶ and ヵ are read as kanji in words such as 一ヶ月, and ※ stands in for a kanji that has no
-    // code.
-    '一'..='\u{9fff}' | '々' | '〆' | '〇' | '〻' | 'ヶ' | 'ヵ' | '※' => :kanji
+    // ヶ and ヵ are read as kanji in words such as 一ヶ月.
+    '一'..='\u{9fff}' | '々' | '〆' | '〇' | '〻' | 'ヶ' | 'ヵ' => :kanji
     'ぁ'..='ゖ' => :hiragana
     'ァ'..='ヴ' | 'ー' | 'ｦ'..='ﾝ' => :katakana
     '0'..='9' | '\'' | '-' => :latin
     '０'..='９' | 'Ａ'..='Ｚ' | 'ａ'..='ｚ' => :full_width
     // Unicode counts these as punctuation, but they're read aloud as words.
-    '%' | '&' | '@' | '％' | '＆' | '＠' => :symbol
+    '%' | '&' | '@' | '％' | '＆' | '＠' | '※' => :symbol
     '｜' => :separator
     '\u{16fe2}' => :separator  // The only punctuation that Unicode puts in the Han script.
     // These belong to the character before them, though Unicode doesn't file them as marks.
@@ -74,13 +77,24 @@ pub spec fn is_last_word(text: [Char], start: Int) -> Bool {
     and every at in start..text.size { class_at(text, at) == class }
 }
 
-// Returns where the word at the end of `text` begins, or none if it doesn't end in a word. This is
-// what a gloss with no start mark covers.
-pub fn implied_start(text: [Char]) -> Int? {
-  claim (result is none) == (class_at(text, text.size - 1) == :separator)
-  claim if result is some(start) { is_last_word(text, start) }
-  claim every start in 0..text.size {
-    if is_last_word(text, start) { result == start }
+// The class of `text[at]`, where a glyph counts as kanji.
+fn class_in(text: [Char], glyphs: [Glyph], at: Size) -> Class {
+  proved require at < text.size, glyphs_are_apart(glyphs)
+  claim result == class_of(with_kanji(text, glyphs.map(of_glyph))[at])
+
+  if text[at] == '※' and find_glyph(glyphs, at) is not none { :kanji } else { class_of(text[at]) }
+}
+
+// Returns where the word at the end of `text[from..]` begins, or none if that doesn't end in a
+// word. This is what a gloss with no start mark covers.
+pub fn implied_start(text: [Char], glyphs: [Glyph], from: Size) -> Int? {
+  proved require from <= text.size, glyphs_are_apart(glyphs)
+
+  spec letters = with_kanji(text, glyphs.map(of_glyph))[from..]
+  claim (result is none) == (class_at(letters, letters.size - 1) == :separator)
+  claim if result is some(start) { is_last_word(letters, start - from) }
+  claim every start in 0..letters.size {
+    if is_last_word(letters, start) { result == from + start }
   }
 
   // A line break, a space or a bracket is never swept into a word.
@@ -88,18 +102,19 @@ pub fn implied_start(text: [Char]) -> Int? {
     every c in text[start..] { class_of(c) != :separator }
   }
 
-  last = try text.find_last_where(c => class_of(c) != :modifier)
-  class = class_of(text[last])
+  last = from + try text[from..].find_last_where(c => class_of(c) != :modifier)
+  class = class_in(text, glyphs, last)
   if class is :separator { return none }
 
   var start = last
-  for at in reverse 0..last {
+  for at in reverse from..last {
     // Only modifiers have been passed over since the word last grew.
-    invariant every i in at..start { class_of(text[i]) == :modifier }
-    invariant every i in start..text.size { class_at(text, i) == class }
-    invariant class_at(text, start - 1) == class_at(text, at - 1)
+    invariant every i in at - from..start - from { class_of(letters[i]) == :modifier }
+    invariant every i in start - from..letters.size { class_at(letters, i) == class }
+    invariant class_at(letters, start - from - 1) == class_at(letters, at - from - 1)
 
-    if class_of(text[at]) == class { start = at } else if class_of(text[at]) != :modifier { break }
+    earlier = class_in(text, glyphs, at)
+    if earlier == class { start = at } else if earlier != :modifier { break }
   }
 
   start

@@ -2,7 +2,7 @@ import unicode
 
 fn last_word(text: Str) -> Text? {
   chars = text.char_list()
-  Text.from_chars(chars[try implied_start(chars)..])
+  Text.from_chars(chars[try implied_start(chars, [], 0)..])
 }
 
 test "a word is a run of one class" {
@@ -21,7 +21,7 @@ test "a word is a run of one class" {
 }
 
 test "signs that stand for kanji count as kanji" {
-  word = each("人々", "〆切", "二〇二七", "一ヶ月", "※陀多", "𠮷野", "山﨑", "\u{e000}田")
+  word = each("人々", "〆切", "二〇二七", "一ヶ月", "𠮷野", "山﨑", "\u{e000}田")
   expect last_word("あの{word}") == word
 }
 
@@ -81,11 +81,11 @@ test "each alphabet has its class, from its first character to its last" {
 
 test "each sign has its class" {
   (signs, class) = each(
-    ("々〆〇〻ヶヵ※", Class.kanji),
+    ("々〆〇〻ヶヵ", Class.kanji),
     ("ゝゞゟ", :hiragana),
     ("ーヽヾヿ", :katakana),
     ("'-éÅōß", :latin),
-    ("%&@％＆＠+=＋×$￥€○★℃½〒", :symbol),
+    ("%&@％＆＠+=＋×$￥€○★℃½〒※", :symbol),
     ("\u{3099}\u{309a}\u{200d}\u{93e}\u{20e3}", :modifier),
     ("｜《》［］＃「」、。・！？….,:/ 　\t\n\r\u{feff}\u{200b}", :separator),
     // These are next to an alphabet, and aren't part of it.

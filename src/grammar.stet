@@ -6,7 +6,13 @@ part proofs/grammar
 import ./notation { Escape }
 import ./records { Style }
 
-pub spec type Piece = plain(Char) | start_mark | reading([Char]) | note([Char]) | stray(Char)
+pub spec type Piece =
+  | plain(Char)
+  | glyph([Char])
+  | start_mark
+  | reading([Char])
+  | note([Char])
+  | stray(Char)
 
 // A manuscript, cut into its pieces.
 pub spec fn pieces(source: [Char]) -> [Piece] {
@@ -22,6 +28,7 @@ pub spec fn Piece.is_valid(self) -> Bool {
   match self {
     :reading(reading) => every c in reading { fits_in_reading(c) }
     :note(body) => is_note_body(body)
+    :glyph(description) => is_note_body(description) and can_describe(description)
     :stray(c) => not breaks_line(c)
     :plain(_) | :start_mark => true
   }
@@ -33,6 +40,7 @@ pub spec fn first_piece(source: [Char]) -> (Piece, Int) {
   claim 1 <= result.1 <= source.size
 
   if escape_at(source) is some((c, size)) { return (:plain(c), size) }
+  if glyph_at(source) is some(description) { return (:glyph(description), description.size + 4) }
   if reading_at(source) is some(reading) { return (:reading(reading), reading.size + 2) }
   if note_at(source) is some(body) { return (:note(body), body.size + 3) }
   if source[0] == '｜' { return (:start_mark, 1) }
@@ -109,6 +117,26 @@ pub spec fn escape_at(source: [Char]) -> (Char, Int)? {
 // The character that an escape with this body stands for.
 pub spec fn named_by(body: [Char]) -> Char? {
   Escape.all.first_where(escape => escape.body == body)?.char
+}
+
+// The description of the glyph that `source` begins with.
+pub spec fn glyph_at(source: [Char]) -> [Char]? {
+  claim if result is some(description) { description.size + 4 <= source.size }
+
+  if source.first() != '※' { return none }
+  body = try note_at(source[1..])
+  if can_describe(body) { body } else { none }
+}
+
+// Whether a note with this body makes a glyph of a ※ that's directly before it.
+pub spec fn can_describe(body: [Char]) -> Bool {
+  named_by(body) is none and not ends_in_request(body)
+}
+
+pub spec fn ends_in_request(body: [Char]) -> Bool {
+  opaque
+
+  any style in Style.all { body.ends_with(style.request.char_list()) }
 }
 
 // The quotation and the style of a note that asks for emphasis.

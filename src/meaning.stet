@@ -10,6 +10,7 @@ import ./records { Style, glosses_are_apart }
 pub spec data Gloss { start: Int, end: Int, reading: [Char] }
 pub spec data Emphasis { start: Int, end: Int, style: Style }
 pub spec data LooseNote { at: Int, body: [Char] }
+pub spec data Glyph { at: Int, description: [Char] }
 pub spec data Problem { kind: ProblemKind, line: Int, column: Int }
 
 pub spec data Record {
@@ -17,6 +18,7 @@ pub spec data Record {
   glosses: [Gloss] = [],
   emphases: [Emphasis] = [],
   loose_notes: [LooseNote] = [],
+  glyphs: [Glyph] = [],
 }
 
 pub spec fn of_record(record: records.Record) -> Record {
@@ -25,6 +27,7 @@ pub spec fn of_record(record: records.Record) -> Record {
     glosses: record.glosses.map(of_gloss),
     emphases: record.emphases.map(of_emphasis),
     loose_notes: record.loose_notes.map(note => LooseNote { at: note.at, body: note.body }),
+    glyphs: record.glyphs.map(of_glyph),
   }
 }
 
@@ -34,6 +37,10 @@ pub spec fn of_gloss(gloss: records.Gloss) -> Gloss {
 
 pub spec fn of_emphasis(emphasis: records.Emphasis) -> Emphasis {
   Emphasis { start: emphasis.span.start, end: emphasis.span.end, style: emphasis.style }
+}
+
+pub spec fn of_glyph(glyph: records.Glyph) -> Glyph {
+  Glyph { at: glyph.at, description: glyph.description }
 }
 
 pub spec fn of_problem(problem: reader.Problem) -> Problem {
@@ -58,15 +65,14 @@ pub spec fn State.after(self, pieces: [Piece]) -> State {
   @step(piece, pieces[1..]).0.after(pieces[1..])
 }
 
-// What's wrong with `source[at..]`. A note directly after ※ describes a glyph, so it needn't be a
-// request.
+// What's wrong with `source[at..]`.
 pub spec fn State.problems(self, source: [Char], at: Int) -> [Problem] {
   decreases source.size - at
 
   if not 0 <= at < source.size { return [] }
   (piece, size) = grammar.first_piece(source[at..])
   (next, problem) = @step(piece, grammar.pieces(source[at + size..]))
-  if problem is some(kind) and (kind != :unknown_request or source.get(at - 1) != '※') {
+  if problem is some(kind) {
     (line, column) = grammar.line_and_column(source, at)
     [Problem { kind, line, column }] + next.problems(source, at + size)
   } else {
@@ -78,6 +84,7 @@ pub spec fn State.problems(self, source: [Char], at: Int) -> [Problem] {
 pub spec fn State.step(self, piece: Piece, later: [Piece]) -> (State, ProblemKind?) {
   match piece {
     :plain(c) => (@with_text([c]), none)
+    :glyph(description) => (State { ..self, record: @record.with_glyph(description) }, none)
     :stray(c) => (@with_text([c]), :stray_bracket)
     :start_mark => if leads_to_gloss(later, false) {
       (State { ..self, marked: @record.text.size }, none)
@@ -96,6 +103,10 @@ pub spec fn State.with_text(self, text: [Char]) -> State {
   State { ..self, record: Record { ..@record, text: @record.text + text } }
 }
 
+pub spec fn Record.with_glyph(self, description: [Char]) -> Record {
+  Record { ..self, text: @text + ['※'], glyphs: @glyphs + [Glyph { at: @text.size, description }] }
+}
+
 // Whether some text and then a gloss come before the next start mark or line break.
 pub spec fn leads_to_gloss(pieces: [Piece], has_word: Bool) -> Bool {
   decreases pieces.size
@@ -105,7 +116,7 @@ pub spec fn leads_to_gloss(pieces: [Piece], has_word: Bool) -> Bool {
     :reading(reading) => has_word and reading.size > 0
     :start_mark => false
     :plain(c) => not breaks_line(c) and leads_to_gloss(pieces[1..], true)
-    :stray(_) => leads_to_gloss(pieces[1..], true)
+    :glyph(_) | :stray(_) => leads_to_gloss(pieces[1..], true)
     :note(_) => leads_to_gloss(pieces[1..], has_word)
   }
 }
@@ -116,7 +127,7 @@ pub spec fn State.with_reading(self, reading: [Char]) -> (State, ProblemKind?) {
   if reading.size == 0 { return (kept, :empty_gloss) }
 
   end = @record.text.size
-  start = @marked else last_word_start(@record.text, @record.unglossed_from()) else end
+  start = @marked else last_word_start(@record.letters(), @record.unglossed_from()) else end
   if start == end { return (State { ..kept, marked: none }, :gloss_without_word) }
 
   glosses = @record.glosses + [Gloss { start, end, reading }]
@@ -125,6 +136,20 @@ pub spec fn State.with_reading(self, reading: [Char]) -> (State, ProblemKind?) {
 }
 
 pub spec fn Record.unglossed_from(self) -> Int { @glosses.last()?.end else 0 }
+
+// The text that words are found in.
+pub spec fn Record.letters(self) -> [Char] { with_kanji(@text, @glyphs) }
+
+// A glyph counts as kanji, so this puts a kanji in place of each one's ※.
+pub spec fn with_kanji(text: [Char], glyphs: [Glyph]) -> [Char] {
+  claim result.size == text.size
+
+  range_list(0, text.size).map(at => if text[at] == '※' and glyphs.any(glyph => glyph.at == at) {
+    '字'
+  } else {
+    text[at]
+  })
+}
 
 // Where the word at the end of `text[from..]` begins, if that ends in a word.
 pub spec fn last_word_start(text: [Char], from: Int) -> Int? {
@@ -196,14 +221,14 @@ pub spec fn needed_marks(text: [Char], glosses: [records.Gloss]) -> [Int] {
     .map(i => glosses[i].span.start)
 }
 
-// Where a manuscript's start marks stand, used or not, counting its plain characters from `at`.
+// Where a manuscript's start marks stand, used or not, counting its printed characters from `at`.
 pub spec fn marks_among(pieces: [Piece], at: Int) -> [Int] {
   decreases pieces.size
 
   piece = pieces.first() else return []
   match piece {
     :start_mark => [at] + marks_among(pieces[1..], at)
-    :plain(_) | :stray(_) => marks_among(pieces[1..], at + 1)
+    :plain(_) | :glyph(_) | :stray(_) => marks_among(pieces[1..], at + 1)
     :reading(_) | :note(_) => marks_among(pieces[1..], at)
   }
 }

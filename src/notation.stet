@@ -6,6 +6,7 @@ import ./spelling
 
 pub type Token =
   | plain(Char)
+  | glyph([Char])    // The description that follows a ※.
   | start_mark       // ｜
   | reading([Char])  // What's between 《 and 》.
   | note([Char])     // What's between ［＃ and ］.
@@ -14,6 +15,7 @@ pub type Token =
 pub spec fn Token.piece(self) -> Piece {
   match self {
     :plain(c) => :plain(c)
+    :glyph(description) => :glyph(description)
     :start_mark => :start_mark
     :reading(reading) => :reading(reading)
     :note(body) => :note(body)
@@ -45,9 +47,35 @@ fn first_escape(source: [Char]) -> (Char, Int)? {
   claim if result is some((_, size)) { 1 <= size <= source.size }
   claim result == grammar.escape_at(source)
 
+  body = try note_after_mark(source)
+  (try escaped_by(body), body.size + 4)
+}
+
+// Returns the description of the glyph that `source` begins with, if there is one.
+fn first_glyph(source: [Char]) -> [Char]? {
+  claim if result is some(description) { description.size + 4 <= source.size }
+  claim result == grammar.glyph_at(source)
+
+  body = try note_after_mark(source)
+  if can_describe(body) { body } else { none }
+}
+
+// If `source` begins with a ※ and a note, returns that note's body.
+fn note_after_mark(source: [Char]) -> [Char]? {
   inside = try source.strip_prefix(['※', '［', '＃'])
-  size = try note_end(inside)
-  (try escaped_by(inside[..size]), size + 4)
+  inside[..try note_end(inside)]
+}
+
+// Whether a note with this body makes a glyph of a ※ that's directly before it.
+pub fn can_describe(body: [Char]) -> Bool { escaped_by(body) is none and not ends_in_request(body) }
+
+const requests: List<List<Char>> = Style.all.map(style => style.request.char_list())
+
+// Whether a note ends in words such as に傍点, whatever comes before them.
+pub fn ends_in_request(body: [Char]) -> Bool {
+  claim result == grammar.ends_in_request(body)
+
+  requests.any(request => body.ends_with(request))
 }
 
 fn unescaped(source: [Char]) -> List<Char> {
@@ -95,6 +123,7 @@ pub fn first_token(source: [Char]) -> (Token, Int) {
       }
     }
     '※' if first_escape(source) is some((c, size)) => (:plain(c), size)
+    '※' if first_glyph(source) is some(description) => (:glyph(description), description.size + 4)
     c => (:plain(c), 1)
   }
 }
@@ -184,6 +213,11 @@ pub fn add_text(edit out: List<Char>, text: [Char]) {
   }
 }
 
+pub fn add_glyph(edit out: List<Char>, description: [Char]) {
+  out.push('※')
+  add_in_brackets(edit out, description)
+}
+
 pub fn add_reading(edit out: List<Char>, reading: [Char]) {
   out.push('《')
   out.extend(reading)
@@ -211,9 +245,8 @@ fn add_quotation(edit out: List<Char>, quotation: [Char]) {
 pub fn add_note(edit out: List<Char>, body: [Char]) {
   claim out == old out + spelling.guard(old out, :note(body)) + spelling.of_note(body)
 
-  // A ※ in the text and this note would read as one escape, so that ※ is given an escape of its
-  // own.
-  if out.last() == '※' and escaped_by(body) is not none {
+  // A printed ※ and this note would read as a glyph or an escape, so that ※ is escaped.
+  if out.last() == '※' and not ends_in_request(body) {
     add_in_brackets(edit out, Escape.reference_mark.body)
   }
 

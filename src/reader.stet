@@ -4,7 +4,9 @@ import ./classes { class_at, implied_start, is_last_word }
 import ./grammar { is_one_line, pieces }
 import ./meaning { State }
 import ./notation { Request, Token, first_token, has_note, is_line_break, request_in }
-import ./records { Emphasis, Gloss, LooseNote, Record, Span, glosses_are_apart }
+import ./records {
+  Emphasis, Gloss, Glyph, LooseNote, Record, Span, glosses_are_apart, glyphs_are_apart,
+}
 import ./refusals { each_is_writable }
 
 pub table ProblemKind | message: Str {
@@ -24,6 +26,7 @@ pub data Parsed { record: Record, problems: List<Problem> }
 
 pub fn read(source: [Char]) -> Parsed {
   claim glosses_are_apart(result.record.glosses, result.record.text.size)
+  claim glyphs_are_apart(result.record.glyphs)
   claim each_is_writable(result.record)
   claim meaning.of_record(result.record) == meaning.of_manuscript(source)
   claim result.problems.map(meaning.of_problem) == meaning.problems_in(source)
@@ -41,7 +44,7 @@ pub fn read(source: [Char]) -> Parsed {
     rest = source[at + size..]
     proof grammar.first_piece_is_valid(source[at..])
     proof grammar.piece_stays_on_its_line(source, at)
-    if draft.add(token, rest) is some(kind) and not describes_glyph(kind, source[..at]) {
+    if draft.add(token, rest) is some(kind) {
       problems.push(Problem { kind, line, column: at - line_start + 1 })
     }
 
@@ -55,17 +58,14 @@ pub fn read(source: [Char]) -> Parsed {
   Parsed { record: take draft.record, problems }
 }
 
-// A note directly after ※ describes a glyph, and often begins with 「 without asking for anything.
-fn describes_glyph(kind: ProblemKind, before: [Char]) -> Bool {
-  kind == :unknown_request and before.last() == '※'
-}
-
 // CR LF counts as one line break.
 fn ends_line(c: Char, rest: [Char]) -> Bool { c == '\n' or (c == '\r' and rest.first() != '\n') }
 
 // The record so far. `marked` is where a start mark stood, until its gloss arrives.
 type Draft { record: Record = Record {}, marked: Int? = none }
   claim glosses_are_apart(@record.glosses, @record.text.size)
+  claim glyphs_are_apart(@record.glyphs)
+  claim every glyph in @record.glyphs { glyph.at < @record.text.size }
   claim if @marked is some(start) {
     unglossed_from(@record.glosses) <= start <= @record.text.size
   }
@@ -97,6 +97,7 @@ fn Draft.add(edit self, token: Token, rest: [Char]) -> ProblemKind? {
 
   match token {
     :plain(c) => @record.text.push(c)
+    :glyph(description) => add_glyph(edit @record, description)
     :stray(c) => {
       @record.text.push(c)
       return :stray_bracket
@@ -130,7 +131,7 @@ fn Draft.add(edit self, token: Token, rest: [Char]) -> ProblemKind? {
 
 // Adds a gloss that ends where the text does, or returns why it can't.
 fn Draft.add_gloss(edit self, reading: [Char]) -> ProblemKind? {
-  spec text = old @record.text
+  spec text = meaning.of_record(old @record).letters()
   spec from = (old @record.glosses).last()?.span.end else 0
 
   // The gloss begins at its start mark, or else covers the last word since the previous gloss.
@@ -167,10 +168,17 @@ fn Draft.add_gloss(edit self, reading: [Char]) -> ProblemKind? {
 
 // An implied word never reaches back into the previous gloss.
 fn Draft.implied_gloss_start(self) -> Int? {
-  claim result == meaning.last_word_start(@record.text, unglossed_from(@record.glosses))
+  claim result == meaning.last_word_start(
+    meaning.of_record(@record).letters(),
+    unglossed_from(@record.glosses),
+  )
 
-  from = unglossed_from(@record.glosses)
-  from + try implied_start(@record.text[from..])
+  implied_start(@record.text, @record.glyphs, unglossed_from(@record.glosses))
+}
+
+fn add_glyph(edit record: Record, description: [Char]) {
+  record.glyphs.push(Glyph { at: record.text.size, description })
+  record.text.push('※')
 }
 
 // Adds a note that stands at the end of the text, and returns what's wrong with it.
@@ -192,6 +200,7 @@ fn add_note(edit record: Record, body: [Char]) -> ProblemKind? {
   }
 
   claim record.text == before.text and record.glosses == before.glosses
+  claim record.glyphs == before.glyphs
   claim (meaning.of_record(record), result) == meaning.of_record(before).with_note(body)
 
   at = record.text.size
@@ -226,7 +235,7 @@ fn leads_to_gloss(source: [Char]) -> Bool {
       :reading(reading) => return has_word and not reading.is_empty()
       :start_mark => return false
       :plain(c) if is_line_break(c) => return false
-      :plain(_) | :stray(_) => has_word = true
+      :plain(_) | :glyph(_) | :stray(_) => has_word = true
       :note(_) => {}
     }
 

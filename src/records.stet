@@ -34,12 +34,16 @@ pub data Emphasis { span: Span, style: Style }
 // It stands before `text[at]`, and `body` is what's between its ［＃ and ］.
 pub data LooseNote { at: Int, body: List<Char> }
 
+// A character that has no code, for which the ※ at `text[at]` stands. Any other ※ is printed.
+pub data Glyph { at: Int, description: List<Char> }
+
 pub data Record {
   // What's printed, without any notation. It keeps the manuscript's line breaks.
   text: List<Char> = [],
   glosses: List<Gloss> = [],
   emphases: List<Emphasis> = [],
   loose_notes: List<LooseNote> = [],
+  glyphs: List<Glyph> = [],
 }
 
 // Whether the span has at least one character, and all of them are in the text.
@@ -49,4 +53,21 @@ pub fn Span.is_in(self, text: [Char]) -> Bool { 0 <= @start < @end <= text.size 
 pub spec fn glosses_are_apart(glosses: [Gloss], text_size: Int) -> Bool {
   (every gloss in glosses { 0 <= gloss.span.start < gloss.span.end <= text_size })
     and every i in 1..glosses.size { glosses[i - 1].span.end <= glosses[i].span.start }
+}
+
+// Whether the glyphs are in order, and no two are in one place.
+pub spec fn glyphs_are_apart(glyphs: [Glyph]) -> Bool {
+  every j in 0..glyphs.size {
+    every i in 0..j { glyphs[i].at < glyphs[j].at }
+  }
+}
+
+// Returns the index of the glyph that stands at a position in the text, if one does.
+pub fn find_glyph(glyphs: [Glyph], at: Int) -> Int? {
+  proved require glyphs_are_apart(glyphs)
+  claim if result is some(i) { 0 <= i < glyphs.size }
+  claim every i in 0..glyphs.size { (result == i) == (glyphs[i].at == at) }
+
+  i = glyphs.partition_point(glyph => glyph.at < at)
+  if i < glyphs.size and glyphs[i].at == at { i } else { none }
 }

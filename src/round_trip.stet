@@ -3,16 +3,24 @@
 
 import ./grammar { Piece, is_one_line }
 import ./meaning {
-  State, is_implied, last_word_start, leads_to_gloss, marks_among, needed_marks, of_gloss,
+  State, is_implied, last_word_start, leads_to_gloss, marks_among, needed_marks, of_gloss, of_glyph,
 }
-import ./records { Emphasis, Gloss, LooseNote, Record, glosses_are_apart }
+import ./records { Emphasis, Gloss, Glyph, LooseNote, Record, glosses_are_apart, glyphs_are_apart }
 import ./refusals { is_ready, is_writable_gloss }
 import ./spelling { Placed, fits, is_notation, plain, woven }
 
-// Just the start marks and the readings, since notes have no bearing on glosses.
-pub spec fn without_notes(placed: [Placed]) -> [Placed] {
-  placed.filter(one => one.piece is not :note(_))
+pub spec fn letters_of(record: Record) -> [Char] { meaning.of_record(record).letters() }
+
+// Just the start marks and the readings.
+pub spec fn for_glosses(placed: [Placed]) -> [Placed] {
+  placed.filter(one => one.piece is :start_mark | :reading(_))
 }
+
+pub spec fn for_glyphs(placed: [Placed]) -> [Placed] {
+  placed.filter(one => one.piece is :glyph(_))
+}
+
+pub spec fn for_notes(placed: [Placed]) -> [Placed] { placed.filter(one => one.piece is :note(_)) }
 
 pub spec fn mark_at(at: Int) -> Placed { Placed { at, piece: :start_mark } }
 
@@ -28,22 +36,19 @@ pub spec fn request_of(text: [Char], emphasis: Emphasis) -> Placed {
 
 pub spec fn note_of(note: LooseNote) -> Placed { Placed { at: note.at, piece: :note(note.body) } }
 
-// The loose notes that follow a ※, or else the others.
-pub spec fn loose_notes_of(record: Record, after_glyph: Bool) -> [Placed] {
-  record.loose_notes
-    .filter(note => (record.text.get(note.at - 1) == '※') == after_glyph)
-    .map(note_of)
+pub spec fn glyph_of(glyph: Glyph) -> Placed {
+  Placed { at: glyph.at, piece: :glyph(glyph.description) }
 }
 
 // All of a record's notation, before it's sorted by position.
 pub spec fn notation_of(record: Record) -> [Placed] {
   require is_ready(record)
 
-  loose_notes_of(record, true)
-    + record.glosses.map(reading_of)
+  record.glosses.map(reading_of)
     + record.emphases.map(emphasis => request_of(record.text, emphasis))
-    + loose_notes_of(record, false)
-    + needed_marks(record.text, record.glosses).map(mark_at)
+    + record.loose_notes.map(note_of)
+    + needed_marks(letters_of(record), record.glosses).map(mark_at)
+    + record.glyphs.map(glyph_of)
 }
 
 // The notation for `glosses[k..]`, in the order that it has to be written.
@@ -56,58 +61,57 @@ pub spec fn glossing(text: [Char], glosses: [Gloss], k: Int) -> [Placed] {
   if is_implied(text, glosses, k) { rest } else { [mark_at(glosses[k].span.start)] + rest }
 }
 
-// Reading the rest of the pieces gives the rest of the text, the glosses and the notes. `state` has
-// read `k` glosses so far, and perhaps the next one's start mark.
-pub proof fn reads_back(
-  state: State,
-  text: [Char],
-  placed: [Placed],
-  done: Int,
-  glosses: [Gloss],
-  k: Int,
-) {
-  require fits(placed, done, text.size), state.record.text == text[..done]
-  require glosses_are_apart(glosses, text.size),
-    every gloss in glosses { is_writable_gloss(gloss, text) }
+// Reading the rest of the pieces gives the rest of the record. `state` has read `g` glyphs and `k`
+// glosses so far, and perhaps the next gloss's start mark.
+pub proof fn reads_back(state: State, record: Record, placed: [Placed], done: Int, k: Int, g: Int) {
+  spec text = record.text
+  spec letters = letters_of(record)
+  spec glosses = record.glosses
+
+  require is_ready(record), fits(placed, done, text), state.record.text == text[..done]
+  require 0 <= g <= record.glyphs.size, state.record.glyphs == record.glyphs[..g].map(of_glyph)
+  require for_glyphs(placed) == record.glyphs[g..].map(glyph_of)
   require 0 <= k <= glosses.size, state.record.glosses == glosses[..k].map(of_gloss)
   require if state.marked is some(start) {
     k < glosses.size
       and start == glosses[k].span.start
-      and without_notes(placed) == [reading_of(glosses[k])] + glossing(text, glosses, k + 1)
+      and for_glosses(placed) == [reading_of(glosses[k])] + glossing(letters, glosses, k + 1)
   } else {
-    without_notes(placed) == glossing(text, glosses, k)
+    for_glosses(placed) == glossing(letters, glosses, k)
   }
 
   decreases placed.size
-  claim state.after(woven(text, placed, done)).record.text == text
-  claim state.after(woven(text, placed, done)).record.glosses == glosses.map(of_gloss)
+
+  spec reread = state.after(woven(text, placed, done)).record
+  claim reread.text == text
+  claim reread.glosses == glosses.map(of_gloss)
+  claim reread.glyphs == record.glyphs.map(of_glyph)
   claim every one in placed {
-    if one.piece is :note(body) {
-      state.after(woven(text, placed, done)).record.has_note(one.at, body)
-    }
+    if one.piece is :note(body) { reread.has_note(one.at, body) }
   }
 
-  claim state.after(woven(text, placed, done)).record.note_count()
-    == state.record.note_count() + placed.size - without_notes(placed).size
+  claim reread.note_count() == state.record.note_count() + for_notes(placed).size
 
   if placed.first() is some(next) {
-    later = woven(text, placed[1..], next.at)
+    later = woven(text, placed[1..], next.end())
     reached = state.with_text(text[done..next.at])
     stepped = reached.step(next.piece, later).0
     plain_is_kept(state, text[done..next.at], [next.piece] + later)
-    first_without_notes(placed)
+    first_is_sorted_out(placed)
     prove every one in placed { one == next or placed[1..].has(one) }
     if next.piece is :note(_) {
       notes_are_kept(stepped, later)
-      reads_back(stepped, text, placed[1..], next.at, glosses, k)
+      reads_back(stepped, record, placed[1..], next.at, k, g)
+    } else if next.piece is :glyph(_) {
+      reads_back(stepped, record, placed[1..], next.at + 1, k, g + 1)
     } else if next.piece is :start_mark {
       mark_is_used(text, placed[1..], next.at, glosses[k], false)
-      reads_back(stepped, text, placed[1..], next.at, glosses, k)
+      reads_back(stepped, record, placed[1..], next.at, k, g)
     } else {
       prove k < glosses.size and next == reading_of(glosses[k])
-      prove without_notes(placed[1..]) == glossing(text, glosses, k + 1)
-      reading_is_attached(reached, text, glosses, k)
-      reads_back(stepped, text, placed[1..], next.at, glosses, k + 1)
+      prove for_glosses(placed[1..]) == glossing(letters, glosses, k + 1)
+      reading_is_attached(reached, letters, glosses, k)
+      reads_back(stepped, record, placed[1..], next.at, k + 1, g)
     }
   } else {
     plain_is_kept(state, text[done..], [])
@@ -124,14 +128,21 @@ proof fn notes_are_kept(state: State, pieces: [Piece]) {
   }
 }
 
-proof fn first_without_notes(placed: [Placed]) {
+proof fn first_is_sorted_out(placed: [Placed]) {
   require placed.size > 0
-  claim without_notes(placed)
-    == if placed[0].piece is :note(_) {
-      without_notes(placed[1..])
+
+  spec next = placed[0]
+  spec rest = placed[1..]
+  claim for_glosses(placed)
+    == if next.piece is :start_mark | :reading(_) {
+      [next] + for_glosses(rest)
     } else {
-      [placed[0]] + without_notes(placed[1..])
+      for_glosses(rest)
     }
+
+  claim for_glyphs(placed)
+    == if next.piece is :glyph(_) { [next] + for_glyphs(rest) } else { for_glyphs(rest) }
+  claim for_notes(placed).size == for_notes(rest).size + if next.piece is :note(_) { 1 } else { 0 }
 }
 
 proof fn plain_is_kept(state: State, text: [Char], later: [Piece]) {
@@ -144,7 +155,7 @@ proof fn plain_is_kept(state: State, text: [Char], later: [Piece]) {
 // A reading lands on its own span, by its start mark or because the span is implied.
 proof fn reading_is_attached(state: State, text: [Char], glosses: [Gloss], k: Int) {
   require glosses_are_apart(glosses, text.size), 0 <= k < glosses.size, glosses[k].reading.size > 0
-  require state.record.text == text[..glosses[k].span.end]
+  require state.record.letters() == text[..glosses[k].span.end]
   require state.record.glosses == glosses[..k].map(of_gloss)
   require if state.marked is some(start) {
     start == glosses[k].span.start
@@ -156,19 +167,19 @@ proof fn reading_is_attached(state: State, text: [Char], glosses: [Gloss], k: In
     == State { record: meaning.Record { ..state.record, glosses: glosses[..k + 1].map(of_gloss) } }
 }
 
-// A start mark finds its gloss, past any text and notes.
+// A start mark finds its gloss, past any text, glyphs and notes.
 proof fn mark_is_used(text: [Char], placed: [Placed], done: Int, gloss: Gloss, has_word: Bool) {
-  require fits(placed, done, text.size), is_writable_gloss(gloss, text)
-  require without_notes(placed).first() == reading_of(gloss)
+  require fits(placed, done, text), is_writable_gloss(gloss, text)
+  require for_glosses(placed).first() == reading_of(gloss)
   require gloss.span.start <= done, has_word or done < gloss.span.end
   decreases placed.size
   claim leads_to_gloss(woven(text, placed, done), has_word)
 
   next = placed[0]
-  later = woven(text, placed[1..], next.at)
+  later = woven(text, placed[1..], next.end())
   plain_is_passed(text[done..next.at], [next.piece] + later, has_word)
-  if next.piece is :note(_) {
-    mark_is_used(text, placed[1..], next.at, gloss, has_word or done < next.at)
+  if next.piece is :note(_) | :glyph(_) {
+    mark_is_used(text, placed[1..], next.end(), gloss, has_word or done < next.end())
   }
 }
 
@@ -186,6 +197,27 @@ pub spec fn rank(one: Placed) -> Int {
   2 * one.at + if one.piece is :start_mark { 1 } else { 0 }
 }
 
+// Whether `a` may be written before `b`. In one place, start marks and then one glyph come last.
+pub spec fn may_precede(a: Placed, b: Placed) -> Bool {
+  a.at != b.at
+    or (a.piece is not :glyph(_)
+      and (a.piece is not :start_mark or b.piece is :start_mark | :glyph(_)))
+}
+
+// Glyphs are in order already.
+pub proof fn sorting_keeps_glyphs(sorted: [Placed], unsorted: [Placed], glyphs: [Glyph]) {
+  require glyphs_are_apart(glyphs), is_permutation(sorted, unsorted)
+  require for_glyphs(unsorted) == glyphs.map(glyph_of)
+  require every j in 0..sorted.size {
+    every i in 0..j { sorted[i].at <= sorted[j].at }
+  }
+
+  claim for_glyphs(sorted) == glyphs.map(glyph_of)
+
+  permutation_filter(sorted, unsorted, one => one.piece is :glyph(_))
+  permutation_sorted(for_glyphs(sorted), glyphs.map(glyph_of), (a, b) => a.at < b.at)
+}
+
 // The readings and the start marks can be put in order in only one way.
 pub proof fn sorting_interleaves(
   sorted: [Placed],
@@ -194,23 +226,23 @@ pub proof fn sorting_interleaves(
   glosses: [Gloss],
 ) {
   require glosses_are_apart(glosses, text.size), is_permutation(sorted, unsorted)
-  require without_notes(unsorted)
+  require for_glosses(unsorted)
     == glosses.map(reading_of) + needed_marks(text, glosses).map(mark_at)
   require every j in 0..sorted.size {
     every i in 0..j {
-      sorted[i].piece is :note(_)
-        or sorted[j].piece is :note(_)
+      sorted[i].piece is not :start_mark | :reading(_)
+        or sorted[j].piece is not :start_mark | :reading(_)
         or rank(sorted[i]) <= rank(sorted[j])
     }
   }
 
-  claim without_notes(sorted) == glossing(text, glosses, 0)
+  claim for_glosses(sorted) == glossing(text, glosses, 0)
 
-  permutation_filter(sorted, unsorted, one => one.piece is not :note(_))
+  permutation_filter(sorted, unsorted, one => one.piece is :start_mark | :reading(_))
   glossing_has_all(text, glosses, 0)
-  permutation_transitive(without_notes(sorted), without_notes(unsorted), glossing(text, glosses, 0))
+  permutation_transitive(for_glosses(sorted), for_glosses(unsorted), glossing(text, glosses, 0))
   glossing_is_in_order(text, glosses, 0)
-  permutation_sorted(without_notes(sorted), glossing(text, glosses, 0), (a, b) => rank(a) < rank(b))
+  permutation_sorted(for_glosses(sorted), glossing(text, glosses, 0), (a, b) => rank(a) < rank(b))
 }
 
 // The start marks that `glosses[k..]` need.
@@ -261,13 +293,16 @@ proof fn glossing_is_in_order(text: [Char], glosses: [Gloss], k: Int) {
 }
 
 // The only start marks among the writer's pieces are those that the glosses need.
-pub proof fn has_just_needed_marks(text: [Char], placed: [Placed], glosses: [Gloss]) {
-  require fits(placed, 0, text.size), glosses_are_apart(glosses, text.size)
-  require without_notes(placed) == glossing(text, glosses, 0)
-  claim marks_among(woven(text, placed, 0), 0) == needed_marks(text, glosses)
+pub proof fn has_just_needed_marks(record: Record, placed: [Placed]) {
+  spec letters = letters_of(record)
 
-  marks_stay_in_place(text, placed, 0)
-  glossing_has_marks(text, glosses, 0)
+  require is_ready(record), fits(placed, 0, record.text)
+  require for_glosses(placed) == glossing(letters, record.glosses, 0)
+
+  claim marks_among(woven(record.text, placed, 0), 0) == needed_marks(letters, record.glosses)
+
+  marks_stay_in_place(record.text, placed, 0)
+  glossing_has_marks(letters, record.glosses, 0)
 }
 
 spec fn marks_of(placed: [Placed]) -> [Int] {
@@ -275,13 +310,13 @@ spec fn marks_of(placed: [Placed]) -> [Int] {
 }
 
 proof fn marks_stay_in_place(text: [Char], placed: [Placed], done: Int) {
-  require fits(placed, done, text.size)
+  require fits(placed, done, text)
   decreases placed.size
-  claim marks_among(woven(text, placed, done), done) == marks_of(without_notes(placed))
+  claim marks_among(woven(text, placed, done), done) == marks_of(for_glosses(placed))
 
   if placed.first() is some(next) {
-    later = woven(text, placed[1..], next.at)
-    marks_stay_in_place(text, placed[1..], next.at)
+    later = woven(text, placed[1..], next.end())
+    marks_stay_in_place(text, placed[1..], next.end())
     plain_is_counted(text[done..next.at], [next.piece] + later, done)
   } else {
     plain_is_counted(text[done..], [], done)
@@ -306,27 +341,26 @@ proof fn glossing_has_marks(text: [Char], glosses: [Gloss], k: Int) {
   }
 }
 
-// A record's notation is valid and inside its text, and ends with its start marks.
+// A record's notation is valid and inside its text, and ends with its start marks and its glyphs.
 pub proof fn notation_is_sound(record: Record) {
   require is_ready(record)
 
   spec all = notation_of(record)
-  spec marks = needed_marks(record.text, record.glosses).map(mark_at)
-  claim every one in all { 0 <= one.at <= record.text.size and is_notation(one.piece) }
-  claim every i, one in all { (one.piece is :start_mark) == (i >= all.size - marks.size) }
-  claim without_notes(all) == record.glosses.map(reading_of) + marks
+  spec marks = needed_marks(letters_of(record), record.glosses).map(mark_at)
+  claim every one in all { one.is_in(record.text) }
+  claim every j in 0..all.size {
+    every i in 0..j { may_precede(all[i], all[j]) }
+  }
+
+  claim for_glosses(all) == record.glosses.map(reading_of) + marks
+  claim for_glyphs(all) == record.glyphs.map(glyph_of)
+  claim for_notes(all).size == record.emphases.size + record.loose_notes.size
 
   prove every emphasis in record.emphases {
     is_notation(request_of(record.text, emphasis).piece)
   } by {
     spelling.request_is_note(record.text[emphasis.span.start..emphasis.span.end], emphasis.style)
   }
-
-  prove without_notes(loose_notes_of(record, true)).size == 0
-  prove without_notes(loose_notes_of(record, false)).size == 0
-  prove without_notes(record.emphases.map(emphasis => request_of(record.text, emphasis))).size == 0
-  prove without_notes(marks) == marks
-  prove without_notes(record.glosses.map(reading_of)) == record.glosses.map(reading_of)
 }
 
 // If each note that was written is found on rereading, so is each emphasis and each loose note.
@@ -341,7 +375,6 @@ pub proof fn has_all_notes(record: Record, placed: [Placed], reread: meaning.Rec
 
   permutation_has_same_items(placed, notation_of(record))
   prove every note in record.loose_notes { reread.has_note(note.at, note.body) } by {
-    prove loose_notes_of(record, record.text.get(note.at - 1) == '※').has(note_of(note))
     prove notation_of(record).has(note_of(note))
   }
 
@@ -356,10 +389,8 @@ pub proof fn has_all_notes(record: Record, placed: [Placed], reread: meaning.Rec
 // There's one note among the writer's pieces for each emphasis and each loose note.
 pub proof fn has_no_more_notes(record: Record, placed: [Placed]) {
   require is_ready(record), is_permutation(placed, notation_of(record))
-  claim placed.size - without_notes(placed).size == record.emphases.size + record.loose_notes.size
+  claim for_notes(placed).size == record.emphases.size + record.loose_notes.size
 
   notation_is_sound(record)
-  permutation_filter(placed, notation_of(record), one => one.piece is not :note(_))
-  prove loose_notes_of(record, true).size + loose_notes_of(record, false).size
-    == record.loose_notes.size
+  permutation_filter(placed, notation_of(record), one => one.piece is :note(_))
 }

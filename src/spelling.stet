@@ -2,21 +2,33 @@
 // same pieces again. None of this runs, and the library's own claims don't mention it.
 
 import ./grammar {
-  Piece, body_size, escape_at, first_piece, is_note_body, is_one_line, named_by, note_at,
-  opens_note, pieces,
+  Piece, body_size, ends_in_request, escape_at, first_piece, glyph_at, is_note_body, is_one_line,
+  named_by, note_at, opens_note, pieces,
 }
 import ./notation { Escape }
 import ./records { Style }
 
-// A piece of notation that goes before `text[at]`.
+// A piece of notation that goes before `text[at]`, or for a glyph, in its place.
 pub spec data Placed { at: Int, piece: Piece }
 
-// Whether these are valid pieces of notation, in order, with positions from `done` to `size`.
-pub spec fn fits(placed: [Placed], done: Int, size: Int) -> Bool {
-  0 <= done <= size
-    and (every one in placed { done <= one.at <= size and is_notation(one.piece) })
+// Where the text goes on after it.
+pub spec fn Placed.end(self) -> Int {
+  if @piece is :glyph(_) { @at + 1 } else { @at }
+}
+
+// Whether it's valid notation that has a place in the text.
+pub spec fn Placed.is_in(self, text: [Char]) -> Bool {
+  0 <= @at <= text.size
+    and is_notation(@piece)
+    and (@piece is not :glyph(_) or text.get(@at) == '※')
+}
+
+// Whether these are valid pieces of notation, in order, for `text[done..]`.
+pub spec fn fits(placed: [Placed], done: Int, text: [Char]) -> Bool {
+  0 <= done <= text.size
+    and (every one in placed { done <= one.at and one.is_in(text) })
     and every j in 0..placed.size {
-      every i in 0..j { placed[i].at <= placed[j].at }
+      every i in 0..j { placed[i].end() <= placed[j].at }
     }
 }
 
@@ -33,7 +45,7 @@ pub spec fn woven(text: [Char], placed: [Placed], done: Int) -> [Piece] {
   if not 0 <= done <= text.size { return [] }
   next = placed.first() else return plain(text[done..])
   if not done <= next.at <= text.size { return [] }
-  plain(text[done..next.at]) + ([next.piece] + woven(text, placed[1..], next.at))
+  plain(text[done..next.at]) + ([next.piece] + woven(text, placed[1..], next.end()))
 }
 
 // The same, as characters.
@@ -45,7 +57,7 @@ pub spec fn spelled(text: [Char], placed: [Placed], done: Int) -> [Char] {
   if not done <= next.at <= text.size { return [] }
   before = text[done..next.at]
   of_text(before)
-    + (guard(before, next.piece) + (of_piece(next.piece) + spelled(text, placed[1..], next.at)))
+    + (guard(before, next.piece) + (of_piece(next.piece) + spelled(text, placed[1..], next.end())))
 }
 
 pub spec fn of_text(text: [Char]) -> [Char] {
@@ -60,6 +72,7 @@ pub spec fn of_text(text: [Char]) -> [Char] {
 pub spec fn of_piece(piece: Piece) -> [Char] {
   match piece {
     :plain(c) | :stray(c) => [c]
+    :glyph(description) => ['※'] + of_note(description)
     :start_mark => ['｜']
     :reading(reading) => ['《'] + reading + ['》']
     :note(body) => of_note(body)
@@ -76,9 +89,9 @@ pub spec fn name_of(c: Char) -> [Char] {
 
 pub spec fn has_escape(c: Char) -> Bool { c is '《' | '》' | '［' | '］' | '｜' | '＃' | '※' }
 
-// What keeps a ※ at the end of `before` from making an escape with the next piece.
+// What keeps a ※ at the end of `before` from making a glyph or an escape with the next piece.
 pub spec fn guard(before: [Char], next: Piece) -> [Char] {
-  if before.last() == '※' and next is :note(body) and named_by(body) is not none {
+  if before.last() == '※' and next is :note(body) and not ends_in_request(body) {
     of_note(name_of('※'))
   } else {
     []
@@ -99,16 +112,20 @@ pub spec fn of_quotation(text: [Char]) -> [Char] {
 
 // What the writer spells is cut into the pieces that it meant.
 pub proof fn reads_as_woven(text: [Char], placed: [Placed], done: Int) {
-  require fits(placed, done, text.size)
+  require fits(placed, done, text)
   decreases placed.size
   claim pieces(spelled(text, placed, done)) == woven(text, placed, done)
 
   if placed.first() is some(next) {
     before = text[done..next.at]
-    later = spelled(text, placed[1..], next.at)
+    later = spelled(text, placed[1..], next.end())
     rest = of_piece(next.piece) + later
-    reads_as_woven(text, placed[1..], next.at)
+    reads_as_woven(text, placed[1..], next.end())
     notation_reads_back(next.piece, later)
+    if next.piece is :note(body) {
+      note_reads_back(body, later)
+      escape_is_no_request(body)
+    }
 
     text_reads_back(before, guard(before, next.piece), rest)
   } else {
@@ -121,7 +138,7 @@ proof fn text_reads_back(text: [Char], guard: [Char], rest: [Char]) {
   require if guard.size > 0 {
     text.last() == '※' and guard == of_note(name_of('※'))
   } else {
-    text.last() != '※' or escape_at(['※'] + rest) is none
+    text.last() != '※' or (escape_at(['※'] + rest) is none and glyph_at(['※'] + rest) is none)
   }
 
   decreases text.size
@@ -141,7 +158,7 @@ proof fn text_reads_back(text: [Char], guard: [Char], rest: [Char]) {
       prove of_text(text) + (guard + rest) == [c] + later
       text_opens_no_note(text, guard + rest)
       if text.size > 1 { text_opens_no_note(text[1..], guard + rest) }
-      prove escape_at([c] + later) is none
+      prove escape_at([c] + later) is none and glyph_at([c] + later) is none
     }
   }
 }
@@ -165,6 +182,14 @@ proof fn notation_reads_back(piece: Piece, rest: [Char]) {
   claim pieces(of_piece(piece) + rest) == [piece] + pieces(rest)
 
   if piece is :note(body) { note_reads_back(body, rest) }
+  if piece is :glyph(description) {
+    note_reads_back(description, rest)
+    prove (of_piece(piece) + rest)[1..] == of_note(description) + rest
+  }
+}
+
+proof fn escape_is_no_request(body: [Char]) {
+  claim named_by(body) is none or not ends_in_request(body)
 }
 
 proof fn note_reads_back(body: [Char], rest: [Char]) {
@@ -198,11 +223,11 @@ proof fn simple_is_skipped(chars: [Char], rest: [Char], is_in_pair: Bool) {
   if chars.size > 0 { simple_is_skipped(chars[1..], rest, is_in_pair) }
 }
 
-// A request for emphasis on one line is a note, and isn't half of an escape.
+// A request for emphasis on one line is a note, and makes no glyph or escape with a ※.
 pub proof fn request_is_note(quotation: [Char], style: Style) {
   require is_one_line(quotation)
   claim is_note_body(of_request(quotation, style))
-  claim named_by(of_request(quotation, style)) is none
+  claim ends_in_request(of_request(quotation, style))
 
   words = ['」'] + style.request.char_list()
   prove is_simple(style.request.char_list())

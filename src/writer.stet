@@ -4,15 +4,27 @@ import ./classes { implied_start }
 import ./grammar { Piece, pieces }
 import ./meaning { needed_marks }
 import ./notation
-import ./records { Gloss, Record, Style, glosses_are_apart }
+import ./records { Record, Style }
 import ./refusals { Refusal, is_ready }
-import ./round_trip { glossing, mark_at, notation_of, reading_of, request_of, without_notes }
+import ./round_trip {
+  glossing, glyph_of, letters_of, mark_at, notation_of, reading_of, request_of, for_glosses,
+}
 import ./spelling { Placed, spelled, woven }
 
-// Notation that goes before `text[at]`.
+// Notation that goes before `text[at]`, or for a glyph, in its place.
 data Insertion { at: Int, item: Item }
 
-type Item = loose_note([Char]) | reading([Char]) | emphasis([Char], Style) | start_mark
+type Item =
+  | loose_note([Char])
+  | reading([Char])
+  | emphasis([Char], Style)
+  | start_mark
+  | glyph([Char])
+
+// Where the text goes on after an insertion.
+fn Insertion.end(self) -> Int {
+  if @item is :glyph(_) { @at + 1 } else { @at }
+}
 
 spec fn Insertion.placed(self) -> Placed {
   piece: Piece = match @item {
@@ -20,6 +32,7 @@ spec fn Insertion.placed(self) -> Placed {
     :reading(reading) => :reading(reading)
     :emphasis(quotation, style) => :note(spelling.of_request(quotation, style))
     :start_mark => :start_mark
+    :glyph(description) => :glyph(description)
   }
 
   Placed { at: @at, piece }
@@ -27,13 +40,14 @@ spec fn Insertion.placed(self) -> Placed {
 
 spec fn all_placed(list: [Insertion]) -> [Placed] { list.map(insertion => insertion.placed()) }
 
-// The record's glosses have to be in order.
+// The record's glosses and its glyphs have to be in order.
 pub fn write(record: Record) -> List<Char> fails Refusal {
   claim succeeds == is_ready(record)
   claim if succeeds {
     meaning.of_manuscript(result).text == record.text
       and meaning.of_manuscript(result).glosses == record.glosses.map(meaning.of_gloss)
-      and meaning.marks_among(pieces(result), 0) == needed_marks(record.text, record.glosses)
+      and meaning.of_manuscript(result).glyphs == record.glyphs.map(meaning.of_glyph)
+      and meaning.marks_among(pieces(result), 0) == needed_marks(letters_of(record), record.glosses)
   }
 
   claim if succeeds {
@@ -53,8 +67,8 @@ pub fn write(record: Record) -> List<Char> fails Refusal {
   refusals.check(record)
   list = insertions(record)
   proof {
-    round_trip.reads_back(meaning.State {}, record.text, all_placed(list), 0, record.glosses, 0)
-    round_trip.has_just_needed_marks(record.text, all_placed(list), record.glosses)
+    round_trip.reads_back(meaning.State {}, record, all_placed(list), 0, 0, 0)
+    round_trip.has_just_needed_marks(record, all_placed(list))
     round_trip.has_no_more_notes(record, all_placed(list))
     round_trip.has_all_notes(
       record,
@@ -69,7 +83,7 @@ pub fn write(record: Record) -> List<Char> fails Refusal {
 // Writes the text, with each insertion in its place.
 fn with_insertions(text: [Char], list: [Insertion]) -> List<Char> {
   spec placed = all_placed(list)
-  proved require spelling.fits(placed, 0, text.size)
+  proved require spelling.fits(placed, 0, text)
   claim pieces(result) == woven(text, placed, 0)
 
   var out = List<Char>(), done = 0
@@ -78,7 +92,7 @@ fn with_insertions(text: [Char], list: [Insertion]) -> List<Char> {
     invariant out + spelled(text, placed[i..], done) == spelled(text, placed, 0)
 
     add_up_to(edit out, text[done..insertion.at], insertion)
-    done = insertion.at
+    done = insertion.end()
   }
 
   notation.add_text(edit out, text[done..])
@@ -100,6 +114,7 @@ fn add_up_to(edit out: List<Char>, before: [Char], insertion: Insertion) {
     :reading(reading) => notation.add_reading(edit out, reading)
     :emphasis(quotation, style) => notation.add_request(edit out, quotation, style)
     :start_mark => out.push('｜')
+    :glyph(description) => notation.add_glyph(edit out, description)
   }
 }
 
@@ -107,8 +122,9 @@ fn add_up_to(edit out: List<Char>, before: [Char], insertion: Insertion) {
 // fall in one place, they keep the order in which they're added.
 fn insertions(record: Record) -> List<Insertion> {
   proved require is_ready(record)
-  claim spelling.fits(all_placed(result), 0, record.text.size)
-  claim without_notes(all_placed(result)) == glossing(record.text, record.glosses, 0)
+  claim spelling.fits(all_placed(result), 0, record.text)
+  claim for_glosses(all_placed(result)) == glossing(letters_of(record), record.glosses, 0)
+  claim round_trip.for_glyphs(all_placed(result)) == record.glyphs.map(glyph_of)
   claim is_permutation(all_placed(result), notation_of(record))
 
   var list = unsorted_insertions(record)
@@ -117,19 +133,19 @@ fn insertions(record: Record) -> List<Insertion> {
   proof {
     round_trip.notation_is_sound(record)
 
-    // Start marks were added last, so the stable sort leaves each after all else in its place.
+    // Start marks and then glyphs were added last, so the stable sort leaves them after all else in
+    // their place.
     prove every j in 0..list.size {
-      every i in 0..j {
-        list[i].at < list[j].at or list[i].item is not :start_mark or list[j].item is :start_mark
-      }
+      every i in 0..j { round_trip.may_precede(list[i].placed(), list[j].placed()) }
     }
 
     round_trip.sorting_interleaves(
       all_placed(list),
       all_placed(unsorted),
-      record.text,
+      letters_of(record),
       record.glosses,
     )
+    round_trip.sorting_keeps_glyphs(all_placed(list), all_placed(unsorted), record.glyphs)
   }
 
   list
@@ -141,63 +157,55 @@ fn unsorted_insertions(record: Record) -> List<Insertion> {
 
   text = record.text[..]
   var list = List<Insertion>()
-
-  // A note that describes a glyph has to stay next to its ※.
-  add_loose_notes(edit list, record, after_glyph: true)
-
-  spec first = all_placed(list)
   for i, gloss in record.glosses {
-    invariant all_placed(list) == first + record.glosses[..i].map(reading_of)
+    invariant all_placed(list) == record.glosses[..i].map(reading_of)
 
     list.push(Insertion { at: gloss.span.end, item: :reading(gloss.reading) })
   }
 
-  spec second = all_placed(list)
+  spec first = all_placed(list)
   for i, emphasis in record.emphases {
-    invariant all_placed(list) == second + record.emphases[..i].map(done => request_of(text, done))
+    invariant all_placed(list) == first + record.emphases[..i].map(done => request_of(text, done))
 
     quotation = text[emphasis.span.start..emphasis.span.end]
     list.push(Insertion { at: emphasis.span.end, item: :emphasis(quotation, emphasis.style) })
   }
 
-  add_loose_notes(edit list, record, after_glyph: false)
+  spec second = all_placed(list)
+  for i, note in record.loose_notes {
+    invariant all_placed(list) == second + record.loose_notes[..i].map(round_trip.note_of)
+
+    list.push(Insertion { at: note.at, item: :loose_note(note.body) })
+  }
 
   spec third = all_placed(list)
-  marks = start_marks(text, record.glosses)
+  marks = start_marks(record)
   for i, at in marks {
     invariant all_placed(list) == third + marks[..i].map(mark_at)
 
     list.push(Insertion { at, item: :start_mark })
   }
 
+  spec fourth = all_placed(list)
+  for i, glyph in record.glyphs {
+    invariant all_placed(list) == fourth + record.glyphs[..i].map(glyph_of)
+
+    list.push(Insertion { at: glyph.at, item: :glyph(glyph.description) })
+  }
+
   list
 }
 
-fn add_loose_notes(edit list: List<Insertion>, record: Record, after_glyph: Bool) {
-  from record
-
-  proved require is_ready(record)
-  claim all_placed(list) == all_placed(old list) + round_trip.loose_notes_of(record, after_glyph)
-
-  for note in record.loose_notes {
-    if follows_glyph(record.text, note.at) == after_glyph {
-      list.push(Insertion { at: note.at, item: :loose_note(note.body) })
-    }
-  }
-}
-
-fn follows_glyph(text: [Char], at: Size) -> Bool { text.get(at - 1) == '※' }
-
 // Returns where start marks are needed.
-fn start_marks(text: [Char], glosses: [Gloss]) -> List<Int> {
-  proved require glosses_are_apart(glosses, text.size)
-  claim every at in result { 0 <= at < text.size }
-  claim result == needed_marks(text, glosses)
+fn start_marks(record: Record) -> List<Int> {
+  proved require is_ready(record)
+  claim every at in result { 0 <= at < record.text.size }
+  claim result == needed_marks(letters_of(record), record.glosses)
 
   var marks = List<Int>()
-  for i, gloss in glosses {
-    from = if i == 0 { 0 } else { glosses[i - 1].span.end }
-    if implied_start(text[from..gloss.span.end]) != gloss.span.start - from {
+  for i, gloss in record.glosses {
+    from = if i == 0 { 0 } else { record.glosses[i - 1].span.end }
+    if implied_start(record.text[..gloss.span.end], record.glyphs, from) != gloss.span.start {
       marks.push(gloss.span.start)
     }
   }

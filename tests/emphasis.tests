@@ -1,4 +1,4 @@
-import ./showing { emphases_of, glosses_of, loose_notes_of, problems_of, text_of }
+import ./showing { emphases_of, glosses_of, glyphs_of, loose_notes_of, problems_of, text_of }
 
 test "emphasis lands on the quoted words directly before its note" {
   manuscript = "ねこのねこ［＃「ねこ」に傍点］だ"
@@ -61,7 +61,8 @@ test "a misspelled request is reported, and other notes are just passed on" {
 
   manuscript = "［＃改ページ］その※［＃「特のへん＋廴＋聿」、第3水準1-87-71］陀多《かんだた》"
   expect problems_of(manuscript).is_empty()
-  expect loose_notes_of(manuscript) == ["0 改ページ", "3 「特のへん＋廴＋聿」、第3水準1-87-71"]
+  expect loose_notes_of(manuscript) == ["0 改ページ"]
+  expect glyphs_of(manuscript) == ["2 「特のへん＋廴＋聿」、第3水準1-87-71"]
   expect glosses_of(manuscript) == ["※陀多=かんだた"]
 }
 

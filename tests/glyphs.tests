@@ -1,13 +1,14 @@
 // A ※ is either printed, or stands for a glyph that has no code.
 
-import furigana { Span, parse, write }
-import ./showing { glosses_of, problems_of }
+import furigana { Span, Style, parse, write }
+import ./showing { emphases_of, glosses_of, glyphs_of, loose_notes_of, problems_of, text_of }
 
 fn rewritten(manuscript: Str) -> Text { write(parse(manuscript).record) }
 
 test "a printed ※ isn't part of the word after it" {
   manuscript = each("※注意《ちゅうい》", "※［＃米印、1-2-8］注意《ちゅうい》")
   expect glosses_of(manuscript) == ["注意=ちゅうい"]
+  expect text_of(manuscript) == "※注意" and glyphs_of(manuscript).is_empty()
   expect problems_of(manuscript).is_empty()
   expect rewritten(manuscript) == "※注意《ちゅうい》"
 }
@@ -15,6 +16,40 @@ test "a printed ※ isn't part of the word after it" {
 test "a note after a printed ※ isn't written as its description" {
   manuscript = each("※［＃米印、1-2-8］［＃改ページ］", "※《こめ》［＃「犬」に傍店］")
   expect rewritten(manuscript) == manuscript
+}
+
+test "a glyph has its description, and counts as kanji" {
+  manuscript = "※［＃甲］意《い》"
+  expect glyphs_of(manuscript) == ["0 甲"] and glosses_of(manuscript) == ["※意=い"]
+  expect loose_notes_of(manuscript).is_empty() and problems_of(manuscript).is_empty()
+  expect rewritten(manuscript) == manuscript
+  expect glosses_of("○※［＃甲］\u{e0100}《よみ》") == ["※\u{e0100}=よみ"]
+}
+
+test "a note after an escaped ※ is loose" {
+  manuscript = "※［＃米印、1-2-8］［＃改ページ］"
+  expect text_of(manuscript) == "※" and glyphs_of(manuscript).is_empty()
+  expect loose_notes_of(manuscript) == ["1 改ページ"] and problems_of(manuscript).is_empty()
+}
+
+test "a note after a ※'s gloss is loose, and is reported again once it's written" {
+  typed = "※《こめ》［＃「犬」に傍店］"
+  manuscript = each(typed, rewritten(typed))
+  expect parse(manuscript).record == parse(typed).record
+  expect glyphs_of(manuscript).is_empty() and glosses_of(manuscript) == ["※=こめ"]
+  expect loose_notes_of(manuscript) == ["1 「犬」に傍店"]
+  expect problems_of(manuscript) == ["1:6 unknown_request"]
+}
+
+test "a request doesn't describe a glyph" {
+  style = each(Style.all)
+  manuscript = "※［＃「※」{style.request}］"
+  expect glyphs_of(manuscript).is_empty() and emphases_of(manuscript) == ["0 ※ {style.name}"]
+  expect problems_of(manuscript).is_empty() and rewritten(manuscript) == manuscript
+
+  mistaken = "※［＃「犬」{each("", "の左")}{style.request}］"
+  expect glyphs_of(mistaken).is_empty() and problems_of(mistaken).size == 1
+  expect rewritten(mistaken) == mistaken
 }
 
 table Letter | char: Char | description: Str   | class: Str {

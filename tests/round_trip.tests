@@ -1,17 +1,19 @@
 // Tries the writer and the reader against each other, on generated records and manuscripts.
 
-import furigana { Emphasis, Gloss, LooseNote, Record, Span, Style, parse, write }
+import furigana { Emphasis, Gloss, Glyph, LooseNote, Record, Span, Style, parse, write }
 import ./slips { manuscript_from }
 
 // A few characters of each kind, and all that mean something to the notation.
 const alphabet: List<Char> = "漢字漢字かカa○\u{3099}。\n\r《》｜［］＃※「」".char_list()
 const readings: List<Text> = ["よみ", "a b", "［＃注］", "］", "※"]
 const bodies: List<Text> = ["改行", "", "「無」に傍点", "縦線、1-1-35", "※［＃注］", "《注》"]
+const descriptions: List<Text> = ["甲", "", "「乙」の略", "※［＃甲］の略", "《甲》"]
+const escaped_mark: List<Char> = "※［＃米印、1-2-8］".char_list()
 
 type Length = Int where 1 <= it <= 4
 
 // An annotation covers the last few characters that were typed.
-type Step = typed(List<u8>) | gloss(Length, u8) | emphasis(Length, Style) | note(u8)
+type Step = typed(List<u8>) | gloss(Length, u8) | emphasis(Length, Style) | note(u8) | glyph(u8)
 
 fn record_from(steps: [Step]) -> Record {
   var record = Record {}
@@ -37,26 +39,36 @@ fn record_from(steps: [Step]) -> Record {
         body = bodies[Int(choice) % bodies.size].char_list()
         record.loose_notes.push(LooseNote { at: end, body })
       }
+      :glyph(choice) => {
+        description = descriptions[Int(choice) % descriptions.size].char_list()
+        record.glyphs.push(Glyph { at: end, description })
+        record.text.push('※')
+      }
     }
   }
 
   record
 }
 
-// The record reads back whole, and wouldn't if any one start mark were left out.
+// The record reads back whole, and wouldn't if any one start mark or escape of a ※ were left out.
 fn expect_round_trip(record: Record) {
   manuscript = write(record)
   expect parse(manuscript).record == record
 
   chars = manuscript.char_list()
   for at, c in chars {
-    if c != '｜' { continue }
-    without_mark = Text.from_chars(chars[..at] + chars[at + 1..])
-    expect parse(without_mark).record.glosses != record.glosses
+    if c == '｜' {
+      without_mark = Text.from_chars(chars[..at] + chars[at + 1..])
+      expect parse(without_mark).record.glosses != record.glosses
+    }
+
+    if chars[at..].strip_prefix(escaped_mark) is some(rest) {
+      expect parse(Text.from_chars(chars[..at + 1] + rest)).record != record
+    }
   }
 }
 
-test "a record reads back whole, with no needless start mark" (steps: List<Step>) {
+test "a record reads back whole, with no needless start mark or escape" (steps: List<Step>) {
   expect_round_trip(record_from(steps))
 }
 

@@ -31,3 +31,8 @@ pub fn loose_notes_of(manuscript: Str) -> List<Text> {
 pub fn problems_of(manuscript: Str) -> List<Text> {
   parse(manuscript).problems.map(problem => "{problem.line}:{problem.column} {problem.kind.name}")
 }
+
+// Each glyph, as "position description".
+pub fn glyphs_of(manuscript: Str) -> List<Text> {
+  parse(manuscript).record.glyphs.map(glyph => "{glyph.at} {Text.from_chars(glyph.description)}")
+}

@@ -7,7 +7,7 @@ const fragments: List<Text> = [
   "字", "字", "か", "。", "\n", "\r", "｜", "《", "》", "《よみ》", "［", "＃", "］", "［＃", "※",
   "「", "［＃「字」に傍点］", "［＃「", "」は太字］", "［＃改行］", "［＃縦線、1-1-35］",
   "※［＃米印、1-2-8］", "※［＃縦線、1-1-35］", "［＃「※［＃縦線、1-1-35］」に傍点］",
-  "［＃「犬」に傍店］",
+  "［＃「犬」に傍店］", "※［＃甲］",
 ]
 
 pub fn manuscript_from(keys: [u8]) -> Text {
@@ -69,12 +69,12 @@ fn lines_of(manuscript: Str) -> List<List<Char>> {
 }
 
 // A note that quotes some text and governs none is reported just where it stands, which is after
-// `before`. Only a glyph's description, directly after its ※, may go without a report.
+// `before`.
 fn expect_reported(before: Str, problems: [Problem]) {
   lines = lines_of(before)
   column = lines[lines.size - 1].size + 1
   is_reported = problems.any(problem => problem.line == lines.size and problem.column == column)
-  expect (before, is_reported or before.ends_with("※")) == (before, true)
+  expect (before, is_reported) == (before, true)
 }
 
 // Crosses the manuscript off against its record, from start to end, and expects to use up both.
@@ -100,7 +100,11 @@ fn expect_nothing_lost(manuscript: Str) {
       }
     }
 
-    if at < record.text.size {
+    if record.glyphs.first() is some(glyph) and glyph.at == at {
+      rest = rest.strip_prefix("{record.text[at]}［＃{Text.from_chars(glyph.description)}］")
+        else panic("{manuscript} has no such glyph at {rest}")
+      record.glyphs.remove(0)
+    } else if at < record.text.size {
       rest = after_char(rest, record.text[at..]) else panic("{manuscript} differs at {rest}")
     }
   }

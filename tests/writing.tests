@@ -1,4 +1,4 @@
-import furigana { Emphasis, Gloss, LooseNote, Reason, Record, Refusal, Span, parse, write }
+import furigana { Emphasis, Gloss, Glyph, LooseNote, Reason, Record, Refusal, Span, parse, write }
 
 fn gloss(start: Int, end: Int, reading: Str = "よみ") -> Gloss {
   Gloss { span: Span { start, end }, reading: reading.char_list() }
@@ -9,6 +9,10 @@ fn dots(start: Int, end: Int) -> Emphasis {
 }
 
 fn note(at: Int, body: Str) -> LooseNote { LooseNote { at, body: body.char_list() } }
+
+fn glyph(at: Int, description: Str = "甲") -> Glyph {
+  Glyph { at, description: description.char_list() }
+}
 
 fn glossed(text: Str, glosses: [Gloss]) -> Record { Record { text: text.char_list(), glosses } }
 
@@ -102,11 +106,39 @@ test "a note that wouldn't end at its own bracket is refused" {
   expect write(Record { loose_notes: [note(0, body)] }) fails Refusal { reason: :bad_note, .. }
 }
 
+test "a gloss that's widened over a ※ needs a start mark only if that's printed" {
+  record = glossed("※注意", [gloss(0, 3, "ちゅうい")])
+  expect write(record) == "｜※注意《ちゅうい》"
+  expect write(Record { ..record, glyphs: [glyph(0)] }) == "※［＃甲］注意《ちゅうい》"
+}
+
+test "glyphs may be in any order" {
+  expect write(Record { ..glossed("※※※", []), glyphs: [glyph(2, "乙"), glyph(0)] })
+    == "※［＃甲］※※［＃乙］"
+}
+
+test "a glyph that wouldn't be read back is refused" {
+  (other, reason, start, end) = each<(Glyph, Reason, Int, Int)>(
+    (glyph(-1), :outside_text, -1, -1),
+    (glyph(3), :outside_text, 3, 3),
+    (glyph(Int.max_value()), :outside_text, Int.max_value(), Int.max_value()),
+    (glyph(1), :misplaced_glyph, 1, 2),
+    (glyph(0, "乙"), :misplaced_glyph, 0, 1),
+    (glyph(2, "乙］"), :bad_note, 2, 3),
+    (glyph(2, "乙\n"), :bad_note, 2, 3),
+    (glyph(2, "縦線、1-1-35"), :bad_description, 2, 3),
+    (glyph(2, "「※」に傍点"), :bad_description, 2, 3),
+  )
+  record = Record { ..glossed("※字※", []), glyphs: [glyph(0), other] }
+  expect write(record) fails Refusal { reason, span: Span { start, end } }
+}
+
 test "a refusal points at the annotation at fault, among others that are sound" {
   var record = Record {
-    ..glossed("上中\n下左右", [gloss(0, 1), gloss(4, 6)]),
+    ..glossed("上※\n下※右", [gloss(0, 1), gloss(4, 6)]),
     emphases: [dots(0, 2)],
     loose_notes: [note(1, "注")],
+    glyphs: [glyph(1)],
   }
 
   (reason, start, end) = each(
@@ -115,6 +147,8 @@ test "a refusal points at the annotation at fault, among others that are sound" 
     (:crosses_line, 1, 4),
     (:bad_note, 5, 5),
     (:outside_text, 7, 7),
+    (:misplaced_glyph, 3, 4),
+    (:bad_description, 4, 5),
   )
   match reason {
     :bad_reading => record.glosses.push(gloss(start, end, ""))
@@ -122,6 +156,8 @@ test "a refusal points at the annotation at fault, among others that are sound" 
     :crosses_line => record.emphases.push(dots(start, end))
     :bad_note => record.loose_notes.push(note(start, "］"))
     :outside_text => record.loose_notes.push(note(start, "注"))
+    :misplaced_glyph => record.glyphs.push(glyph(start))
+    :bad_description => record.glyphs.insert(0, glyph(start, "甲に傍点"))
   }
 
   expect write(record) fails Refusal { reason, span: Span { start, end } }

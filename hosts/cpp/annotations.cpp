@@ -32,6 +32,7 @@ static void list(const furigana::Record &record) {
   }
   for (auto span : furigana::upright_runs(record.text)) std::cout << "upright " << show(span) << "\n";
   for (auto &note : record.loose_notes) std::cout << "note " << note.at << " " << utf8(note.body) << "\n";
+  for (auto &glyph : record.glyphs) std::cout << "glyph " << glyph.at << " " << utf8(glyph.description) << "\n";
 }
 
 int main(int argc, char **argv) try {

@@ -36,11 +36,18 @@ struct LooseNote {
   std::u32string body;
 };
 
+// A character that has no code, for which the ※ at `text[at]` stands. Any other ※ is printed.
+struct Glyph {
+  std::int64_t at;
+  std::u32string description;
+};
+
 struct Record {
   std::u32string text;
   std::vector<Gloss> glosses;
   std::vector<Emphasis> emphases;
   std::vector<LooseNote> loose_notes;
+  std::vector<Glyph> glyphs = {};
 };
 
 struct Problem {
@@ -128,6 +135,9 @@ inline Parsed parse(std::string_view manuscript) try {
   result.record.loose_notes = copy_each(parsed.record.loose_notes, [](auto &note) {
     return LooseNote{note.at, copy(note.body)};
   });
+  result.record.glyphs = copy_each(parsed.record.glyphs, [](auto &glyph) {
+    return Glyph{glyph.at, copy(glyph.description)};
+  });
   result.problems = copy_each(parsed.problems, [](auto &problem) {
     return Problem{problem.kind, problem.line, problem.column, copy(furigana_problem_message(problem.kind))};
   });
@@ -145,12 +155,15 @@ inline std::string write(const Record &record) try {
   for (auto &emphasis : record.emphases) emphases.push_back({lend(emphasis.span), emphasis.style});
   std::vector<furigana_LooseNote> notes;
   for (auto &note : record.loose_notes) notes.push_back({note.at, lend(note.body)});
+  std::vector<furigana_Glyph> glyphs;
+  for (auto &glyph : record.glyphs) glyphs.push_back({glyph.at, lend(glyph.description)});
 
   furigana_Record lent{};
   lent.text = lend(record.text);
   lent.glosses = {glosses.data(), glosses.size(), 0};
   lent.emphases = {emphases.data(), emphases.size(), 0};
   lent.loose_notes = {notes.data(), notes.size(), 0};
+  lent.glyphs = {glyphs.data(), glyphs.size(), 0};
 
   Heap heap;
   furigana_TextOrRefusal written;

@@ -39,6 +39,8 @@ int main() {
   run("one word", repeat("字", n) + "《じ》", 1, 0);
   run("glosses", repeat("字《じ》", n), n, 0);
   run("modifiers", "字" + repeat("\u0301", n) + "《じ》", 1, 0);
+  run("glyphs", repeat("※［＃甲］", n) + "《じ》", 1, 0);
+  run("printed marks", repeat("※［＃甲］※《こめ》", n), n, 0);
   run("digits", repeat("1", n), 0, 0);
   run("accented digits", "e" + repeat("\u0301", n) + repeat("1\u0301 1 ", n), 0, 0);
   run("groups of digits", repeat("1，2", n) + repeat("\u0301", n), 0, 0);

@@ -48,7 +48,7 @@ static void starve(const char *name, Call call) {
 
 int main() {
   furigana_use_allocator(&allocator);
-  const std::string manuscript = "12時に吾輩《わがはい》は猫である［＃「猫である」に傍点］。［＃「犬である」に傍点］";
+  const std::string manuscript = "12時に吾輩《わがはい》は猫である［＃「猫である」に傍点］。［＃「犬である」に傍点］※［＃「てへん＋劣」］";
   const furigana::Record record = furigana::parse(manuscript).record;
   const furigana::Record refused = {U"字", {{{0, 2}, U"じ"}}, {}, {}};
 

@@ -55,6 +55,15 @@ static void reads_notes() {
   EXPECT(problems.size() == 1 && problems[0].kind == furigana_ProblemKind_unmatched_quotation);
 }
 
+static void tells_glyphs_from_printed_marks() {
+  furigana::Record record = furigana::parse("※※［＃甲］意《い》").record;
+  EXPECT(record.text == U"※※意" && record.loose_notes.empty());
+  EXPECT(record.glyphs.size() == 1 && record.glyphs[0].at == 1 && record.glyphs[0].description == U"甲");
+
+  record.glyphs.push_back({0, U"乙"});
+  EXPECT(furigana::write(record) == "※［＃乙］｜※［＃甲］意《い》");
+}
+
 static void writes_an_edited_record() {
   furigana::Record record = furigana::parse("東京駅《とうきょうえき》へ［＃改行］").record;
   record.glosses[0] = {{2, 3}, U"えき"};
@@ -86,6 +95,7 @@ static void says_which_argument_is_invalid() {
   EXPECT(error_of([&] { furigana::write({surrogate, {}, {}, {}}); }) == bad_record);
   EXPECT(error_of([&] { furigana::write({U"字", {{{0, 1}, too_high}}, {}, {}}); }) == bad_record);
   EXPECT(error_of([&] { furigana::write({U"字", {}, {}, {{0, surrogate}}}); }) == bad_record);
+  EXPECT(error_of([&] { furigana::write({U"※", {}, {}, {}, {{0, surrogate}}}); }) == bad_record);
   EXPECT(error_of([] { furigana::write({U"字", {}, {{{0, 1}, 200}}, {}}); }) == bad_record);
   EXPECT(error_of([&] { furigana::upright_runs(surrogate); }) == "the text holds an invalid character");
   EXPECT(error_of([] { furigana::style_name(200); }) == "the style is invalid");
@@ -110,6 +120,7 @@ static void survives_odd_input() {
 int main() {
   reads_glosses();
   reads_notes();
+  tells_glyphs_from_printed_marks();
   writes_an_edited_record();
   refuses_a_bad_record();
   says_which_argument_is_invalid();

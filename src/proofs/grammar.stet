@@ -7,6 +7,7 @@ pub proof fn first_piece_is_valid(source: [Char]) {
   claim first_piece(source).0.is_valid()
 
   if note_at(source) is some(body) { body_ignores_the_rest(source[2..], body + ['］'], false) }
+  if glyph_at(source) is some(body) { body_ignores_the_rest(source[3..], body + ['］'], false) }
 }
 
 // Where a note ends doesn't depend on what follows it.
@@ -72,6 +73,7 @@ proof fn first_piece_is_one_line(source: [Char]) {
   claim is_one_line(source[..first_piece(source).1])
 
   if source.size >= 2 { body_is_one_line(source[2..], false) }
+  if source.size >= 3 { body_is_one_line(source[3..], false) }
 }
 
 proof fn columns_add_up(source: [Char], from: Int, to: Int) {

@@ -102,3 +102,17 @@ test "each ※ has its own class, whatever is around it" (
 test "a ※ is escaped just where it has to be" (letters: List<Annotated>, escapes_all: Bool) {
   expect rewritten(manuscript_of(letters, escapes_all)) == manuscript_of(letters, false)
 }
+
+test "a quotation may repeat a glyph's description, or leave it out" {
+  manuscript = "※［＃甲］ぐ［＃「※{each("［＃甲］", "")}ぐ」に傍点］"
+  expect glyphs_of(manuscript) == ["0 甲"] and emphases_of(manuscript) == ["0 ※ぐ sesame_dots"]
+  expect loose_notes_of(manuscript).is_empty() and problems_of(manuscript).is_empty()
+  expect rewritten(manuscript) == "※［＃甲］ぐ［＃「※ぐ」に傍点］"
+}
+
+test "a quotation of another glyph is reported" {
+  manuscript = "※［＃甲］ぐ［＃「※［＃乙］ぐ」に傍点］"
+  expect emphases_of(manuscript).is_empty()
+  expect loose_notes_of(manuscript) == ["2 「※［＃乙］ぐ」に傍点"]
+  expect problems_of(manuscript) == ["1:7 unmatched_quotation"]
+}

@@ -116,3 +116,40 @@ test "a quotation of another glyph is reported" {
   expect loose_notes_of(manuscript) == ["2 「※［＃乙］ぐ」に傍点"]
   expect problems_of(manuscript) == ["1:7 unmatched_quotation"]
 }
+
+// Every way to spell one or two characters with these.
+fn spellings() -> List<List<Text>> {
+  parts: List<Text> = [
+    "※", "※［＃米印、1-2-8］", "※［＃甲］", "※［＃甲乙］", "※［＃「乙」の略］", "※［＃］", "ぐ",
+  ]
+  var all = List<List<Text>>()
+  for first in parts {
+    all.push([first])
+    for second in parts { all.push([first, second]) }
+  }
+
+  all
+}
+
+fn is_quoted_by(typed: Str, quoted: Str) -> Bool {
+  typed == quoted or (typed.starts_with("※") and quoted is "※" | "※［＃米印、1-2-8］")
+}
+
+test "a described ※ quotes just that glyph, and a bare one quotes any ※" {
+  for text in spellings() {
+    for quotation in spellings() {
+      var is_match = quotation.size <= text.size
+      for i, typed in text.last_items(quotation.size) {
+        is_match = is_match and is_quoted_by(typed, quotation[i])
+      }
+
+      manuscript = "※［＃甲］の{text.join("")}［＃「{quotation.join("")}」に傍点］"
+      parsed = parse(manuscript)
+      end = 2 + text.size
+      spans: List<Span> = if is_match { [Span { start: end - quotation.size, end }] } else { [] }
+      expect (manuscript, parsed.record.emphases.map(one => one.span)) == (manuscript, spans)
+      expect parsed.problems.size == 1 - spans.size
+      expect parse(write(parsed.record)).record == parsed.record
+    }
+  }
+}

@@ -7,7 +7,6 @@ SPEC.md gives no exact notation. Each of these is a guess that the publisher sho
 - **Must a quotation match the text directly before its note?** Assumed so. Searching further back could emphasize the wrong words without a report.
 - **Does a note in the middle of a word end the word?** Assumed not, so in `東京［＃「東京」に傍点］駅《えき》` the gloss covers 東京駅. The same goes for a page break, and for a number: `1［＃改ページ］2` is an upright 12.
 - **How short is a short run of digits?** House styles differ, so the caller says. Two is the usual choice.
-- **Should a quotation be able to repeat a glyph's description?** Aozora Bunko writes `※［＃甲］［＃「※［＃甲］」に傍点］`. Here that's reported as a mismatch, and only `「※」` matches. The alternative is to compare the descriptions too.
 - **Which other ways of asking for emphasis do authors use?** `［＃傍点］…［＃傍点終わり］`, `［＃『猫』に傍点］` and `［＃猫」に傍点］` are loose notes, and half-width `[#…]` is text. None gives emphasis or a report. They could give either.
 - **Should notes inside 《 》 be read when there's no word to gloss?** In `「《題名［＃「題名」に傍点］》」`, the 《 is reported and all of it stays as text, so writing the record makes the note text for good. The alternative is to keep just the brackets as text.
 - **Where else does a word go on?** With no start mark, `らーめん《…》` covers めん, `いろ〳〵《…》` covers 〳〵 and `l’amour《…》` covers amour. A word also stops at 〓, a soft hyphen, a word joiner or a private use character above U+FFFF. Joining these would change what existing manuscripts mean.
@@ -33,10 +32,11 @@ Reading
 - No gloss or note crosses a line break. LF, CR LF and CR each end a line, and they stay in the text as they were, as does a byte order mark.
 - An unpaired 《 or 》, an unclosed ［＃, an unused start mark, an empty gloss and a gloss with no word are reported, and stay in the text, along with any note or escape inside such a gloss. An unpaired ］ is just text. Of two start marks before one gloss, the second is used.
 - A reading is taken as it's written. A note inside one is reported, and stays in the reading.
-- A quotation is compared code point by code point with the printed text, so it leaves out glosses and notes. An empty one never matches. Nor does one that includes a glyph's description, as in ※［＃…］.
+- A quotation is compared code point by code point with the printed text, so it leaves out glosses and notes. An empty one never matches.
+- A ※ that's quoted with a description matches only a glyph with exactly that description. Quoted without one, or escaped, it matches any ※, and that's how it's written.
 - A note that begins with 「 but asks for no known emphasis is reported and kept loose. That includes headings, 縦中横 and marks on the left side.
 - Paired notes, such as ［＃傍点］…［＃傍点終わり］, are two loose notes, and aren't reported.
-- A note may hold pairs of ［ ］, one level deep. A deeper one counts as unclosed.
+- A note may hold pairs of ［ ］, one level deep. A deeper one counts as unclosed, so a glyph whose description holds a pair has to be quoted without it.
 
 Writing
 - Needless start marks are dropped, and notation that stayed in the text is written with escapes, so it isn't reported again.

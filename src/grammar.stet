@@ -3,6 +3,7 @@
 
 part proofs/grammar
 
+import ./meaning { Glyph }
 import ./notation { Escape }
 import ./records { Style }
 
@@ -139,13 +140,15 @@ pub spec fn ends_in_request(body: [Char]) -> Bool {
   any style in Style.all { body.ends_with(style.request.char_list()) }
 }
 
-// The quotation and the style of a note that asks for emphasis.
-pub spec fn request_in(body: [Char]) -> ([Char], Style)? {
+// What a note that asks for emphasis quotes, and the glyphs that it describes there.
+pub spec data Request { quotation: [Char], glyphs: [Glyph], style: Style }
+
+pub spec fn request_in(body: [Char]) -> Request? {
   if body.first() != '「' { return none }
   rest = body[1..]
   end = try last_closing_quote(rest)
   style = try style_asked_by(rest[end + 1..])
-  (unescaped(rest[..end]), style)
+  Request { quotation: unescaped(rest[..end]), glyphs: glyphs_in(rest[..end], 0), style }
 }
 
 pub spec fn style_asked_by(words: [Char]) -> Style? {
@@ -167,11 +170,30 @@ spec fn last_closing_quote(chars: [Char]) -> Int? {
   if try chars.last() == '」' { at } else { last_closing_quote(chars[..at]) }
 }
 
-// Some text, with each escape replaced by the character that it stands for.
+// The character that a quotation begins with, and its size there.
+pub spec fn first_quoted(source: [Char]) -> (Char, Int) {
+  require source.size > 0
+  claim 1 <= result.1 <= source.size
+
+  if glyph_at(source) is some(description) { return ('※', description.size + 4) }
+  escape_at(source) else (source[0], 1)
+}
+
+// A quotation, with each escape or glyph replaced by the character that's printed for it.
 pub spec fn unescaped(source: [Char]) -> [Char] {
   decreases source.size
 
   if source.size == 0 { return [] }
-  (c, size) = escape_at(source) else (source[0], 1)
+  (c, size) = first_quoted(source)
   [c] + unescaped(source[size..])
+}
+
+// The glyphs that a quotation describes, counting its characters from `at`.
+pub spec fn glyphs_in(source: [Char], at: Int) -> [Glyph] {
+  decreases source.size
+  claim every glyph in result { at <= glyph.at < at + unescaped(source).size }
+
+  if source.size == 0 { return [] }
+  later = glyphs_in(source[first_quoted(source).1..], at + 1)
+  if glyph_at(source) is some(description) { [Glyph { at, description }] + later } else { later }
 }

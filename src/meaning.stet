@@ -169,12 +169,15 @@ pub spec fn last_word_start(text: [Char], from: Int) -> Int? {
   none
 }
 
-// A request that quotes the text before it emphasizes exactly those characters.
-pub spec fn emphasis_after(text: [Char], body: [Char]) -> Emphasis? {
-  (quotation, style) = try request_in(body)
-  start = text.size - quotation.size
-  if 0 <= start < text.size and text[start..] == quotation {
-    Emphasis { start, end: text.size, style }
+// A request that quotes the text before it emphasizes exactly those characters. Each glyph that it
+// describes has to be there, with that description.
+pub spec fn emphasis_after(text: [Char], glyphs: [Glyph], body: [Char]) -> Emphasis? {
+  request = try request_in(body)
+  start = text.size - request.quotation.size
+  if 0 <= start < text.size
+      and text[start..] == request.quotation
+      and every quoted in request.glyphs { glyphs.has(Glyph { ..quoted, at: start + quoted.at }) } {
+    Emphasis { start, end: text.size, style: request.style }
   } else {
     none
   }
@@ -182,7 +185,7 @@ pub spec fn emphasis_after(text: [Char], body: [Char]) -> Emphasis? {
 
 // Any other note is kept as it was written, and is attached to nothing.
 pub spec fn Record.with_note(self, body: [Char]) -> (Record, ProblemKind?) {
-  if emphasis_after(@text, body) is some(emphasis) {
+  if emphasis_after(@text, @glyphs, body) is some(emphasis) {
     return (Record { ..self, emphases: @emphases + [emphasis] }, none)
   }
 
@@ -197,7 +200,7 @@ pub spec fn Record.note_count(self) -> Int { @emphases.size + @loose_notes.size 
 // there, and otherwise loose.
 pub spec fn Record.has_note(self, at: Int, body: [Char]) -> Bool {
   0 <= at <= @text.size
-    and if emphasis_after(@text[..at], body) is some(emphasis) {
+    and if emphasis_after(@text[..at], @glyphs, body) is some(emphasis) {
       @emphases.has(emphasis)
     } else {
       @loose_notes.has(LooseNote { at, body })

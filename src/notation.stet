@@ -1,7 +1,8 @@
 // How the notation is spelled.
 
 import ./grammar { Piece }
-import ./records { Style }
+import ./meaning { of_glyph }
+import ./records { Glyph, Style }
 import ./spelling
 
 pub type Token =
@@ -78,19 +79,29 @@ pub fn ends_in_request(body: [Char]) -> Bool {
   requests.any(request => body.ends_with(request))
 }
 
-fn unescaped(source: [Char]) -> List<Char> {
-  claim result == grammar.unescaped(source)
+// Returns the characters that a quotation stands for, and the glyphs that it describes among them.
+fn read_quotation(source: [Char]) -> (List<Char>, List<Glyph>) {
+  claim result.0 == grammar.unescaped(source)
+  claim result.1.map(of_glyph) == grammar.glyphs_in(source, 0)
 
-  var chars = List<Char>(), rest = source
+  var chars = List<Char>(), glyphs = List<Glyph>(), rest = source
   while not rest.is_empty() {
     invariant chars + grammar.unescaped(rest) == grammar.unescaped(source)
+    invariant glyphs.map(of_glyph) + grammar.glyphs_in(rest, chars.size)
+      == grammar.glyphs_in(source, 0)
 
-    (c, size) = first_escape(rest) else (rest[0], 1)
-    chars.push(c)
-    rest = rest[size..]
+    if first_glyph(rest) is some(description) {
+      glyphs.push(Glyph { at: chars.size, description })
+      chars.push('※')
+      rest = rest[description.size + 4..]
+    } else {
+      (c, size) = first_escape(rest) else (rest[0], 1)
+      chars.push(c)
+      rest = rest[size..]
+    }
   }
 
-  chars
+  (chars, glyphs)
 }
 
 pub fn is_line_break(c: Char) -> Bool { c is '\n' | '\r' }
@@ -161,22 +172,24 @@ pub fn note_end(inside: [Char]) -> Int? {
   none
 }
 
-// What a note such as 「ここ」に傍点 asks for.
-pub data Request { quotation: List<Char>, style: Style }
+// What a note such as 「ここ」に傍点 asks for. Its glyphs' positions are in the quotation.
+pub data Request { quotation: List<Char>, glyphs: List<Glyph>, style: Style }
 
 // Returns none if the note isn't a request for emphasis.
 pub fn request_in(body: [Char]) -> Request? {
   claim (result is none) == (grammar.request_in(body) is none)
   claim if result is some(request) {
-    grammar.request_in(body) is some((quotation, style))
-      and request.quotation == quotation
-      and request.style == style
+    grammar.request_in(body) is some(meant)
+      and request.quotation == meant.quotation
+      and request.glyphs.map(of_glyph) == meant.glyphs
+      and request.style == meant.style
   }
 
   rest = try body.strip_prefix(['「'])
   end = try rest.find_last('」')
   style = try style_asked_by(rest[end + 1..])
-  Request { quotation: unescaped(rest[..end]), style }
+  (quotation, glyphs) = read_quotation(rest[..end])
+  Request { quotation, glyphs, style }
 }
 
 fn style_asked_by(chars: [Char]) -> Style? {

@@ -5,7 +5,7 @@ import ./grammar { is_one_line, pieces }
 import ./meaning { State }
 import ./notation { Request, Token, first_token, has_note, is_line_break, request_in }
 import ./records {
-  Emphasis, Gloss, Glyph, LooseNote, Record, Span, glosses_are_apart, glyphs_are_apart,
+  Emphasis, Gloss, Glyph, LooseNote, Record, Span, find_glyph, glosses_are_apart, glyphs_are_apart,
 }
 import ./refusals { each_is_writable }
 
@@ -183,11 +183,13 @@ fn add_glyph(edit record: Record, description: [Char]) {
 
 // Adds a note that stands at the end of the text, and returns what's wrong with it.
 fn add_note(edit record: Record, body: [Char]) -> ProblemKind? {
+  proved require glyphs_are_apart(record.glyphs)
+
   spec before = old record
   spec end = before.text.size
 
   // A request that quotes the text before it emphasizes exactly those characters.
-  claim if request_in(body) is some(request) and is_quoting(request.quotation, before.text) {
+  claim if request_in(body) is some(request) and is_quoting(request, before) {
     span = Span { start: end - request.quotation.size, end }
     result is none
       and record.emphases == before.emphases + [Emphasis { span, style: request.style }]
@@ -205,10 +207,8 @@ fn add_note(edit record: Record, body: [Char]) -> ProblemKind? {
 
   at = record.text.size
   request = request_in(body)
-  if request is some(Request { quotation, style })
-      and not quotation.is_empty()
-      and record.text.ends_with(quotation) {
-    record.emphases.push(Emphasis { span: Span { start: at - quotation.size, end: at }, style })
+  if request is some(asked) and quoted_start(asked, record) is some(start) {
+    record.emphases.push(Emphasis { span: Span { start, end: at }, style: asked.style })
     return none
   }
 
@@ -217,8 +217,32 @@ fn add_note(edit record: Record, body: [Char]) -> ProblemKind? {
   if body.first() == '「' { :unknown_request } else { none }
 }
 
-spec fn is_quoting(quotation: [Char], text: [Char]) -> Bool {
-  0 < quotation.size <= text.size and text[text.size - quotation.size..] == quotation
+// If the text ends with what a request quotes, returns where that begins.
+fn quoted_start(request: Request, record: Record) -> Int? {
+  proved require glyphs_are_apart(record.glyphs)
+  claim (result is not none) == is_quoting(request, record)
+  claim if result is some(start) { start == record.text.size - request.quotation.size }
+
+  if request.quotation.is_empty() or not record.text.ends_with(request.quotation) { return none }
+
+  start = record.text.size - request.quotation.size
+  for quoted in request.glyphs {
+    i = try find_glyph(record.glyphs, start + quoted.at)
+    if record.glyphs[i].description != quoted.description { return none }
+  }
+
+  start
+}
+
+spec fn is_quoting(request: Request, record: Record) -> Bool {
+  start = record.text.size - request.quotation.size
+  0 <= start < record.text.size
+    and record.text[start..] == request.quotation
+    and every quoted in request.glyphs {
+      any glyph in record.glyphs {
+        glyph.at == start + quoted.at and glyph.description == quoted.description
+      }
+    }
 }
 
 // Whether a start mark before `source` has a word and then a gloss after it, on the same line.

@@ -257,7 +257,8 @@ proof fn escape_is_skipped(c: Char, rest: [Char]) {
 
 // A request for emphasis reads back with its quotation and its style.
 pub proof fn request_reads_back(quotation: [Char], style: Style) {
-  claim grammar.request_in(of_request(quotation, style)) == (quotation, style)
+  claim grammar.request_in(of_request(quotation, style))
+    == grammar.Request { quotation, glyphs: [], style }
 
   words = style.request.char_list()
   rest = of_request(quotation, style)[1..]
@@ -270,16 +271,17 @@ pub proof fn request_reads_back(quotation: [Char], style: Style) {
 
   prove rest[end] == '」' and rest[..end] == of_quotation(quotation) and rest[end + 1..] == words
   prove every i in end + 1..rest.size { rest[i] != '」' }
-  quotation_reads_back(quotation)
+  quotation_reads_back(quotation, 0)
 }
 
-proof fn quotation_reads_back(text: [Char]) {
+proof fn quotation_reads_back(text: [Char], at: Int) {
   decreases text.size
   claim grammar.unescaped(of_quotation(text)) == text
+  claim grammar.glyphs_in(of_quotation(text), at).size == 0
 
   if text.first() is some(c) {
     later = of_quotation(text[1..])
-    quotation_reads_back(text[1..])
+    quotation_reads_back(text[1..], at + 1)
     if c is '《' | '》' | '｜' | '［' | '］' {
       names_are_simple(c)
       simple_is_skipped(name_of(c), ['］'], false)

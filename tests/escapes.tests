@@ -21,6 +21,6 @@ test "a quotation may hold escapes" {
   expect emphases_of("あ］［＃「あ{bracket}」に傍点］") == ["0 あ］ sesame_dots"]
 }
 
-test "a quotation with a described glyph is reported, since any glyph's ※ would match it" {
+test "a quotation that describes another glyph is reported" {
   expect problems_of("※［＃甲］［＃「※［＃乙］」に傍点］") == ["1:6 unmatched_quotation"]
 }

@@ -7,7 +7,7 @@ const fragments: List<Text> = [
   "字", "字", "か", "。", "\n", "\r", "｜", "《", "》", "《よみ》", "［", "＃", "］", "［＃", "※",
   "「", "［＃「字」に傍点］", "［＃「", "」は太字］", "［＃改行］", "［＃縦線、1-1-35］",
   "※［＃米印、1-2-8］", "※［＃縦線、1-1-35］", "［＃「※［＃縦線、1-1-35］」に傍点］",
-  "［＃「犬」に傍店］", "※［＃甲］",
+  "［＃「犬」に傍店］", "※［＃甲］", "［＃「※［＃甲］」に傍点］",
 ]
 
 pub fn manuscript_from(keys: [u8]) -> Text {
@@ -17,14 +17,24 @@ pub fn manuscript_from(keys: [u8]) -> Text {
 // The escapes that those fragments can make.
 const escapes: List<(Text, Char)> = [("※［＃米印、1-2-8］", '※'), ("※［＃縦線、1-1-35］", '｜')]
 
-// Returns what follows `text` in a manuscript that begins with it, written plainly or with escapes.
-fn after_text(manuscript: Str, text: [Char]) -> Str? {
+// Returns what follows `text` in a manuscript that begins by quoting it: plainly, with escapes, or
+// with the descriptions that the fragments can give a glyph.
+fn after_quotation(manuscript: Str, text: [Char]) -> Str? {
   var rest = manuscript
-  for at in 0..text.size { rest = try after_char(rest, text[at..]) }
+  for at, c in text {
+    glyph = if c == '※' {
+      rest.strip_prefix("※［＃甲］") else rest.strip_prefix("※［＃改行］")
+    } else {
+      none
+    }
+
+    rest = glyph else try after_char(rest, text[at..])
+  }
+
   rest
 }
 
-// The same, for just the first character of `text`.
+// Returns what follows the first character of `text`, written plainly or with an escape.
 fn after_char(manuscript: Str, text: [Char]) -> Str? {
   for (escape, c) in escapes {
     // An escape is left as it is in a gloss that stays in the text.
@@ -58,7 +68,7 @@ fn after_annotation(manuscript: Str, edit record: Record, at: Int) -> Str? {
   emphasis = try record.emphases.first()
   if emphasis.span.end != at { return none }
   quoted = try manuscript.strip_prefix("［＃「")
-  request = try after_text(quoted, record.text[emphasis.span.start..at])
+  request = try after_quotation(quoted, record.text[emphasis.span.start..at])
   rest = try request.strip_prefix("」{emphasis.style.request}］")
   record.emphases.remove(0)
   rest

@@ -49,5 +49,6 @@ int main() {
   run("open escapes", repeat("※［＃［字］", n), 0, n);
   run("start marks", repeat("｜字", n), 0, n);
   run("notes in a word", "あ｜字" + repeat("［＃注］の", n) + "《じ》", 1, 0);
+  run("quoted glyphs", repeat("※［＃甲］", n) + "［＃「" + repeat("※［＃甲］", n - 1) + "※［＃乙］」に傍点］", 0, 1);
   run("mismatches", repeat("字［＃「の字」に傍点］", n), 0, n);
 }

@@ -37,14 +37,12 @@ proof fn unescaped_is_one_line(source: [Char]) {
   decreases source.size
   claim is_one_line(unescaped(source))
 
-  if source.size > 0 {
-    unescaped_is_one_line(source[(escape_at(source) else (source[0], 1)).1..])
-  }
+  if source.size > 0 { unescaped_is_one_line(source[first_quoted(source).1..]) }
 }
 
 pub proof fn quotation_is_one_line(body: [Char]) {
   require is_note_body(body)
-  claim if request_in(body) is some((quotation, _)) { is_one_line(quotation) }
+  claim if request_in(body) is some(request) { is_one_line(request.quotation) }
 
   body_is_one_line(body + ['］'], false)
   if body.size > 0 and last_closing_quote(body[1..]) is some(end) {

@@ -1,0 +1,28 @@
+// A 《…》 that has no word to gloss is usually a title, and stays in the text.
+
+import furigana { parse, write }
+import ./showing { emphases_of, glosses_of, glyphs_of, problems_of, text_of }
+
+test "a note inside a title is read, and survives writing" {
+  manuscript = "「《題名［＃「題名」に傍点］》」"
+  expect text_of(manuscript) == "「《題名》」"
+  expect emphases_of(manuscript) == ["2 題名 sesame_dots"]
+  expect problems_of(manuscript) == ["1:2 gloss_without_word"]
+
+  record = parse(manuscript).record
+  reread = parse(write(record))
+  expect reread.record == record and reread.problems.is_empty()
+}
+
+test "so is a glyph or an escape" {
+  manuscript = "「《※［＃甲］※［＃縦線、1-1-35］》」"
+  expect text_of(manuscript) == "「《※｜》」" and glyphs_of(manuscript) == ["2 甲"]
+  expect problems_of(manuscript) == ["1:2 gloss_without_word"]
+}
+
+test "a start mark or an unclosed note inside a title is just text" {
+  manuscript = "「《｜題［＃》」字《じ》"
+  expect text_of(manuscript) == "「《｜題［＃》」字" and glosses_of(manuscript) == ["字=じ"]
+  expect parse(manuscript).record.glosses[0].span.start == 8
+  expect problems_of(manuscript) == ["1:2 gloss_without_word"]
+}

@@ -8,7 +8,6 @@ SPEC.md gives no exact notation. Each of these is a guess that the publisher sho
 - **Does a note in the middle of a word end the word?** Assumed not, so in `東京［＃「東京」に傍点］駅《えき》` the gloss covers 東京駅. The same goes for a page break, and for a number: `1［＃改ページ］2` is an upright 12.
 - **How short is a short run of digits?** House styles differ, so the caller says. Two is the usual choice.
 - **Which other ways of asking for emphasis do authors use?** `［＃傍点］…［＃傍点終わり］`, `［＃『猫』に傍点］` and `［＃猫」に傍点］` are loose notes, and half-width `[#…]` is text. None gives emphasis or a report. They could give either.
-- **Should notes inside 《 》 be read when there's no word to gloss?** In `「《題名［＃「題名」に傍点］》」`, the 《 is reported and all of it stays as text, so writing the record makes the note text for good. The alternative is to keep just the brackets as text.
 - **Where else does a word go on?** With no start mark, `らーめん《…》` covers めん, `いろ〳〵《…》` covers 〳〵 and `l’amour《…》` covers amour. A word also stops at 〓, a soft hyphen, a word joiner or a private use character above U+FFFF. Joining these would change what existing manuscripts mean.
 - **What else makes a number part of something longer, under rule 6?** The short runs in `Ｆ15`, `12μm`, `1 000`, `3–4` and `.5` stand upright, since some house styles want that. Each could be left on its side.
 
@@ -30,7 +29,8 @@ Words
 Reading
 - A ※ is a glyph when it's unescaped and directly followed by a note that is no escape and doesn't end in a known request, such as に傍点. That note is its description, even if it's empty, and is neither loose nor reported. Every other ※ is printed.
 - No gloss or note crosses a line break. LF, CR LF and CR each end a line, and they stay in the text as they were, as does a byte order mark.
-- An unpaired 《 or 》, an unclosed ［＃, an unused start mark, an empty gloss and a gloss with no word are reported, and stay in the text, along with any note or escape inside such a gloss. An unpaired ］ is just text. Of two start marks before one gloss, the second is used.
+- An unpaired 《 or 》, an unclosed ［＃, an unused start mark, an empty gloss and a gloss with no word are reported, and stay in the text. An unpaired ］ is just text. Of two start marks before one gloss, the second is used.
+- Inside a 《…》 that has no word to gloss, each whole note, glyph and escape is read and reported as it would be anywhere else. A ｜ or an unclosed ［＃ there stays text, with no report of its own.
 - A reading is taken as it's written. A note inside one is reported, and stays in the reading.
 - A quotation is compared code point by code point with the printed text, so it leaves out glosses and notes. An empty one never matches.
 - A ※ that's quoted with a description matches only a glyph with exactly that description. Quoted without one, or escaped, it matches any ※, and that's how it's written.

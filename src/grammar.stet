@@ -49,6 +49,15 @@ pub spec fn first_piece(source: [Char]) -> (Piece, Int) {
   (:plain(source[0]), 1)
 }
 
+// The same, inside a title, where all but a whole note, glyph or escape is plain text.
+pub spec fn first_in_title(title: [Char]) -> (Piece, Int) {
+  require title.size > 0
+  claim 1 <= result.1 <= title.size
+
+  (piece, size) = first_piece(title)
+  if piece is :plain(_) | :glyph(_) | :note(_) { (piece, size) } else { (:plain(title[0]), 1) }
+}
+
 pub spec fn breaks_line(c: Char) -> Bool { c == '\n' or c == '\r' }
 
 // Where `source[at]` stands, counting from 1. CR LF ends just one line.

@@ -62,7 +62,7 @@ pub spec fn State.after(self, pieces: [Piece]) -> State {
   decreases pieces.size
 
   piece = pieces.first() else return self
-  @step(piece, pieces[1..]).0.after(pieces[1..])
+  @with_piece(piece, pieces[1..]).after(pieces[1..])
 }
 
 // What's wrong with `source[at..]`.
@@ -71,16 +71,59 @@ pub spec fn State.problems(self, source: [Char], at: Int) -> [Problem] {
 
   if not 0 <= at < source.size { return [] }
   (piece, size) = grammar.first_piece(source[at..])
-  (next, problem) = @step(piece, grammar.pieces(source[at + size..]))
-  if problem is some(kind) {
-    (line, column) = grammar.line_and_column(source, at)
-    [Problem { kind, line, column }] + next.problems(source, at + size)
+  later = grammar.pieces(source[at + size..])
+  (line, column) = grammar.line_and_column(source, at)
+  @problems_with(piece, later, line, column) + @with_piece(piece, later).problems(source, at + size)
+}
+
+// A gloss with no word is a title. Its brackets stay in the text, and what's inside them is read.
+pub spec fn State.with_piece(self, piece: Piece, later: [Piece]) -> State {
+  (next, problem) = @step(piece, later)
+  if problem == :gloss_without_word and piece is :reading(title) {
+    next.with_title(title)
   } else {
-    next.problems(source, at + size)
+    next
   }
 }
 
-// Reads one piece, and says what's wrong with it. Notation that can't be used stays in the text.
+// What's wrong with a piece that begins at this line and column, and then with what's inside it.
+pub spec fn State.problems_with(
+  self,
+  piece: Piece,
+  later: [Piece],
+  line: Int,
+  column: Int,
+) -> [Problem] {
+  (next, problem) = @step(piece, later)
+  kind = problem else return []
+  if kind == :gloss_without_word and piece is :reading(title) {
+    [Problem { kind, line, column }] + next.problems_in_title(title, line, column + 1)
+  } else {
+    [Problem { kind, line, column }]
+  }
+}
+
+// Reads the rest of a title, and its 》.
+pub spec fn State.with_title(self, title: [Char]) -> State {
+  decreases title.size
+
+  if title.size == 0 { return @with_text(['》']) }
+  (piece, size) = grammar.first_in_title(title)
+  @step(piece, []).0.with_title(title[size..])
+}
+
+pub spec fn State.problems_in_title(self, title: [Char], line: Int, column: Int) -> [Problem] {
+  decreases title.size
+
+  if title.size == 0 { return [] }
+  (piece, size) = grammar.first_in_title(title)
+  (next, problem) = @step(piece, [])
+  later = next.problems_in_title(title[size..], line, column + size)
+  if problem is some(kind) { [Problem { kind, line, column }] + later } else { later }
+}
+
+// Reads one piece, and says what's wrong with it. Notation that can't be used stays in the text. Of
+// a gloss with no word, this reads just the 《.
 pub spec fn State.step(self, piece: Piece, later: [Piece]) -> (State, ProblemKind?) {
   match piece {
     :plain(c) => (@with_text([c]), none)
@@ -123,12 +166,13 @@ pub spec fn leads_to_gloss(pieces: [Piece], has_word: Bool) -> Bool {
 
 // A gloss begins at its start mark, or else covers the last word since the previous gloss.
 pub spec fn State.with_reading(self, reading: [Char]) -> (State, ProblemKind?) {
-  kept = @with_text(['《'] + reading + ['》'])
-  if reading.size == 0 { return (kept, :empty_gloss) }
+  if reading.size == 0 { return (@with_text(['《', '》']), :empty_gloss) }
 
   end = @record.text.size
   start = @marked else last_word_start(@record.letters(), @record.unglossed_from()) else end
-  if start == end { return (State { ..kept, marked: none }, :gloss_without_word) }
+  if start == end {
+    return (State { ..@with_text(['《']), marked: none }, :gloss_without_word)
+  }
 
   glosses = @record.glosses + [Gloss { start, end, reading }]
   problem: ProblemKind? = if holds_note(reading) { :note_in_gloss } else { none }

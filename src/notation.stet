@@ -139,6 +139,16 @@ pub fn first_token(source: [Char]) -> (Token, Int) {
   }
 }
 
+// The same, inside a title, where a start mark or an unclosed note is just text.
+pub fn first_in_title(title: [Char]) -> (Token, Int) {
+  require not title.is_empty()
+  claim 1 <= result.1 <= title.size
+  claim (result.0.piece(), result.1) == grammar.first_in_title(title)
+
+  (token, size) = first_token(title)
+  if token is :start_mark | :reading(_) | :stray(_) { (:plain(title[0]), 1) } else { (token, size) }
+}
+
 pub fn has_note(source: [Char]) -> Bool {
   claim result == grammar.holds_note(source)
 

@@ -3,7 +3,9 @@
 import ./classes { class_at, implied_start, is_last_word }
 import ./grammar { is_one_line, pieces }
 import ./meaning { State }
-import ./notation { Request, Token, first_token, has_note, is_line_break, request_in }
+import ./notation {
+  Request, Token, first_in_title, first_token, has_note, is_line_break, request_in,
+}
 import ./records {
   Emphasis, Gloss, Glyph, LooseNote, Record, Span, find_glyph, glosses_are_apart, glyphs_are_apart,
 }
@@ -45,7 +47,11 @@ pub fn read(source: [Char]) -> Parsed {
     proof grammar.first_piece_is_valid(source[at..])
     proof grammar.piece_stays_on_its_line(source, at)
     if draft.add(token, rest) is some(kind) {
-      problems.push(Problem { kind, line, column: at - line_start + 1 })
+      column = at - line_start + 1
+      problems.push(Problem { kind, line, column })
+      if kind == :gloss_without_word and token is :reading(title) {
+        draft.add_title(title, edit problems, line, column + 1)
+      }
     }
 
     at += size
@@ -88,7 +94,8 @@ spec fn Draft.is_sound_before(self, later: [grammar.Piece]) -> Bool {
 
 fn unglossed_from(glosses: [Gloss]) -> Int { glosses.last()?.span.end else 0 }
 
-// Adds a token, and returns what's wrong with it. Notation that can't be used is kept as text.
+// Adds a token, and returns what's wrong with it. Notation that can't be used is kept as text. Of a
+// gloss with no word, this adds just the 《, and leaves the rest to `add_title`.
 fn Draft.add(edit self, token: Token, rest: [Char]) -> ProblemKind? {
   claim (@state(), result) == (old self).state().step(token.piece(), pieces(rest))
   claim if token.piece().is_valid() and (old self).is_sound_before([token.piece()] + pieces(rest)) {
@@ -113,8 +120,7 @@ fn Draft.add(edit self, token: Token, rest: [Char]) -> ProblemKind? {
     :reading(reading) => {
       if @add_gloss(reading) is some(problem) {
         @record.text.push('《')
-        @record.text.extend(reading)
-        @record.text.push('》')
+        if problem == :empty_gloss { @record.text.push('》') }
         return problem
       }
 
@@ -127,6 +133,40 @@ fn Draft.add(edit self, token: Token, rest: [Char]) -> ProblemKind? {
   }
 
   none
+}
+
+// Adds what's inside a 《…》 that has no word to gloss, and then its 》. It begins at this line and
+// column.
+fn Draft.add_title(
+  edit self,
+  title: [Char],
+  edit problems: List<Problem>,
+  line: Int,
+  column: Size,
+) {
+  proved require @marked is none, each_is_writable(@record)
+  claim @marked is none and each_is_writable(@record)
+  claim @state() == (old self).state().with_title(title)
+  claim problems.map(meaning.of_problem)
+    == (old problems).map(meaning.of_problem)
+      + (old self).state().problems_in_title(title, line, column)
+
+  var at = 0
+  while at < title.size {
+    invariant @marked is none and each_is_writable(@record)
+    invariant @state().with_title(title[at..]) == (old self).state().with_title(title)
+    invariant problems.map(meaning.of_problem)
+        + @state().problems_in_title(title[at..], line, column + at)
+      == (old problems).map(meaning.of_problem)
+        + (old self).state().problems_in_title(title, line, column)
+
+    (token, size) = first_in_title(title[at..])
+    proof grammar.first_piece_is_valid(title[at..])
+    if @add(token, []) is some(kind) { problems.push(Problem { kind, line, column: column + at }) }
+    at += size
+  }
+
+  @record.text.push('》')
 }
 
 // Adds a gloss that ends where the text does, or returns why it can't.

@@ -95,7 +95,7 @@ pub proof fn reads_back(state: State, record: Record, placed: [Placed], done: In
   if placed.first() is some(next) {
     later = woven(text, placed[1..], next.end())
     reached = state.with_text(text[done..next.at])
-    stepped = reached.step(next.piece, later).0
+    stepped = reached.with_piece(next.piece, later)
     plain_is_kept(state, text[done..next.at], [next.piece] + later)
     first_is_sorted_out(placed)
     prove every one in placed { one == next or placed[1..].has(one) }
@@ -124,7 +124,19 @@ proof fn notes_are_kept(state: State, pieces: [Piece]) {
   claim state.record.loose_notes.is_prefix_of(state.after(pieces).record.loose_notes)
 
   if pieces.first() is some(piece) {
-    notes_are_kept(state.step(piece, pieces[1..]).0, pieces[1..])
+    if piece is :reading(title) { title_keeps_notes(state.step(piece, pieces[1..]).0, title) }
+    notes_are_kept(state.with_piece(piece, pieces[1..]), pieces[1..])
+  }
+}
+
+proof fn title_keeps_notes(state: State, title: [Char]) {
+  decreases title.size
+  claim state.record.emphases.is_prefix_of(state.with_title(title).record.emphases)
+  claim state.record.loose_notes.is_prefix_of(state.with_title(title).record.loose_notes)
+
+  if title.size > 0 {
+    (piece, size) = grammar.first_in_title(title)
+    title_keeps_notes(state.step(piece, []).0, title[size..])
   }
 }
 
@@ -163,6 +175,7 @@ proof fn reading_is_attached(state: State, text: [Char], glosses: [Gloss], k: In
     is_implied(text, glosses, k)
   }
 
+  claim state.with_reading(glosses[k].reading).1 != :gloss_without_word
   claim state.with_reading(glosses[k].reading).0
     == State { record: meaning.Record { ..state.record, glosses: glosses[..k + 1].map(of_gloss) } }
 }

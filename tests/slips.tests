@@ -21,31 +21,27 @@ const escapes: List<(Text, Char)> = [("※［＃米印、1-2-8］", '※'), ("�
 // with the descriptions that the fragments can give a glyph.
 fn after_quotation(manuscript: Str, text: [Char]) -> Str? {
   var rest = manuscript
-  for at, c in text {
+  for c in text {
     glyph = if c == '※' {
       rest.strip_prefix("※［＃甲］") else rest.strip_prefix("※［＃改行］")
     } else {
       none
     }
 
-    rest = glyph else try after_char(rest, text[at..])
+    rest = glyph else try after_char(rest, c)
   }
 
   rest
 }
 
-// Returns what follows the first character of `text`, written plainly or with an escape.
-fn after_char(manuscript: Str, text: [Char]) -> Str? {
-  for (escape, c) in escapes {
-    // An escape is left as it is in a gloss that stays in the text.
-    if text[0] == c
-        and not text.starts_with(escape.char_list())
-        and manuscript.starts_with(escape) {
-      return manuscript.strip_prefix(escape)
-    }
+// Returns what follows a manuscript's first character, if that's `c`, written plainly or with an
+// escape.
+fn after_char(manuscript: Str, c: Char) -> Str? {
+  for (escape, escaped) in escapes {
+    if escaped == c and manuscript.starts_with(escape) { return manuscript.strip_prefix(escape) }
   }
 
-  manuscript.strip_prefix("{text[0]}")
+  manuscript.strip_prefix("{c}")
 }
 
 // If the manuscript begins with an annotation that belongs before `text[at]`, takes that out of the
@@ -115,7 +111,7 @@ fn expect_nothing_lost(manuscript: Str) {
         else panic("{manuscript} has no such glyph at {rest}")
       record.glyphs.remove(0)
     } else if at < record.text.size {
-      rest = after_char(rest, record.text[at..]) else panic("{manuscript} differs at {rest}")
+      rest = after_char(rest, record.text[at]) else panic("{manuscript} differs at {rest}")
     }
   }
 

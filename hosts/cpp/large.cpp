@@ -50,5 +50,7 @@ int main() {
   run("start marks", repeat("｜字", n), 0, n);
   run("notes in a word", "あ｜字" + repeat("［＃注］の", n) + "《じ》", 1, 0);
   run("quoted glyphs", repeat("※［＃甲］", n) + "［＃「" + repeat("※［＃甲］", n - 1) + "※［＃乙］」に傍点］", 0, 1);
+  run("titles", repeat("《題［＃「題」に傍点］》", n), 0, n);
+  run("one title", "《" + repeat("｜［＃※［＃甲］［＃「の」に傍点］［", n) + "》", 0, n + 1);
   run("mismatches", repeat("字［＃「の字」に傍点］", n), 0, n);
 }

@@ -1,3 +1,4 @@
+import furigana { parse }
 import ./showing { emphases_of, glosses_of, glyphs_of, loose_notes_of, problems_of, text_of }
 
 test "emphasis lands on the quoted words directly before its note" {
@@ -87,4 +88,18 @@ test "a note that isn't closed is reported, and stays in the text" {
   manuscript = each("字［＃「字」に傍点", "字［＃「字」\nに傍点］", "字［＃［［注］］］")
   expect text_of(manuscript) == manuscript
   expect problems_of(manuscript) == ["1:2 stray_bracket"]
+}
+
+test "a request with the wrong quotation marks, or none, is kept loose and reported" {
+  body = each("『猫』に傍点", "猫」に傍点", "猫に傍点")
+  manuscript = "猫［＃{body}］"
+  expect text_of(manuscript) == "猫" and emphases_of(manuscript).is_empty()
+  expect loose_notes_of(manuscript) == ["1 {body}"]
+  expect parse(manuscript).problems.map(problem => (problem.line, problem.column)) == [(1, 2)]
+}
+
+test "paired notes stay loose, and aren't reported" {
+  manuscript = "［＃傍点］猫［＃傍点終わり］"
+  expect loose_notes_of(manuscript) == ["0 傍点", "1 傍点終わり"]
+  expect problems_of(manuscript).is_empty()
 }

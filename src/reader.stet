@@ -241,6 +241,11 @@ fn add_note(edit record: Record, body: [Char]) -> ProblemKind? {
       and (result == :unmatched_quotation) == (request_in(body) is not none)
   }
 
+  // No note that ends in a known request goes both unattached and unreported.
+  claim if grammar.ends_in_request(body) and result is none {
+    record.emphases.size == before.emphases.size + 1
+  }
+
   claim record.text == before.text and record.glosses == before.glosses
   claim record.glyphs == before.glyphs
   claim (meaning.of_record(record), result) == meaning.of_record(before).with_note(body)

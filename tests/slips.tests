@@ -1,13 +1,13 @@
 // A slip in the notation never costs any text or any note.
 
-import furigana { Problem, Record, parse }
+import furigana { Problem, Record, Style, parse }
 
 // Pieces of notation, which are mostly slips when they're put together at random.
 const fragments: List<Text> = [
   "字", "字", "か", "。", "\n", "\r", "｜", "《", "》", "《よみ》", "［", "＃", "］", "［＃", "※",
   "「", "［＃「字」に傍点］", "［＃「", "」は太字］", "［＃改行］", "［＃縦線、1-1-35］",
   "※［＃米印、1-2-8］", "※［＃縦線、1-1-35］", "［＃「※［＃縦線、1-1-35］」に傍点］",
-  "［＃「犬」に傍店］", "※［＃甲］", "［＃「※［＃甲］」に傍点］",
+  "［＃「犬」に傍店］", "※［＃甲］", "に傍線］", "［＃「※［＃甲］」に傍点］",
 ]
 
 pub fn manuscript_from(keys: [u8]) -> Text {
@@ -74,8 +74,12 @@ fn lines_of(manuscript: Str) -> List<List<Char>> {
   manuscript.replace("\r\n", "\n").replace("\r", "\n").split('\n').map(line => line.char_list())
 }
 
-// A note that quotes some text and governs none is reported just where it stands, which is after
-// `before`.
+fn looks_like_request(body: [Char]) -> Bool {
+  body.first() == '「' or Style.all.any(style => Text.from_chars(body).ends_with(style.request))
+}
+
+// A note that looks like a request and governs nothing is reported just where it stands, which is
+// after `before`.
 fn expect_reported(before: Str, problems: [Problem]) {
   lines = lines_of(before)
   column = lines[lines.size - 1].size + 1
@@ -92,8 +96,9 @@ fn expect_nothing_lost(manuscript: Str) {
     var may_mark = record.glosses.any(gloss => gloss.span.start == at)
     loop {
       loose_count = record.loose_notes.size
+      is_request = record.loose_notes.first() is some(note) and looks_like_request(note.body)
       if after_annotation(rest, edit record, at) is some(after) {
-        if record.loose_notes.size < loose_count and rest.starts_with("［＃「") {
+        if record.loose_notes.size < loose_count and is_request {
           expect_reported(manuscript[..manuscript.size - rest.size], parsed.problems)
         }
 

@@ -7,7 +7,6 @@ SPEC.md gives no exact notation. Each of these is a guess that the publisher sho
 - **Must a quotation match the text directly before its note?** Assumed so. Searching further back could emphasize the wrong words without a report.
 - **Does a note in the middle of a word end the word?** Assumed not, so in `東京［＃「東京」に傍点］駅《えき》` the gloss covers 東京駅. The same goes for a page break, and for a number: `1［＃改ページ］2` is an upright 12.
 - **How short is a short run of digits?** House styles differ, so the caller says. Two is the usual choice.
-- **Which other ways of asking for emphasis do authors use?** `［＃傍点］…［＃傍点終わり］`, `［＃『猫』に傍点］` and `［＃猫」に傍点］` are loose notes, and half-width `[#…]` is text. None gives emphasis or a report. They could give either.
 - **Where else does a word go on?** With no start mark, `らーめん《…》` covers めん, `いろ〳〵《…》` covers 〳〵 and `l’amour《…》` covers amour. A word also stops at 〓, a soft hyphen, a word joiner or a private use character above U+FFFF. Joining these would change what existing manuscripts mean.
 - **What else makes a number part of something longer, under rule 6?** The short runs in `Ｆ15`, `12μm`, `1 000`, `3–4` and `.5` stand upright, since some house styles want that. Each could be left on its side.
 
@@ -15,7 +14,7 @@ SPEC.md gives no exact notation. Each of these is a guess that the publisher sho
 1. When I write a record and read it again, the text is the same, and every gloss has the same reading over exactly the same characters. Every glyph is still a glyph with its description, and every printed ※ is still printed.
 2. A start mark is written only where the gloss would cover the wrong characters without one.
 3. A gloss with no start mark covers the whole run of one class of characters before it, and nothing that another gloss covers.
-4. Emphasis lands only on the words that its note quotes. A note that doesn't match is reported and left unattached.
+4. Emphasis lands only on the words that its note quotes. A note that doesn't match is reported and left unattached, and a note that ends in a known request is either attached or reported.
 5. A slip in my notation never costs me text or a note, and never crashes or hangs the typesetter.
 6. Only a whole short number stands upright, and never a piece of a longer number or word.
 
@@ -35,7 +34,8 @@ Reading
 - A quotation is compared code point by code point with the printed text, so it leaves out glosses and notes. An empty one never matches.
 - A ※ that's quoted with a description matches only a glyph with exactly that description. Quoted without one, or escaped, it matches any ※, and that's how it's written.
 - A note that begins with 「 but asks for no known emphasis is reported and kept loose. That includes headings, 縦中横 and marks on the left side.
-- Paired notes, such as ［＃傍点］…［＃傍点終わり］, are two loose notes, and aren't reported.
+- If a note ends in a known request but isn't one, its quotation marks are reported as missing or wrong, unless it begins with 「 and has a 」 for each 「.
+- Paired notes, such as ［＃傍点］…［＃傍点終わり］, are two loose notes, and aren't reported, unless one ends in a known request, as ［＃左に傍点］ does. Half-width `[#…]` is text.
 - A note may hold pairs of ［ ］, one level deep. A deeper one counts as unclosed, so a glyph whose description holds a pair has to be quoted without it.
 
 Writing

@@ -235,6 +235,9 @@ pub spec fn Record.with_note(self, body: [Char]) -> (Record, ProblemKind?) {
 
   kept = Record { ..self, loose_notes: @loose_notes + [LooseNote { at: @text.size, body }] }
   if request_in(body) is not none { return (kept, :unmatched_quotation) }
+
+  has_marks = body.first() == '「' and body.count(c => c == '「') <= body.count(c => c == '」')
+  if grammar.ends_in_request(body) and not has_marks { return (kept, :bad_quotation_marks) }
   (kept, if body.first() == '「' { :unknown_request } else { none })
 }
 

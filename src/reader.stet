@@ -4,7 +4,7 @@ import ./classes { class_at, implied_start, is_last_word }
 import ./grammar { is_one_line, pieces }
 import ./meaning { State }
 import ./notation {
-  Request, Token, first_in_title, first_token, has_note, is_line_break, request_in,
+  Request, Token, ends_in_request, first_in_title, first_token, has_note, is_line_break, request_in,
 }
 import ./records {
   Emphasis, Gloss, Glyph, LooseNote, Record, Span, find_glyph, glosses_are_apart, glyphs_are_apart,
@@ -19,6 +19,7 @@ pub table ProblemKind | message: Str {
   note_in_gloss       | "this gloss holds a note, which would be printed with the reading"
   unmatched_quotation | "this note's quotation doesn't match the text before it"
   unknown_request     | "this note quotes some text, but doesn't ask for a known kind of emphasis"
+  bad_quotation_marks | "this note asks for emphasis, but its quotation marks are missing or wrong"
 }
 
 // A slip in the notation. Its line and column in the manuscript count code points, from 1.
@@ -259,7 +260,13 @@ fn add_note(edit record: Record, body: [Char]) -> ProblemKind? {
 
   record.loose_notes.push(LooseNote { at, body })
   if request is not none { return :unmatched_quotation }
+  if not is_quoted(body) and ends_in_request(body) { return :bad_quotation_marks }
   if body.first() == '「' { :unknown_request } else { none }
+}
+
+// Whether a note begins with 「, and has a 」 for each 「, as 「猫」の左に傍点 does.
+fn is_quoted(body: [Char]) -> Bool {
+  body.first() == '「' and body.count(c => c == '「') <= body.count(c => c == '」')
 }
 
 // If the text ends with what a request quotes, returns where that begins.

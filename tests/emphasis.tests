@@ -1,4 +1,4 @@
-import furigana { parse }
+import furigana { Style }
 import ./showing { emphases_of, glosses_of, glyphs_of, loose_notes_of, problems_of, text_of }
 
 test "emphasis lands on the quoted words directly before its note" {
@@ -91,11 +91,16 @@ test "a note that isn't closed is reported, and stays in the text" {
 }
 
 test "a request with the wrong quotation marks, or none, is kept loose and reported" {
-  body = each("『猫』に傍点", "猫」に傍点", "猫に傍点")
+  quotation = each("『猫』", "猫」", "猫", "「猫", "「猫』", "『猫」", "｢猫｣", "「「猫」だ", "")
+  body = "{quotation}{each(Style.all).request}"
   manuscript = "猫［＃{body}］"
   expect text_of(manuscript) == "猫" and emphases_of(manuscript).is_empty()
   expect loose_notes_of(manuscript) == ["1 {body}"]
-  expect parse(manuscript).problems.map(problem => (problem.line, problem.column)) == [(1, 2)]
+  expect problems_of(manuscript) == ["1:2 bad_quotation_marks"]
+}
+
+test "sound quotation marks aren't blamed for a request that isn't known" {
+  expect problems_of("猫［＃「猫」の左に傍点］") == ["1:2 unknown_request"]
 }
 
 test "paired notes stay loose, and aren't reported" {

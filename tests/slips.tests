@@ -132,7 +132,7 @@ fn expect_problems_in_place(manuscript: Str) {
       :stray_bracket => "《》［"
       :unused_start_mark => "｜"
       :empty_gloss | :gloss_without_word | :note_in_gloss => "《"
-      :unmatched_quotation | :unknown_request => "［"
+      :unmatched_quotation | :unknown_request | :bad_quotation_marks => "［"
     }
 
     expect beginnings.char_list().has(lines[problem.line - 1][problem.column - 1])

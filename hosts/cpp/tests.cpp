@@ -55,6 +55,13 @@ static void reads_notes() {
   EXPECT(problems.size() == 1 && problems[0].kind == furigana_ProblemKind_unmatched_quotation);
 }
 
+static void gives_each_problem_its_message() {
+  auto problems = furigana::parse("｜猫\n。《よみ》").problems;
+  EXPECT(problems.size() == 2 && problems[0].column == 1 && problems[1].column == 2);
+  EXPECT(problems[0].message == "this start mark isn't followed by a word and its gloss");
+  EXPECT(problems[1].message == "there's no word before this gloss");
+}
+
 static void tells_glyphs_from_printed_marks() {
   furigana::Record record = furigana::parse("※※［＃甲］意《い》").record;
   EXPECT(record.text == U"※※意" && record.loose_notes.empty());
@@ -120,6 +127,7 @@ static void survives_odd_input() {
 int main() {
   reads_glosses();
   reads_notes();
+  gives_each_problem_its_message();
   tells_glyphs_from_printed_marks();
   writes_an_edited_record();
   refuses_a_bad_record();

@@ -146,7 +146,11 @@ pub spec fn can_describe(body: [Char]) -> Bool {
 pub spec fn ends_in_request(body: [Char]) -> Bool {
   opaque
 
-  any style in Style.all { body.ends_with(style.request.char_list()) }
+  any style in Style.all { ends_with(body, style.request.char_list()) }
+}
+
+pub spec fn ends_with(chars: [Char], words: [Char]) -> Bool {
+  words.size <= chars.size and chars[chars.size - words.size..] == words
 }
 
 // What a note that asks for emphasis quotes, and the glyphs that it describes there.

@@ -76,13 +76,22 @@ const requests: List<List<Char>> = Style.all.map(style => style.request.char_lis
 pub fn ends_in_request(body: [Char]) -> Bool {
   claim result == grammar.ends_in_request(body)
 
+  proof requests_are_listed()
   requests.any(request => body.ends_with(request))
+}
+
+proof fn requests_are_listed() {
+  claim requests.size == Style.all.size
+  claim every i in 0..Style.all.size { requests[i] == Style.all[i].request.char_list() } by {
+    cases i
+  }
 }
 
 // Returns the characters that a quotation stands for, and the glyphs that it describes among them.
 fn read_quotation(source: [Char]) -> (List<Char>, List<Glyph>) {
   claim result.0 == grammar.unescaped(source)
   claim result.1.map(of_glyph) == grammar.glyphs_in(source, 0)
+  claim every glyph in result.1 { 0 <= glyph.at < result.0.size }
 
   var chars = List<Char>(), glyphs = List<Glyph>(), rest = source
   while not rest.is_empty() {
@@ -193,6 +202,7 @@ pub fn request_in(body: [Char]) -> Request? {
       and request.quotation == meant.quotation
       and request.glyphs.map(of_glyph) == meant.glyphs
       and request.style == meant.style
+      and every glyph in request.glyphs { 0 <= glyph.at < request.quotation.size }
   }
 
   rest = try body.strip_prefix(['「'])

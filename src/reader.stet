@@ -272,6 +272,7 @@ fn is_quoted(body: [Char]) -> Bool {
 // If the text ends with what a request quotes, returns where that begins.
 fn quoted_start(request: Request, record: Record) -> Int? {
   proved require glyphs_are_apart(record.glyphs)
+  proved require every glyph in request.glyphs { 0 <= glyph.at < request.quotation.size }
   claim (result is not none) == is_quoting(request, record)
   claim if result is some(start) { start == record.text.size - request.quotation.size }
 

@@ -99,8 +99,10 @@ pub proof fn reads_back(state: State, record: Record, placed: [Placed], done: In
     plain_is_kept(state, text[done..next.at], [next.piece] + later)
     first_is_sorted_out(placed)
     prove every one in placed { one == next or placed[1..].has(one) }
-    if next.piece is :note(_) {
+    unread_glyphs_are_later(record, placed, done, g)
+    if next.piece is :note(body) {
       notes_are_kept(stepped, later)
+      note_is_kept(reached.record, reread, body)
       reads_back(stepped, record, placed[1..], next.at, k, g)
     } else if next.piece is :glyph(_) {
       reads_back(stepped, record, placed[1..], next.at + 1, k, g + 1)
@@ -115,6 +117,69 @@ pub proof fn reads_back(state: State, record: Record, placed: [Placed], done: In
     }
   } else {
     plain_is_kept(state, text[done..], [])
+  }
+}
+
+// The glyphs that haven't been read yet have no bearing on the text before the next piece.
+proof fn unread_glyphs_are_later(record: Record, placed: [Placed], done: Int, g: Int) {
+  require fits(placed, done, record.text), placed.size > 0, 0 <= g <= record.glyphs.size
+  require for_glyphs(placed) == record.glyphs[g..].map(glyph_of)
+
+  spec at = placed[0].at
+  spec read = record.glyphs[..g].map(of_glyph)
+  spec all = record.glyphs.map(of_glyph)
+  claim agree_before(read, all, at)
+  claim meaning.with_kanji(record.text[..at], read) == letters_of(record)[..at]
+
+  prove every i in g..record.glyphs.size { record.glyphs[i].at >= at } by {
+    prove for_glyphs(placed)[i - g] == glyph_of(record.glyphs[i])
+    prove placed.has(glyph_of(record.glyphs[i]))
+  }
+
+  prove agree_before(read, all, at)
+  letters_agree(record.text, read, all, at)
+}
+
+// Whether `all` goes on from `read` with only glyphs at or after `at`.
+spec fn agree_before(read: [meaning.Glyph], all: [meaning.Glyph], at: Int) -> Bool {
+  read.is_prefix_of(all) and every i in read.size..all.size { all[i].at >= at }
+}
+
+proof fn letters_agree(text: [Char], read: [meaning.Glyph], all: [meaning.Glyph], at: Int) {
+  require 0 <= at <= text.size, agree_before(read, all, at)
+  claim meaning.with_kanji(text[..at], read) == meaning.with_kanji(text, all)[..at]
+
+  prove every i in 0..at {
+    read.any(glyph => glyph.at == i) == all.any(glyph => glyph.at == i)
+  }
+}
+
+// A note that's read at the end of `reached` is still there when the rest has been read.
+proof fn note_is_kept(reached: meaning.Record, reread: meaning.Record, body: [Char]) {
+  spec at = reached.text.size
+  spec noted = reached.with_note(body).0
+  claim if reached.text.is_prefix_of(reread.text)
+      and agree_before(reached.glyphs, reread.glyphs, at)
+      and noted.emphases.is_prefix_of(reread.emphases)
+      and noted.loose_notes.is_prefix_of(reread.loose_notes) {
+    reread.has_note(at, body)
+  }
+
+  if agree_before(reached.glyphs, reread.glyphs, at) {
+    quotations_agree(reached.text, reached.glyphs, reread.glyphs, body)
+  }
+}
+
+proof fn quotations_agree(text: [Char], read: [meaning.Glyph], all: [meaning.Glyph], body: [Char]) {
+  require agree_before(read, all, text.size)
+  claim meaning.emphasis_after(text, read, body) == meaning.emphasis_after(text, all, body)
+
+  if grammar.request_in(body) is some(request) {
+    start = text.size - request.quotation.size
+    prove every quoted in request.glyphs {
+      glyph = meaning.Glyph { ..quoted, at: start + quoted.at }
+      glyph.at < text.size and read.has(glyph) == all.has(glyph)
+    }
   }
 }
 
@@ -354,25 +419,119 @@ proof fn glossing_has_marks(text: [Char], glosses: [Gloss], k: Int) {
   }
 }
 
-// A record's notation is valid and inside its text, and ends with its start marks and its glyphs.
+// A record's notation is valid and inside its text.
 pub proof fn notation_is_sound(record: Record) {
+  require is_ready(record)
+  claim every one in notation_of(record) { one.is_in(record.text) }
+
+  text = record.text
+  prove every one in record.glosses.map(reading_of) { one.is_in(text) }
+  prove every emphasis in record.emphases { request_of(text, emphasis).is_in(text) } by {
+    spelling.request_is_note(text[emphasis.span.start..emphasis.span.end], emphasis.style)
+  }
+
+  prove every one in record.emphases.map(emphasis => request_of(text, emphasis)) { one.is_in(text) }
+  prove every one in record.loose_notes.map(note_of) { one.is_in(text) }
+  prove every one in needed_marks(letters_of(record), record.glosses).map(mark_at) {
+    one.is_in(text)
+  }
+
+  prove every one in record.glyphs.map(glyph_of) { one.is_in(text) }
+}
+
+// It ends with its start marks, and then its glyphs.
+pub proof fn notation_is_in_order(record: Record) {
   require is_ready(record)
 
   spec all = notation_of(record)
-  spec marks = needed_marks(letters_of(record), record.glosses).map(mark_at)
-  claim every one in all { one.is_in(record.text) }
   claim every j in 0..all.size {
     every i in 0..j { may_precede(all[i], all[j]) }
   }
 
+  marks_and_glyphs_follow(
+    record.glosses.map(reading_of)
+      + record.emphases.map(emphasis => request_of(record.text, emphasis))
+      + record.loose_notes.map(note_of),
+    needed_marks(letters_of(record), record.glosses),
+    record.glyphs,
+  )
+}
+
+proof fn marks_and_glyphs_follow(others: [Placed], marks: [Int], glyphs: [Glyph]) {
+  require glyphs_are_apart(glyphs), every one in others { one.piece is :reading(_) | :note(_) }
+
+  spec all = others + marks.map(mark_at) + glyphs.map(glyph_of)
+  claim every j in 0..all.size {
+    every i in 0..j { may_precede(all[i], all[j]) }
+  }
+}
+
+// Each kind of notation can be picked out of it again.
+pub proof fn notation_has_each_kind(record: Record) {
+  require is_ready(record)
+
+  spec all = notation_of(record)
+  spec marks = needed_marks(letters_of(record), record.glosses).map(mark_at)
   claim for_glosses(all) == record.glosses.map(reading_of) + marks
   claim for_glyphs(all) == record.glyphs.map(glyph_of)
   claim for_notes(all).size == record.emphases.size + record.loose_notes.size
 
-  prove every emphasis in record.emphases {
-    is_notation(request_of(record.text, emphasis).piece)
-  } by {
-    spelling.request_is_note(record.text[emphasis.span.start..emphasis.span.end], emphasis.style)
+  kinds_are_apart(
+    record.glosses.map(reading_of),
+    record.emphases.map(emphasis => request_of(record.text, emphasis)),
+    record.loose_notes.map(note_of),
+    marks,
+    record.glyphs.map(glyph_of),
+  )
+}
+
+proof fn kinds_are_apart(
+  readings: [Placed],
+  requests: [Placed],
+  notes: [Placed],
+  marks: [Placed],
+  glyphs: [Placed],
+) {
+  require every one in readings { one.piece is :reading(_) }
+  require every one in requests { one.piece is :note(_) }
+  require every one in notes { one.piece is :note(_) }
+  require every one in marks { one.piece is :start_mark }
+  require every one in glyphs { one.piece is :glyph(_) }
+
+  spec all = readings + requests + notes + marks + glyphs
+  claim for_glosses(all) == readings + marks
+  claim for_glyphs(all) == glyphs
+  claim for_notes(all).size == requests.size + notes.size
+
+  all_are_alike(readings)
+  all_are_alike(requests)
+  all_are_alike(notes)
+  all_are_alike(marks)
+  all_are_alike(glyphs)
+  parts_add_up(readings, requests)
+  parts_add_up(readings + requests, notes)
+  parts_add_up(readings + requests + notes, marks)
+  parts_add_up(readings + requests + notes + marks, glyphs)
+}
+
+proof fn parts_add_up(a: [Placed], b: [Placed]) {
+  claim for_glosses(a + b) == for_glosses(a) + for_glosses(b)
+  claim for_glyphs(a + b) == for_glyphs(a) + for_glyphs(b)
+  claim for_notes(a + b) == for_notes(a) + for_notes(b)
+}
+
+// Pieces that are all of one kind are all picked out as that kind, and as no other.
+proof fn all_are_alike(placed: [Placed]) {
+  claim if every one in placed { one.piece is :start_mark | :reading(_) } {
+    for_glosses(placed) == placed and for_glyphs(placed).size == 0 and for_notes(placed).size == 0
+  }
+
+  claim if every one in placed { one.piece is :glyph(_) } {
+    for_glyphs(placed) == placed and for_glosses(placed).size == 0 and for_notes(placed).size == 0
+  }
+
+  claim if every one in placed { one.piece is :note(_) } {
+    for_notes(placed) == placed and for_glosses(placed).size == 0 and for_glyphs(placed).size == 0
   }
 }
 
@@ -404,6 +563,6 @@ pub proof fn has_no_more_notes(record: Record, placed: [Placed]) {
   require is_ready(record), is_permutation(placed, notation_of(record))
   claim for_notes(placed).size == record.emphases.size + record.loose_notes.size
 
-  notation_is_sound(record)
+  notation_has_each_kind(record)
   permutation_filter(placed, notation_of(record), one => one.piece is :note(_))
 }

@@ -12,7 +12,7 @@ import ./round_trip {
 import ./spelling { Placed, spelled, woven }
 
 // Notation that goes before `text[at]`, or for a glyph, in its place.
-data Insertion { at: Int, item: Item }
+data Insertion { at: Size, item: Item }
 
 type Item =
   | loose_note([Char])
@@ -132,6 +132,8 @@ fn insertions(record: Record) -> List<Insertion> {
   list.sort_by_int(insertion => insertion.at)
   proof {
     round_trip.notation_is_sound(record)
+    round_trip.notation_is_in_order(record)
+    round_trip.notation_has_each_kind(record)
 
     // Start marks and then glyphs were added last, so the stable sort leaves them after all else in
     // their place.
@@ -204,7 +206,16 @@ fn start_marks(record: Record) -> List<Int> {
 
   var marks = List<Int>()
   for i, gloss in record.glosses {
+    invariant marks
+      == range_list(0, i)
+        .filter(k => not meaning.is_implied(letters_of(record), record.glosses, k))
+        .map(k => record.glosses[k].span.start)
+
     from = if i == 0 { 0 } else { record.glosses[i - 1].span.end }
+    prove meaning.with_kanji(
+      record.text[..gloss.span.end],
+      record.glyphs.map(meaning.of_glyph),
+    )[from..] == letters_of(record)[from..gloss.span.end]
     if implied_start(record.text[..gloss.span.end], record.glyphs, from) != gloss.span.start {
       marks.push(gloss.span.start)
     }

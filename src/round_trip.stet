@@ -130,28 +130,11 @@ proof fn unread_glyphs_are_later(record: Record, placed: [Placed], done: Int, g:
   spec all = record.glyphs.map(of_glyph)
   claim agree_before(read, all, at)
   claim meaning.with_kanji(record.text[..at], read) == letters_of(record)[..at]
-
-  prove every i in g..record.glyphs.size { record.glyphs[i].at >= at } by {
-    prove for_glyphs(placed)[i - g] == glyph_of(record.glyphs[i])
-    prove placed.has(glyph_of(record.glyphs[i]))
-  }
-
-  prove agree_before(read, all, at)
-  letters_agree(record.text, read, all, at)
 }
 
 // Whether `all` goes on from `read` with only glyphs at or after `at`.
 spec fn agree_before(read: [meaning.Glyph], all: [meaning.Glyph], at: Int) -> Bool {
   read.is_prefix_of(all) and every i in read.size..all.size { all[i].at >= at }
-}
-
-proof fn letters_agree(text: [Char], read: [meaning.Glyph], all: [meaning.Glyph], at: Int) {
-  require 0 <= at <= text.size, agree_before(read, all, at)
-  claim meaning.with_kanji(text[..at], read) == meaning.with_kanji(text, all)[..at]
-
-  prove every i in 0..at {
-    read.any(glyph => glyph.at == i) == all.any(glyph => glyph.at == i)
-  }
 }
 
 // A note that's read at the end of `reached` is still there when the rest has been read.
@@ -173,14 +156,6 @@ proof fn note_is_kept(reached: meaning.Record, reread: meaning.Record, body: [Ch
 proof fn quotations_agree(text: [Char], read: [meaning.Glyph], all: [meaning.Glyph], body: [Char]) {
   require agree_before(read, all, text.size)
   claim meaning.emphasis_after(text, read, body) == meaning.emphasis_after(text, all, body)
-
-  if grammar.request_in(body) is some(request) {
-    start = text.size - request.quotation.size
-    prove every quoted in request.glyphs {
-      glyph = meaning.Glyph { ..quoted, at: start + quoted.at }
-      glyph.at < text.size and read.has(glyph) == all.has(glyph)
-    }
-  }
 }
 
 proof fn notes_are_kept(state: State, pieces: [Piece]) {
@@ -292,7 +267,6 @@ pub proof fn sorting_keeps_glyphs(sorted: [Placed], unsorted: [Placed], glyphs: 
 
   claim for_glyphs(sorted) == glyphs.map(glyph_of)
 
-  permutation_filter(sorted, unsorted, one => one.piece is :glyph(_))
   permutation_sorted(for_glyphs(sorted), glyphs.map(glyph_of), (a, b) => a.at < b.at)
 }
 
@@ -316,9 +290,7 @@ pub proof fn sorting_interleaves(
 
   claim for_glosses(sorted) == glossing(text, glosses, 0)
 
-  permutation_filter(sorted, unsorted, one => one.piece is :start_mark | :reading(_))
   glossing_has_all(text, glosses, 0)
-  permutation_transitive(for_glosses(sorted), for_glosses(unsorted), glossing(text, glosses, 0))
   glossing_is_in_order(text, glosses, 0)
   permutation_sorted(for_glosses(sorted), glossing(text, glosses, 0), (a, b) => rank(a) < rank(b))
 }
@@ -425,18 +397,13 @@ pub proof fn notation_is_sound(record: Record) {
   claim every one in notation_of(record) { one.is_in(record.text) }
 
   text = record.text
-  prove every one in record.glosses.map(reading_of) { one.is_in(text) }
   prove every emphasis in record.emphases { request_of(text, emphasis).is_in(text) } by {
     spelling.request_is_note(text[emphasis.span.start..emphasis.span.end], emphasis.style)
   }
 
-  prove every one in record.emphases.map(emphasis => request_of(text, emphasis)) { one.is_in(text) }
-  prove every one in record.loose_notes.map(note_of) { one.is_in(text) }
   prove every one in needed_marks(letters_of(record), record.glosses).map(mark_at) {
     one.is_in(text)
   }
-
-  prove every one in record.glyphs.map(glyph_of) { one.is_in(text) }
 }
 
 // It ends with its start marks, and then its glyphs.
@@ -444,23 +411,6 @@ pub proof fn notation_is_in_order(record: Record) {
   require is_ready(record)
 
   spec all = notation_of(record)
-  claim every j in 0..all.size {
-    every i in 0..j { may_precede(all[i], all[j]) }
-  }
-
-  marks_and_glyphs_follow(
-    record.glosses.map(reading_of)
-      + record.emphases.map(emphasis => request_of(record.text, emphasis))
-      + record.loose_notes.map(note_of),
-    needed_marks(letters_of(record), record.glosses),
-    record.glyphs,
-  )
-}
-
-proof fn marks_and_glyphs_follow(others: [Placed], marks: [Int], glyphs: [Glyph]) {
-  require glyphs_are_apart(glyphs), every one in others { one.piece is :reading(_) | :note(_) }
-
-  spec all = others + marks.map(mark_at) + glyphs.map(glyph_of)
   claim every j in 0..all.size {
     every i in 0..j { may_precede(all[i], all[j]) }
   }
@@ -544,11 +494,6 @@ pub proof fn has_all_notes(record: Record, placed: [Placed], reread: meaning.Rec
 
   claim every emphasis in record.emphases { reread.emphases.has(meaning.of_emphasis(emphasis)) }
   claim every note in record.loose_notes { reread.has_note(note.at, note.body) }
-
-  permutation_has_same_items(placed, notation_of(record))
-  prove every note in record.loose_notes { reread.has_note(note.at, note.body) } by {
-    prove notation_of(record).has(note_of(note))
-  }
 
   prove every emphasis in record.emphases {
     reread.emphases.has(meaning.of_emphasis(emphasis))

@@ -119,8 +119,6 @@ fn count_digits(text: [Char], start: Size) -> Int {
 
   var count = 0
   for at in start..text.size {
-    invariant count + digits_from(text, at) == digits_from(text, start)
-
     if is_digit(text[at]) { count += 1 } else if class_of(text[at]) != :modifier { break }
   }
 

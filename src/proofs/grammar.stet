@@ -71,7 +71,6 @@ proof fn first_piece_is_one_line(source: [Char]) {
   claim is_one_line(source[..first_piece(source).1])
 
   if source.size >= 2 { body_is_one_line(source[2..], false) }
-  if source.size >= 3 { body_is_one_line(source[3..], false) }
 }
 
 proof fn columns_add_up(source: [Char], from: Int, to: Int) {

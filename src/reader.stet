@@ -96,8 +96,9 @@ spec fn Draft.is_sound_before(self, later: [grammar.Piece]) -> Bool {
 fn unglossed_from(glosses: [Gloss]) -> Int { glosses.last()?.span.end else 0 }
 
 // Adds a token, and returns what's wrong with it. Notation that can't be used is kept as text. Of a
-// gloss with no word, this adds just the 《, and leaves the rest to `add_title`.
-fn Draft.add(edit self, token: Token, rest: [Char]) -> ProblemKind? {
+// gloss with no word, this adds just the 《, and leaves the rest to `add_title`. It's inline
+// because it runs for every character.
+inline fn Draft.add(edit self, token: Token, rest: [Char]) -> ProblemKind? {
   claim (@state(), result) == (old self).state().step(token.piece(), pieces(rest))
   claim if token.piece().is_valid() and (old self).is_sound_before([token.piece()] + pieces(rest)) {
     @is_sound_before(pieces(rest))

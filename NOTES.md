@@ -1,14 +1,7 @@
 # Notes
 
 ## Open questions
-SPEC.md gives no exact notation. Each of these is a guess that the publisher should confirm.
-
-- **Is the notation Aozora Bunko's?** It fits the description, so it's assumed: `漢字《かんじ》`, `｜` as the start mark, and `［＃「漢字」に傍点］`.
-- **Must a quotation match the text directly before its note?** Assumed so. Searching further back could emphasize the wrong words without a report.
-- **Does a note in the middle of a word end the word?** Assumed not, so in `東京［＃「東京」に傍点］駅《えき》` the gloss covers 東京駅. The same goes for a page break, and for a number: `1［＃改ページ］2` is an upright 12.
-- **How short is a short run of digits?** House styles differ, so the caller says. Two is the usual choice.
-- **Where else does a word go on?** With no start mark, `らーめん《…》` covers めん, `いろ〳〵《…》` covers 〳〵 and `l’amour《…》` covers amour. A word also stops at 〓, a soft hyphen, a word joiner or a private use character above U+FFFF. Joining these would change what existing manuscripts mean.
-- **What else makes a number part of something longer, under rule 6?** The short runs in `Ｆ15`, `12μm`, `1 000`, `3–4` and `.5` stand upright, since some house styles want that. Each could be left on its side.
+None.
 
 ## Rules that must always hold
 1. When I write a record and read it again, the text is the same, and every gloss has the same reading over exactly the same characters. Every glyph is still a glyph with its description, and every printed ※ is still printed.
@@ -23,6 +16,8 @@ Words
 - 々, 〆, 〇, 〻, ヶ, ヵ, a glyph and the private use characters U+E000 to U+F8FF count as kanji. ー counts as katakana, even after hiragana.
 - The half-width apostrophe and hyphen count as half-width letters. %, & and @ count as symbols, in either width, and so does a printed ※.
 - A mark that a reader sees as part of the character before it has that character's class. That covers accents, voicing marks (゛ and ゜, in any width), variation selectors, joiners and skin tones.
+- A note doesn't end a word, so in `東京［＃「東京」に傍点］駅《えき》` the gloss covers 東京駅. Nor does a page break.
+- A word stops at 〓, a soft hyphen, a word joiner or a private use character above U+FFFF.
 - Other punctuation and spaces are never an implied word, so a gloss on them needs a start mark.
 
 Reading
@@ -31,7 +26,7 @@ Reading
 - An unpaired 《 or 》, an unclosed ［＃, an unused start mark, an empty gloss and a gloss with no word are reported, and stay in the text. An unpaired ］ is just text. Of two start marks before one gloss, the second is used.
 - Inside a 《…》 that has no word to gloss, each whole note, glyph and escape is read and reported as it would be anywhere else. A ｜ or an unclosed ［＃ there stays text, with no report of its own.
 - A reading is taken as it's written. A note inside one is reported, and stays in the reading.
-- A quotation is compared code point by code point with the printed text, so it leaves out glosses and notes. An empty one never matches.
+- A quotation is compared code point by code point with the printed text directly before its note, so it leaves out glosses and notes. An empty one never matches.
 - A ※ that's quoted with a description matches only a glyph with exactly that description. Quoted without one, or escaped, it matches any ※, and that's how it's written.
 - A note that begins with 「 but asks for no known emphasis is reported and kept loose. That includes headings, 縦中横 and marks on the left side.
 - If a note ends in a known request but isn't one, its quotation marks are reported as missing or wrong, unless it begins with 「 and has a 」 for each 「.
@@ -47,7 +42,7 @@ Writing
 - A reading can't be empty, or hold 《, 》 or a line break.
 
 Upright runs
-- Only the digits 0 to 9 form a run. They're found in the printed text alone, without regard to glosses or notes.
+- Only the digits 0 to 9 form a run. They're found in the printed text alone, without regard to glosses or notes, so `1［＃改ページ］2` is an upright 12.
 - A number doesn't stand alone if it touches a half-width letter or a full-width digit (A4, 3-4, ２０27), if `.`, `,`, `:` or `/` joins it to a half-width letter or a digit of either width (3.14), if one space of any kind but the full-width one joins it to a half-width letter (Apollo 11), or if a mark such as an accent follows it. A letter or digit counts as one whatever marks follow it.
 - Between two digits of either width, a full-width ． joins them into one number (3．14). So does a full-width ，, but only when exactly three digits follow it (1，000, and not 1，2日).
-- A full-width letter next to a number doesn't keep it from standing alone (Ｆ15).
+- Nothing else keeps a number from standing alone, so the short runs in `Ｆ15`, `12μm`, `12：30`, `3–4`, `1 000` and `.5` stand upright.

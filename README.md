@@ -42,9 +42,11 @@ int main() {
 }
 ```
 
-Manuscripts are UTF-8. A record's text is UTF-32, so a span is a pair of indexes into it. The text holds ※ both for a glyph and for a printed ※, and `record.glyphs` has each glyph's position and description. If you insert or delete text, move the spans, notes and glyphs after it too. `write` throws `Refusal` for what the notation can't express, such as overlapping glosses or a span that crosses a line break. The library keeps no state between calls.
+Manuscripts are UTF-8. A record's text is UTF-32, so a span is a pair of indexes into it. The text holds ※ both for a glyph and for a printed ※, and `record.glyphs` has each glyph's position and description. If you insert or delete text, move the spans, notes and glyphs after it too. `write` throws `Refusal` for what the notation can't express, such as overlapping glosses or a span that crosses a line break. The second argument of `upright_runs` is the most digits that stand upright, which is 2 unless you say. The library keeps no state between calls.
 
 ## The notation
+
+It's Aozora Bunko's.
 
 | Manuscript | Meaning |
 |-|-|
@@ -55,7 +57,7 @@ Manuscripts are UTF-8. A record's text is UTF-32, so a span is a pair of indexes
 | `※［＃「てへん＋劣」、第3水準1-84-77］` | A *glyph*, which has no code, and its description. It counts as kanji. A ※ with no description is *printed*, and counts as a symbol |
 | `※［＃縦線、1-1-35］` | An escape for one of the notation's own characters, here ｜ |
 
-The classes are kanji, hiragana, katakana, half-width letters and digits, full-width letters and digits, other letters, and symbols. [NOTES.md](NOTES.md) has the finer rules, and the questions that the specification leaves open.
+The classes are kanji, hiragana, katakana, half-width letters and digits, full-width letters and digits, other letters, and symbols. A word that mixes classes or holds punctuation needs a start mark: without one, a gloss after らーめん covers just めん, one after いろ〳〵 covers 〳〵, and one after l’amour covers amour. [NOTES.md](NOTES.md) has the finer rules.
 
 ## How sure it is
 
@@ -63,17 +65,19 @@ The claims are on `parse`, `write` and `upright_runs` themselves, in [furigana.s
 
 **Proved**
 - All three always finish, and never panic.
-- Writing a record and reading it again gives the same text and the same glosses. Each emphasis comes back too. So does each loose note, as emphasis if its quotation now matches. There are as many notes in all as there were.
+- Writing a record and reading it again gives the same text, the same glosses and the same glyphs, each with its description, so a printed ※ stays printed. Each emphasis comes back too. So does each loose note, as emphasis if its quotation now matches. There are as many notes in all as there were.
 - A written manuscript has a start mark before each gloss that the implied word would get wrong, and nowhere else.
-- `write` refuses a record only for an annotation that covers nothing, lies outside the text or crosses a line break, for overlapping glosses, or for a reading or a note that the notation can't hold. It always refuses those, and it accepts whatever `parse` returns.
+- `write` refuses a record only for an annotation that covers nothing, lies outside the text or crosses a line break, for overlapping glosses, for a glyph with no ※ of its own, or for a reading, a note or a description that the notation can't hold. It always refuses those, and it accepts whatever `parse` returns.
 - So each annotation that's read is inside the text, none crosses an LF or a CR, and no two glosses overlap.
 - A gloss begins at its start mark. With none, it gets the whole run of one class before it, back as far as the previous gloss.
-- A request for emphasis is attached to exactly the printed text that it quotes, if that's directly before it. Otherwise it's kept loose, and is reported. Every other note is kept loose. None of this applies between 《 and 》, where a note stays as it was typed and the gloss is reported.
-- An unpaired 《, 》 or ［＃, and a start mark or a gloss that can't be used, stay in the text, and each is reported as the right kind of problem, in order. Every problem has the line and column where its notation begins.
+- A ※ is a glyph just when it's unescaped and directly followed by a note that is no escape and doesn't end in a known request. A glyph counts as kanji, and a printed ※ as a symbol.
+- A request for emphasis is attached to exactly the printed text that it quotes, if that's directly before it and has each glyph that the quotation describes. Any other note that ends in a known request is kept loose, and is reported. The remaining notes, apart from escapes and descriptions, are kept loose.
+- Glyphs, escapes and notes are read in the same way inside a 《…》 that has no word to gloss. In a gloss's reading they stay as they were typed, and the gloss is reported.
+- An unpaired 《, 》 or ［＃, a start mark that can't be used, and the brackets of a gloss that can't, stay in the text. Each is reported as the right kind of problem, in order, unless it's inside another gloss's brackets. Every problem has the line and column where its notation begins.
 - The upright runs are exactly the numbers within the limit that stand alone, in order. None has an ASCII letter, or a digit of either width, next to it or just across a half-width full stop or comma. None is cut from other digits at a full-width ．, or at a full-width ， before a group of three.
 
 **Where the proofs stop**
-- The rules and the code share the function that gives each character its class. All that's proved of it is the class of ASCII letters and digits, of `.`, `,`, `:` and `/`, and of the space, LF and CR.
+- The rules and the code share the function that gives each character its class. All that's proved of it is the class of ASCII letters and digits, of `.`, `,`, `:` and `/`, of ※ and 字, and of the space, LF and CR.
 - They also share the tables that spell the escapes and the requests for emphasis.
 - They assume that memory doesn't run out, and they don't reach the C++ code.
 
@@ -82,7 +86,9 @@ The claims are on `parse`, `write` and `upright_runs` themselves, in [furigana.s
 **Only tested**
 - The classes of other characters, over whole alphabets and all of Unicode's punctuation and marks.
 - The spelling of escapes and requests.
+- That a printed ※ is escaped only where it would be misread.
 - A refusal's reason and span.
+- The message of each problem and each refusal.
 - The order of notes that fall in one place, and that a note that's there twice comes back twice.
 - That the rules themselves lose nothing: generated manuscripts, full of slips, are crossed off against their records character by character.
 - The C++ header, including what it throws when memory runs out, and speed. A 14 MB book is read in about 60 ms, and written in about as long. A line of a million unclosed brackets takes about as long too.

@@ -108,3 +108,8 @@ test "paired notes stay loose, and aren't reported" {
   expect loose_notes_of(manuscript) == ["0 傍点", "1 傍点終わり"]
   expect problems_of(manuscript).is_empty()
 }
+
+test "a note in half-width brackets is text" {
+  manuscript = "猫[#「猫」に傍点]"
+  expect text_of(manuscript) == manuscript and problems_of(manuscript).is_empty()
+}

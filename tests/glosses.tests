@@ -65,3 +65,9 @@ test "a voicing mark or a skin tone doesn't cut a word short" {
   word = each("ウ゛ァイオリン", "あ゛あ", "あﾞ", "👩🏽\u{200d}🔬", "👍🏽")
   expect glosses_of("名器{word}《よみ》") == ["{word}=よみ"]
 }
+
+test "a word that mixes classes or holds punctuation needs a start mark" {
+  (word, implied) = each(("らーめん", "めん"), ("いろ〳〵", "〳〵"), ("l’amour", "amour"))
+  expect glosses_of("{word}《よみ》") == ["{implied}=よみ"]
+  expect glosses_of("｜{word}《よみ》") == ["{word}=よみ"]
+}

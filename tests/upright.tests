@@ -1,5 +1,6 @@
 import furigana { Span, upright_runs }
 import unicode
+import ./showing { text_of }
 
 fn upright(text: Str, max_digits: Int = 2) -> List<Text> {
   chars = text.char_list()
@@ -118,4 +119,12 @@ test "a full-width comma joins just three digits, and a point any number, whatev
 test "a full-width point or comma joins only digits" {
   expect upright("No．1、2．a、x，345", 3) == ["1", "2", "345"]
   expect upright("1．．2、3，，456", 3) == ["1", "2", "3", "456"]
+}
+
+test "what isn't a half-width letter, a digit or a joining sign leaves a short run upright" {
+  expect upright("Ｆ15、12μm、3–4、1 000、.5", 3) == ["15", "12", "3", "4", "1", "000", "5"]
+}
+
+test "a note doesn't end a number" {
+  expect upright(text_of("1［＃改ページ］2と20［＃注］27")) == ["12"]
 }

@@ -10,6 +10,8 @@ None.
 4. Emphasis lands only on the words that its note quotes. A note that doesn't match is reported and left unattached, and a note that ends in a known request is either attached or reported.
 5. A slip in my notation never costs me text or a note, and never crashes or hangs the typesetter.
 6. Only a whole short number stands upright, and never a piece of a longer number or word.
+7. A correction never moves an annotation onto other words. Each one that it doesn't touch keeps exactly its characters, and none vanishes without being listed.
+8. A corrected record can always be written, and reads back with the same text and annotations.
 
 ## Other rules
 Words
@@ -40,6 +42,19 @@ Writing
 - Each glyph needs a ※ of its own in the text, and a description that wouldn't be read as an escape or a request.
 - A loose note is written as it was. If the text has been edited to match its quotation, it's attached when it's next read.
 - A reading can't be empty, or hold 《, 》 or a line break.
+
+Correcting
+- Spans count in the text as it was before the call, and come in any order. Insertions at one place keep the list's order. One at a replaced span's start goes before the replacement, and one at its end goes after.
+- A replacement is read by itself, as a manuscript. Its annotations join the record, and its slips are kept and reported, in the list's order.
+- A correction is *inside* an annotation if it replaces only that annotation's characters, or inserts between two of them. An insertion at an annotation's edge is outside it.
+- A gloss is removed if a correction replaces any of its characters, or puts text between two of them. Inserting only a note, or nothing, leaves it alone. If every such correction is a respelling inside it, it keeps its reading and takes in the new text, unless it would be empty, cross a line break or overlap a replacement's own gloss.
+- Emphasis keeps its remaining characters, and takes in the text of each correction inside it, and no other. It's split into one emphasis for each line that has some of it. With no characters left, or only line breaks, it's removed.
+- A glyph is removed when its ※ is replaced, even by another ※.
+- Loose notes are never removed or reworded, and keep the order in which they'd be written. One at an insertion's place, or at a replaced span's start, stays before the new text and its notes. One further into the span, or at its end, goes after the replacement and its notes.
+- Any loose note whose quotation matches the corrected text becomes emphasis, even with no corrections. If it came from a replacement, it isn't reported. The record's own notes are never reported again.
+- The corrected record lists its annotations as reading would. Of emphases that end in one place, the record's own come first, then the replacements', and then those that were loose notes.
+- Removed glosses and glyphs are listed in the text's order, and removed emphases in the record's.
+- A record that can't be written is refused first, just as writing refuses it. Next is the first correction whose span is reversed or outside the text. Last are two spans that share a character, or an insertion, even of nothing, between two characters of a replaced span. The one that's blamed starts later, or else ends later, or else is later in the list.
 
 Upright runs
 - Only the digits 0 to 9 form a run. They're found in the printed text alone, without regard to glosses or notes, so `1［＃改ページ］2` is an upright 12.

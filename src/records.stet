@@ -46,6 +46,8 @@ pub data Record {
   glyphs: List<Glyph> = [],
 }
 
+pub fn Span.is_empty(self) -> Bool { @start == @end }
+
 // Whether the span has at least one character, and all of them are in the text.
 pub fn Span.is_in(self, text: [Char]) -> Bool { 0 <= @start < @end <= text.size }
 

@@ -1,0 +1,62 @@
+// Puts a list of replacements into a text.
+
+import ./reader
+import ./records { Record, Span }
+
+// Replaces a span of the text, which may be empty. The replacement is in manuscript notation. A
+// respelling, such as 國 to 国, doesn't change how the word is read.
+pub data Correction { span: Span, replacement: Text, is_respelling: Bool = false }
+
+pub table Fault     | message: Str {
+  reversed_span     | "a span ends before it starts"
+  outside_text      | "a span isn't inside the text"
+  overlapping_spans | "a span shares a character with another"
+  insertion_in_span | "an insertion falls between two characters of a replaced span"
+}
+
+// Why a list of corrections can't be made, and the index of one that's at fault.
+pub data BadCorrection { fault: Fault, index: Int }
+
+BadCorrection is Shown {
+  fn text(self) -> Text { "{@fault.message}, in correction {@index}" }
+}
+
+pub data Splice {
+  // The corrected text.
+  record: Record = Record {},
+}
+
+pub fn splice(text: [Char], corrections: [Correction]) -> Splice fails BadCorrection {
+  var result = Splice {}, done = 0
+  for index in text_order(corrections, text.size) {
+    correction = corrections[index]
+    result.record.text.extend(text[done..correction.span.start])
+    result.record.text.extend(reader.read(correction.replacement.char_list()).record.text)
+    done = correction.span.end
+  }
+
+  result.record.text.extend(text[done..])
+  result
+}
+
+// Returns the corrections' indexes, in the order that their replacements have in the text.
+fn text_order(corrections: [Correction], text_size: Int) -> List<Int> fails BadCorrection {
+  for index, correction in corrections {
+    span = correction.span
+    if span.end < span.start { fail BadCorrection { fault: :reversed_span, index } }
+    if span.start < 0 or span.end > text_size { fail BadCorrection { fault: :outside_text, index } }
+  }
+
+  // The sort is stable, so insertions at one place keep the list's order.
+  var order = List.filled_by(corrections.size, index => index)
+  order.sort_by(index => (corrections[index].span.start, corrections[index].span.end))
+  for i in 1..order.size {
+    span = corrections[order[i]].span
+    if span.start < corrections[order[i - 1]].span.end {
+      fault: Fault = if span.is_empty() { :insertion_in_span } else { :overlapping_spans }
+      fail BadCorrection { fault, index: order[i] }
+    }
+  }
+
+  order
+}

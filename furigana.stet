@@ -81,12 +81,7 @@ export fn write(record: Record) -> Text fails Refusal {
     )
   }
 
-  ordered = Record {
-    ..record,
-    glosses: record.glosses.sorted_by(gloss => gloss.span.start),
-    glyphs: record.glyphs.sorted_by(glyph => glyph.at),
-  }
-
+  ordered = record.ordered()
   chars = writer.write(ordered)
   manuscript = Text.from_chars(chars)
   prove manuscript.char_list() == chars

@@ -46,6 +46,19 @@ pub data Record {
   glyphs: List<Glyph> = [],
 }
 
+// The same record, with its glosses and its glyphs in the text's order.
+pub fn Record.ordered(self) -> Record {
+  Record {
+    ..self,
+    glosses: @glosses.sorted_by(gloss => gloss.span.start),
+    glyphs: @glyphs.sorted_by(glyph => glyph.at),
+  }
+}
+
+pub fn Span.shifted(self, offset: Int) -> Span {
+  Span { start: @start + offset, end: @end + offset }
+}
+
 pub fn Span.is_empty(self) -> Bool { @start == @end }
 
 // Whether the span has at least one character, and all of them are in the text.

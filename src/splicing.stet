@@ -1,7 +1,8 @@
 // Puts a list of replacements into a text.
 
+import ./edits { Edit }
 import ./reader
-import ./records { Record, Span }
+import ./records { Gloss, Glyph, Record, Span }
 
 // Replaces a span of the text, which may be empty. The replacement is in manuscript notation. A
 // respelling, such as 國 to 国, doesn't change how the word is read.
@@ -22,21 +23,44 @@ BadCorrection is Shown {
 }
 
 pub data Splice {
-  // The corrected text.
+  // The corrected text, with just the replacements' own annotations.
   record: Record = Record {},
+  edits: List<Edit> = [],
 }
 
 pub fn splice(text: [Char], corrections: [Correction]) -> Splice fails BadCorrection {
-  var result = Splice {}, done = 0
+  var made = Splice {}, done = 0
   for index in text_order(corrections, text.size) {
     correction = corrections[index]
-    result.record.text.extend(text[done..correction.span.start])
-    result.record.text.extend(reader.read(correction.replacement.char_list()).record.text)
+    made.record.text.extend(text[done..correction.span.start])
+    made.add(correction)
     done = correction.span.end
   }
 
-  result.record.text.extend(text[done..])
-  result
+  made.record.text.extend(text[done..])
+  made
+}
+
+// Reads a replacement, and adds it at the end of the text.
+fn Splice.add(edit self, correction: Correction) {
+  parsed = reader.read(correction.replacement.char_list())
+  start = @record.text.size
+  append(edit @record, parsed.record)
+  @edits.push(Edit {
+    before: correction.span,
+    after: Span { start, end: @record.text.size },
+    is_respelling: correction.is_respelling,
+  })
+}
+
+fn append(edit record: Record, more: Record) {
+  offset = record.text.size
+  record.text.extend(more.text)
+  for gloss in more.glosses {
+    record.glosses.push(Gloss { ..gloss, span: gloss.span.shifted(offset) })
+  }
+
+  for glyph in more.glyphs { record.glyphs.push(Glyph { ..glyph, at: glyph.at + offset }) }
 }
 
 // Returns the corrections' indexes, in the order that their replacements have in the text.

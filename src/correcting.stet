@@ -1,0 +1,73 @@
+// Corrects a record's text, and has its annotations follow.
+
+import ./edits { Edit, meeting, moved_char, moved_span }
+import ./notation { is_line_break }
+import ./records { Gloss, Glyph, Record, Span }
+import ./refusals { Refusal }
+import ./splicing { BadCorrection, Correction }
+
+// The annotations that were taken out, as they were and with their places in the old text.
+pub data Removed { glosses: List<Gloss> = [], glyphs: List<Glyph> = [] }
+
+pub data Corrected { record: Record, removed: Removed }
+
+pub fn correct(record: Record, corrections: [Correction]) -> Corrected
+    fails Refusal | BadCorrection {
+  ordered = record.ordered()
+  refusals.check(ordered)
+  splice = splicing.splice(record.text, corrections)
+
+  var corrected = take splice.record, removed = Removed {}
+  removed.glosses = add_glosses(edit corrected, ordered.glosses, splice.edits)
+  removed.glyphs = add_glyphs(edit corrected, ordered.glyphs, splice.edits)
+  Corrected { record: corrected, removed }
+}
+
+// Adds the old record's glosses to the replacements' own, and returns those that are removed.
+fn add_glosses(edit corrected: Record, glosses: [Gloss], edits: [Edit]) -> List<Gloss> {
+  var kept = List<Gloss>(), removed = List<Gloss>()
+  for gloss in glosses {
+    if gloss_span(gloss.span, edits, corrected) is some(span) {
+      kept.push(Gloss { ..gloss, span })
+    } else {
+      removed.push(gloss)
+    }
+  }
+
+  corrected.glosses.append(kept)
+  corrected.glosses.sort_by_int(gloss => gloss.span.start)
+  removed
+}
+
+// Where a gloss goes among the replacements' own, unless it's removed.
+fn gloss_span(span: Span, edits: [Edit], spliced: Record) -> Span? {
+  if meeting(edits, span).any(one => may_change_reading(one, span)) { return none }
+
+  moved = try moved_span(edits, span)
+  if spliced.text[moved.start..moved.end].any(is_line_break) { return none }
+
+  next = spliced.glosses.partition_point(gloss => gloss.span.end <= moved.start)
+  if next < spliced.glosses.size and spliced.glosses[next].span.start < moved.end { return none }
+  moved
+}
+
+// Whether an edit that meets a word changes its text, other than by a respelling inside it.
+fn may_change_reading(one: Edit, word: Span) -> Bool {
+  if one.before.is_empty() and one.after.is_empty() { return false }
+  not (one.is_respelling and word.start <= one.before.start and one.before.end <= word.end)
+}
+
+// Adds the old record's glyphs to the replacements' own, and returns those that are removed.
+fn add_glyphs(edit corrected: Record, glyphs: [Glyph], edits: [Edit]) -> List<Glyph> {
+  var removed = List<Glyph>()
+  for glyph in glyphs {
+    if moved_char(edits, glyph.at) is some(at) {
+      corrected.glyphs.push(Glyph { ..glyph, at })
+    } else {
+      removed.push(glyph)
+    }
+  }
+
+  corrected.glyphs.sort_by_int(glyph => glyph.at)
+  removed
+}

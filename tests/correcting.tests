@@ -1,0 +1,98 @@
+// How each kind of annotation follows a correction.
+
+import furigana { Gloss, Glyph, Record, Refusal, Span, parse, write }
+import ../src/correcting { correct }
+import ../src/splicing { Correction }
+import ./splicing as splicing_tests { change }
+
+fn respell(start: Int, end: Int, replacement: Str) -> Correction {
+  Correction { ..change(start, end, replacement), is_respelling: true }
+}
+
+fn place(span: Span) -> Text { "{span.start}..{span.end}" }
+
+// Corrects a manuscript, and shows it as it's written, followed by whatever was listed.
+fn after(manuscript: Str, corrections: [Correction]) -> Text {
+  corrected = correct(parse(manuscript).record, corrections)
+  removed = corrected.removed
+  var shown = write(corrected.record)
+  expect parse(shown).record == corrected.record
+
+  for gloss in removed.glosses {
+    shown.add(" -{place(gloss.span)}={Text.from_chars(gloss.reading)}")
+  }
+
+  for glyph in removed.glyphs {
+    shown.add(" -{glyph.at}※{Text.from_chars(glyph.description)}")
+  }
+
+  shown
+}
+
+test "a gloss stays on its word when other text is corrected" {
+  expect after("生れたか見当《けんとう》が", [change(1, 1, "ま")]) == "生まれたか見当《けんとう》が"
+  expect after("外國《がいこく》へ", [change(2, 2, "人")]) == "外國《がいこく》人へ"
+  expect after("外國《がいこく》へ", [respell(0, 0, "諸"), respell(2, 2, "人")])
+    == "諸｜外國《がいこく》人へ"
+  expect after("の外國《がいこく》へ", [change(0, 1), change(3, 4, "人《ひと》")])
+    == "外國《がいこく》人《ひと》"
+}
+
+test "a gloss is removed and listed when its word changes" {
+  expect after("外國《がいこく》へ", [change(1, 2, "国")]) == "外国へ -0..2=がいこく"
+  expect after("外國《がいこく》へ", [change(1, 2, "國")]) == "外國へ -0..2=がいこく"
+  expect after("外國《がいこく》へ", [change(1, 1, "の")]) == "外の國へ -0..2=がいこく"
+  expect after("外國《がいこく》へ", [change(1, 1)]) == "外國《がいこく》へ"
+}
+
+test "a gloss takes in a respelling that's inside it" {
+  expect after("外國《がいこく》へ", [respell(1, 2, "国")]) == "外国《がいこく》へ"
+  expect after("生れ｜生れる《うまれる》", [respell(3, 3, "ま")]) == "生れ｜生まれる《うまれる》"
+  expect after("舊國《きゅうこく》", [respell(1, 2, "国"), respell(0, 1, "旧")])
+    == "旧国《きゅうこく》"
+  expect after("外國《がいこく》へ", [respell(0, 1, "")]) == "國《がいこく》へ"
+}
+
+test "a respelling doesn't save a gloss that it reaches out of, or that's also changed" {
+  expect after("外國《がいこく》へ", [respell(1, 3, "国に")]) == "外国に -0..2=がいこく"
+  expect after("外《がい》國《こく》", [respell(0, 2, "外国")]) == "外国 -0..1=がい -1..2=こく"
+  expect after("外國《がいこく》", [respell(1, 2, "国"), change(0, 1, "内")])
+    == "内国 -0..2=がいこく"
+}
+
+test "nor one that would be empty, cross a line break or overlap a replacement's own gloss" {
+  expect after("外國《がいこく》へ", [respell(0, 1, ""), respell(1, 2, "")]) == "へ -0..2=がいこく"
+  expect after("外國《がいこく》へ", [respell(1, 2, "国\r")]) == "外国\rへ -0..2=がいこく"
+  expect after("外國《がいこく》へ", [respell(1, 2, "国《くに》")])
+    == "外｜国《くに》へ -0..2=がいこく"
+}
+
+test "a glyph follows its ※, and is removed with it" {
+  manuscript = "草を※［＃甲］《むし》る"
+  expect after(manuscript, [respell(2, 3, "挘")]) == "草を挘《むし》る -2※甲"
+  expect after(manuscript, [change(0, 1, "※［＃乙］")]) == "※［＃乙］を※［＃甲］《むし》る"
+  expect after(manuscript, [respell(2, 3, "※")]) == "草を※《むし》る -2※甲"
+  expect after(manuscript, [change(2, 2, "※"), change(3, 3, "※")]) == "草を※※［＃甲］《むし》※る"
+}
+
+fn gloss(start: Int, end: Int) -> Gloss { Gloss { span: Span { start, end }, reading: ['よ'] } }
+
+test "a record that can't be written is refused for that, before any bad correction" {
+  record = Record { text: "甲乙丙".char_list(), glosses: [gloss(1, 3), gloss(0, 2)] }
+  corrections: List<Correction> = each([], [change(2, 1)])
+  expect correct(record, corrections) fails Refusal {
+    reason: :overlapping_glosses,
+    span: Span { start: 1, end: 3 },
+  }
+}
+
+test "a record's glosses and glyphs may be in any order" {
+  record = Record {
+    text: "※※".char_list(),
+    glosses: [gloss(1, 2), gloss(0, 1)],
+    glyphs: [Glyph { at: 1, description: ['乙'] }, Glyph { at: 0, description: ['甲'] }],
+  }
+
+  expect correct(record, [change(1, 1, "と")]).record
+    == parse("※［＃甲］《よ》と※［＃乙］《よ》").record
+}

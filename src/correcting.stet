@@ -2,12 +2,16 @@
 
 import ./edits { Edit, meeting, moved_char, moved_span }
 import ./notation { is_line_break }
-import ./records { Gloss, Glyph, Record, Span }
+import ./records { Emphasis, Gloss, Glyph, Record, Span }
 import ./refusals { Refusal }
 import ./splicing { BadCorrection, Correction }
 
 // The annotations that were taken out, as they were and with their places in the old text.
-pub data Removed { glosses: List<Gloss> = [], glyphs: List<Glyph> = [] }
+pub data Removed {
+  glosses: List<Gloss> = [],
+  emphases: List<Emphasis> = [],
+  glyphs: List<Glyph> = [],
+}
 
 pub data Corrected { record: Record, removed: Removed }
 
@@ -20,6 +24,8 @@ pub fn correct(record: Record, corrections: [Correction]) -> Corrected
   var corrected = take splice.record, removed = Removed {}
   removed.glosses = add_glosses(edit corrected, ordered.glosses, splice.edits)
   removed.glyphs = add_glyphs(edit corrected, ordered.glyphs, splice.edits)
+  removed.emphases = add_emphases(edit corrected, ordered.emphases, splice.edits)
+  corrected.emphases.sort_by_int(emphasis => emphasis.span.end)
   Corrected { record: corrected, removed }
 }
 
@@ -70,4 +76,34 @@ fn add_glyphs(edit corrected: Record, glyphs: [Glyph], edits: [Edit]) -> List<Gl
 
   corrected.glyphs.sort_by_int(glyph => glyph.at)
   removed
+}
+
+// Puts the old record's emphases before the replacements' own, and returns those that are removed.
+fn add_emphases(edit corrected: Record, emphases: [Emphasis], edits: [Edit]) -> List<Emphasis> {
+  var kept = List<Emphasis>(), removed = List<Emphasis>()
+  for emphasis in emphases {
+    count = kept.size
+    if moved_span(edits, emphasis.span) is some(span) {
+      add_by_line(edit kept, Emphasis { ..emphasis, span }, corrected.text)
+    }
+
+    if kept.size == count { removed.push(emphasis) }
+  }
+
+  corrected.emphases = kept + corrected.emphases
+  removed
+}
+
+// Adds one emphasis for each line that has some of this one's characters.
+fn add_by_line(edit emphases: List<Emphasis>, whole: Emphasis, text: [Char]) {
+  var start = whole.span.start
+  while start < whole.span.end {
+    rest = text[start..whole.span.end]
+    end = start + (rest.find_where(is_line_break) else rest.size)
+    if start < end {
+      emphases.push(Emphasis { ..whole, span: Span { start, end } })
+    }
+
+    start = end + 1
+  }
 }

@@ -2,7 +2,7 @@
 
 import ./edits { Edit }
 import ./reader
-import ./records { Gloss, Glyph, Record, Span }
+import ./records { Emphasis, Gloss, Glyph, Record, Span }
 
 // Replaces a span of the text, which may be empty. The replacement is in manuscript notation. A
 // respelling, such as 國 to 国, doesn't change how the word is read.
@@ -58,6 +58,10 @@ fn append(edit record: Record, more: Record) {
   record.text.extend(more.text)
   for gloss in more.glosses {
     record.glosses.push(Gloss { ..gloss, span: gloss.span.shifted(offset) })
+  }
+
+  for emphasis in more.emphases {
+    record.emphases.push(Emphasis { ..emphasis, span: emphasis.span.shifted(offset) })
   }
 
   for glyph in more.glyphs { record.glyphs.push(Glyph { ..glyph, at: glyph.at + offset }) }

@@ -22,6 +22,7 @@ fn after(manuscript: Str, corrections: [Correction]) -> Text {
     shown.add(" -{place(gloss.span)}={Text.from_chars(gloss.reading)}")
   }
 
+  for emphasis in removed.emphases { shown.add(" -{place(emphasis.span)} {emphasis.style.name}") }
   for glyph in removed.glyphs {
     shown.add(" -{glyph.at}※{Text.from_chars(glyph.description)}")
   }
@@ -73,6 +74,48 @@ test "a glyph follows its ※, and is removed with it" {
   expect after(manuscript, [change(0, 1, "※［＃乙］")]) == "※［＃乙］を※［＃甲］《むし》る"
   expect after(manuscript, [respell(2, 3, "※")]) == "草を※《むし》る -2※甲"
   expect after(manuscript, [change(2, 2, "※"), change(3, 3, "※")]) == "草を※※［＃甲］《むし》※る"
+}
+
+test "several corrections move glosses and emphasis in one call" {
+  manuscript = "吾輩《わがはい》は猫である［＃「猫である」に傍点］。"
+  corrections = [change(3, 4, "子猫《こねこ》"), change(0, 0, "今")]
+  record = correct(parse(manuscript).record, corrections).record
+  expect record.glosses.map(gloss => place(gloss.span)) == ["1..3", "4..6"]
+  expect record.emphases.map(emphasis => place(emphasis.span)) == ["4..9"]
+  expect after(manuscript, corrections)
+    == "今｜吾輩《わがはい》は子猫《こねこ》である［＃「子猫である」に傍点］。"
+}
+
+const underlined = "あいうえお［＃「うえお」に傍線］か"
+
+test "emphasis takes in the text of each correction inside it, and no other" {
+  expect after(underlined, [change(1, 3, "ン")]) == "あンえお［＃「えお」に傍線］か"
+  expect after(underlined, [change(4, 6, "ン")]) == "あいうえ［＃「うえ」に傍線］ン"
+  expect after(underlined, [change(2, 5, "ン")]) == "あいン［＃「ン」に傍線］か"
+  expect after(underlined, [change(5, 5, "ン")]) == "あいうえお［＃「うえお」に傍線］ンか"
+  expect after(underlined, [change(2, 2, "ン")]) == "あいンうえお［＃「うえお」に傍線］か"
+  expect after(underlined, [change(0, 3, "ア"), change(3, 3, "ン"), change(3, 6, "カ")])
+    == "アン［＃「ン」に傍線］カ"
+}
+
+test "emphasis is split into one for each line that has some of it" {
+  expect after(underlined, [change(3, 3, "\n")])
+    == "あいう［＃「う」に傍線］\nえお［＃「えお」に傍線］か"
+  expect after(underlined, [change(2, 5, "\r\nア\n\nイ\r")])
+    == "あい\r\nア［＃「ア」に傍線］\n\nイ［＃「イ」に傍線］\rか"
+}
+
+test "emphasis is removed and listed when it has no characters left" {
+  expect after(underlined, [change(2, 5)]) == "あいか -2..5 line"
+  expect after(underlined, [change(1, 5, "ン")]) == "あンか -2..5 line"
+  expect after(underlined, [change(2, 5, "\n")]) == "あい\nか -2..5 line"
+}
+
+test "a replacement's own emphasis joins the record's" {
+  expect after(underlined, [
+    change(4, 5, "ン［＃「ン」は太字］"),
+    change(0, 1, "ア［＃「ア」に波線］"),
+  ]) == "ア［＃「ア」に波線］いうえン［＃「うえン」に傍線］［＃「ン」は太字］か"
 }
 
 fn gloss(start: Int, end: Int) -> Gloss { Gloss { span: Span { start, end }, reading: ['よ'] } }

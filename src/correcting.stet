@@ -1,10 +1,11 @@
 // Corrects a record's text, and has its annotations follow.
 
-import ./edits { Edit, meeting, moved_char, moved_span }
-import ./notation { is_line_break }
-import ./records { Emphasis, Gloss, Glyph, Record, Span }
+import ./edits { Edit, meeting, moved_char, moved_note, moved_span }
+import ./notation { is_line_break, request_in }
+import ./reader { emphasis_from }
+import ./records { Emphasis, Gloss, Glyph, LooseNote, Record, Span }
 import ./refusals { Refusal }
-import ./splicing { BadCorrection, Correction }
+import ./splicing { BadCorrection, Correction, ReplacementProblem, TracedNote }
 
 // The annotations that were taken out, as they were and with their places in the old text.
 pub data Removed {
@@ -13,7 +14,7 @@ pub data Removed {
   glyphs: List<Glyph> = [],
 }
 
-pub data Corrected { record: Record, removed: Removed }
+pub data Corrected { record: Record, removed: Removed, problems: List<ReplacementProblem> }
 
 pub fn correct(record: Record, corrections: [Correction]) -> Corrected
     fails Refusal | BadCorrection {
@@ -25,8 +26,12 @@ pub fn correct(record: Record, corrections: [Correction]) -> Corrected
   removed.glosses = add_glosses(edit corrected, ordered.glosses, splice.edits)
   removed.glyphs = add_glyphs(edit corrected, ordered.glyphs, splice.edits)
   removed.emphases = add_emphases(edit corrected, ordered.emphases, splice.edits)
+  problems = remaining_problems(splice.problems, splice.notes, corrected)
+  add_notes(edit corrected, merged_notes(ordered.loose_notes, splice.edits, splice.notes))
+
+  // That's the order in which they'd be read.
   corrected.emphases.sort_by_int(emphasis => emphasis.span.end)
-  Corrected { record: corrected, removed }
+  Corrected { record: corrected, removed, problems }
 }
 
 // Adds the old record's glosses to the replacements' own, and returns those that are removed.
@@ -106,4 +111,50 @@ fn add_by_line(edit emphases: List<Emphasis>, whole: Emphasis, text: [Char]) {
 
     start = end + 1
   }
+}
+
+// Moves the old record's loose notes, and puts them in order among the replacements' own.
+fn merged_notes(notes: [LooseNote], edits: [Edit], added: [TracedNote]) -> List<LooseNote> {
+  var merged = notes.map(note => TracedNote {
+    origin: note.at,
+    loose: LooseNote { ..note, at: moved_note(edits, note.at) },
+  })
+
+  // The sort is stable, so a note at an edit's start stays before that edit's own.
+  merged.extend(added)
+  merged.sort_by_int(note => note.origin)
+  merged.map(note => note.loose)
+}
+
+// Adds each note as it would be read: as emphasis if its quotation matches, and otherwise loose.
+fn add_notes(edit corrected: Record, notes: [LooseNote]) {
+  for note in notes {
+    if emphasis_from(note, corrected) is some(emphasis) {
+      corrected.emphases.push(emphasis)
+    } else {
+      corrected.loose_notes.push(note)
+    }
+  }
+}
+
+// The replacements' problems in the list's order, without those of notes that now match.
+fn remaining_problems(
+  problems: [ReplacementProblem],
+  notes: [TracedNote],
+  corrected: Record,
+) -> List<ReplacementProblem> {
+  // Reading reports one unmatched quotation for each request that it leaves loose, in order.
+  requests = notes.filter(note => request_in(note.loose.body) is not none)
+  var remaining = List<ReplacementProblem>(), seen = 0
+  for found in problems {
+    if found.problem.kind == :unmatched_quotation {
+      seen += 1
+      if emphasis_from(requests[seen - 1].loose, corrected) is not none { continue }
+    }
+
+    remaining.push(found)
+  }
+
+  remaining.sort_by_int(found => found.index)
+  remaining
 }

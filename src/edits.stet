@@ -20,6 +20,12 @@ pub fn moved_char(edits: [Edit], at: Int) -> Int? {
   place_after(edits[..count], at)
 }
 
+// Where a loose note goes: before the text of any edit that starts at its place, and after that of
+// one that starts earlier.
+pub fn moved_note(edits: [Edit], at: Int) -> Int {
+  place_after(edits[..edits.partition_point(one => one.before.start < at)], at)
+}
+
 // Covers what's left of a span's characters, and the text of each edit that's inside it. It's none
 // if that comes to nothing.
 pub fn moved_span(edits: [Edit], span: Span) -> Span? {

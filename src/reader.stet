@@ -231,7 +231,7 @@ fn add_note(edit record: Record, body: [Char]) -> ProblemKind? {
   spec end = before.text.size
 
   // A request that quotes the text before it emphasizes exactly those characters.
-  claim if request_in(body) is some(request) and is_quoting(request, before) {
+  claim if request_in(body) is some(request) and is_quoting(request, before.text, before.glyphs) {
     span = Span { start: end - request.quotation.size, end }
     result is none
       and record.emphases == before.emphases + [Emphasis { span, style: request.style }]
@@ -254,7 +254,7 @@ fn add_note(edit record: Record, body: [Char]) -> ProblemKind? {
 
   at = record.text.size
   request = request_in(body)
-  if request is some(asked) and quoted_start(asked, record) is some(start) {
+  if request is some(asked) and quoted_start(asked, record.text, record.glyphs) is some(start) {
     record.emphases.push(Emphasis { span: Span { start, end: at }, style: asked.style })
     return none
   }
@@ -270,33 +270,38 @@ fn is_quoted(body: [Char]) -> Bool {
   body.first() == '「' and body.count(c => c == '「') <= body.count(c => c == '」')
 }
 
+// The emphasis that a loose note would be read as, if it quotes the text before it.
+pub fn emphasis_from(note: LooseNote, record: Record) -> Emphasis? {
+  request = try request_in(note.body)
+  start = try quoted_start(request, record.text[..note.at], record.glyphs)
+  Emphasis { span: Span { start, end: note.at }, style: request.style }
+}
+
 // If the text ends with what a request quotes, returns where that begins.
-fn quoted_start(request: Request, record: Record) -> Int? {
-  proved require glyphs_are_apart(record.glyphs)
+fn quoted_start(request: Request, text: [Char], glyphs: [Glyph]) -> Int? {
+  proved require glyphs_are_apart(glyphs)
   proved require every glyph in request.glyphs { 0 <= glyph.at < request.quotation.size }
-  claim (result is not none) == is_quoting(request, record)
-  claim if result is some(start) { start == record.text.size - request.quotation.size }
+  claim (result is not none) == is_quoting(request, text, glyphs)
+  claim if result is some(start) { start == text.size - request.quotation.size }
 
-  if request.quotation.is_empty() or not record.text.ends_with(request.quotation) { return none }
+  if request.quotation.is_empty() or not text.ends_with(request.quotation) { return none }
 
-  start = record.text.size - request.quotation.size
+  start = text.size - request.quotation.size
   for quoted in request.glyphs {
-    i = try find_glyph(record.glyphs, start + quoted.at)
-    if record.glyphs[i].description != quoted.description { return none }
+    i = try find_glyph(glyphs, start + quoted.at)
+    if glyphs[i].description != quoted.description { return none }
   }
 
   start
 }
 
-spec fn is_quoting(request: Request, record: Record) -> Bool {
-  start = record.text.size - request.quotation.size
-  0 <= start < record.text.size
-    and record.text[start..] == request.quotation
-    and every quoted in request.glyphs {
-      any glyph in record.glyphs {
-        glyph.at == start + quoted.at and glyph.description == quoted.description
-      }
+spec fn is_quoting(request: Request, text: [Char], glyphs: [Glyph]) -> Bool {
+  start = text.size - request.quotation.size
+  0 <= start < text.size and text[start..] == request.quotation and every quoted in request.glyphs {
+    any glyph in glyphs {
+      glyph.at == start + quoted.at and glyph.description == quoted.description
     }
+  }
 }
 
 // Whether a start mark before `source` has a word and then a gloss after it, on the same line.

@@ -1,8 +1,8 @@
 // Puts a list of replacements into a text.
 
 import ./edits { Edit }
-import ./reader
-import ./records { Emphasis, Gloss, Glyph, Record, Span }
+import ./reader { Problem }
+import ./records { Emphasis, Gloss, Glyph, LooseNote, Record, Span }
 
 // Replaces a span of the text, which may be empty. The replacement is in manuscript notation. A
 // respelling, such as 國 to 国, doesn't change how the word is read.
@@ -22,10 +22,19 @@ BadCorrection is Shown {
   fn text(self) -> Text { "{@fault.message}, in correction {@index}" }
 }
 
+// A slip in the replacement of the correction with this index. Its line and column count there.
+pub data ReplacementProblem { index: Int, problem: Problem }
+
+// A loose note of the corrected text, and the place in the old text that decides its order.
+pub data TracedNote { origin: Int, loose: LooseNote }
+
 pub data Splice {
-  // The corrected text, with just the replacements' own annotations.
+  // The corrected text, with just the replacements' own glosses, emphases and glyphs.
   record: Record = Record {},
+  // These are in the text's order.
   edits: List<Edit> = [],
+  notes: List<TracedNote> = [],
+  problems: List<ReplacementProblem> = [],
 }
 
 pub fn splice(text: [Char], corrections: [Correction]) -> Splice fails BadCorrection {
@@ -33,7 +42,7 @@ pub fn splice(text: [Char], corrections: [Correction]) -> Splice fails BadCorrec
   for index in text_order(corrections, text.size) {
     correction = corrections[index]
     made.record.text.extend(text[done..correction.span.start])
-    made.add(correction)
+    made.add(correction, index)
     done = correction.span.end
   }
 
@@ -42,7 +51,7 @@ pub fn splice(text: [Char], corrections: [Correction]) -> Splice fails BadCorrec
 }
 
 // Reads a replacement, and adds it at the end of the text.
-fn Splice.add(edit self, correction: Correction) {
+fn Splice.add(edit self, correction: Correction, index: Int) {
   parsed = reader.read(correction.replacement.char_list())
   start = @record.text.size
   append(edit @record, parsed.record)
@@ -51,6 +60,13 @@ fn Splice.add(edit self, correction: Correction) {
     after: Span { start, end: @record.text.size },
     is_respelling: correction.is_respelling,
   })
+
+  for note in parsed.record.loose_notes {
+    loose = LooseNote { ..note, at: start + note.at }
+    @notes.push(TracedNote { origin: correction.span.start, loose })
+  }
+
+  for problem in parsed.problems { @problems.push(ReplacementProblem { index, problem }) }
 }
 
 fn append(edit record: Record, more: Record) {

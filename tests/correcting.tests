@@ -1,6 +1,6 @@
 // How each kind of annotation follows a correction.
 
-import furigana { Gloss, Glyph, Record, Refusal, Span, parse, write }
+import furigana { Emphasis, Gloss, Glyph, LooseNote, Record, Refusal, Span, parse, write }
 import ../src/correcting { correct }
 import ../src/splicing { Correction }
 import ./splicing as splicing_tests { change }
@@ -11,7 +11,7 @@ fn respell(start: Int, end: Int, replacement: Str) -> Correction {
 
 fn place(span: Span) -> Text { "{span.start}..{span.end}" }
 
-// Corrects a manuscript, and shows it as it's written, followed by whatever was listed.
+// Corrects a manuscript, and shows it as it's written, followed by whatever was listed or reported.
 fn after(manuscript: Str, corrections: [Correction]) -> Text {
   corrected = correct(parse(manuscript).record, corrections)
   removed = corrected.removed
@@ -25,6 +25,12 @@ fn after(manuscript: Str, corrections: [Correction]) -> Text {
   for emphasis in removed.emphases { shown.add(" -{place(emphasis.span)} {emphasis.style.name}") }
   for glyph in removed.glyphs {
     shown.add(" -{glyph.at}※{Text.from_chars(glyph.description)}")
+  }
+
+  for found in corrected.problems {
+    shown.add(
+      " #{found.index}:{found.problem.line}:{found.problem.column} {found.problem.kind.name}"
+    )
   }
 
   shown
@@ -116,6 +122,66 @@ test "a replacement's own emphasis joins the record's" {
     change(4, 5, "ン［＃「ン」は太字］"),
     change(0, 1, "ア［＃「ア」に波線］"),
   ]) == "ア［＃「ア」に波線］いうえン［＃「うえン」に傍線］［＃「ン」は太字］か"
+}
+
+const noted = "一［＃甲］二［＃乙］三［＃丙］四"
+
+test "loose notes stay before new text that starts at their place, and otherwise go after it" {
+  expect after(noted, [change(1, 3, "五")]) == "一［＃甲］五［＃乙］［＃丙］四"
+  expect after(noted, [change(1, 1, "五")]) == "一［＃甲］五二［＃乙］三［＃丙］四"
+  expect after(noted, [change(0, 4)]) == "［＃甲］［＃乙］［＃丙］"
+  expect after(noted, [change(3, 3, "六"), change(1, 3, "五")])
+    == "一［＃甲］五［＃乙］［＃丙］六四"
+}
+
+test "they keep their order, among the replacements' own" {
+  expect after(noted, [
+    change(3, 3, "［＃ウ］"),
+    change(1, 3, "［＃イ］"),
+    change(1, 1, "［＃ア］"),
+  ]) == "一［＃甲］［＃ア］［＃イ］［＃乙］［＃丙］［＃ウ］四"
+
+  notes = [LooseNote { at: 2, body: ['乙'] }, LooseNote { at: 1, body: ['甲'] }]
+  record = Record { text: "一二".char_list(), loose_notes: notes }
+  expect write(correct(record, [change(0, 2)]).record) == "［＃甲］［＃乙］"
+}
+
+test "a note that's inserted leaves a gloss alone, and makes no glyph of a printed ※" {
+  expect after("外國《がいこく》", [change(1, 1, "［＃注］")]) == "外［＃注］國《がいこく》"
+  expect after("※", [change(1, 1, "［＃甲］")]) == "※［＃米印、1-2-8］［＃甲］"
+}
+
+test "a loose note that matches the corrected text becomes emphasis" {
+  mended = correct(parse("名前はまだ無い［＃「ない」に傍線］").record, [change(5, 6, "な")])
+  expect mended.record.emphases == [Emphasis { span: Span { start: 5, end: 7 }, style: :line }]
+  expect mended.record.loose_notes.is_empty() and mended.problems.is_empty()
+
+  marked = correct(parse("猫だ").record, [change(1, 1, "［＃「猫」に傍点］")])
+  expect marked.record.emphases
+    == [Emphasis { span: Span { start: 0, end: 1 }, style: :sesame_dots }]
+  expect marked.record.loose_notes.is_empty() and marked.problems.is_empty()
+}
+
+test "a quoted glyph has to have its description in the corrected text" {
+  request = "［＃「※［＃乙］」に傍点］"
+  expect after("※［＃甲］{request}", [change(0, 1, "※［＃乙］")])
+    == "※［＃乙］［＃「※」に傍点］ -0※甲"
+  expect after("※［＃甲］", [change(1, 1, request)])
+    == "※［＃甲］{request} #0:1:1 unmatched_quotation"
+}
+
+test "a replacement's gloss covers only its own text" {
+  record = correct(parse("猫だ").record, [change(1, 1, "《ねこ》")]).record
+  expect record == Record { text: "猫《ねこ》だ".char_list() }
+  expect after("猫だ", [change(1, 1, "《ねこ》")]).ends_with("だ #0:1:1 gloss_without_word")
+  expect after("子だ", [change(1, 1, "猫《ねこ》")]) == "子｜猫《ねこ》だ"
+}
+
+test "slips are reported in the list's order, at their place in the replacement" {
+  notes = "［＃「犬」に傍点］［＃注］［＃「猫」に傍点］［＃「鳥」に傍点］"
+  expect after("猫だ", [change(2, 2, "\nね［＃「ね」に傍店］"), change(1, 1, notes)])
+    == "猫［＃「猫」に傍点］［＃「犬」に傍点］［＃注］［＃「鳥」に傍点］だ\nね［＃「ね」に傍店］"
+      + " #0:2:2 unknown_request #1:1:1 unmatched_quotation #1:1:23 unmatched_quotation"
 }
 
 fn gloss(start: Int, end: Int) -> Gloss { Gloss { span: Span { start, end }, reading: ['よ'] } }

@@ -5,11 +5,13 @@ pub module
 must only panic explicitly
 
 import ./src/classes
+import ./src/correcting
 import ./src/grammar
 import ./src/meaning
 import ./src/reader
 import ./src/records
 import ./src/refusals
+import ./src/splicing
 import ./src/upright
 import ./src/writer
 
@@ -25,6 +27,12 @@ pub type Problem = reader.Problem
 pub type ProblemKind = reader.ProblemKind
 pub type Refusal = refusals.Refusal
 pub type Reason = refusals.Reason
+pub type Correction = splicing.Correction
+pub type Corrected = correcting.Corrected
+pub type Removed = correcting.Removed
+pub type ReplacementProblem = splicing.ReplacementProblem
+pub type BadCorrection = splicing.BadCorrection
+pub type Fault = splicing.Fault
 
 // Separates a manuscript's text from its annotations. Any manuscript can be read: notation that
 // can't be used is kept, and is listed among the problems.
@@ -90,6 +98,13 @@ export fn write(record: Record) -> Text fails Refusal {
   manuscript
 }
 
+// Corrects a record's text, and has its annotations follow. Spans count in the text as it was, and
+// may be in any order. It fails if the record can't be written, or the spans don't fit together.
+export fn correct(record: Record, corrections: [Correction]) -> Corrected
+    fails Refusal | BadCorrection {
+  correcting.correct(record, corrections)
+}
+
 // Finds the half-width numbers of at most `max_digits` that should stand upright in vertical text,
 // in order. Pass it a record's text, and ask again after an edit. Most house styles use 2.
 export fn upright_runs(text: [Char], max_digits: Int) -> List<Span> {
@@ -145,6 +160,9 @@ export fn problem_message(kind: ProblemKind) -> Str { kind.message }
 
 // Returns a refusal's message, in English.
 export fn refusal_message(refusal: Refusal) -> Text { refusal.text() }
+
+// Returns a bad correction's message, in English.
+export fn bad_correction_message(bad: BadCorrection) -> Text { bad.text() }
 
 // Returns a name such as "sesame_dots".
 export fn style_name(style: Style) -> Str { style.name }

@@ -1,8 +1,8 @@
 // How each kind of annotation follows a correction.
 
-import furigana { Emphasis, Gloss, Glyph, LooseNote, Record, Refusal, Span, parse, write }
-import ../src/correcting { correct }
-import ../src/splicing { Correction }
+import furigana {
+  Correction, Emphasis, Gloss, Glyph, LooseNote, Record, Refusal, Span, correct, parse, write,
+}
 import ./splicing as splicing_tests { change }
 
 fn respell(start: Int, end: Int, replacement: Str) -> Correction {

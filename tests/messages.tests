@@ -2,8 +2,8 @@
 // here.
 
 import furigana {
-  Gloss, Glyph, LooseNote, ProblemKind, Reason, Record, Span, parse, problem_message,
-  refusal_message, write,
+  BadCorrection, Correction, Fault, Gloss, Glyph, LooseNote, ProblemKind, Reason, Record, Span,
+  bad_correction_message, correct, parse, problem_message, refusal_message, write,
 }
 
 // A manuscript with one slip, and the column and the message that an editor should be given.
@@ -89,4 +89,25 @@ test "each fault in a record is refused with its own message" {
   }
 
   panic("it was written as {written}")
+}
+
+// A span that can't be corrected along with 0..2 of 甲乙丙, and the message that it should get.
+fn bad_span(fault: Fault) -> (Int, Int, Str) {
+  match fault {
+    :reversed_span => (3, 2, "a span ends before it starts, in correction 1")
+    :outside_text => (3, 4, "a span isn't inside the text, in correction 1")
+    :overlapping_spans => (1, 3, "a span shares a character with another, in correction 1")
+    :insertion_in_span =>
+      (1, 1, "an insertion falls between two characters of a replaced span, in correction 1")
+  }
+}
+
+test "each fault in a correction is refused with its own message" {
+  fault = each(Fault.all)
+  (start, end, message) = bad_span(fault)
+  spans = [Span { start: 0, end: 2 }, Span { start, end }]
+  corrections = spans.map(span => Correction { span, replacement: "あ" })
+  bad = BadCorrection { fault, index: 1 }
+  expect correct(parse("甲乙丙").record, corrections) fails BadCorrection(found) and found == bad
+  expect bad_correction_message(bad) == message
 }

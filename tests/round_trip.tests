@@ -10,12 +10,12 @@ const bodies: List<Text> = ["改行", "", "「無」に傍点", "縦線、1-1-35
 const descriptions: List<Text> = ["甲", "", "「乙」の略", "※［＃甲］の略", "《甲》"]
 const escaped_mark: List<Char> = "※［＃米印、1-2-8］".char_list()
 
-type Length = Int where 1 <= it <= 4
+pub type Length = Int where 1 <= it <= 4
 
 // An annotation covers the last few characters that were typed.
-type Step = typed(List<u8>) | gloss(Length, u8) | emphasis(Length, Style) | note(u8) | glyph(u8)
+pub type Step = typed(List<u8>) | gloss(Length, u8) | emphasis(Length, Style) | note(u8) | glyph(u8)
 
-fn record_from(steps: [Step]) -> Record {
+pub fn record_from(steps: [Step]) -> Record {
   var record = Record {}
   for step in steps {
     end = record.text.size

@@ -51,6 +51,7 @@ int main() {
   const std::string manuscript = "12時に吾輩《わがはい》は猫である［＃「猫である」に傍点］。［＃「犬である」に傍点］※［＃「てへん＋劣」］";
   const furigana::Record record = furigana::parse(manuscript).record;
   const furigana::Record refused = {U"字", {{{0, 2}, U"じ"}}, {}, {}};
+  const std::vector<furigana::Correction> corrections = {{{4, 6}, "私《わたくし》》"}}, reversed = {{{1, 0}, ""}};
 
   starve("parse", [&] {
     auto parsed = furigana::parse(manuscript);
@@ -63,6 +64,18 @@ int main() {
       return false;
     } catch (const furigana::Refusal &refusal) {
       return refusal.reason == furigana_Reason_outside_text;
+    }
+  });
+  starve("correct", [&] {
+    auto corrected = furigana::correct(record, corrections);
+    return corrected.removed.glosses.size() == 1 && corrected.problems.size() == 1;
+  });
+  starve("bad correction", [&] {
+    try {
+      furigana::correct(record, reversed);
+      return false;
+    } catch (const furigana::BadCorrection &bad) {
+      return bad.fault == furigana_Fault_reversed_span;
     }
   });
   starve("upright_runs", [&] { return furigana::upright_runs(record.text).size() == 1; });

@@ -96,6 +96,43 @@ static void refuses_a_bad_record() {
   EXPECT(throws<furigana::Refusal>([] { furigana::write({U"字", {{{-1, 1}, U"じ"}}, {}, {}}); }));
 }
 
+static void corrects_a_record() {
+  const std::string manuscript = "外國《がいこく》の※［＃甲］と猫《ねこ》［＃「猫」に波線］だ［＃改行］";
+  const furigana::Record record = furigana::parse(manuscript).record;
+  auto [corrected, removed, problems] =
+      furigana::correct(record, {{{5, 6}, ""}, {{1, 2}, "国", true}, {{3, 4}, "犬《いぬ》\n子》"}});
+  EXPECT(furigana::write(corrected) == "外国《がいこく》の犬《いぬ》\n子※［＃終わり二重山括弧、1-1-53］とだ［＃改行］");
+  EXPECT(removed.glosses.size() == 1 && covered(record, removed.glosses[0].span) == U"猫");
+  EXPECT(removed.glosses[0].reading == U"ねこ");
+  EXPECT(removed.emphases.size() == 1 && covered(record, removed.emphases[0].span) == U"猫");
+  EXPECT(removed.emphases[0].style == furigana_Style_wavy_line);
+  EXPECT(removed.glyphs.size() == 1 && removed.glyphs[0].at == 3 && removed.glyphs[0].description == U"甲");
+  EXPECT(problems.size() == 1 && problems[0].index == 2);
+  EXPECT(problems[0].problem.line == 2 && problems[0].problem.column == 2);
+  EXPECT(problems[0].problem.message == "this bracket has no partner on its line");
+
+  EXPECT(furigana::write(record) == manuscript);  // The caller's record is as it was.
+  EXPECT(furigana::correct({}, {}).record.text.empty());
+}
+
+static void refuses_to_correct() {
+  try {
+    furigana::correct({U"甲乙丙", {}, {}, {}}, {{{0, 2}, "あ"}, {{1, 1}, "い"}});
+    EXPECT(!"it was corrected");
+  } catch (const furigana::BadCorrection &bad) {
+    EXPECT(bad.fault == furigana_Fault_insertion_in_span && bad.index == 1);
+    EXPECT(std::string(bad.what()) == "an insertion falls between two characters of a replaced span, in correction 1");
+  }
+
+  try {
+    furigana::correct({U"東京駅", {{{0, 2}, U"とうきょう"}, {{1, 3}, U"えき"}}, {}, {}}, {});
+    EXPECT(!"it was corrected");
+  } catch (const furigana::Refusal &refusal) {
+    EXPECT(refusal.reason == furigana_Reason_overlapping_glosses);
+    EXPECT(std::string(refusal.what()) == "a gloss overlaps another, at 1..3");
+  }
+}
+
 static void says_which_argument_is_invalid() {
   const std::u32string surrogate(1, 0xd800), too_high(1, 0x110000);
   const std::string bad_record = "the record holds an invalid character or style";
@@ -107,6 +144,10 @@ static void says_which_argument_is_invalid() {
   EXPECT(error_of([&] { furigana::upright_runs(surrogate); }) == "the text holds an invalid character");
   EXPECT(error_of([] { furigana::style_name(200); }) == "the style is invalid");
   EXPECT(error_of([] { furigana::parse("字\xe3\x81"); }) == "the manuscript isn't UTF-8");
+
+  const std::string bad_either = bad_record + ", or a replacement isn't UTF-8";
+  EXPECT(error_of([&] { furigana::correct({surrogate, {}, {}, {}}, {}); }) == bad_either);
+  EXPECT(error_of([] { furigana::correct({}, {{{0, 0}, "字\xe3\x81"}}); }) == bad_either);
 }
 
 static void finds_upright_runs() {
@@ -131,6 +172,8 @@ int main() {
   tells_glyphs_from_printed_marks();
   writes_an_edited_record();
   refuses_a_bad_record();
+  corrects_a_record();
+  refuses_to_correct();
   says_which_argument_is_invalid();
   finds_upright_runs();
   survives_odd_input();

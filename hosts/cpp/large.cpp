@@ -12,10 +12,11 @@ static std::string repeat(const std::string &part, int count) {
   return text;
 }
 
-static void run(const char *name, const std::string &manuscript, std::size_t glosses, std::size_t problems) {
-  using Clock = std::chrono::steady_clock;
-  auto ms = [](Clock::duration time) { return time / std::chrono::milliseconds(1); };
+using Clock = std::chrono::steady_clock;
 
+static long ms(Clock::duration time) { return time / std::chrono::milliseconds(1); }
+
+static void run(const char *name, const std::string &manuscript, std::size_t glosses, std::size_t problems) {
   auto began = Clock::now();
   furigana::Parsed parsed = furigana::parse(manuscript);
   furigana::upright_runs(parsed.record.text);
@@ -29,6 +30,50 @@ static void run(const char *name, const std::string &manuscript, std::size_t glo
     std::cerr << name << ": failed\n";
     std::exit(1);
   }
+}
+
+// Makes one correction again and again, `step` characters apart, and lists them last to first.
+static void run_corrections(const char *name, const std::string &manuscript, furigana::Correction first, int count,
+                            int step, const std::string &expected, std::size_t removed_glosses = 0) {
+  std::vector<furigana::Correction> corrections;
+  for (int i = count - 1; i >= 0; i--) {
+    corrections.push_back(first);
+    corrections.back().span = {first.span.start + i * step, first.span.end + i * step};
+  }
+
+  auto began = Clock::now();
+  furigana::Record record = furigana::parse(manuscript).record;
+  auto was_read = Clock::now();
+  furigana::Corrected corrected = furigana::correct(record, corrections);
+  auto was_corrected = Clock::now();
+  std::string written = furigana::write(corrected.record);
+  std::cout << name << ": " << count << " corrections in " << ms(was_corrected - was_read) << " ms, read and written in "
+            << ms((was_read - began) + (Clock::now() - was_corrected)) << " ms" << std::endl;
+
+  if (written != expected || corrected.removed.glosses.size() != removed_glosses || !corrected.problems.empty()) {
+    std::cerr << name << ": failed\n";
+    std::exit(1);
+  }
+}
+
+static void correct_books() {
+  const int n = 100000;
+  run_corrections("insertions", repeat("漢字《かんじ》を", n), {{0, 0}, "新"}, n, 3, repeat("新｜漢字《かんじ》を", n));
+
+  std::string rest = "《がいこく》の猫である［＃「猫である」に傍点］。12月に一番｜獰悪《どうあく》な種族を見た。\n";
+  int line_size = furigana::parse("外國" + rest).record.text.size();
+  run_corrections("old kanji", repeat("外國" + rest, n), {{1, 2}, "国", true}, n, line_size, repeat("外国" + rest, n));
+}
+
+static void correct_long_lines() {
+  const int n = 1000000;
+  std::string old_kanji = repeat("國", n), new_kanji = repeat("国", n);
+  run_corrections("one long word", old_kanji + "《くに》［＃「" + old_kanji + "」に傍線］", {{0, 1}, "国", true}, n, 1,
+                  new_kanji + "《くに》［＃「" + new_kanji + "」に傍線］");
+  run_corrections("one place", "外國《くに》", {{1, 1}, "※［＃甲］", true}, n, 0, "外" + repeat("※［＃甲］", n) + "國《くに》");
+  run_corrections("one deletion", repeat("字《じ》［＃注］", n), {{0, n}, ""}, 1, 0, repeat("［＃注］", n), n);
+  run_corrections("new requests", repeat("字", n), {{1, 1}, "［＃「字」に傍点］"}, n, 1, repeat("字［＃「字」に傍点］", n));
+  run_corrections("new lines", "字［＃「字」に傍点］", {{0, 1}, repeat("字\n", n)}, 1, 0, repeat("字［＃「字」に傍点］\n", n));
 }
 
 int main() {
@@ -53,4 +98,7 @@ int main() {
   run("titles", repeat("《題［＃「題」に傍点］》", n), 0, n);
   run("one title", "《" + repeat("｜［＃※［＃甲］［＃「の」に傍点］［", n) + "》", 0, n + 1);
   run("mismatches", repeat("字［＃「の字」に傍点］", n), 0, n);
+
+  correct_books();
+  correct_long_lines();
 }

@@ -4,6 +4,7 @@ pub module
 
 must only panic explicitly
 
+import ./src/changes
 import ./src/classes
 import ./src/correcting
 import ./src/grammar
@@ -75,6 +76,10 @@ export fn write(record: Record) -> Text fails Refusal {
     }
   }
 
+  claim if succeeds and correcting.is_settled(record) {
+    every note in record.loose_notes { parse(result).record.loose_notes.has(note) }
+  }
+
   // Nor is one made up.
   claim if succeeds {
     meaning.of_record(parse(result).record).note_count()
@@ -95,6 +100,7 @@ export fn write(record: Record) -> Text fails Refusal {
   prove manuscript.char_list() == chars
   prove parse(manuscript).record.glosses == ordered.glosses
   prove parse(manuscript).record.glyphs == ordered.glyphs
+  proof correcting.settled_reads_back(parse(manuscript).record, record)
   manuscript
 }
 
@@ -102,7 +108,28 @@ export fn write(record: Record) -> Text fails Refusal {
 // may be in any order. It fails if the record can't be written, or the spans don't fit together.
 export fn correct(record: Record, corrections: [Correction]) -> Corrected
     fails Refusal | BadCorrection {
-  correcting.correct(record, corrections)
+  claim never panics
+  claim terminates
+  claim succeeds
+    == (refusals.is_writable(record) and changes.can_be_made(corrections, record.text.size))
+
+  // The corrected record can be written, and reads back with the same text and annotations.
+  claim if succeeds { refusals.is_writable(result.record) }
+  claim if succeeds {
+    has_same_annotations(parse(write(result.record)).record, result.record)
+  }
+
+  correcting.correct(record.ordered(), corrections)
+}
+
+spec fn has_same_annotations(reread: Record, record: Record) -> Bool {
+  reread.text == record.text
+    and is_permutation(reread.glosses, record.glosses)
+    and is_permutation(reread.glyphs, record.glyphs)
+    and (every emphasis in record.emphases { reread.emphases.has(emphasis) })
+    and (every note in record.loose_notes { reread.loose_notes.has(note) })
+    and reread.emphases.size + reread.loose_notes.size
+      == record.emphases.size + record.loose_notes.size
 }
 
 // Finds the half-width numbers of at most `max_digits` that should stand upright in vertical text,

@@ -1,11 +1,24 @@
 // Corrects a record's text, and has its annotations follow.
 
-import ./edits { Edit, meeting, moved_char, moved_note, moved_span }
+part proofs/correcting
+
+import ./changes { can_be_made, is_replaced, new_end, new_note_place, new_start }
+import ./edits {
+  Edit, are_added, are_in_order, changes_of, char_is_kept, lead_from, meeting, moved_char,
+  moved_note, moved_span, order_is_kept, places_are_inside,
+}
+import ./grammar
+import ./meaning
 import ./notation { is_line_break, request_in }
 import ./reader { emphasis_from }
-import ./records { Emphasis, Gloss, Glyph, LooseNote, Record, Span }
-import ./refusals { Refusal }
-import ./splicing { BadCorrection, Correction, ReplacementProblem, TracedNote }
+import ./records {
+  Emphasis, Gloss, Glyph, LooseNote, Record, Span, glosses_are_apart, glyphs_are_apart,
+}
+import ./refusals {
+  Refusal, is_in_one_line, is_ready, is_writable_gloss, is_writable_glyph, is_writable_note,
+  overlap,
+}
+import ./splicing { BadCorrection, Correction, ReplacementProblem, Splice, TracedNote }
 
 // The annotations that were taken out, as they were and with their places in the old text.
 pub data Removed {
@@ -16,28 +29,74 @@ pub data Removed {
 
 pub data Corrected { record: Record, removed: Removed, problems: List<ReplacementProblem> }
 
+// Whether none of the loose notes would be read as emphasis.
+pub spec fn is_settled(record: Record) -> Bool {
+  every note in record.loose_notes {
+    meaning.of_record(record).emphasis_at(note.at, note.body) is none
+  }
+}
+
+// The record's glosses and its glyphs have to be in order.
 pub fn correct(record: Record, corrections: [Correction]) -> Corrected
     fails Refusal | BadCorrection {
-  ordered = record.ordered()
-  refusals.check(ordered)
-  splice = splicing.splice(record.text, corrections)
+  claim succeeds == (is_ready(record) and can_be_made(corrections, record.text.size))
+  claim if succeeds { is_ready(result.record) and is_settled(result.record) }
 
-  var corrected = take splice.record, removed = Removed {}
-  removed.glosses = add_glosses(edit corrected, ordered.glosses, splice.edits)
-  removed.glyphs = add_glyphs(edit corrected, ordered.glyphs, splice.edits)
-  removed.emphases = add_emphases(edit corrected, ordered.emphases, splice.edits)
-  problems = remaining_problems(splice.problems, splice.notes, corrected)
-  add_notes(edit corrected, merged_notes(ordered.loose_notes, splice.edits, splice.notes))
+  refusals.check(record)
+  Splice { record: spliced, edits, notes: added, problems } =
+    splicing.splice(record.text, corrections)
+
+  var corrected = spliced, removed = Removed {}
+  removed.glosses = add_glosses(edit corrected, record, edits)
+  removed.glyphs = add_glyphs(edit corrected, record, edits)
+  removed.emphases = add_emphases(edit corrected, record, edits)
+  remaining = remaining_problems(problems, added, corrected)
+  notes = merged_notes(record.loose_notes, edits, added)
+  prove every note in record.loose_notes {
+    0 <= new_note_place(changes_of(edits), note.at) <= corrected.text.size
+  } by {
+    places_are_inside(edits, record.text, corrected.text, note.at)
+  }
+
+  add_notes(edit corrected, notes)
 
   // That's the order in which they'd be read.
   corrected.emphases.sort_by_int(emphasis => emphasis.span.end)
-  Corrected { record: corrected, removed, problems }
+  Corrected { record: corrected, removed, problems: remaining }
 }
 
 // Adds the old record's glosses to the replacements' own, and returns those that are removed.
-fn add_glosses(edit corrected: Record, glosses: [Gloss], edits: [Edit]) -> List<Gloss> {
+fn add_glosses(edit corrected: Record, original: Record, edits: [Edit]) -> List<Gloss> {
+  spec all = changes_of(edits)
+  spec glosses = original.glosses
+
+  proved require is_ready(original),
+    is_ready(corrected),
+    lead_from(edits, original.text, corrected.text)
+  claim is_ready(corrected) and corrected == Record { ..old corrected, glosses: corrected.glosses }
+
   var kept = List<Gloss>(), removed = List<Gloss>()
-  for gloss in glosses {
+  for i, gloss in original.glosses {
+    invariant glosses_are_apart(kept, corrected.text.size)
+    invariant every one in kept { is_writable_gloss(one, corrected.text) }
+    invariant every one in kept {
+      every own in corrected.glosses { not overlap(one, own) }
+    }
+
+    invariant if kept.last() is some(last) {
+      i > 0 and every at in glosses[i - 1].span.end..original.text.size {
+        last.span.end <= new_start(all, at)
+      }
+    }
+
+    proof places_are_inside(edits, original.text, corrected.text, gloss.span.start)
+    proof places_are_inside(edits, original.text, corrected.text, gloss.span.end)
+    prove every at in gloss.span.end..original.text.size {
+      new_end(all, gloss.span.end) <= new_start(all, at)
+    } by {
+      order_is_kept(edits, gloss.span.end, at)
+    }
+
     if gloss_span(gloss.span, edits, corrected) is some(span) {
       kept.push(Gloss { ..gloss, span })
     } else {
@@ -46,12 +105,33 @@ fn add_glosses(edit corrected: Record, glosses: [Gloss], edits: [Edit]) -> List<
   }
 
   corrected.glosses.append(kept)
+  spec unsorted = corrected.glosses
+  prove every j in 0..unsorted.size {
+    every i in 0..j { not overlap(unsorted[i], unsorted[j]) }
+  }
+
   corrected.glosses.sort_by_int(gloss => gloss.span.start)
   removed
 }
 
 // Where a gloss goes among the replacements' own, unless it's removed.
 fn gloss_span(span: Span, edits: [Edit], spliced: Record) -> Span? {
+  spec start = new_start(changes_of(edits), span.start)
+  spec end = new_end(changes_of(edits), span.end)
+
+  proved require are_in_order(edits), 0 <= span.start <= span.end <= Size.largest()
+  proved require 0 <= start,
+    end <= spliced.text.size,
+    glosses_are_apart(spliced.glosses, spliced.text.size)
+  claim if result is some(moved) { moved.start == start and moved.end == end }
+  claim (result is not none)
+    == (start < end
+      and grammar.is_one_line(spliced.text[start..end])
+      and (every own in spliced.glosses { own.span.end <= start or end <= own.span.start })
+      and every one in edits {
+        not (changes.clash(one.before, span) and may_change_reading(one, span))
+      })
+
   if meeting(edits, span).any(one => may_change_reading(one, span)) { return none }
 
   moved = try moved_span(edits, span)
@@ -69,14 +149,43 @@ fn may_change_reading(one: Edit, word: Span) -> Bool {
 }
 
 // Adds the old record's glyphs to the replacements' own, and returns those that are removed.
-fn add_glyphs(edit corrected: Record, glyphs: [Glyph], edits: [Edit]) -> List<Glyph> {
-  var removed = List<Glyph>()
-  for glyph in glyphs {
+fn add_glyphs(edit corrected: Record, original: Record, edits: [Edit]) -> List<Glyph> {
+  spec all = changes_of(edits)
+  spec glyphs = original.glyphs
+
+  proved require is_ready(original),
+    is_ready(corrected),
+    lead_from(edits, original.text, corrected.text)
+  proved require every glyph in corrected.glyphs { are_added(edits, glyph.at, glyph.at + 1) }
+  claim is_ready(corrected) and corrected == Record { ..old corrected, glyphs: corrected.glyphs }
+
+  var kept = List<Glyph>(), removed = List<Glyph>()
+  for i, glyph in original.glyphs {
+    invariant glyphs_are_apart(kept)
+    invariant every one in kept {
+      is_writable_glyph(one, corrected.text) and not are_added(edits, one.at, one.at + 1)
+    }
+
+    invariant every one in kept {
+      i > 0 and every at in glyphs[i - 1].at + 1..original.text.size { one.at < new_start(all, at) }
+    }
+
     if moved_char(edits, glyph.at) is some(at) {
-      corrected.glyphs.push(Glyph { ..glyph, at })
+      proof char_is_kept(edits, original.text, corrected.text, glyph.at)
+      prove every later in glyph.at + 1..original.text.size { at < new_start(all, later) } by {
+        order_is_kept(edits, glyph.at + 1, later)
+      }
+
+      kept.push(Glyph { ..glyph, at })
     } else {
       removed.push(glyph)
     }
+  }
+
+  corrected.glyphs.append(kept)
+  spec unsorted = corrected.glyphs
+  prove every j in 0..unsorted.size {
+    every i in 0..j { unsorted[i].at != unsorted[j].at }
   }
 
   corrected.glyphs.sort_by_int(glyph => glyph.at)
@@ -84,9 +193,19 @@ fn add_glyphs(edit corrected: Record, glyphs: [Glyph], edits: [Edit]) -> List<Gl
 }
 
 // Puts the old record's emphases before the replacements' own, and returns those that are removed.
-fn add_emphases(edit corrected: Record, emphases: [Emphasis], edits: [Edit]) -> List<Emphasis> {
+fn add_emphases(edit corrected: Record, original: Record, edits: [Edit]) -> List<Emphasis> {
+  proved require is_ready(original),
+    is_ready(corrected),
+    lead_from(edits, original.text, corrected.text)
+  claim is_ready(corrected)
+    and corrected == Record { ..old corrected, emphases: corrected.emphases }
+
   var kept = List<Emphasis>(), removed = List<Emphasis>()
-  for emphasis in emphases {
+  for emphasis in original.emphases {
+    invariant every one in kept { is_in_one_line(one.span, corrected.text) }
+
+    proof places_are_inside(edits, original.text, corrected.text, emphasis.span.start)
+    proof places_are_inside(edits, original.text, corrected.text, emphasis.span.end)
     count = kept.size
     if moved_span(edits, emphasis.span) is some(span) {
       add_by_line(edit kept, Emphasis { ..emphasis, span }, corrected.text)
@@ -101,8 +220,17 @@ fn add_emphases(edit corrected: Record, emphases: [Emphasis], edits: [Edit]) -> 
 
 // Adds one emphasis for each line that has some of this one's characters.
 fn add_by_line(edit emphases: List<Emphasis>, whole: Emphasis, text: [Char]) {
+  proved require whole.span.is_in(text)
+  claim (old emphases).is_prefix_of(emphases)
+  claim every i in (old emphases).size..emphases.size { is_in_one_line(emphases[i].span, text) }
+
   var start = whole.span.start
   while start < whole.span.end {
+    invariant whole.span.start <= start and (old emphases).is_prefix_of(emphases)
+    invariant every i in (old emphases).size..emphases.size {
+      is_in_one_line(emphases[i].span, text)
+    }
+
     rest = text[start..whole.span.end]
     end = start + (rest.find_where(is_line_break) else rest.size)
     if start < end {
@@ -115,6 +243,13 @@ fn add_by_line(edit emphases: List<Emphasis>, whole: Emphasis, text: [Char]) {
 
 // Moves the old record's loose notes, and puts them in order among the replacements' own.
 fn merged_notes(notes: [LooseNote], edits: [Edit], added: [TracedNote]) -> List<LooseNote> {
+  proved require are_in_order(edits), every note in notes { 0 <= note.at <= Size.largest() }
+  claim every one in result {
+    (any note in added { note.loose == one }) or any note in notes {
+      one.body == note.body and one.at == new_note_place(changes_of(edits), note.at)
+    }
+  }
+
   var merged = notes.map(note => TracedNote {
     origin: note.at,
     loose: LooseNote { ..note, at: moved_note(edits, note.at) },
@@ -128,7 +263,16 @@ fn merged_notes(notes: [LooseNote], edits: [Edit], added: [TracedNote]) -> List<
 
 // Adds each note as it would be read: as emphasis if its quotation matches, and otherwise loose.
 fn add_notes(edit corrected: Record, notes: [LooseNote]) {
+  proved require is_ready(corrected), corrected.loose_notes.size == 0
+  proved require every note in notes { is_writable_note(note, corrected.text) }
+  claim is_ready(corrected) and is_settled(corrected)
+  claim corrected.text == old corrected.text
+    and corrected.glosses == old corrected.glosses
+    and corrected.glyphs == old corrected.glyphs
+
   for note in notes {
+    invariant is_ready(corrected) and is_settled(corrected)
+
     if emphasis_from(note, corrected) is some(emphasis) {
       corrected.emphases.push(emphasis)
     } else {
@@ -143,10 +287,16 @@ fn remaining_problems(
   notes: [TracedNote],
   corrected: Record,
 ) -> List<ReplacementProblem> {
+  proved require glyphs_are_apart(corrected.glyphs),
+    every note in notes { is_writable_note(note.loose, corrected.text) }
+  proved require splicing.reports_each_request(problems, notes)
+
   // Reading reports one unmatched quotation for each request that it leaves loose, in order.
   requests = notes.filter(note => request_in(note.loose.body) is not none)
   var remaining = List<ReplacementProblem>(), seen = 0
-  for found in problems {
+  for i, found in problems {
+    invariant seen == problems[..i].count(one => one.problem.kind == :unmatched_quotation)
+
     if found.problem.kind == :unmatched_quotation {
       seen += 1
       if emphasis_from(requests[seen - 1].loose, corrected) is not none { continue }

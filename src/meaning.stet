@@ -243,6 +243,11 @@ pub spec fn Record.with_note(self, body: [Char]) -> (Record, ProblemKind?) {
 
 pub spec fn Record.note_count(self) -> Int { @emphases.size + @loose_notes.size }
 
+// The emphasis that a note before `text[at]` would be read as.
+pub spec fn Record.emphasis_at(self, at: Int, body: [Char]) -> Emphasis? {
+  if 0 <= at <= @text.size { emphasis_after(@text[..at], @glyphs, body) } else { none }
+}
+
 // Whether the record has a note that stood before `text[at]`: as emphasis if it quotes the text
 // there, and otherwise loose.
 pub spec fn Record.has_note(self, at: Int, body: [Char]) -> Bool {

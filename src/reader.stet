@@ -33,6 +33,7 @@ pub fn read(source: [Char]) -> Parsed {
   claim each_is_writable(result.record)
   claim meaning.of_record(result.record) == meaning.of_manuscript(source)
   claim result.problems.map(meaning.of_problem) == meaning.problems_in(source)
+  claim unmatched_count(result.problems) == request_count(result.record.loose_notes)
 
   var draft = Draft {}, problems = List<Problem>()
   var at = 0, line = 1, line_start = 0
@@ -42,6 +43,7 @@ pub fn read(source: [Char]) -> Parsed {
     invariant grammar.line_and_column(source, at) == (line, at - line_start + 1)
     invariant problems.map(meaning.of_problem) + draft.state().problems(source, at)
       == meaning.problems_in(source)
+    invariant unmatched_count(problems) == request_count(draft.record.loose_notes)
 
     (token, size) = first_token(source[at..])
     rest = source[at + size..]
@@ -63,6 +65,14 @@ pub fn read(source: [Char]) -> Parsed {
   }
 
   Parsed { record: take draft.record, problems }
+}
+
+pub spec fn unmatched_count(problems: [Problem]) -> Int {
+  problems.count(problem => problem.kind == :unmatched_quotation)
+}
+
+pub spec fn request_count(notes: [LooseNote]) -> Int {
+  notes.count(note => grammar.request_in(note.body) is not none)
 }
 
 // CR LF counts as one line break.
@@ -103,6 +113,9 @@ inline fn Draft.add(edit self, token: Token, rest: [Char]) -> ProblemKind? {
   claim if token.piece().is_valid() and (old self).is_sound_before([token.piece()] + pieces(rest)) {
     @is_sound_before(pieces(rest))
   }
+
+  claim request_count(@record.loose_notes)
+    == request_count(old @record.loose_notes) + if result == :unmatched_quotation { 1 } else { 0 }
 
   match token {
     :plain(c) => @record.text.push(c)
@@ -152,6 +165,8 @@ fn Draft.add_title(
   claim problems.map(meaning.of_problem)
     == (old problems).map(meaning.of_problem)
       + (old self).state().problems_in_title(title, line, column)
+  claim unmatched_count(problems) - request_count(@record.loose_notes)
+    == unmatched_count(old problems) - request_count(old @record.loose_notes)
 
   var at = 0
   while at < title.size {
@@ -161,6 +176,8 @@ fn Draft.add_title(
         + @state().problems_in_title(title[at..], line, column + at)
       == (old problems).map(meaning.of_problem)
         + (old self).state().problems_in_title(title, line, column)
+    invariant unmatched_count(problems) - request_count(@record.loose_notes)
+      == unmatched_count(old problems) - request_count(old @record.loose_notes)
 
     (token, size) = first_in_title(title[at..])
     proof grammar.first_piece_is_valid(title[at..])
@@ -272,6 +289,20 @@ fn is_quoted(body: [Char]) -> Bool {
 
 // The emphasis that a loose note would be read as, if it quotes the text before it.
 pub fn emphasis_from(note: LooseNote, record: Record) -> Emphasis? {
+  proved require glyphs_are_apart(record.glyphs), 0 <= note.at <= record.text.size
+
+  spec meant = meaning.of_record(record).emphasis_at(note.at, note.body)
+  claim if result is some(emphasis) {
+    meant == meaning.of_emphasis(emphasis)
+  } else {
+    meant is none
+  }
+
+  claim if result is some(emphasis) and grammar.is_note_body(note.body) {
+    refusals.is_in_one_line(emphasis.span, record.text)
+  }
+
+  proof if grammar.is_note_body(note.body) { grammar.quotation_is_one_line(note.body) }
   request = try request_in(note.body)
   start = try quoted_start(request, record.text[..note.at], record.glyphs)
   Emphasis { span: Span { start, end: note.at }, style: request.style }

@@ -55,7 +55,9 @@ pub fn Record.ordered(self) -> Record {
   }
 }
 
-pub fn Span.shifted(self, offset: Int) -> Span {
+pub fn Span.shifted(self, offset: Size) -> Span {
+  proved require 0 <= @start <= @end <= Size.largest()
+
   Span { start: @start + offset, end: @end + offset }
 }
 

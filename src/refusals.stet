@@ -2,7 +2,7 @@
 
 import ./grammar { fits_in_reading, is_note_body, is_one_line }
 import ./notation { can_describe, ends_reading, is_line_break, note_end }
-import ./records { Gloss, Glyph, Record, Span, glosses_are_apart, glyphs_are_apart }
+import ./records { Gloss, Glyph, LooseNote, Record, Span, glosses_are_apart, glyphs_are_apart }
 
 pub table Reason      | message: Str {
   outside_text        | "an annotation covers no characters, or isn't inside the text"
@@ -38,9 +38,11 @@ pub spec fn each_is_writable(record: Record) -> Bool {
   (every gloss in record.glosses { is_writable_gloss(gloss, record.text) })
     and (every emphasis in record.emphases { is_in_one_line(emphasis.span, record.text) })
     and (every glyph in record.glyphs { is_writable_glyph(glyph, record.text) })
-    and every note in record.loose_notes {
-      0 <= note.at <= record.text.size and is_note_body(note.body)
-    }
+    and every note in record.loose_notes { is_writable_note(note, record.text) }
+}
+
+pub spec fn is_writable_note(note: LooseNote, text: [Char]) -> Bool {
+  0 <= note.at <= text.size and is_note_body(note.body)
 }
 
 pub spec fn is_writable_gloss(gloss: Gloss, text: [Char]) -> Bool {

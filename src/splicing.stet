@@ -1,6 +1,11 @@
 // Puts a list of replacements into a text.
 
-import ./edits { Edit }
+part proofs/splicing
+
+import ./changes { Change, clash, can_be_made, of_correction }
+import ./edits { Edit, are_added, changes_of, lead_from }
+import ./grammar
+import ./refusals { is_ready }
 import ./reader { Problem }
 import ./records { Emphasis, Gloss, Glyph, LooseNote, Record, Span }
 
@@ -37,21 +42,75 @@ pub data Splice {
   problems: List<ReplacementProblem> = [],
 }
 
+// Whether the replacements' annotations can be written, and each is on its replacement's text.
+pub spec fn Splice.is_sound(self) -> Bool {
+  is_ready(@record)
+    and @record.loose_notes.size == 0
+    and reports_each_request(@problems, @notes)
+    and (every note in @notes { refusals.is_writable_note(note.loose, @record.text) })
+    and (every gloss in @record.glosses { are_added(@edits, gloss.span.start, gloss.span.end) })
+    and every glyph in @record.glyphs { are_added(@edits, glyph.at, glyph.at + 1) }
+}
+
+// Whether there's one unmatched quotation for each note that asks for emphasis.
+pub spec fn reports_each_request(problems: [ReplacementProblem], notes: [TracedNote]) -> Bool {
+  problems.count(found => found.problem.kind == :unmatched_quotation)
+    == notes.count(note => grammar.request_in(note.loose.body) is not none)
+}
+
 pub fn splice(text: [Char], corrections: [Correction]) -> Splice fails BadCorrection {
+  claim succeeds == can_be_made(corrections, text.size)
+  claim if succeeds {
+    result.is_sound() and lead_from(result.edits, text, result.record.text)
+  }
+
+  claim if succeeds {
+    is_permutation(changes_of(result.edits), corrections.map(of_correction))
+  }
+
+  spec all = corrections.map(of_correction)
+  order = text_order(corrections, text.size)
   var made = Splice {}, done = 0
-  for index in text_order(corrections, text.size) {
+  for i, index in order {
+    invariant done == if i == 0 { 0 } else { corrections[order[i - 1]].span.end }
+    invariant made.is_sound() and lead_from(made.edits, text[..done], made.record.text)
+    invariant made.edits.size == i
+    invariant every k in 0..i { made.edits[k].change() == all[order[k]] }
+
     correction = corrections[index]
+    spec earlier = made
     made.record.text.extend(text[done..correction.span.start])
+    proof kept_text_is_sound(earlier, made, text[..done], text[..correction.span.start])
+    spec reached = made
     made.add(correction, index)
+    proof edits.one_more_leads(
+      reached.edits,
+      made.edits,
+      text[..correction.span.start],
+      text[..correction.span.end],
+      reached.record.text,
+      made.record.text,
+    )
     done = correction.span.end
   }
 
+  spec earlier = made
   made.record.text.extend(text[done..])
+  proof kept_text_is_sound(earlier, made, text[..done], text)
+  proof is_reordered(changes_of(made.edits), all, order)
   made
 }
 
 // Reads a replacement, and adds it at the end of the text.
 fn Splice.add(edit self, correction: Correction, index: Int) {
+  proved require @is_sound()
+  claim @is_sound() and (old @record.text).is_prefix_of(@record.text)
+  claim @edits.last() is some(last)
+    and @edits == old @edits + [last]
+    and last.change() == of_correction(correction)
+    and last.after.start == (old @record.text).size
+    and last.after.end == @record.text.size
+
   parsed = reader.read(correction.replacement.char_list())
   start = @record.text.size
   append(edit @record, parsed.record)
@@ -61,15 +120,26 @@ fn Splice.add(edit self, correction: Correction, index: Int) {
     is_respelling: correction.is_respelling,
   })
 
-  for note in parsed.record.loose_notes {
-    loose = LooseNote { ..note, at: start + note.at }
-    @notes.push(TracedNote { origin: correction.span.start, loose })
-  }
+  @notes.append(parsed.record.loose_notes.map(note => TracedNote {
+    origin: correction.span.start,
+    loose: LooseNote { ..note, at: start + note.at },
+  }))
 
-  for problem in parsed.problems { @problems.push(ReplacementProblem { index, problem }) }
+  @problems.append(parsed.problems.map(problem => ReplacementProblem { index, problem }))
 }
 
 fn append(edit record: Record, more: Record) {
+  proved require is_ready(record), is_ready(more)
+  claim is_ready(record) and record.text == old record.text + more.text
+  claim record.loose_notes == old record.loose_notes
+  claim every gloss in record.glosses {
+    (old record.glosses).has(gloss) or (old record.text).size <= gloss.span.start
+  }
+
+  claim every glyph in record.glyphs {
+    (old record.glyphs).has(glyph) or (old record.text).size <= glyph.at
+  }
+
   offset = record.text.size
   record.text.extend(more.text)
   for gloss in more.glosses {
@@ -83,8 +153,19 @@ fn append(edit record: Record, more: Record) {
   for glyph in more.glyphs { record.glyphs.push(Glyph { ..glyph, at: glyph.at + offset }) }
 }
 
+data Listed { index: Int, span: Span }
+
 // Returns the corrections' indexes, in the order that their replacements have in the text.
 fn text_order(corrections: [Correction], text_size: Int) -> List<Int> fails BadCorrection {
+  claim succeeds == can_be_made(corrections, text_size)
+  claim if succeeds {
+    is_permutation(result, range_list(0, corrections.size))
+      and (every index in result { 0 <= index < corrections.size })
+      and every i in 1..result.size {
+        corrections[result[i - 1]].span.end <= corrections[result[i]].span.start
+      }
+  }
+
   for index, correction in corrections {
     span = correction.span
     if span.end < span.start { fail BadCorrection { fault: :reversed_span, index } }
@@ -92,15 +173,22 @@ fn text_order(corrections: [Correction], text_size: Int) -> List<Int> fails BadC
   }
 
   // The sort is stable, so insertions at one place keep the list's order.
-  var order = List.filled_by(corrections.size, index => index)
-  order.sort_by(index => (corrections[index].span.start, corrections[index].span.end))
-  for i in 1..order.size {
-    span = corrections[order[i]].span
-    if span.start < corrections[order[i - 1]].span.end {
+  var listed =
+    List.filled_by(corrections.size, index => Listed { index, span: corrections[index].span })
+  prove listed.map(one => one.index) == range_list(0, corrections.size)
+  listed.sort_by(one => (one.span.start, one.span.end))
+  prove every one in listed { corrections.get(one.index)?.span == one.span }
+  for i in 1..listed.size {
+    invariant every k in 0..min(i, listed.size) {
+      every j in 0..k { listed[j].span.end <= listed[k].span.start }
+    }
+
+    span = listed[i].span
+    if span.start < listed[i - 1].span.end {
       fault: Fault = if span.is_empty() { :insertion_in_span } else { :overlapping_spans }
-      fail BadCorrection { fault, index: order[i] }
+      fail BadCorrection { fault, index: listed[i].index }
     }
   }
 
-  order
+  listed.map(one => one.index)
 }

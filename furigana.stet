@@ -16,6 +16,8 @@ import ./src/splicing
 import ./src/upright
 import ./src/writer
 
+pub type Change = changes.Change
+
 pub type Span = records.Span
 pub type Gloss = records.Gloss
 pub type Style = records.Style
@@ -108,6 +110,8 @@ export fn write(record: Record) -> Text fails Refusal {
 // may be in any order. It fails if the record can't be written, or the spans don't fit together.
 export fn correct(record: Record, corrections: [Correction]) -> Corrected
     fails Refusal | BadCorrection {
+  spec all = corrections.map(changes.of_correction)
+
   claim never panics
   claim terminates
   claim succeeds
@@ -119,7 +123,32 @@ export fn correct(record: Record, corrections: [Correction]) -> Corrected
     has_same_annotations(parse(write(result.record)).record, result.record)
   }
 
-  correcting.correct(record.ordered(), corrections)
+  // The text and each annotation follow, just as the rules in changes.stet say.
+  claim if succeeds { result.follows(all, record) }
+
+  // A gloss or an emphasis that isn't touched keeps exactly its characters.
+  claim if succeeds {
+    every gloss in record.glosses {
+      changes.is_touched(all, gloss.span) or any kept in result.record.glosses {
+        kept.reading == gloss.reading
+          and changes.is_same_place(all, record.text, gloss.span, result.record.text, kept.span)
+      }
+    }
+  }
+
+  claim if succeeds {
+    every emphasis in record.emphases {
+      changes.is_touched(all, emphasis.span) or any kept in result.record.emphases {
+        kept.style == emphasis.style
+          and changes.is_same_place(all, record.text, emphasis.span, result.record.text, kept.span)
+      }
+    }
+  }
+
+  corrected = correcting.correct(record.ordered(), corrections)
+  prove corrected.follows(all, record)
+  proof correcting.emphases_stay_whole(all, record, corrected)
+  corrected
 }
 
 spec fn has_same_annotations(reread: Record, record: Record) -> Bool {

@@ -2,10 +2,15 @@
 
 part proofs/correcting
 
-import ./changes { can_be_made, is_replaced, new_end, new_note_place, new_start }
+import ./changes {
+  Change, can_be_made, emphases_follow, glosses_follow, glyphs_follow, has_only_breaks,
+  is_emphasized, is_line_of, is_moved_gloss, is_moved_glyph, is_new_text, is_touched, notes_follow,
+  is_replaced, new_end, new_note_place, new_start,
+}
 import ./edits {
-  Edit, are_added, are_in_order, changes_of, char_is_kept, lead_from, meeting, moved_char,
-  moved_note, moved_span, order_is_kept, places_are_inside,
+  Edit, added_text_is_new, are_added, are_in_order, changes_of, char_is_kept, lead_from, meeting,
+  moved_char, moved_note, moved_span, order_is_kept, places_are_inside, text_is_kept,
+  untouched_is_kept,
 }
 import ./grammar
 import ./meaning
@@ -36,11 +41,24 @@ pub spec fn is_settled(record: Record) -> Bool {
   }
 }
 
+// Whether the text and each annotation have followed these changes.
+pub spec fn Corrected.follows(self, all: [Change], original: Record) -> Bool {
+  changes.text_follows(all, original.text, @record.text)
+    and glosses_follow(all, original, @record.glosses, @removed.glosses)
+    and glyphs_follow(all, original, @record.glyphs, @removed.glyphs)
+    and emphases_follow(all, original.emphases, @record.text, @record.emphases, @removed.emphases)
+    and notes_follow(all, original.loose_notes, @record)
+    and changes.untouched_spans_follow(all, original.text, @record.text)
+}
+
 // The record's glosses and its glyphs have to be in order.
 pub fn correct(record: Record, corrections: [Correction]) -> Corrected
     fails Refusal | BadCorrection {
   claim succeeds == (is_ready(record) and can_be_made(corrections, record.text.size))
   claim if succeeds { is_ready(result.record) and is_settled(result.record) }
+  claim if succeeds {
+    result.follows(corrections.map(changes.of_correction), record)
+  }
 
   refusals.check(record)
   Splice { record: spliced, edits, notes: added, problems } =
@@ -58,10 +76,31 @@ pub fn correct(record: Record, corrections: [Correction]) -> Corrected
     places_are_inside(edits, record.text, corrected.text, note.at)
   }
 
+  spec moved = corrected.emphases
   add_notes(edit corrected, notes)
+  prove notes_follow(changes_of(edits), record.loose_notes, corrected)
+  spec unsorted = corrected
 
   // That's the order in which they'd be read.
   corrected.emphases.sort_by_int(emphasis => emphasis.span.end)
+  proof {
+    text_is_kept(edits, record.text, corrected.text)
+    more_emphases_follow(
+      changes_of(edits),
+      record.emphases,
+      corrected.text,
+      moved,
+      corrected.emphases,
+      removed.emphases,
+    )
+    sorting_keeps_notes(changes_of(edits), record.loose_notes, unsorted, corrected)
+    order_is_ignored(changes_of(edits), corrections.map(changes.of_correction), record, Corrected {
+      record: corrected,
+      removed,
+      problems: remaining,
+    })
+  }
+
   Corrected { record: corrected, removed, problems: remaining }
 }
 
@@ -73,10 +112,21 @@ fn add_glosses(edit corrected: Record, original: Record, edits: [Edit]) -> List<
   proved require is_ready(original),
     is_ready(corrected),
     lead_from(edits, original.text, corrected.text)
+  proved require every own in corrected.glosses { are_added(edits, own.span.start, own.span.end) }
   claim is_ready(corrected) and corrected == Record { ..old corrected, glosses: corrected.glosses }
+  claim glosses_follow(all, original, corrected.glosses, result)
 
   var kept = List<Gloss>(), removed = List<Gloss>()
   for i, gloss in original.glosses {
+    invariant every one in glosses[..i] {
+      removed.has(one) or any moved in kept { is_moved_gloss(all, one, moved) }
+    }
+
+    invariant every one in removed { glosses.has(one) and is_touched(all, one.span) }
+    invariant every moved in kept {
+      any one in glosses { is_moved_gloss(all, one, moved) }
+    }
+
     invariant glosses_are_apart(kept, corrected.text.size)
     invariant every one in kept { is_writable_gloss(one, corrected.text) }
     invariant every one in kept {
@@ -98,10 +148,23 @@ fn add_glosses(edit corrected: Record, original: Record, edits: [Edit]) -> List<
     }
 
     if gloss_span(gloss.span, edits, corrected) is some(span) {
+      prove is_moved_gloss(all, gloss, Gloss { ..gloss, span })
       kept.push(Gloss { ..gloss, span })
     } else {
+      prove is_touched(all, gloss.span) by {
+        if not is_touched(all, gloss.span) {
+          untouched_gloss_fits(edits, original.text, corrected, gloss.span)
+        }
+      }
+
       removed.push(gloss)
     }
+  }
+
+  prove every own in corrected.glosses {
+    is_new_text(all, original.text.size, own.span.start, own.span.end)
+  } by {
+    added_text_is_new(edits, original.text, corrected.text, own.span.start, own.span.end)
   }
 
   corrected.glosses.append(kept)
@@ -158,9 +221,19 @@ fn add_glyphs(edit corrected: Record, original: Record, edits: [Edit]) -> List<G
     lead_from(edits, original.text, corrected.text)
   proved require every glyph in corrected.glyphs { are_added(edits, glyph.at, glyph.at + 1) }
   claim is_ready(corrected) and corrected == Record { ..old corrected, glyphs: corrected.glyphs }
+  claim glyphs_follow(all, original, corrected.glyphs, result)
 
   var kept = List<Glyph>(), removed = List<Glyph>()
   for i, glyph in original.glyphs {
+    invariant every one in glyphs[..i] {
+      removed.has(one) or any moved in kept { is_moved_glyph(all, one, moved) }
+    }
+
+    invariant every one in removed { glyphs.has(one) and is_replaced(all, one.at) }
+    invariant every moved in kept {
+      any one in glyphs { is_moved_glyph(all, one, moved) }
+    }
+
     invariant glyphs_are_apart(kept)
     invariant every one in kept {
       is_writable_glyph(one, corrected.text) and not are_added(edits, one.at, one.at + 1)
@@ -182,6 +255,12 @@ fn add_glyphs(edit corrected: Record, original: Record, edits: [Edit]) -> List<G
     }
   }
 
+  prove every own in corrected.glyphs {
+    is_new_text(all, original.text.size, own.at, own.at + 1)
+  } by {
+    added_text_is_new(edits, original.text, corrected.text, own.at, own.at + 1)
+  }
+
   corrected.glyphs.append(kept)
   spec unsorted = corrected.glyphs
   prove every j in 0..unsorted.size {
@@ -199,21 +278,54 @@ fn add_emphases(edit corrected: Record, original: Record, edits: [Edit]) -> List
     lead_from(edits, original.text, corrected.text)
   claim is_ready(corrected)
     and corrected == Record { ..old corrected, emphases: corrected.emphases }
+  claim emphases_follow(
+    changes_of(edits),
+    original.emphases,
+    corrected.text,
+    corrected.emphases,
+    result,
+  )
 
   var kept = List<Emphasis>(), removed = List<Emphasis>()
-  for emphasis in original.emphases {
+  for i, emphasis in original.emphases {
+    invariant emphases_follow(
+      changes_of(edits),
+      original.emphases[..i],
+      corrected.text,
+      kept,
+      removed,
+    )
     invariant every one in kept { is_in_one_line(one.span, corrected.text) }
 
     proof places_are_inside(edits, original.text, corrected.text, emphasis.span.start)
     proof places_are_inside(edits, original.text, corrected.text, emphasis.span.end)
     count = kept.size
+    spec earlier = kept
+    spec listed = removed
     if moved_span(edits, emphasis.span) is some(span) {
       add_by_line(edit kept, Emphasis { ..emphasis, span }, corrected.text)
     }
 
     if kept.size == count { removed.push(emphasis) }
+    proof one_more_follows(
+      changes_of(edits),
+      original.emphases[..i + 1],
+      corrected.text,
+      earlier,
+      kept,
+      listed,
+      removed,
+    )
   }
 
+  proof more_emphases_follow(
+    changes_of(edits),
+    original.emphases,
+    corrected.text,
+    kept,
+    kept + corrected.emphases,
+    removed,
+  )
   corrected.emphases = kept + corrected.emphases
   removed
 }
@@ -223,10 +335,24 @@ fn add_by_line(edit emphases: List<Emphasis>, whole: Emphasis, text: [Char]) {
   proved require whole.span.is_in(text)
   claim (old emphases).is_prefix_of(emphases)
   claim every i in (old emphases).size..emphases.size { is_in_one_line(emphases[i].span, text) }
+  claim is_emphasized(text, whole.span.start, whole.span.end, whole.style, emphases)
+  claim (emphases.size == (old emphases).size)
+    == has_only_breaks(text, whole.span.start, whole.span.end)
 
   var start = whole.span.start
   while start < whole.span.end {
     invariant whole.span.start <= start and (old emphases).is_prefix_of(emphases)
+    invariant start == whole.span.start or start > whole.span.end or is_line_break(text[start - 1])
+    invariant (emphases.size == (old emphases).size)
+      == has_only_breaks(text, whole.span.start, min(start, whole.span.end))
+    invariant every at in whole.span.start..min(start, whole.span.end) {
+      is_line_break(text[at]) or any part in emphases {
+        part.style == whole.style
+          and part.span.start <= at < part.span.end
+          and is_line_of(part.span, text, whole.span.start, whole.span.end)
+      }
+    }
+
     invariant every i in (old emphases).size..emphases.size {
       is_in_one_line(emphases[i].span, text)
     }
@@ -250,6 +376,12 @@ fn merged_notes(notes: [LooseNote], edits: [Edit], added: [TracedNote]) -> List<
     }
   }
 
+  claim every note in notes {
+    any one in result {
+      one.body == note.body and one.at == new_note_place(changes_of(edits), note.at)
+    }
+  }
+
   var merged = notes.map(note => TracedNote {
     origin: note.at,
     loose: LooseNote { ..note, at: moved_note(edits, note.at) },
@@ -269,8 +401,12 @@ fn add_notes(edit corrected: Record, notes: [LooseNote]) {
   claim corrected.text == old corrected.text
     and corrected.glosses == old corrected.glosses
     and corrected.glyphs == old corrected.glyphs
+  claim (old corrected.emphases).is_prefix_of(corrected.emphases)
+  claim every note in notes { meaning.of_record(corrected).has_note(note.at, note.body) }
 
-  for note in notes {
+  for i, note in notes {
+    invariant (old corrected.emphases).is_prefix_of(corrected.emphases)
+    invariant every done in notes[..i] { meaning.of_record(corrected).has_note(done.at, done.body) }
     invariant is_ready(corrected) and is_settled(corrected)
 
     if emphasis_from(note, corrected) is some(emphasis) {

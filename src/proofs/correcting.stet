@@ -17,3 +17,133 @@ pub proof fn settled_reads_back(reread: Record, record: Record) {
     meaning.of_record(record).glyphs.has(glyph)
   }
 }
+
+// There's no reason to remove a gloss that isn't touched.
+proof fn untouched_gloss_fits(edits: [Edit], before: [Char], spliced: Record, span: Span) {
+  spec start = new_start(changes_of(edits), span.start)
+  spec end = new_end(changes_of(edits), span.end)
+
+  require lead_from(edits, before, spliced.text), is_in_one_line(span, before)
+  require not is_touched(changes_of(edits), span)
+  require every own in spliced.glosses {
+    own.span.start < own.span.end and are_added(edits, own.span.start, own.span.end)
+  }
+
+  claim 0 <= start < end <= spliced.text.size and grammar.is_one_line(spliced.text[start..end])
+  claim every own in spliced.glosses { own.span.end <= start or end <= own.span.start }
+  claim every one in edits {
+    not (changes.clash(one.before, span) and may_change_reading(one, span))
+  }
+
+  untouched_is_kept(edits, before, spliced.text, span)
+  prove every own in spliced.glosses {
+    place = max(start, own.span.start)
+    place >= own.span.end or are_added(edits, place, place + 1)
+  }
+}
+
+// It does no harm to add emphases, or reorder them.
+proof fn more_emphases_follow(
+  all: [Change],
+  original: [Emphasis],
+  text: [Char],
+  some_now: [Emphasis],
+  now: [Emphasis],
+  removed: [Emphasis],
+) {
+  require emphases_follow(all, original, text, some_now, removed),
+    every one in some_now { now.has(one) }
+  claim emphases_follow(all, original, text, now, removed)
+}
+
+proof fn one_more_follows(
+  all: [Change],
+  original: [Emphasis],
+  text: [Char],
+  earlier: [Emphasis],
+  now: [Emphasis],
+  listed: [Emphasis],
+  removed: [Emphasis],
+) {
+  require original.size > 0
+
+  spec last = original[original.size - 1]
+  spec start = new_start(all, last.span.start)
+  spec end = new_end(all, last.span.end)
+
+  require emphases_follow(all, original[..original.size - 1], text, earlier, listed),
+    earlier.is_prefix_of(now)
+  require is_emphasized(text, start, end, last.style, now)
+  require removed == if has_only_breaks(text, start, end) { listed + [last] } else { listed }
+
+  claim emphases_follow(all, original, text, now, removed)
+
+  more_emphases_follow(all, original[..original.size - 1], text, earlier, now, listed)
+}
+
+proof fn sorting_keeps_notes(all: [Change], notes: [LooseNote], unsorted: Record, sorted: Record) {
+  require notes_follow(all, notes, unsorted), is_permutation(sorted.emphases, unsorted.emphases)
+  require sorted == Record { ..unsorted, emphases: sorted.emphases }
+  claim notes_follow(all, notes, sorted)
+}
+
+// What holds of the changes in the text's order holds of them in the list's.
+proof fn order_is_ignored(sorted: [Change], all: [Change], original: Record, corrected: Corrected) {
+  require is_permutation(sorted, all), corrected.follows(sorted, original)
+  claim corrected.follows(all, original)
+
+  prove every at: Int {
+    new_start(sorted, at) == new_start(all, at)
+      and new_end(sorted, at) == new_end(all, at)
+      and new_note_place(sorted, at) == new_note_place(all, at)
+      and is_replaced(sorted, at) == is_replaced(all, at)
+  }
+
+  prove every span: Span { is_touched(sorted, span) == is_touched(all, span) }
+}
+
+pub proof fn emphases_stay_whole(all: [Change], original: Record, corrected: Corrected) {
+  require corrected.follows(all, original),
+    every emphasis in original.emphases { is_in_one_line(emphasis.span, original.text) }
+  claim every emphasis in original.emphases {
+    is_touched(all, emphasis.span) or any kept in corrected.record.emphases {
+      kept.style == emphasis.style
+        and changes.is_same_place(
+          all, original.text, emphasis.span, corrected.record.text, kept.span,
+        )
+    }
+  } by {
+    emphasis_stays_whole(all, original, corrected, emphasis)
+  }
+}
+
+// An emphasis that isn't touched has no line break, so it's still in one piece.
+proof fn emphasis_stays_whole(
+  all: [Change],
+  original: Record,
+  corrected: Corrected,
+  emphasis: Emphasis,
+) {
+  spec text = corrected.record.text
+
+  require corrected.follows(all, original), original.emphases.has(emphasis)
+  require is_in_one_line(emphasis.span, original.text)
+
+  claim is_touched(all, emphasis.span) or any kept in corrected.record.emphases {
+    kept.style == emphasis.style
+      and changes.is_same_place(all, original.text, emphasis.span, text, kept.span)
+  }
+
+  if not is_touched(all, emphasis.span) {
+    start = new_start(all, emphasis.span.start)
+    end = new_end(all, emphasis.span.end)
+    prove 0 <= start < end <= text.size
+      and text[start..end] == original.text[emphasis.span.start..emphasis.span.end]
+    prove grammar.is_one_line(text[start..end])
+    prove is_emphasized(text, start, end, emphasis.style, corrected.record.emphases)
+    prove text.get(start) is not some('\n' | '\r')
+    prove any kept in corrected.record.emphases {
+      kept.style == emphasis.style and is_line_of(kept.span, text, start, end)
+    }
+  }
+}

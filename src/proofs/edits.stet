@@ -130,3 +130,79 @@ pub proof fn char_is_kept(edits: [Edit], before: [Char], after: [Char], at: Int)
   end_is_found(edits, at + 1)
   prove is_in_gap(edits, count_ended(edits, at), at)
 }
+
+pub proof fn text_is_kept(edits: [Edit], before: [Char], after: [Char]) {
+  spec all = changes_of(edits)
+
+  require lead_from(edits, before, after)
+
+  claim changes.text_follows(all, before, after)
+    and changes.untouched_spans_follow(all, before, after)
+
+  prove every span: Span {
+    if 0 <= span.start < span.end <= before.size and not changes.is_touched(all, span) {
+      start = new_start(all, span.start)
+      end = new_end(all, span.end)
+      0 <= start < end <= after.size and after[start..end] == before[span.start..span.end]
+    }
+  } by {
+    untouched_is_kept(edits, before, after, span)
+  }
+
+  start_is_found(edits, before.size)
+  prove every at in 0..before.size {
+    if not is_replaced(all, at) { after.get(new_start(all, at)) == before[at] }
+  } by {
+    char_is_kept(edits, before, after, at)
+  }
+}
+
+pub proof fn added_text_is_new(edits: [Edit], before: [Char], after: [Char], start: Int, end: Int) {
+  spec all = changes_of(edits)
+
+  require lead_from(edits, before, after), are_added(edits, start, end)
+
+  claim changes.is_new_text(all, before.size, start, end)
+
+  prove every at in 0..before.size {
+    if not is_replaced(all, at) { not start <= new_start(all, at) < end }
+  } by {
+    char_is_kept(edits, before, after, at)
+  }
+}
+
+// A span that isn't touched moves as a whole, and takes in no new text.
+pub proof fn untouched_is_kept(edits: [Edit], before: [Char], after: [Char], span: Span) {
+  spec all = changes_of(edits)
+  spec start = new_start(all, span.start)
+  spec end = new_end(all, span.end)
+
+  require lead_from(edits, before, after), 0 <= span.start < span.end <= before.size
+  require not changes.is_touched(all, span)
+
+  claim 0 <= start < end <= after.size and after[start..end] == before[span.start..span.end]
+  claim every place in start..end { not are_added(edits, place, place + 1) }
+
+  prove every place in start..start + span.end - span.start {
+    after.get(place) == before[place - start + span.start]
+      and not are_added(edits, place, place + 1)
+  } by {
+    moves_with_start(edits, span, place - start + span.start)
+    char_is_kept(edits, before, after, place - start + span.start)
+  }
+
+  places_are_inside(edits, before, after, span.start)
+  moves_with_start(edits, span, span.end - 1)
+  char_is_kept(edits, before, after, span.end - 1)
+}
+
+proof fn moves_with_start(edits: [Edit], span: Span, at: Int) {
+  spec all = changes_of(edits)
+
+  require are_in_order(edits), span.start <= at < span.end, not changes.is_touched(all, span)
+
+  claim not is_replaced(all, at)
+    and new_start(all, at) == new_start(all, span.start) + at - span.start
+
+  sum_same(all, one => one.start_shift(at), one => one.start_shift(span.start))
+}

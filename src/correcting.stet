@@ -78,7 +78,6 @@ pub fn correct(record: Record, corrections: [Correction]) -> Corrected
 
   spec moved = corrected.emphases
   add_notes(edit corrected, notes)
-  prove notes_follow(changes_of(edits), record.loose_notes, corrected)
   spec unsorted = corrected
 
   // That's the order in which they'd be read.
@@ -122,13 +121,11 @@ fn add_glosses(edit corrected: Record, original: Record, edits: [Edit]) -> List<
       removed.has(one) or any moved in kept { is_moved_gloss(all, one, moved) }
     }
 
-    invariant every one in removed { glosses.has(one) and is_touched(all, one.span) }
     invariant every moved in kept {
       any one in glosses { is_moved_gloss(all, one, moved) }
     }
 
     invariant glosses_are_apart(kept, corrected.text.size)
-    invariant every one in kept { is_writable_gloss(one, corrected.text) }
     invariant every one in kept {
       every own in corrected.glosses { not overlap(one, own) }
     }
@@ -139,7 +136,6 @@ fn add_glosses(edit corrected: Record, original: Record, edits: [Edit]) -> List<
       }
     }
 
-    proof places_are_inside(edits, original.text, corrected.text, gloss.span.start)
     proof places_are_inside(edits, original.text, corrected.text, gloss.span.end)
     prove every at in gloss.span.end..original.text.size {
       new_end(all, gloss.span.end) <= new_start(all, at)
@@ -148,7 +144,6 @@ fn add_glosses(edit corrected: Record, original: Record, edits: [Edit]) -> List<
     }
 
     if gloss_span(gloss.span, edits, corrected) is some(span) {
-      prove is_moved_gloss(all, gloss, Gloss { ..gloss, span })
       kept.push(Gloss { ..gloss, span })
     } else {
       prove is_touched(all, gloss.span) by {
@@ -229,7 +224,6 @@ fn add_glyphs(edit corrected: Record, original: Record, edits: [Edit]) -> List<G
       removed.has(one) or any moved in kept { is_moved_glyph(all, one, moved) }
     }
 
-    invariant every one in removed { glyphs.has(one) and is_replaced(all, one.at) }
     invariant every moved in kept {
       any one in glyphs { is_moved_glyph(all, one, moved) }
     }
@@ -262,10 +256,6 @@ fn add_glyphs(edit corrected: Record, original: Record, edits: [Edit]) -> List<G
   }
 
   corrected.glyphs.append(kept)
-  spec unsorted = corrected.glyphs
-  prove every j in 0..unsorted.size {
-    every i in 0..j { unsorted[i].at != unsorted[j].at }
-  }
 
   corrected.glyphs.sort_by_int(glyph => glyph.at)
   removed
@@ -341,8 +331,6 @@ fn add_by_line(edit emphases: List<Emphasis>, whole: Emphasis, text: [Char]) {
 
   var start = whole.span.start
   while start < whole.span.end {
-    invariant whole.span.start <= start and (old emphases).is_prefix_of(emphases)
-    invariant start == whole.span.start or start > whole.span.end or is_line_break(text[start - 1])
     invariant (emphases.size == (old emphases).size)
       == has_only_breaks(text, whole.span.start, min(start, whole.span.end))
     invariant every at in whole.span.start..min(start, whole.span.end) {
@@ -351,10 +339,6 @@ fn add_by_line(edit emphases: List<Emphasis>, whole: Emphasis, text: [Char]) {
           and part.span.start <= at < part.span.end
           and is_line_of(part.span, text, whole.span.start, whole.span.end)
       }
-    }
-
-    invariant every i in (old emphases).size..emphases.size {
-      is_in_one_line(emphases[i].span, text)
     }
 
     rest = text[start..whole.span.end]
@@ -405,9 +389,7 @@ fn add_notes(edit corrected: Record, notes: [LooseNote]) {
   claim every note in notes { meaning.of_record(corrected).has_note(note.at, note.body) }
 
   for i, note in notes {
-    invariant (old corrected.emphases).is_prefix_of(corrected.emphases)
     invariant every done in notes[..i] { meaning.of_record(corrected).has_note(done.at, done.body) }
-    invariant is_ready(corrected) and is_settled(corrected)
 
     if emphasis_from(note, corrected) is some(emphasis) {
       corrected.emphases.push(emphasis)

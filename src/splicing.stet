@@ -72,7 +72,6 @@ pub fn splice(text: [Char], corrections: [Correction]) -> Splice fails BadCorrec
   order = text_order(corrections, text.size)
   var made = Splice {}, done = 0
   for i, index in order {
-    invariant done == if i == 0 { 0 } else { corrections[order[i - 1]].span.end }
     invariant made.is_sound() and lead_from(made.edits, text[..done], made.record.text)
     invariant made.edits.size == i
     invariant every k in 0..i { made.edits[k].change() == all[order[k]] }
@@ -94,9 +93,7 @@ pub fn splice(text: [Char], corrections: [Correction]) -> Splice fails BadCorrec
     done = correction.span.end
   }
 
-  spec earlier = made
   made.record.text.extend(text[done..])
-  proof kept_text_is_sound(earlier, made, text[..done], text)
   proof is_reordered(changes_of(made.edits), all, order)
   made
 }
@@ -177,7 +174,6 @@ fn text_order(corrections: [Correction], text_size: Int) -> List<Int> fails BadC
     List.filled_by(corrections.size, index => Listed { index, span: corrections[index].span })
   prove listed.map(one => one.index) == range_list(0, corrections.size)
   listed.sort_by(one => (one.span.start, one.span.end))
-  prove every one in listed { corrections.get(one.index)?.span == one.span }
   for i in 1..listed.size {
     invariant every k in 0..min(i, listed.size) {
       every j in 0..k { listed[j].span.end <= listed[k].span.start }

@@ -12,10 +12,6 @@ pub proof fn settled_reads_back(reread: Record, record: Record) {
   claim if is_settled(record) {
     every note in record.loose_notes { reread.loose_notes.has(note) }
   }
-
-  prove every glyph in meaning.of_record(reread).glyphs {
-    meaning.of_record(record).glyphs.has(glyph)
-  }
 }
 
 // There's no reason to remove a gloss that isn't touched.
@@ -77,8 +73,6 @@ proof fn one_more_follows(
   require removed == if has_only_breaks(text, start, end) { listed + [last] } else { listed }
 
   claim emphases_follow(all, original, text, now, removed)
-
-  more_emphases_follow(all, original[..original.size - 1], text, earlier, now, listed)
 }
 
 proof fn sorting_keeps_notes(all: [Change], notes: [LooseNote], unsorted: Record, sorted: Record) {
@@ -102,6 +96,7 @@ proof fn order_is_ignored(sorted: [Change], all: [Change], original: Record, cor
   prove every span: Span { is_touched(sorted, span) == is_touched(all, span) }
 }
 
+// An emphasis that isn't touched has no line break, so it's still in one piece.
 pub proof fn emphases_stay_whole(all: [Change], original: Record, corrected: Corrected) {
   require corrected.follows(all, original),
     every emphasis in original.emphases { is_in_one_line(emphasis.span, original.text) }
@@ -111,39 +106,6 @@ pub proof fn emphases_stay_whole(all: [Change], original: Record, corrected: Cor
         and changes.is_same_place(
           all, original.text, emphasis.span, corrected.record.text, kept.span,
         )
-    }
-  } by {
-    emphasis_stays_whole(all, original, corrected, emphasis)
-  }
-}
-
-// An emphasis that isn't touched has no line break, so it's still in one piece.
-proof fn emphasis_stays_whole(
-  all: [Change],
-  original: Record,
-  corrected: Corrected,
-  emphasis: Emphasis,
-) {
-  spec text = corrected.record.text
-
-  require corrected.follows(all, original), original.emphases.has(emphasis)
-  require is_in_one_line(emphasis.span, original.text)
-
-  claim is_touched(all, emphasis.span) or any kept in corrected.record.emphases {
-    kept.style == emphasis.style
-      and changes.is_same_place(all, original.text, emphasis.span, text, kept.span)
-  }
-
-  if not is_touched(all, emphasis.span) {
-    start = new_start(all, emphasis.span.start)
-    end = new_end(all, emphasis.span.end)
-    prove 0 <= start < end <= text.size
-      and text[start..end] == original.text[emphasis.span.start..emphasis.span.end]
-    prove grammar.is_one_line(text[start..end])
-    prove is_emphasized(text, start, end, emphasis.style, corrected.record.emphases)
-    prove text.get(start) is not some('\n' | '\r')
-    prove any kept in corrected.record.emphases {
-      kept.style == emphasis.style and is_line_of(kept.span, text, start, end)
     }
   }
 }

@@ -69,7 +69,6 @@ proof fn shifts_add_up(edits: [Edit], count: Int, shift_by: fn(Change) -> Int) {
 
   if edits.size > 0 {
     last = edits.size - 1
-    prove all == changes_of(edits[..last]) + [all[last]]
     shifts_add_up(edits[..last], min(count, last), shift_by)
   }
 }
@@ -92,8 +91,6 @@ pub proof fn one_more_leads(
     and last.after.start == after.size
     and last.after.end == more_after.size
   claim lead_from(edits, more_before, more_after)
-
-  prove every count in 0..=earlier.size { shift(edits, count) == shift(earlier, count) }
 }
 
 // Each place in the old text has its places in the new.
@@ -191,7 +188,6 @@ pub proof fn untouched_is_kept(edits: [Edit], before: [Char], after: [Char], spa
     char_is_kept(edits, before, after, place - start + span.start)
   }
 
-  places_are_inside(edits, before, after, span.start)
   moves_with_start(edits, span, span.end - 1)
   char_is_kept(edits, before, after, span.end - 1)
 }
@@ -203,6 +199,4 @@ proof fn moves_with_start(edits: [Edit], span: Span, at: Int) {
 
   claim not is_replaced(all, at)
     and new_start(all, at) == new_start(all, span.start) + at - span.start
-
-  sum_same(all, one => one.start_shift(at), one => one.start_shift(span.start))
 }

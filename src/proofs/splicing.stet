@@ -16,7 +16,6 @@ proof fn is_reordered(sorted: [Change], all: [Change], order: [Int]) {
   claim is_permutation(sorted, all)
 
   if all.first() is some(first) {
-    permutation_map(order, range_list(0, all.size), index => all.get(index) else first)
     prove sorted == order.map(index => all.get(index) else first)
     prove all == range_list(0, all.size).map(index => all.get(index) else first)
   }

@@ -4,8 +4,8 @@ part proofs/correcting
 
 import ./changes {
   Change, can_be_made, emphases_follow, glosses_follow, glyphs_follow, has_only_breaks,
-  is_emphasized, is_line_of, is_moved_gloss, is_moved_glyph, is_new_text, is_touched, notes_follow,
-  is_replaced, new_end, new_note_place, new_start,
+  is_emphasized, is_line_of, is_moved_gloss, is_moved_glyph, is_new_text, is_replaced, is_touched,
+  new_end, new_note_place, new_start, notes_follow,
 }
 import ./edits {
   Edit, added_text_is_new, are_added, are_in_order, changes_of, char_is_kept, lead_from, meeting,
@@ -20,8 +20,7 @@ import ./records {
   Emphasis, Gloss, Glyph, LooseNote, Record, Span, glosses_are_apart, glyphs_are_apart,
 }
 import ./refusals {
-  Refusal, is_in_one_line, is_ready, is_writable_gloss, is_writable_glyph, is_writable_note,
-  overlap,
+  Refusal, is_in_one_line, is_ready, is_writable_glyph, is_writable_note, overlap,
 }
 import ./splicing { BadCorrection, Correction, ReplacementProblem, Splice, TracedNote }
 
@@ -256,7 +255,6 @@ fn add_glyphs(edit corrected: Record, original: Record, edits: [Edit]) -> List<G
   }
 
   corrected.glyphs.append(kept)
-
   corrected.glyphs.sort_by_int(glyph => glyph.at)
   removed
 }

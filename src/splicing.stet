@@ -2,12 +2,12 @@
 
 part proofs/splicing
 
-import ./changes { Change, clash, can_be_made, of_correction }
+import ./changes { Change, can_be_made, of_correction }
 import ./edits { Edit, are_added, changes_of, lead_from }
 import ./grammar
-import ./refusals { is_ready }
 import ./reader { Problem }
 import ./records { Emphasis, Gloss, Glyph, LooseNote, Record, Span }
+import ./refusals { is_ready }
 
 // Replaces a span of the text, which may be empty. The replacement is in manuscript notation. A
 // respelling, such as 國 to 国, doesn't change how the word is read.
@@ -125,6 +125,7 @@ fn Splice.add(edit self, correction: Correction, index: Int) {
   @problems.append(parsed.problems.map(problem => ReplacementProblem { index, problem }))
 }
 
+// Adds another record's text, and all of its annotations but the loose notes.
 fn append(edit record: Record, more: Record) {
   proved require is_ready(record), is_ready(more)
   claim is_ready(record) and record.text == old record.text + more.text

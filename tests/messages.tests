@@ -2,8 +2,8 @@
 // here.
 
 import furigana {
-  BadCorrection, Correction, Fault, Gloss, Glyph, LooseNote, ProblemKind, Reason, Record, Span,
-  bad_correction_message, correct, parse, problem_message, refusal_message, write,
+  BadCorrection, Correction, Fault, Gloss, Glyph, LooseNote, ProblemKind, Reason, Record, Refusal,
+  Span, bad_correction_message, correct, parse, problem_message, refusal_message, write,
 }
 
 // A manuscript with one slip, and the column and the message that an editor should be given.
@@ -84,6 +84,7 @@ test "each fault in a record is refused with its own message" {
   message = spoil(edit record, reason)
   written = write(record) catch refusal {
     expect refusal.reason == reason and refusal_message(refusal) == message
+    expect correct(record, []) fails Refusal(same) and same == refusal
     expect Reason.all.count(other => other.message == reason.message) == 1
     return
   }

@@ -1,6 +1,6 @@
 # furigana
 
-Reads and writes the notation for ruby and emphasis in Japanese manuscripts, for a typesetter in C++. It finds the characters that each gloss and note governs, finds the short numbers that stand upright in vertical text, and writes edited records back. Fonts and pages are left to the caller.
+Reads and writes the notation for ruby and emphasis in Japanese manuscripts, for a typesetter in C++. It finds the characters that each gloss and note governs, finds the short numbers that stand upright in vertical text, corrects the text under its annotations, and writes edited records back. Fonts and pages are left to the caller.
 
 ## Using it from C++
 
@@ -42,7 +42,39 @@ int main() {
 }
 ```
 
-Manuscripts are UTF-8. A record's text is UTF-32, so a span is a pair of indexes into it. The text holds ※ both for a glyph and for a printed ※, and `record.glyphs` has each glyph's position and description. If you insert or delete text, move the spans, notes and glyphs after it too. `write` throws `Refusal` for what the notation can't express, such as overlapping glosses or a span that crosses a line break. The second argument of `upright_runs` is the most digits that stand upright, which is 2 unless you say. The library keeps no state between calls.
+Manuscripts are UTF-8. A record's text is UTF-32, so a span is a pair of indexes into it. The text holds ※ both for a glyph and for a printed ※, and `record.glyphs` has each glyph's position and description. To change the text, call `correct`, which moves the annotations for you. `write` throws `Refusal` for what the notation can't express, such as overlapping glosses or a span that crosses a line break. The second argument of `upright_runs` is the most digits that stand upright, which is 2 unless you say. The library keeps no state between calls.
+
+## Correcting the text
+
+`correct` takes a record and a list of corrections. It returns the corrected record, the annotations that it removed, and any slips in the replacements. Your own record isn't changed.
+
+```cpp
+auto record = furigana::parse("生れた外國《がいこく》の猫《ねこ》").record;
+auto [corrected, removed, problems] = furigana::correct(record, {
+    {{1, 1}, "ま"},          // An insertion.
+    {{4, 5}, "国", true},    // A respelling, so the gloss keeps its reading.
+    {{6, 7}, "犬《いぬ》"},  // A replacement, in manuscript notation.
+});
+std::cout << furigana::write(corrected) << "\n";  // 生まれた外国《がいこく》の犬《いぬ》
+
+for (auto &gloss : removed.glosses) {
+  std::cout << gloss.span.start << ".." << gloss.span.end << "\n";  // 6..7, where ねこ was
+}
+for (auto &[index, problem] : problems) {
+  std::cerr << "correction " << index << ", " << problem.line << ":" << problem.column << ": " << problem.message << "\n";
+}
+```
+
+Spans count in the text as it was before the call, and come in any order. Each replacement is read by itself, and its annotations join the record.
+
+| Annotation | When a correction touches it |
+|-|-|
+| A gloss | It's removed, since its reading may now be wrong. But it takes in a *respelling* that's inside it, unless it would be empty, cross a line break or overlap the replacement's own gloss |
+| Emphasis | It keeps its remaining characters, takes in each correction inside it, and is split at line breaks. With no characters left, it's removed |
+| A glyph | It's removed with its ※ |
+| A loose note | It's never removed. If its quotation matches the corrected text, it becomes emphasis |
+
+`removed.glosses`, `removed.emphases` and `removed.glyphs` list each one as it was, with its old place, for an editor to check. `correct` throws `Refusal` if the record can't be written. It throws `BadCorrection`, with the `index` of a correction at fault, if a span is reversed or outside the text, two spans share a character, or an insertion falls between two characters of a replaced span.
 
 ## The notation
 
@@ -61,10 +93,10 @@ The classes are kanji, hiragana, katakana, half-width letters and digits, full-w
 
 ## How sure it is
 
-The claims are on `parse`, `write` and `upright_runs` themselves, in [furigana.stet](furigana.stet). They compare the code with rules that are written out separately, in [src/grammar.stet](src/grammar.stet) and [src/meaning.stet](src/meaning.stet).
+The claims are on `parse`, `write`, `correct` and `upright_runs` themselves, in [furigana.stet](furigana.stet). They compare the code with rules that are written out separately, in [src/grammar.stet](src/grammar.stet), [src/meaning.stet](src/meaning.stet) and [src/changes.stet](src/changes.stet).
 
 **Proved**
-- All three always finish, and never panic.
+- All four always finish, and never panic.
 - Writing a record and reading it again gives the same text, the same glosses and the same glyphs, each with its description, so a printed ※ stays printed. Each emphasis comes back too. So does each loose note, as emphasis if its quotation now matches. There are as many notes in all as there were.
 - A written manuscript has a start mark before each gloss that the implied word would get wrong, and nowhere else.
 - `write` refuses a record only for an annotation that covers nothing, lies outside the text or crosses a line break, for overlapping glosses, for a glyph with no ※ of its own, or for a reading, a note or a description that the notation can't hold. It always refuses those, and it accepts whatever `parse` returns.
@@ -74,6 +106,11 @@ The claims are on `parse`, `write` and `upright_runs` themselves, in [furigana.s
 - A request for emphasis is attached to exactly the printed text that it quotes, if that's directly before it and has each glyph that the quotation describes. Any other note that ends in a known request is kept loose, and is reported. The remaining notes, apart from escapes and descriptions, are kept loose.
 - Glyphs, escapes and notes are read in the same way inside a 《…》 that has no word to gloss. In a gloss's reading they stay as they were typed, and the gloss is reported.
 - An unpaired 《, 》 or ［＃, a start mark that can't be used, and the brackets of a gloss that can't, stay in the text. Each is reported as the right kind of problem, in order, unless it's inside another gloss's brackets. Every problem has the line and column where its notation begins.
+- `correct` refuses just the records that `write` does, and the lists whose spans are reversed, outside the text or in each other's way.
+- A corrected record can be written, and reads back with the same text, glosses and glyphs. Each emphasis comes back, each loose note comes back loose, and there are as many notes in all.
+- Each character that isn't replaced is kept, moved by just what was cut or added before it. A gloss or an emphasis that no correction touches keeps exactly its characters, and isn't listed.
+- A gloss that's touched is listed as removed, or else was only respelled inside and covers the result with its old reading. A glyph stays on its ※, and is listed just when that's replaced. Any other gloss or glyph in the corrected record is on new text alone.
+- An emphasis covers its remaining characters and the corrections inside it, with one emphasis for each line, and is listed just when that comes to nothing. Each of the record's loose notes is in its new place, as emphasis if its quotation matches there.
 - The upright runs are exactly the numbers within the limit that stand alone, in order. None has an ASCII letter, or a digit of either width, next to it or just across a half-width full stop or comma. None is cut from other digits at a full-width ．, or at a full-width ， before a group of three.
 
 **Where the proofs stop**
@@ -87,8 +124,9 @@ The claims are on `parse`, `write` and `upright_runs` themselves, in [furigana.s
 - The classes of other characters, over whole alphabets and all of Unicode's punctuation and marks.
 - The spelling of escapes and requests.
 - That a printed ※ is escaped only where it would be misread.
-- A refusal's reason and span.
+- A refusal's reason and span, and which correction is blamed.
+- The rest of correcting, against a plain model: the replacements' own text, annotations and problems, the order of insertions at one place, when a respelled gloss is kept, and that no emphasis or note is added beyond those.
 - The message of each problem and each refusal.
 - The order of notes that fall in one place, and that a note that's there twice comes back twice.
 - That the rules themselves lose nothing: generated manuscripts, full of slips, are crossed off against their records character by character.
-- The C++ header, including what it throws when memory runs out, and speed. A 14 MB book is read in about 60 ms, and written in about as long. A line of a million unclosed brackets takes about as long too.
+- The C++ header, including what it throws when memory runs out, and speed. A 14 MB book is read in about 60 ms, and written in about as long. A line of a million unclosed brackets takes about as long too. Making 100,000 corrections to such a book takes less time than reading and writing it.

@@ -5,13 +5,15 @@ None.
 
 ## Rules that must always hold
 1. When I write a record and read it again, the text is the same, and every gloss has the same reading over exactly the same characters. Every glyph is still a glyph with its description, and every printed ※ is still printed.
-2. A start mark is written only where the gloss would cover the wrong characters without one.
+2. A start mark is written only where the gloss would cover the wrong characters without one. That includes where a `|` of the text would be taken for its start mark.
 3. A gloss with no start mark covers the whole run of one class of characters before it, and nothing that another gloss covers.
 4. Emphasis lands only on the words that its note quotes. A note that doesn't match is reported and left unattached, and a note that ends in a known request is either attached or reported.
 5. A slip in my notation never costs me text or a note, and never crashes or hangs the typesetter.
 6. Only a whole short number stands upright, and never a piece of a longer number or word.
 7. A correction never moves an annotation onto other words. Each one that it doesn't touch keeps exactly its characters, and none vanishes without being listed.
 8. A corrected record can always be written, and reads back with the same text and annotations.
+9. A half-width start mark gives the same text and annotations as a full-width one in its place.
+10. Half-width start marks make no difference to how a manuscript or a record with no `|` in it is read or written.
 
 ## Other rules
 Words
@@ -25,7 +27,10 @@ Words
 Reading
 - A ※ is a glyph when it's unescaped and directly followed by a note that is no escape and doesn't end in a known request, such as に傍点. That note is its description, even if it's empty, and is neither loose nor reported. Every other ※ is printed.
 - No gloss or note crosses a line break. LF, CR LF and CR each end a line, and they stay in the text as they were, as does a byte order mark.
-- An unpaired 《 or 》, an unclosed ［＃, an unused start mark, an empty gloss and a gloss with no word are reported, and stay in the text. An unpaired ］ is just text. Of two start marks before one gloss, the second is used.
+- An unpaired 《 or 》, an unclosed ［＃, an unused ｜, an empty gloss and a gloss with no word are reported, and stay in the text. An unpaired ］ is just text. Of two ｜ before one gloss, the second is used.
+- A gloss's *stretch* goes back from its 《 to the previous 《…》, even an empty one or one with no word, or else to the start of the line. If it has no ｜, its last `|` is the start mark, wherever a ｜ in that place would be used. Every other `|` is text, counts as a symbol, and isn't reported.
+- Bars inside a note, a description or a 《…》 don't count in a stretch, and nor does an escaped ｜. An unpaired or escaped bracket doesn't end one, and nor does a 《…》 inside a note.
+- If the last `|` has no text between it and the gloss, no earlier one is tried. So in `|甲|《よみ》` both are text, and the gloss covers the second.
 - Inside a 《…》 that has no word to gloss, each whole note, glyph and escape is read and reported as it would be anywhere else. A ｜ or an unclosed ［＃ there stays text, with no report of its own.
 - A reading is taken as it's written. A note inside one is reported, and stays in the reading.
 - A quotation is compared code point by code point with the printed text directly before its note, so it leaves out glosses and notes. An empty one never matches.
@@ -37,6 +42,7 @@ Reading
 
 Writing
 - Needless start marks are dropped, and notation that stayed in the text is written with escapes, so it isn't reported again.
+- Start marks are written full-width, and a `|` that's text is written plain. Where that `|` would be read as a start mark, the gloss gets a ｜, even if its word is the implied one: `A|B｜漢字《かんじ》`, and `|｜漢字《かんじ》`.
 - What falls in one place is written in this order: a glyph's description, reading, emphasis, loose notes, start mark.
 - A printed ※ is escaped only where the note that's written directly after it would make it a glyph or an escape.
 - Each glyph needs a ※ of its own in the text, and a description that wouldn't be read as an escape or a request.

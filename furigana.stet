@@ -88,7 +88,8 @@ export fn write(record: Record) -> Text fails Refusal {
       == record.emphases.size + record.loose_notes.size
   }
 
-  // There's a start mark before each gloss that the implied word would get wrong, and no other.
+  // There's a ｜ before each gloss that the implied word would get wrong, or that would take a | of
+  // the text for its start mark, and before no other.
   claim if succeeds {
     meaning.marks_among(grammar.pieces(result.char_list()), 0) == meaning.needed_marks(
       meaning.of_record(parse(result).record).letters(),

@@ -259,15 +259,25 @@ pub spec fn Record.has_note(self, at: Int, body: [Char]) -> Bool {
     }
 }
 
-// Whether gloss `i` covers exactly the last word of the text since the previous gloss.
+// Whether gloss `i` covers exactly the last word of the text since the previous gloss, and no | in
+// that text would be taken for its start mark.
 pub spec fn is_implied(text: [Char], glosses: [records.Gloss], i: Int) -> Bool {
   require 0 <= i < glosses.size and glosses_are_apart(glosses, text.size)
 
   from = if i == 0 { 0 } else { glosses[i - 1].span.end }
-  is_last_word(text[from..glosses[i].span.end], glosses[i].span.start - from)
+  since = text[from..glosses[i].span.end]
+  is_last_word(since, glosses[i].span.start - from) and not loses_bar(since)
 }
 
-// The starts of just those glosses that the implied word would get wrong.
+// Whether a gloss after this text would take a | for its start mark: one that's the last on the
+// gloss's line, and has some text after it.
+pub spec fn loses_bar(text: [Char]) -> Bool {
+  any at in 0..text.size - 1 {
+    text[at] == '|' and every i in at + 1..text.size { text[i] != '|' and not breaks_line(text[i]) }
+  }
+}
+
+// The starts of just those glosses that would be read wrong without a start mark.
 pub spec fn needed_marks(text: [Char], glosses: [records.Gloss]) -> [Int] {
   require glosses_are_apart(glosses, text.size)
 

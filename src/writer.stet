@@ -216,10 +216,20 @@ fn start_marks(record: Record) -> List<Int> {
       record.text[..gloss.span.end],
       record.glyphs.map(meaning.of_glyph),
     )[from..] == letters_of(record)[from..gloss.span.end]
-    if implied_start(record.text[..gloss.span.end], record.glyphs, from) != gloss.span.start {
+    if implied_start(record.text[..gloss.span.end], record.glyphs, from) != gloss.span.start
+        or would_lose_bar(record.text[from..gloss.span.end]) {
       marks.push(gloss.span.start)
     }
   }
 
   marks
+}
+
+// Whether a | in this text would be read as the start mark of a gloss at its end. A | has no
+// escape, so it takes a ｜ on that gloss to keep it in the text.
+fn would_lose_bar(text: [Char]) -> Bool {
+  claim result == meaning.loses_bar(text)
+
+  at = text.find_last_where(c => c == '|' or notation.is_line_break(c)) else return false
+  text[at] == '|' and at < text.size - 1
 }

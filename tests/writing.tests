@@ -25,6 +25,23 @@ test "a start mark is written only where the implied span would be wrong" {
   expect write(glossed("あ。", [gloss(1, 2)])) == "あ｜。《よみ》"
 }
 
+test "a gloss gets a start mark where a | of the text would be taken for one" {
+  expect write(glossed("A|B漢字", [gloss(3, 5)])) == "A|B｜漢字《よみ》"
+  expect write(glossed("|漢字", [gloss(1, 3)])) == "|｜漢字《よみ》"
+  expect write(glossed("|○", [gloss(0, 2)])) == "｜|○《よみ》"
+  expect write(glossed("|上と下", [gloss(1, 2), gloss(3, 4)])) == "|｜上《よみ》と下《よみ》"
+  expect write(glossed("|《》字", [gloss(3, 4)]))
+    == "|※［＃始め二重山括弧、1-1-52］※［＃終わり二重山括弧、1-1-53］｜字《よみ》"
+}
+
+test "it gets none for a | that would stay text" {
+  ending = each("\n", "\r")
+  expect write(glossed("|{ending}字", [gloss(2, 3)])) == "|{ending}字《よみ》"
+  expect write(glossed("字|", [gloss(0, 1)])) == "字《よみ》|"
+  expect write(glossed("|字○|", [gloss(2, 4)])) == "|字○|《よみ》"
+  expect write(glossed("|字", [gloss(0, 1), gloss(1, 2)])) == "|《よみ》字《よみ》"
+}
+
 test "a needless start mark is dropped" {
   expect write(parse("｜吾輩《わがはい》は｜猫《ねこ》").record) == "吾輩《わがはい》は猫《ねこ》"
 }

@@ -126,7 +126,11 @@ pub spec fn State.problems_in_title(self, title: [Char], line: Int, column: Int)
 // a gloss with no word, this reads just the 《.
 pub spec fn State.step(self, piece: Piece, later: [Piece]) -> (State, ProblemKind?) {
   match piece {
-    :plain(c) => (@with_text([c]), none)
+    :plain(c) => if c == '|' and @takes_bar(later) {
+      (State { ..self, marked: @record.text.size }, none)
+    } else {
+      (@with_text([c]), none)
+    }
     :glyph(description) => (State { ..self, record: @record.with_glyph(description) }, none)
     :stray(c) => (@with_text([c]), :stray_bracket)
     :start_mark => if leads_to_gloss(later, false) {
@@ -162,6 +166,19 @@ pub spec fn leads_to_gloss(pieces: [Piece], has_word: Bool) -> Bool {
     :glyph(_) | :stray(_) => leads_to_gloss(pieces[1..], true)
     :note(_) => leads_to_gloss(pieces[1..], has_word)
   }
+}
+
+// Whether a | that comes next is a start mark: its gloss has no ｜ and no later |, and a ｜ in its
+// place would be used.
+pub spec fn State.takes_bar(self, later: [Piece]) -> Bool {
+  @marked is none and not has_bar_before_gloss(later) and leads_to_gloss(later, false)
+}
+
+pub spec fn has_bar_before_gloss(pieces: [Piece]) -> Bool {
+  decreases pieces.size
+
+  piece = pieces.first() else return false
+  piece is not :reading(_) and (piece is :plain('|') or has_bar_before_gloss(pieces[1..]))
 }
 
 // A gloss begins at its start mark, or else covers the last word since the previous gloss.

@@ -118,6 +118,9 @@ inline fn Draft.add(edit self, token: Token, rest: [Char]) -> ProblemKind? {
     == request_count(old @record.loose_notes) + if result == :unmatched_quotation { 1 } else { 0 }
 
   match token {
+    :plain('|') if @marked is none and leads_to_gloss(rest, is_half_width: true) => {
+      @marked = @record.text.size
+    }
     :plain(c) => @record.text.push(c)
     :glyph(description) => add_glyph(edit @record, description)
     :stray(c) => {
@@ -125,7 +128,7 @@ inline fn Draft.add(edit self, token: Token, rest: [Char]) -> ProblemKind? {
       return :stray_bracket
     }
     :start_mark => {
-      if not leads_to_gloss(rest) {
+      if not leads_to_gloss(rest, is_half_width: false) {
         @record.text.push('｜')
         return :unused_start_mark
       }
@@ -335,20 +338,26 @@ spec fn is_quoting(request: Request, text: [Char], glyphs: [Glyph]) -> Bool {
   }
 }
 
-// Whether a start mark before `source` has a word and then a gloss after it, on the same line.
-fn leads_to_gloss(source: [Char]) -> Bool {
-  claim result == meaning.leads_to_gloss(pieces(source), false)
+// Whether a start mark before `source` has a word and then a gloss after it, on the same line. Any
+// mark gives way to a later ｜, and a half-width one to a later | too.
+fn leads_to_gloss(source: [Char], is_half_width: Bool) -> Bool {
+  claim result
+    == (meaning.leads_to_gloss(pieces(source), false)
+      and not (is_half_width and meaning.has_bar_before_gloss(pieces(source))))
 
   var rest = source, has_word = false
   while not rest.is_empty() {
     invariant meaning.leads_to_gloss(pieces(rest), has_word)
       == meaning.leads_to_gloss(pieces(source), false)
+    invariant if is_half_width {
+      meaning.has_bar_before_gloss(pieces(rest)) == meaning.has_bar_before_gloss(pieces(source))
+    }
 
     (token, size) = first_token(rest)
     match token {
       :reading(reading) => return has_word and not reading.is_empty()
       :start_mark => return false
-      :plain(c) if is_line_break(c) => return false
+      :plain(c) if is_line_break(c) or (is_half_width and c == '|') => return false
       :plain(_) | :glyph(_) | :stray(_) => has_word = true
       :note(_) => {}
     }

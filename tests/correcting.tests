@@ -45,6 +45,20 @@ test "a gloss stays on its word when other text is corrected" {
     == "外國《がいこく》人《ひと》"
 }
 
+test "a replacement may have a half-width start mark" {
+  corrections = [change(0, 1, "|三毛ねこ《みけねこ》")]
+  record = correct(parse("猫だ").record, corrections).record
+  expect Text.from_chars(record.text) == "三毛ねこだ"
+  expect record.glosses.map(gloss => place(gloss.span)) == ["0..4"]
+  expect after("猫だ", corrections) == "｜三毛ねこ《みけねこ》だ"
+}
+
+test "a | that a correction puts before a gloss stays text" {
+  expect after("の猫《ねこ》", [change(0, 0, "|")]) == "|の｜猫《ねこ》"
+  expect after("|の", [change(2, 2, "猫《ねこ》")]) == "|の｜猫《ねこ》"
+  expect after("|上《うえ》|\n猫《ねこ》", [change(2, 3)]) == "上《うえ》|｜猫《ねこ》"
+}
+
 test "a gloss is removed and listed when its word changes" {
   expect after("外國《がいこく》へ", [change(1, 2, "国")]) == "外国へ -0..2=がいこく"
   expect after("外國《がいこく》へ", [change(1, 2, "國")]) == "外國へ -0..2=がいこく"

@@ -170,8 +170,9 @@ fn expect_as_modeled(original: Record, corrections: [Correction]) {
 }
 
 const fragments: List<Text> = [
-  "字", "無", "か", "\n", "\r", "※", "｜", "《", "《よみ》", "字《じ》", "※［＃甲］", "［＃注］",
-  "［＃「字」に傍点］", "［＃「漢字」に傍点］", "［＃「※［＃甲］」に傍点］", "［＃「字」に傍店］",
+  "字", "無", "か", "\n", "\r", "※", "｜", "|", "《", "《よみ》", "字《じ》", "※［＃甲］",
+  "［＃注］", "［＃「字」に傍点］", "［＃「漢字」に傍点］", "［＃「※［＃甲］」に傍点］",
+  "［＃「字」に傍店］",
 ]
 
 type Keys = List<u8> where it.size <= 4

@@ -1,6 +1,6 @@
 // Which half-width bars are start marks.
 
-import furigana { parse, write }
+import furigana { Record, parse, write }
 import ./showing { emphases_of, glosses_of, glyphs_of, loose_notes_of, problems_of, text_of }
 
 // The text, and then each gloss's span and each problem.
@@ -76,4 +76,57 @@ test "a gloss looks back only as far as the previous double brackets" {
   expect reading_of("｜《》|の下《した》")
     == "｜《》の下 3..5 1:1 unused_start_mark 1:2 empty_gloss"
   expect reading_of("|上》［＃《注》］下《した》") == "上》下 0..3 1:3 stray_bracket"
+}
+
+// The model looks back from each gloss, as the rule does. It restates a manuscript without a |
+// outside brackets: a start mark becomes ｜, and any other bar becomes another symbol, ○.
+
+// Each is read as one piece, whatever stands beside it.
+const fragments: List<Text> = [
+  "|", "|", "｜", "字", "の", "\n", "《よ》", "《|｜》", "《》", "》", "［＃|｜《注》］",
+  "※［＃|］", "※［＃縦線、1-1-35］", "［＃「の字」に傍点］",
+]
+
+fn restated(typed: [Text]) -> Text {
+  var parts: List<Text> = typed.map(part => if part == "|" { "○" } else { part })
+  for end in 0..typed.size {
+    if not typed[end].starts_with("《") { continue }
+    start =
+      (typed[..end].find_last_where(part => part.starts_with("《") or part == "\n") else -1) + 1
+    stretch = typed[start..end]
+    if not stretch.has("｜") and stretch.find_last_where(part => part == "|") is some(at) {
+      if would_be_used(typed[start + at + 1..end + 1]) { parts[start + at] = "｜" }
+    }
+  }
+
+  parts.join("")
+}
+
+fn would_be_used(after_mark: [Text]) -> Bool {
+  not problems_of("｜{after_mark.join("")}").has("1:1 unused_start_mark")
+}
+
+fn expect_as_restated(typed: [Text]) {
+  manuscript = typed.join("")
+  parsed = parse(manuscript)
+  modeled = parse(restated(typed))
+  text = modeled.record.text.map(c => if c == '○' { '|' } else { c })
+  expect (manuscript, parsed.record) == (manuscript, Record { ..modeled.record, text })
+  expect (manuscript, parsed.problems) == (manuscript, modeled.problems)
+}
+
+test "each bar is read as a full-width start mark or as a symbol, as the model says" (
+  keys: List<u8>,
+) {
+  expect_as_restated(keys.map(key => fragments[Int(key) % fragments.size]))
+}
+
+test "so is each bar among any four fragments before a gloss" {
+  for first in fragments {
+    for second in fragments {
+      for third in fragments {
+        for fourth in fragments { expect_as_restated([first, second, third, fourth, "《よ》"]) }
+      }
+    }
+  }
 }

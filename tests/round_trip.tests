@@ -4,7 +4,7 @@ import furigana { Emphasis, Gloss, Glyph, LooseNote, Record, Span, Style, parse,
 import ./slips { manuscript_from }
 
 // A few characters of each kind, and all that mean something to the notation.
-const alphabet: List<Char> = "漢字漢字かカa○\u{3099}。\n\r《》｜［］＃※「」".char_list()
+const alphabet: List<Char> = "漢字漢字かカa○\u{3099}。\n\r《》｜|［］＃※「」".char_list()
 const readings: List<Text> = ["よみ", "a b", "［＃注］", "］", "※"]
 const bodies: List<Text> = ["改行", "", "「無」に傍点", "縦線、1-1-35", "※［＃注］", "《注》"]
 const descriptions: List<Text> = ["甲", "", "「乙」の略", "※［＃甲］の略", "《甲》"]
@@ -73,9 +73,9 @@ test "a record reads back whole, with no needless start mark or escape" (steps: 
 }
 
 test "so does every way of glossing every text of four characters" {
-  letters = "字か\u{3099}。｜".char_list()
+  letters = "字か\u{3099}。｜|".char_list()
   for spelling in 0..letters.size.pow(4) {
-    text = [1, 5, 25, 125].map(place => letters[spelling / place % letters.size])
+    text = [1, 6, 36, 216].map(place => letters[spelling / place % letters.size])
 
     // Each character is bare (0), begins a gloss (1), or joins the gloss before it (2).
     for layout in 0..81 {

@@ -7,7 +7,7 @@ const fragments: List<Text> = [
   "字", "字", "か", "。", "\n", "\r", "｜", "《", "》", "《よみ》", "［", "＃", "］", "［＃", "※",
   "「", "［＃「字」に傍点］", "［＃「", "」は太字］", "［＃改行］", "［＃縦線、1-1-35］",
   "※［＃米印、1-2-8］", "※［＃縦線、1-1-35］", "［＃「※［＃縦線、1-1-35］」に傍点］",
-  "［＃「犬」に傍店］", "※［＃甲］", "に傍線］", "［＃「※［＃甲］」に傍点］",
+  "［＃「犬」に傍店］", "※［＃甲］", "に傍線］", "［＃「※［＃甲］」に傍点］", "|",
 ]
 
 pub fn manuscript_from(keys: [u8]) -> Text {
@@ -70,6 +70,12 @@ fn after_annotation(manuscript: Str, edit record: Record, at: Int) -> Str? {
   rest
 }
 
+// Returns what follows the start mark that a manuscript begins with, given the first character of
+// its gloss. If that's a |, the mark can't be half-width.
+fn after_start_mark(manuscript: Str, first: Char) -> Str? {
+  manuscript.strip_prefix("｜") else if first == '|' { none } else { manuscript.strip_prefix("|") }
+}
+
 fn lines_of(manuscript: Str) -> List<List<Char>> {
   manuscript.replace("\r\n", "\n").replace("\r", "\n").split('\n').map(line => line.char_list())
 }
@@ -103,7 +109,7 @@ fn expect_nothing_lost(manuscript: Str) {
         }
 
         rest = after
-      } else if may_mark and rest.strip_prefix("｜") is some(after) {
+      } else if may_mark and after_start_mark(rest, record.text[at]) is some(after) {
         rest = after
         may_mark = false
       } else {

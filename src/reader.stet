@@ -118,10 +118,11 @@ inline fn Draft.add(edit self, token: Token, rest: [Char]) -> ProblemKind? {
     == request_count(old @record.loose_notes) + if result == :unmatched_quotation { 1 } else { 0 }
 
   match token {
-    :plain('|') if @marked is none and leads_to_gloss(rest, is_half_width: true) => {
+    :plain(c) => if c == '|' and @marked is none and leads_to_gloss(rest, is_half_width: true) {
       @marked = @record.text.size
+    } else {
+      @record.text.push(c)
     }
-    :plain(c) => @record.text.push(c)
     :glyph(description) => add_glyph(edit @record, description)
     :stray(c) => {
       @record.text.push(c)

@@ -230,6 +230,7 @@ fn start_marks(record: Record) -> List<Int> {
 fn would_lose_bar(text: [Char]) -> Bool {
   claim result == meaning.loses_bar(text)
 
+  if not text.has('|') { return false }  // This is quicker, and most text has none.
   at = text.find_last_where(c => c == '|' or notation.is_line_break(c)) else return false
   text[at] == '|' and at < text.size - 1
 }

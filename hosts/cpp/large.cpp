@@ -73,6 +73,7 @@ static void correct_long_lines() {
   run_corrections("one place", "外國《くに》", {{1, 1}, "※［＃甲］", true}, n, 0, "外" + repeat("※［＃甲］", n) + "國《くに》");
   run_corrections("one deletion", repeat("字《じ》［＃注］", n), {{0, n}, ""}, 1, 0, repeat("［＃注］", n), n);
   run_corrections("new requests", repeat("字", n), {{1, 1}, "［＃「字」に傍点］"}, n, 1, repeat("字［＃「字」に傍点］", n));
+  run_corrections("new marks", repeat("字", n), {{0, 1}, "|の字《じ》"}, n, 1, repeat("｜の字《じ》", n));
   run_corrections("new lines", "字［＃「字」に傍点］", {{0, 1}, repeat("字\n", n)}, 1, 0, repeat("字［＃「字」に傍点］\n", n));
 }
 
@@ -93,6 +94,11 @@ int main() {
   run("open notes", repeat("［＃字", n), 0, n);
   run("open escapes", repeat("※［＃［字］", n), 0, n);
   run("start marks", repeat("｜字", n), 0, n);
+  run("half-width bars", repeat("|字", n) + "｜字《じ》", 1, 0);
+  run("bars in a word", "｜" + repeat("|字", n) + "《じ》", 1, 0);
+  run("bars among notes", repeat("［＃注］|", n) + "《じ》", 1, 0);
+  run("one bar", "|" + repeat("の字《じ》", n) + "》", n, 1);
+  run("half-width marks", repeat("|の字《じ》", n) + "》", n, 1);
   run("notes in a word", "あ｜字" + repeat("［＃注］の", n) + "《じ》", 1, 0);
   run("quoted glyphs", repeat("※［＃甲］", n) + "［＃「" + repeat("※［＃甲］", n - 1) + "※［＃乙］」に傍点］", 0, 1);
   run("titles", repeat("《題［＃「題」に傍点］》", n), 0, n);

@@ -46,6 +46,12 @@ static void reads_glosses() {
   EXPECT(problems[0].line == 2 && problems[0].column == 1);
 }
 
+static void reads_a_half_width_start_mark() {
+  auto [record, problems] = furigana::parse("A|Bの|山の上《やまのうえ》");
+  EXPECT(record.text == U"A|Bの山の上" && problems.empty());
+  EXPECT(furigana::write(record) == "A|Bの｜山の上《やまのうえ》");
+}
+
 static void reads_notes() {
   auto [record, problems] = furigana::parse("その猫だ［＃「猫だ」に波線］［＃「犬」に傍点］");
   EXPECT(record.emphases.size() == 1 && covered(record, record.emphases[0].span) == U"猫だ");
@@ -167,6 +173,7 @@ static void survives_odd_input() {
 
 int main() {
   reads_glosses();
+  reads_a_half_width_start_mark();
   reads_notes();
   gives_each_problem_its_message();
   tells_glyphs_from_printed_marks();

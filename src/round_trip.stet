@@ -11,6 +11,12 @@ import ./spelling { Placed, fits, is_notation, plain, woven }
 
 pub spec fn letters_of(record: Record) -> [Char] { meaning.of_record(record).letters() }
 
+// Counting glyphs as kanji makes no difference to whether a | would be lost.
+pub proof fn glyphs_hide_no_bar(record: Record, from: Int, to: Int) {
+  require 0 <= from <= to <= record.text.size
+  claim meaning.loses_bar(letters_of(record)[from..to]) == meaning.loses_bar(record.text[from..to])
+}
+
 // Just the start marks and the readings.
 pub spec fn for_glosses(placed: [Placed]) -> [Placed] {
   placed.filter(one => one.piece is :start_mark | :reading(_))
@@ -72,6 +78,7 @@ pub proof fn reads_back(state: State, record: Record, placed: [Placed], done: In
   require 0 <= g <= record.glyphs.size, state.record.glyphs == record.glyphs[..g].map(of_glyph)
   require for_glyphs(placed) == record.glyphs[g..].map(glyph_of)
   require 0 <= k <= glosses.size, state.record.glosses == glosses[..k].map(of_gloss)
+  require k == 0 or glosses[k - 1].span.end <= done
   require if state.marked is some(start) {
     k < glosses.size
       and start == glosses[k].span.start
@@ -96,7 +103,8 @@ pub proof fn reads_back(state: State, record: Record, placed: [Placed], done: In
     later = woven(text, placed[1..], next.end())
     reached = state.with_text(text[done..next.at])
     stepped = reached.with_piece(next.piece, later)
-    plain_is_kept(state, text[done..next.at], [next.piece] + later)
+    text_is_kept(state, record, placed, done, next.at, k)
+    prove woven(text, placed, next.at) == [next.piece] + later
     first_is_sorted_out(placed)
     prove every one in placed { one == next or placed[1..].has(one) }
     unread_glyphs_are_later(record, placed, done, g)
@@ -116,7 +124,7 @@ pub proof fn reads_back(state: State, record: Record, placed: [Placed], done: In
       reads_back(stepped, record, placed[1..], next.at, k + 1, g)
     }
   } else {
-    plain_is_kept(state, text[done..], [])
+    text_is_kept(state, record, placed, done, text.size, k)
   }
 }
 
@@ -197,11 +205,89 @@ proof fn first_is_sorted_out(placed: [Placed]) {
   claim for_notes(placed).size == for_notes(rest).size + if next.piece is :note(_) { 1 } else { 0 }
 }
 
-proof fn plain_is_kept(state: State, text: [Char], later: [Piece]) {
-  decreases text.size
-  claim state.after(plain(text) + later) == state.with_text(text).after(later)
+// The text between two pieces of notation is all read as text, even a |.
+proof fn text_is_kept(state: State, record: Record, placed: [Placed], done: Int, to: Int, k: Int) {
+  spec text = record.text
+  spec glosses = record.glosses
 
-  if text.first() is some(c) { plain_is_kept(state.with_text([c]), text[1..], later) }
+  require is_ready(record), fits(placed, to, text), 0 <= done <= to
+  require 0 <= k <= glosses.size, k == 0 or glosses[k - 1].span.end <= done
+  require state.marked is not none
+    or for_glosses(placed) == glossing(letters_of(record), glosses, k)
+  decreases to - done
+
+  claim state.after(woven(text, placed, done))
+    == state.with_text(text[done..to]).after(woven(text, placed, to))
+
+  if done < to {
+    first_is_plain(text, placed, done)
+    if text[done] == '|' and state.marked is none { bar_is_kept(record, placed, done, k) }
+    text_is_kept(state.with_text([text[done]]), record, placed, done + 1, to, k)
+  }
+}
+
+proof fn first_is_plain(text: [Char], placed: [Placed], at: Int) {
+  require 0 <= at, fits(placed, at + 1, text)
+  claim woven(text, placed, at) == [Piece.plain(text[at])] + woven(text, placed, at + 1)
+}
+
+// A | of the text is never taken by a gloss that's written without a start mark.
+proof fn bar_is_kept(record: Record, placed: [Placed], at: Int, k: Int) {
+  spec glosses = record.glosses
+
+  require is_ready(record), 0 <= at, fits(placed, at + 1, record.text), record.text[at] == '|'
+  require 0 <= k <= glosses.size, k == 0 or glosses[k - 1].span.end <= at
+  require for_glosses(placed) == glossing(letters_of(record), glosses, k)
+
+  claim not bar_reaches(woven(record.text, placed, at + 1), false)
+
+  bar_needs_clear_way(record.text, placed, at + 1, false)
+  if k < glosses.size
+      and at + 1 < glosses[k].span.end
+      and is_clear(record.text[at + 1..glosses[k].span.end]) {
+    from = if k == 0 { 0 } else { glosses[k - 1].span.end }
+    since = letters_of(record)[from..glosses[k].span.end]
+    prove since[at - from] == '|' and is_clear(since[at - from + 1..])
+    prove meaning.loses_bar(since)
+  }
+}
+
+// Whether a | before these pieces would reach a gloss as its last bar.
+spec fn bar_reaches(pieces: [Piece], has_word: Bool) -> Bool {
+  leads_to_gloss(pieces, has_word) and not meaning.has_bar_before_gloss(pieces)
+}
+
+spec fn is_clear(text: [Char]) -> Bool { is_one_line(text) and not text.has('|') }
+
+// It only does if a reading comes before any start mark, with no | or line break on the way.
+proof fn bar_needs_clear_way(text: [Char], placed: [Placed], done: Int, has_word: Bool) {
+  require fits(placed, done, text)
+  decreases placed.size
+  claim if bar_reaches(woven(text, placed, done), has_word) {
+    for_glosses(placed).first() is some(one)
+      and one.piece is :reading(_)
+      and done <= one.at <= text.size
+      and (has_word or done < one.at)
+      and is_clear(text[done..one.at])
+  }
+
+  if placed.first() is some(next) {
+    later = woven(text, placed[1..], next.end())
+    bar_passes_plain(text[done..next.at], [next.piece] + later, has_word)
+    first_is_sorted_out(placed)
+    bar_needs_clear_way(text, placed[1..], next.end(), has_word or done < next.end())
+  } else {
+    bar_passes_plain(text[done..], [], has_word)
+  }
+}
+
+proof fn bar_passes_plain(text: [Char], later: [Piece], has_word: Bool) {
+  decreases text.size
+  claim if bar_reaches(plain(text) + later, has_word) {
+    is_clear(text) and bar_reaches(later, has_word or text.size > 0)
+  }
+
+  if text.size > 0 { bar_passes_plain(text[1..], later, true) }
 }
 
 // A reading lands on its own span, by its start mark or because the span is implied.

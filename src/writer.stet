@@ -216,6 +216,7 @@ fn start_marks(record: Record) -> List<Int> {
       record.text[..gloss.span.end],
       record.glyphs.map(meaning.of_glyph),
     )[from..] == letters_of(record)[from..gloss.span.end]
+    proof round_trip.glyphs_hide_no_bar(record, from, gloss.span.end)
     if implied_start(record.text[..gloss.span.end], record.glyphs, from) != gloss.span.start
         or would_lose_bar(record.text[from..gloss.span.end]) {
       marks.push(gloss.span.start)

@@ -15,6 +15,7 @@ import ./src/refusals
 import ./src/splicing
 import ./src/upright
 import ./src/writer
+import ./src/half_width
 
 pub type Change = changes.Change
 
@@ -48,6 +49,16 @@ export fn parse(manuscript: Str) -> Parsed {
   // It reads every manuscript, and reports its slips, just as the rules in meaning.stet say.
   claim meaning.of_record(result.record) == meaning.of_manuscript(manuscript.char_list())
   claim result.problems.map(meaning.of_problem) == meaning.problems_in(manuscript.char_list())
+
+  // A half-width start mark gives the same text and annotations as a full-width one in its place.
+  claim every at in 0..manuscript.char_list().size {
+    if meaning.State {}.takes_bar_at(manuscript.char_list(), at) {
+      meaning.of_manuscript(meaning.widened(manuscript.char_list(), at))
+        == meaning.of_record(result.record)
+    }
+  } by {
+    half_width.reads_as_full_width(meaning.State {}, manuscript.char_list(), at)
+  }
 
   // Every annotation is inside the text and on one line, so `write` accepts the record.
   claim refusals.is_writable(result.record)

@@ -171,7 +171,12 @@ pub spec fn leads_to_gloss(pieces: [Piece], has_word: Bool) -> Bool {
 // Whether a | that comes next is a start mark: its gloss has no ｜ and no later |, and a ｜ in its
 // place would be used.
 pub spec fn State.takes_bar(self, later: [Piece]) -> Bool {
-  @marked is none and not has_bar_before_gloss(later) and leads_to_gloss(later, false)
+  @marked is none and bar_reaches(later, false)
+}
+
+// Whether a | before these pieces would reach a gloss as its last bar.
+pub spec fn bar_reaches(pieces: [Piece], has_word: Bool) -> Bool {
+  leads_to_gloss(pieces, has_word) and not has_bar_before_gloss(pieces)
 }
 
 pub spec fn has_bar_before_gloss(pieces: [Piece]) -> Bool {
@@ -179,6 +184,25 @@ pub spec fn has_bar_before_gloss(pieces: [Piece]) -> Bool {
 
   piece = pieces.first() else return false
   piece is not :reading(_) and (piece is :plain('|') or has_bar_before_gloss(pieces[1..]))
+}
+
+// Whether `source[at]` is a | that's read as a start mark.
+pub spec fn State.takes_bar_at(self, source: [Char], at: Int) -> Bool {
+  decreases source.size
+  claim if result { 0 <= at < source.size and source[at] == '|' }
+
+  if not 0 <= at < source.size or source[at] != '|' { return false }
+  (piece, size) = grammar.first_piece(source)
+  later = grammar.pieces(source[size..])
+  if at == 0 { return @takes_bar(later) }
+  @with_piece(piece, later).takes_bar_at(source[size..], at - size)
+}
+
+// The same manuscript, with a ｜ in place of `source[at]`.
+pub spec fn widened(source: [Char], at: Int) -> [Char] {
+  require 0 <= at < source.size
+
+  source[..at] + ['｜'] + source[at + 1..]
 }
 
 // A gloss begins at its start mark, or else covers the last word since the previous gloss.

@@ -343,8 +343,11 @@ spec fn is_quoting(request: Request, text: [Char], glyphs: [Glyph]) -> Bool {
 // mark gives way to a later ｜, and a half-width one to a later | too.
 fn leads_to_gloss(source: [Char], is_half_width: Bool) -> Bool {
   claim result
-    == (meaning.leads_to_gloss(pieces(source), false)
-      and not (is_half_width and meaning.has_bar_before_gloss(pieces(source))))
+    == if is_half_width {
+      meaning.bar_reaches(pieces(source), false)
+    } else {
+      meaning.leads_to_gloss(pieces(source), false)
+    }
 
   var rest = source, has_word = false
   while not rest.is_empty() {

@@ -3,7 +3,8 @@
 
 import ./grammar { Piece, is_one_line }
 import ./meaning {
-  State, is_implied, last_word_start, leads_to_gloss, marks_among, needed_marks, of_gloss, of_glyph,
+  State, bar_reaches, is_implied, last_word_start, leads_to_gloss, marks_among, needed_marks,
+  of_gloss, of_glyph,
 }
 import ./records { Emphasis, Gloss, Glyph, LooseNote, Record, glosses_are_apart, glyphs_are_apart }
 import ./refusals { is_ready, is_writable_gloss }
@@ -252,14 +253,10 @@ proof fn bar_is_kept(record: Record, placed: [Placed], at: Int, k: Int) {
   }
 }
 
-// Whether a | before these pieces would reach a gloss as its last bar.
-spec fn bar_reaches(pieces: [Piece], has_word: Bool) -> Bool {
-  leads_to_gloss(pieces, has_word) and not meaning.has_bar_before_gloss(pieces)
-}
-
 spec fn is_clear(text: [Char]) -> Bool { is_one_line(text) and not text.has('|') }
 
-// It only does if a reading comes before any start mark, with no | or line break on the way.
+// A | reaches a gloss only if a reading comes before any start mark, with no other | and no line
+// break on the way.
 proof fn bar_needs_clear_way(text: [Char], placed: [Placed], done: Int, has_word: Bool) {
   require fits(placed, done, text)
   decreases placed.size

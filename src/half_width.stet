@@ -63,8 +63,6 @@ proof fn is_cut_alike(state: State, source: [Char], at: Int) {
     reading_is_alike(source, wide, at)
     is_outside_note(state, source, at)
     cut_before_bar(source, wide, at)
-    prove first_piece(wide) == first_piece(source)
-    prove wide[size..] == widened(source[size..], at - size)
   }
 }
 
@@ -79,20 +77,12 @@ proof fn cut_before_bar(source: [Char], wide: [Char], at: Int) {
     is_same_size(note_at(source[1..]), note_at(wide[1..]))
   require is_same_size(reading_at(source), reading_at(wide))
   claim first_piece(wide) == first_piece(source)
-
-  if source[0] == '※' { prove note_at(wide[1..]) == note_at(source[1..]) }
-  prove grammar.escape_at(wide) == grammar.escape_at(source)
-  prove grammar.glyph_at(wide) == grammar.glyph_at(source)
-  prove reading_at(wide) == reading_at(source)
-  prove note_at(wide) == note_at(source)
 }
 
 // A start mark isn't inside the note after a ※, whether or not the two are one piece.
 proof fn is_outside_note(state: State, source: [Char], at: Int) {
   require state.takes_bar_at(source, at)
-  claim if source[0] == '※' and note_at(source[1..]) is some(body) { body.size + 4 <= at } by {
-    unfold state.takes_bar_at(source, at) 3
-  }
+  claim if source[0] == '※' and note_at(source[1..]) is some(body) { body.size + 4 <= at }
 }
 
 proof fn reading_is_alike(source: [Char], wide: [Char], at: Int) {

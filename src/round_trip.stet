@@ -221,15 +221,9 @@ proof fn text_is_kept(state: State, record: Record, placed: [Placed], done: Int,
     == state.with_text(text[done..to]).after(woven(text, placed, to))
 
   if done < to {
-    first_is_plain(text, placed, done)
     if text[done] == '|' and state.marked is none { bar_is_kept(record, placed, done, k) }
     text_is_kept(state.with_text([text[done]]), record, placed, done + 1, to, k)
   }
-}
-
-proof fn first_is_plain(text: [Char], placed: [Placed], at: Int) {
-  require 0 <= at, fits(placed, at + 1, text)
-  claim woven(text, placed, at) == [Piece.plain(text[at])] + woven(text, placed, at + 1)
 }
 
 // A | of the text is never taken by a gloss that's written without a start mark.
@@ -249,7 +243,6 @@ proof fn bar_is_kept(record: Record, placed: [Placed], at: Int, k: Int) {
     from = if k == 0 { 0 } else { glosses[k - 1].span.end }
     since = letters_of(record)[from..glosses[k].span.end]
     prove since[at - from] == '|' and is_clear(since[at - from + 1..])
-    prove meaning.loses_bar(since)
   }
 }
 

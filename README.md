@@ -84,10 +84,15 @@ It's Aozora Bunko's.
 |-|-|
 | `その漢字《かんじ》` | A gloss on 漢字: the run of one class of characters before it, back as far as the previous gloss |
 | `一番｜獰悪《どうあく》` | A gloss that begins at its start mark |
+| `一番\|獰悪《どうあく》` | The same, with a half-width start mark |
 | `ねこ［＃「ねこ」に傍点］` | Emphasis on the quoted text. [src/records.stet](src/records.stet) lists the styles |
 | `［＃改ページ］` | Any other note, which is passed on as a *loose note* at its position |
 | `※［＃「てへん＋劣」、第3水準1-84-77］` | A *glyph*, which has no code, and its description. It counts as kanji. A ※ with no description is *printed*, and counts as a symbol |
 | `※［＃縦線、1-1-35］` | An escape for one of the notation's own characters, here ｜ |
+
+To find a half-width start mark, look back from a gloss's 《 as far as the previous 《…》, or the start of the line. Bars inside a note, a description or a 《…》 don't count. If there's no full-width ｜ in that stretch, its last `|` is the start mark, wherever a ｜ in that place would be used. So `A|Bの|山の上《やまのうえ》` has the text `A|Bの山の上`, with a gloss on 山の上. Every other `|` is text, counts as a symbol, and isn't reported.
+
+Start marks are always written full-width. To keep a `|` that comes before a gloss, as in a table or a formula, give that gloss a start mark of its own, as `write` does: `A|Bの｜山《やま》`.
 
 The classes are kanji, hiragana, katakana, half-width letters and digits, full-width letters and digits, other letters, and symbols. A word that mixes classes or holds punctuation needs a start mark: without one, a gloss after らーめん covers just めん, one after いろ〳〵 covers 〳〵, and one after l’amour covers amour. [NOTES.md](NOTES.md) has the finer rules.
 
@@ -98,14 +103,16 @@ The claims are on `parse`, `write`, `correct` and `upright_runs` themselves, in 
 **Proved**
 - All four always finish, and never panic.
 - Writing a record and reading it again gives the same text, the same glosses and the same glyphs, each with its description, so a printed ※ stays printed. Each emphasis comes back too. So does each loose note, as emphasis if its quotation now matches. There are as many notes in all as there were.
-- A written manuscript has a start mark before each gloss that the implied word would get wrong, and nowhere else.
+- A written manuscript has a ｜ before each gloss that the implied word would get wrong, or that would take a `|` of the text for its start mark, and nowhere else.
 - `write` refuses a record only for an annotation that covers nothing, lies outside the text or crosses a line break, for overlapping glosses, for a glyph with no ※ of its own, or for a reading, a note or a description that the notation can't hold. It always refuses those, and it accepts whatever `parse` returns.
 - So each annotation that's read is inside the text, none crosses an LF or a CR, and no two glosses overlap.
 - A gloss begins at its start mark. With none, it gets the whole run of one class before it, back as far as the previous gloss.
+- A `|` is a start mark just when a ｜ in its place would be used, no other `|` comes between it and the gloss, and the gloss has no start mark already. Any other `|` outside a note, a description or a reading stays in the text. Neither is reported.
+- Putting a ｜ in place of a half-width start mark gives the same text and annotations.
 - A ※ is a glyph just when it's unescaped and directly followed by a note that is no escape and doesn't end in a known request. A glyph counts as kanji, and a printed ※ as a symbol.
 - A request for emphasis is attached to exactly the printed text that it quotes, if that's directly before it and has each glyph that the quotation describes. Any other note that ends in a known request is kept loose, and is reported. The remaining notes, apart from escapes and descriptions, are kept loose.
 - Glyphs, escapes and notes are read in the same way inside a 《…》 that has no word to gloss. In a gloss's reading they stay as they were typed, and the gloss is reported.
-- An unpaired 《, 》 or ［＃, a start mark that can't be used, and the brackets of a gloss that can't, stay in the text. Each is reported as the right kind of problem, in order, unless it's inside another gloss's brackets. Every problem has the line and column where its notation begins.
+- An unpaired 《, 》 or ［＃, a ｜ that can't be used, and the brackets of a gloss that can't, stay in the text. Each is reported as the right kind of problem, in order, unless it's inside another gloss's brackets. Every problem has the line and column where its notation begins.
 - `correct` refuses just the records that `write` does, and the lists whose spans are reversed, outside the text or in each other's way.
 - A corrected record can be written, and reads back with the same text, glosses and glyphs. Each emphasis comes back, each loose note comes back loose, and there are as many notes in all.
 - Each character that isn't replaced is kept, moved by just what was cut or added before it. A gloss or an emphasis that no correction touches keeps exactly its characters, and isn't listed.
@@ -123,6 +130,7 @@ The claims are on `parse`, `write`, `correct` and `upright_runs` themselves, in 
 **Only tested**
 - The classes of other characters, over whole alphabets and all of Unicode's punctuation and marks.
 - The spelling of escapes and requests.
+- That the proved rule for `|`, which looks ahead from each bar, picks the same bars as looking back from each gloss does.
 - That a printed ※ is escaped only where it would be misread.
 - A refusal's reason and span, and which correction is blamed.
 - The rest of correcting, against a plain model: the replacements' own text, annotations and problems, the order of insertions at one place, when a respelled gloss is kept, and that no emphasis or note is added beyond those.

@@ -98,43 +98,64 @@ The classes are kanji, hiragana, katakana, half-width letters and digits, full-w
 
 ## How sure it is
 
-The claims are on `parse`, `write`, `correct` and `upright_runs` themselves, in [furigana.stet](furigana.stet). They compare the code with rules that are written out separately, in [src/grammar.stet](src/grammar.stet), [src/meaning.stet](src/meaning.stet) and [src/changes.stet](src/changes.stet).
+The claims are on `parse`, `write`, `correct` and `upright_runs` themselves, in [furigana.stet](furigana.stet). They compare the code with rules that are written out separately, most of them in [src/grammar.stet](src/grammar.stet), [src/meaning.stet](src/meaning.stet) and [src/changes.stet](src/changes.stet). All four functions are proved to finish, and never to panic.
 
-**Proved**
-- All four always finish, and never panic.
-- Writing a record and reading it again gives the same text, the same glosses and the same glyphs, each with its description, so a printed ※ stays printed. Each emphasis comes back too. So does each loose note, as emphasis if its quotation now matches. There are as many notes in all as there were.
-- A written manuscript has a ｜ before each gloss that the implied word would get wrong, or that would take a `|` of the text for its start mark, and nowhere else.
-- `write` refuses a record only for an annotation that covers nothing, lies outside the text or crosses a line break, for overlapping glosses, for a glyph with no ※ of its own, or for a reading, a note or a description that the notation can't hold. It always refuses those, and it accepts whatever `parse` returns.
-- So each annotation that's read is inside the text, none crosses an LF or a CR, and no two glosses overlap.
+Below, a *request* is a note that ends in the words for a known emphasis, such as に傍点.
+
+**Proved of reading**
+- Each annotation is inside the text and on one line, and no two glosses overlap.
 - A gloss begins at its start mark. With none, it gets the whole run of one class before it, back as far as the previous gloss.
-- A `|` is a start mark just when a ｜ in its place would be used, no other `|` comes between it and the gloss, and the gloss has no start mark already. Any other `|` outside a note, a description or a reading stays in the text. Neither is reported.
-- Putting a ｜ in place of a half-width start mark gives the same text and annotations.
-- A ※ is a glyph just when it's unescaped and directly followed by a note that is no escape and doesn't end in a known request. A glyph counts as kanji, and a printed ※ as a symbol.
-- A request for emphasis is attached to exactly the printed text that it quotes, if that's directly before it and has each glyph that the quotation describes. Any other note that ends in a known request is kept loose, and is reported. The remaining notes, apart from escapes and descriptions, are kept loose.
-- Glyphs, escapes and notes are read in the same way inside a 《…》 that has no word to gloss. In a gloss's reading they stay as they were typed, and the gloss is reported.
-- An unpaired 《, 》 or ［＃, a ｜ that can't be used, and the brackets of a gloss that can't, stay in the text. Each is reported as the right kind of problem, in order, unless it's inside another gloss's brackets. Every problem has the line and column where its notation begins.
-- `correct` refuses just the records that `write` does, and the lists whose spans are reversed, outside the text or in each other's way.
-- A corrected record can be written, and reads back with the same text, glosses and glyphs. Each emphasis comes back, each loose note comes back loose, and there are as many notes in all.
-- Each character that isn't replaced is kept, moved by just what was cut or added before it. A gloss or an emphasis that no correction touches keeps exactly its characters, and isn't listed.
-- A gloss that's touched is listed as removed, or else was only respelled inside and covers the result with its old reading. A glyph stays on its ※, and is listed just when that's replaced. Any other gloss or glyph in the corrected record is on new text alone.
-- An emphasis covers its remaining characters and the corrections inside it, with one emphasis for each line, and is listed just when that comes to nothing. Each of the record's loose notes is in its new place, as emphasis if its quotation matches there.
-- The upright runs are exactly the numbers within the limit that stand alone, in order. None has an ASCII letter, or a digit of either width, next to it or just across a half-width full stop or comma. None is cut from other digits at a full-width ．, or at a full-width ， before a group of three.
+- A `|` is a start mark just when its gloss has no ｜ and no later `|`, and a ｜ in its place would be used. It then gives the same text and annotations as that ｜ would. Any other `|` stays as it was typed, and no `|` is reported.
+- A ※ is a glyph just when it's unescaped and directly followed by a note, other than an escape or a request. That note is its description. A glyph counts as kanji, and a printed ※ as a symbol.
+- A request of the form `［＃「ねこ」に傍点］` emphasizes exactly the text that it quotes, if that text is directly before it and has each glyph that the quotation describes. Any other request is kept loose, and is reported.
+- Every other note, apart from escapes and descriptions, is kept loose.
+- Those rules for glyphs and notes also hold inside a 《…》 that has no word to gloss. But a note in a gloss's reading stays there as it was typed, and the gloss is reported.
+- An unpaired 《, 》 or ［＃, a ｜ that can't be used, and the brackets of a gloss that's empty or has no word, all stay in the text. Each is reported, unless it's inside another 《…》.
+- Problems come in order, each with the right kind, line and column.
+
+**Proved of writing**
+- Writing a record and reading it again gives the same text, glosses and glyphs, so a printed ※ stays printed.
+- Each emphasis and each loose note comes back too, and their total number is the same. A loose note comes back as emphasis if its quotation now matches.
+- A start mark is written just where a gloss would otherwise cover the wrong characters, or take a `|` of the text for its mark.
+- `write` accepts whatever `parse` returns. It refuses a record just when:
+  - an annotation is outside the text
+  - a gloss or an emphasis is empty, or crosses a line break
+  - two glosses overlap
+  - a glyph has no ※ of its own
+  - or the notation can't hold a reading, a note or a description, such as one with a line break.
+
+**Proved of correcting**
+- `correct` refuses just the records that `write` does, and the lists in which a span is reversed, is outside the text or overlaps another. An insertion in the middle of a replaced span counts as overlapping.
+- A corrected record can be written, and reads back as above, with each loose note still loose.
+- Each character that isn't replaced is kept, moved by just what was cut or added before it. Each replacement takes up the right amount of room, but that the right characters go there is only tested.
+- A gloss or an emphasis that no correction touches keeps exactly its characters, and isn't listed as removed.
+- A gloss that's touched is listed as removed, unless it was only respelled inside and now covers the new spelling.
+- A glyph stays on its ※, and is listed just when that's replaced.
+- No gloss or glyph is added, except on a replacement's text.
+- An emphasis covers its remaining characters and the corrections inside it, split at line breaks. It's listed just when nothing is left of it.
+- Each of the record's loose notes moves with the text, and becomes emphasis if its quotation matches there.
+
+**Proved of upright runs**
+- They're exactly the half-width numbers within the limit that stand alone, in order. [NOTES.md](NOTES.md) says what standing alone means: the 12 of `12：30` or `12μm` does.
+- None has an ASCII letter or a digit of either width next to it, or just across a half-width full stop or comma, as in `A4` or `3.14`.
+- None is cut from a number such as `3．14` or `1，000`, whose point or comma is full-width.
 
 **Where the proofs stop**
-- The rules and the code share the function that gives each character its class. All that's proved of it is the class of ASCII letters and digits, of `.`, `,`, `:` and `/`, of ※ and 字, and of the space, LF and CR.
-- They also share the tables that spell the escapes and the requests for emphasis.
+- They take each character's class from the code, so it's only tested that 漢 is kanji or that ね is hiragana. The class is proved just for ASCII letters and digits, `.`, `,`, `:`, `/`, ※, 字, the space, LF and CR.
+- They take the spelling of escapes and requests from the code too.
+- They show that the rules are followed, and not that an author meant them. `彼は《罪と罰》を読んだ` is read as a gloss on は, with no report. [REVIEWS.md](REVIEWS.md) lists more such cases.
 - They assume that memory doesn't run out, and they don't reach the C++ code.
 
-**Checked on every call from C++:** a manuscript is UTF-8, and a record holds valid characters and styles.
+**Checked on every call from C++:** a manuscript or a replacement is UTF-8, and a record holds valid characters and styles.
 
 **Only tested**
 - The classes of other characters, over whole alphabets and all of Unicode's punctuation and marks.
 - The spelling of escapes and requests.
-- That the proved rule for `|`, which looks ahead from each bar, picks the same bars as looking back from each gloss does.
+- That the proved rule for `|` picks the same bars as the looking back that's described under [The notation](#the-notation).
 - That a printed ※ is escaped only where it would be misread.
 - A refusal's reason and span, and which correction is blamed.
 - The rest of correcting, against a plain model: the replacements' own text, annotations and problems, the order of insertions at one place, when a respelled gloss is kept, and that no emphasis or note is added beyond those.
 - The message of each problem and each refusal.
-- The order of notes that fall in one place, and that a note that's there twice comes back twice.
-- That the rules themselves lose nothing: generated manuscripts, full of slips, are crossed off against their records character by character.
+- The order of notes that fall in one place, and that two identical notes there both survive writing or correcting.
+- That the rules for reading lose nothing: each character of a generated manuscript, full of slips, has to be accounted for in its record.
 - The C++ header, including what it throws when memory runs out, and speed. A 14 MB book is read in about 60 ms, and written in about as long. A line of a million unclosed brackets takes about as long too. Making 100,000 corrections to such a book takes less time than reading and writing it.

@@ -24,3 +24,30 @@ Each of these follows a written rule, so none is a bug. But each can put somethi
 6. **A mistyped or unknown request after a printed ※ makes it a glyph.** `注※［＃「注※」に傍店］` and `※［＃「※」は上付き小文字］` each give a glyph with that note as its description. After any other character, such a note is reported. Should a description be reported if it quotes the text that ends in its own ※?
 7. **Some pieces of numbers still stand upright.** The 12 of `12、345円` and the 3 of `3・141` do, while their other digits lie on their side. Vertical text often uses 、 and ・ for the comma and the point. Should they join digits, as ， and ． do?
 8. **A correction can part a kanji from its variation selector.** In `葛《かつら》`, inserting U+E0100 after 葛 leaves it outside the gloss, even as a respelling, and it's written after the 》. Replacing just the kanji of such a pair leaves the selector on the new kanji. Should `correct` refuse a span that begins or ends inside such a pair, and should an inserted selector join its kanji's gloss?
+
+## 2027-01-09, of cbe35a4
+**No bug was found.** The code is the same as in the review above, so this one looked elsewhere.
+
+### What was tried
+It all ran through the C++ header, with the released library.
+
+- Long lists with many ties. Records of up to 70,000 emphases and as many notes, in six orders, were written, reread and corrected up to four times in a row. In 7,500 calls, with up to 62,000 corrections each, the record, removals and problems all agreed with a separate model. Nine more calls were too large for the model, and weren't compared.
+- The header in a larger program: two source files, a shared library that's loaded and unloaded, static linking, C++17 to C++23, link-time optimization, the address and undefined-behavior sanitizers, and valgrind.
+- Calls before and after `main`, at a thread's end, on a fiber, after `fork`, and from eight threads that share one record, under timer signals.
+- Read-only text that ends at a guard page, cut at every byte. 26,100 good and bad UTF-8 strings, with the odd bytes at many offsets. Every code point in one record, and kanji and kana newer than Unicode 14.
+- 6,000 random patterns of notation, repeated 30,000 times, then read, written and corrected. None took over 0.2 s. A million corrections to a record of four million annotations took 2 to 3 s, or 7 s with every list shuffled.
+- The small caller on a folder, a closed input and other encodings. Shift_JIS, EUC-JP and UTF-16 are refused. ISO-2022-JP is valid UTF-8, so it's read as ASCII.
+- About 180 cases by hand, mostly the gaps that NOTES.md names, paired notes, and brackets of the wrong width.
+
+### For the owner to decide
+These follow written rules too, and each can put something wrong in a book **with no report**. The likeliest come first. Cases 9, 10, 12 and 13 sit badly with NOTES.md's rules 5 and 7, though its finer rules ask for just what happens.
+
+9. **Deleting a line gives its layout to the next one.** In `［＃地付き］署名`, with the line `本文` after it, deleting the first line and its break gives `［＃地付き］本文`. Inserting a line before `［＃３字下げ］次。` likewise indents the new line, and not 次。. Should `correct` list the loose notes that are in a replaced span, or that end up on another line's text?
+10. **Paired emphasis doesn't follow its words.** Inserting これは at the start of `［＃傍点］猫［＃傍点終わり］だ` puts it inside the pair. In `あの［＃傍点］猫［＃傍点終わり］だ`, replacing の猫 by る犬 leaves an empty pair, and nothing is listed. With `［＃「猫」に傍点］`, the insertion stays outside, and the lost emphasis is listed. Should a pair be read as emphasis?
+11. **A footnote's ※ becomes a glyph before a paired note.** `※［＃太字］注意［＃太字終わり］` has a glyph that's described as 太字, and just the closing note. So the ※ isn't printed, and the bold never begins. Unlike case 6, nothing here is mistyped. Should the notes that open a pair be ruled out as descriptions?
+12. **Brackets of the wrong kind go unreported, and two of them hide the text between.** `猫［#「猫」に傍点］` and `猫[＃「猫」に傍点]` are printed whole. `［＃ここから太字]重要な猫《ねこ》[＃ここで太字終わり］です` has the text `です`, and the rest is one loose note. `猫《ねこ≫と犬≪いぬ》だ` has the text `猫だ`, and the rest is its reading. Should a near miss of ［＃ be reported, and a note or a reading that holds an unpaired `]` or ≫?
+13. **A deleted sentence can leave its emphasis on another.** In `金がない。名も無い［＃「ない」に傍線］。`, the note doesn't match, and reading reports it. Deleting `。名も無い` then underlines the first sentence's ない, with nothing listed, and rereading no longer reports it. Should a note stay loose, or be listed, if the text before it was deleted?
+14. **Words and numbers run through notes that part them on the page.** In `本文［＃割り注］注釈《ちゅうしゃく》［＃割り注終わり］`, the gloss covers 本文注釈, half of which is outside the inline note. `一行目［＃改行］二行目《にぎょうめ》` glosses both lines. `1［＃改ページ］2` is one upright 12. Should such notes end a word and a number?
+15. **A replacement's emphasis is added to the old one.** In `猫［＃「猫」に傍点］だ`, replacing 猫 by `犬［＃「犬」に傍線］` gives 犬 both dots and a line, and replacing it by `犬［＃「犬」に傍点］` gives it dots twice. An old gloss gives way in that case, and is listed. Should emphasis too?
+16. **More pieces of numbers and words stand upright,** besides case 7's: the 1 of `1½`, the 10 of `10²`, both digits of `1⁄2`, the 03 and 56 of `03(1234)56`, and the 12 of `user_12` or of `?id=12` in an address. Which of these should join digits?
+17. **A gloss can begin on the previous word's ー, or on a bracket.** `すげーテレビ《てれび》` glosses ーテレビ. Aozora Bunko's escapes for 〔 and 〕, such as `※［＃始めきっこう（亀甲）括弧、1-1-44］`, are read as glyphs, so a gloss on the kanji after one covers it too, as in case 5. Should ー take the class of the kana before it, and should those two be escapes?

@@ -198,6 +198,12 @@ test "slips are reported in the list's order, at their place in the replacement"
       + " #0:2:2 unknown_request #1:1:1 unmatched_quotation #1:1:23 unmatched_quotation"
 }
 
+test "a replacement's mistyped brackets are reported" {
+  expect after("猫だ", [change(2, 2, "※［＃甲]］"), change(1, 1, "と犬《いぬ≫》［＃注]］")])
+    == "猫と犬《いぬ≫》［＃注]］だ※［＃甲]］"
+      + " #0:1:2 mistyped_bracket #1:1:3 mistyped_bracket #1:1:8 mistyped_bracket"
+}
+
 fn gloss(start: Int, end: Int) -> Gloss { Gloss { span: Span { start, end }, reading: ['よ'] } }
 
 test "a record that can't be written is refused for that, before any bad correction" {

@@ -1,0 +1,46 @@
+// Text that was meant to be printed can end up in a note or a reading, and that's reported.
+
+import ./showing { emphases_of, glosses_of, glyphs_of, loose_notes_of, problems_of, text_of }
+
+test "a note that runs on past a half-width ] is reported, and kept as it is" {
+  manuscript = "［＃ここから太字]重要な猫《ねこ》[＃ここで太字終わり］です"
+  expect text_of(manuscript) == "です"
+  expect loose_notes_of(manuscript) == ["0 ここから太字]重要な猫《ねこ》[＃ここで太字終わり"]
+  expect problems_of(manuscript) == ["1:1 mistyped_bracket"]
+}
+
+test "so is a description, at its ［" {
+  expect glyphs_of("※［＃甲]と[＃乙］") == ["0 甲]と[＃乙"]
+  expect problems_of("※［＃甲]と[＃乙］") == ["1:2 mistyped_bracket"]
+  expect problems_of("\n《題※［＃甲]］［＃乙]］》")
+    == ["2:1 gloss_without_word", "2:4 mistyped_bracket", "2:9 mistyped_bracket"]
+}
+
+test "so is a reading that runs on past a ≫" {
+  expect glosses_of("猫《ねこ≫と犬≪いぬ》だ") == ["猫=ねこ≫と犬≪いぬ"]
+  manuscript = each("猫《ねこ≫と犬≪いぬ》だ", "あ《ねこ≫と犬≪いぬ》", "猫《≪ねこ≫》")
+  expect problems_of(manuscript) == ["1:2 mistyped_bracket"]
+}
+
+test "a ] is sound only if it closes an earlier [ of its own" {
+  sound = each("注[1]を参照", "[[1]]", "[1][2]", "[", "≫")
+  expect loose_notes_of("［＃{sound}］") == ["0 {sound}"]
+  expect problems_of("［＃{sound}］※［＃{sound}］").is_empty()
+  expect problems_of("[［＃{each("]", "][", "[1]]", "]]", "［]］")}］") == ["1:2 mistyped_bracket"]
+}
+
+test "a request that matches may quote a ], and a reading may hold one" {
+  expect emphases_of("a]［＃「a]」に傍点］") == ["0 a] sesame_dots"]
+  expect problems_of("a]［＃「a]」に傍点］猫《]≪》").is_empty()
+}
+
+test "a note or a gloss that has another fault is reported for just that" {
+  (manuscript, problem) = each(
+    ("猫［＃「猫」に傍点]と犬[＃「犬」に傍点］だ", "1:2 unmatched_quotation"),
+    ("猫［＃「猫」は大見出し]と[＃改行］", "1:2 unknown_request"),
+    ("猫［＃改行]と犬[＃「犬」に傍点］", "1:2 bad_quotation_marks"),
+    ("猫《ねこ≫［＃注］犬≪いぬ》", "1:2 note_in_gloss"),
+    ("。《ねこ≫と犬≪いぬ》", "1:2 gloss_without_word"),
+  )
+  expect problems_of(manuscript) == [problem]
+}

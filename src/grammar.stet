@@ -35,6 +35,11 @@ pub spec fn Piece.is_valid(self) -> Bool {
   }
 }
 
+// How far into a piece its faults are reported: at a glyph's ［, and otherwise at its start.
+pub spec fn Piece.report_offset(self) -> Int {
+  if self is :glyph(_) { 1 } else { 0 }
+}
+
 // The piece that `source` begins with, and its size.
 pub spec fn first_piece(source: [Char]) -> (Piece, Int) {
   require source.size > 0
@@ -74,6 +79,12 @@ pub spec fn fits_in_reading(c: Char) -> Bool { c != '《' and c != '》' and not
 
 pub spec fn holds_note(reading: [Char]) -> Bool {
   any at in 1..reading.size { reading[at - 1] == '［' and reading[at] == '＃' }
+}
+
+// Where the first closing bracket is that closes no earlier opening one.
+pub spec fn first_unopened(chars: [Char], opening: Char, closing: Char) -> Int? {
+  range_list(0, chars.size)
+    .find_where(at => chars[..at + 1].count_of(closing) > chars[..at + 1].count_of(opening))
 }
 
 pub spec fn is_one_line(text: [Char]) -> Bool {

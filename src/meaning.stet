@@ -99,7 +99,7 @@ pub spec fn State.problems_with(
   if kind == :gloss_without_word and piece is :reading(title) {
     [Problem { kind, line, column }] + next.problems_in_title(title, line, column + 1)
   } else {
-    [Problem { kind, line, column }]
+    [Problem { kind, line, column: column + piece.report_offset() }]
   }
 }
 
@@ -119,7 +119,8 @@ pub spec fn State.problems_in_title(self, title: [Char], line: Int, column: Int)
   (piece, size) = grammar.first_in_title(title)
   (next, problem) = @step(piece, [])
   later = next.problems_in_title(title[size..], line, column + size)
-  if problem is some(kind) { [Problem { kind, line, column }] + later } else { later }
+  kind = problem else return later
+  [Problem { kind, line, column: column + piece.report_offset() }] + later
 }
 
 // Reads one piece, and says what's wrong with it. Notation that can't be used stays in the text. Of
@@ -131,7 +132,8 @@ pub spec fn State.step(self, piece: Piece, later: [Piece]) -> (State, ProblemKin
     } else {
       (@with_text([c]), none)
     }
-    :glyph(description) => (State { ..self, record: @record.with_glyph(description) }, none)
+    :glyph(description) =>
+      (State { ..self, record: @record.with_glyph(description) }, bracket_problem(description))
     :stray(c) => (@with_text([c]), :stray_bracket)
     :start_mark => if leads_to_gloss(later, false) {
       (State { ..self, marked: @record.text.size }, none)
@@ -216,8 +218,9 @@ pub spec fn State.with_reading(self, reading: [Char]) -> (State, ProblemKind?) {
   }
 
   glosses = @record.glosses + [Gloss { start, end, reading }]
-  problem: ProblemKind? = if holds_note(reading) { :note_in_gloss } else { none }
-  (State { record: Record { ..@record, glosses } }, problem)
+  glossed = State { record: Record { ..@record, glosses } }
+  if holds_note(reading) { return (glossed, :note_in_gloss) }
+  (glossed, if reading.has('≫') { :mistyped_bracket } else { none })
 }
 
 pub spec fn Record.unglossed_from(self) -> Int { @glosses.last()?.end else 0 }
@@ -279,7 +282,12 @@ pub spec fn Record.with_note(self, body: [Char]) -> (Record, ProblemKind?) {
 
   has_marks = body.first() == '「' and body.count(c => c == '「') <= body.count(c => c == '」')
   if grammar.ends_in_request(body) and not has_marks { return (kept, :bad_quotation_marks) }
-  (kept, if body.first() == '「' { :unknown_request } else { none })
+  (kept, if body.first() == '「' { :unknown_request } else { bracket_problem(body) })
+}
+
+// A loose note or a description is reported if it holds a ] that closes no earlier [.
+pub spec fn bracket_problem(body: [Char]) -> ProblemKind? {
+  if grammar.first_unopened(body, '[', ']') is none { none } else { :mistyped_bracket }
 }
 
 pub spec fn Record.note_count(self) -> Int { @emphases.size + @loose_notes.size }

@@ -44,3 +44,41 @@ test "a note or a gloss that has another fault is reported for just that" {
   )
   expect problems_of(manuscript) == [problem]
 }
+
+// Sound notation, and the text that it prints.
+table Part  | typed: Str             | printed: Str {
+  words     | "本文"                 | "本文"
+  gloss     | "猫《ねこ》"           | "猫"
+  marked    | "｜子ねこ《こねこ》"   | "子ねこ"
+  emphasis  | "犬［＃「犬」に傍点］" | "犬"
+  glyph     | "※［＃甲］"            | "※"
+  note      | "［＃改行］"           | ""
+  reference | "［＃注[1]］"          | ""
+}
+
+// A part, and which of its two brackets are of the wrong kind.
+data Typed { part: Part, has_bad_opening: Bool, has_bad_closing: Bool }
+type Line = List<Typed> where it.size <= 5
+
+fn Typed.manuscript(self) -> Text {
+  var typed: Text = @part.typed
+  if @has_bad_opening { typed = typed.replace("［", "[").replace("《", "≪") }
+  if @has_bad_closing { typed = typed.replace("］", "]").replace("》", "≫") }
+  typed
+}
+
+// Whether the text has all of these characters, in order.
+fn prints(text: Str, meant: Str) -> Bool {
+  var rest = text
+  for c in meant.chars { rest = rest.cut_text("{c}").1 else return false }
+  true
+}
+
+test "whichever brackets are mistyped, all of the text is printed or there's a report" (
+  line: Line,
+) {
+  manuscript = line.map(typed => typed.manuscript()).join("")
+  is_whole = prints(text_of(manuscript), line.map(typed => "{typed.part.printed}").join(""))
+  expect (manuscript, is_whole or not problems_of(manuscript).is_empty()) == (manuscript, true)
+  expect problems_of(line.map(typed => "{typed.part.typed}").join("")).is_empty()
+}

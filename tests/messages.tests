@@ -27,6 +27,8 @@ fn slip(kind: ProblemKind) -> (Str, Int, Str) {
       2,
       "this note asks for emphasis, but its quotation marks are missing or wrong",
     )
+    :mistyped_bracket =>
+      ("猫［＃注]］", 2, "this note or gloss holds a ] or ≫ that may have been meant to close it")
   }
 }
 

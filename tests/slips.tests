@@ -7,7 +7,7 @@ const fragments: List<Text> = [
   "字", "字", "か", "。", "\n", "\r", "｜", "《", "》", "《よみ》", "［", "＃", "］", "［＃", "※",
   "「", "［＃「字」に傍点］", "［＃「", "」は太字］", "［＃改行］", "［＃縦線、1-1-35］",
   "※［＃米印、1-2-8］", "※［＃縦線、1-1-35］", "［＃「※［＃縦線、1-1-35］」に傍点］",
-  "［＃「犬」に傍店］", "※［＃甲］", "に傍線］", "［＃「※［＃甲］」に傍点］", "|",
+  "［＃「犬」に傍店］", "※［＃甲］", "に傍線］", "［＃「※［＃甲］」に傍点］", "|", "]", "≫",
 ]
 
 pub fn manuscript_from(keys: [u8]) -> Text {
@@ -139,6 +139,7 @@ fn expect_problems_in_place(manuscript: Str) {
       :unused_start_mark => "｜"
       :empty_gloss | :gloss_without_word | :note_in_gloss => "《"
       :unmatched_quotation | :unknown_request | :bad_quotation_marks => "［"
+      :mistyped_bracket => "《［"
     }
 
     expect beginnings.char_list().has(lines[problem.line - 1][problem.column - 1])

@@ -25,7 +25,7 @@ Words
 - Other punctuation and spaces are never an implied word, so a gloss on them needs a start mark.
 
 Reading
-- A ※ is a glyph when it's unescaped and directly followed by a note that is no escape and doesn't end in a known request, such as に傍点. That note is its description, even if it's empty, and is neither loose nor reported. Every other ※ is printed.
+- A ※ is a glyph when it's unescaped and directly followed by a note that is no escape and doesn't end in a known request, such as に傍点. That note is its description, even if it's empty, and isn't loose. Every other ※ is printed.
 - No gloss or note crosses a line break. LF, CR LF and CR each end a line, and they stay in the text as they were, as does a byte order mark.
 - An unpaired 《 or 》, an unclosed ［＃, an unused ｜, an empty gloss and a gloss with no word are reported, and stay in the text. An unpaired ］ is just text. Of two ｜ before one gloss, the second is used.
 - A gloss's *stretch* goes back from its 《 to the previous 《…》, even an empty one or one with no word, or else to the start of the line. If it has no ｜, its last `|` is the start mark, wherever a ｜ in that place would be used. Every other `|` is text, counts as a symbol, and isn't reported.
@@ -33,11 +33,13 @@ Reading
 - If the last `|` has no text between it and the gloss, no earlier one is tried. So in `|甲|《よみ》` both are text, and the gloss covers the second.
 - Inside a 《…》 that has no word to gloss, each whole note, glyph and escape is read and reported as it would be anywhere else. A ｜ or an unclosed ［＃ there stays text, with no report of its own.
 - A reading is taken as it's written. A note inside one is reported, and stays in the reading.
+- A loose note or a description is reported if it holds a `]` that closes no earlier `[` in it, and so is a gloss whose reading holds ≫. The report is at the opening ［ or 《, and changes nothing in the record. A description is reported for nothing else.
+- A note or a gloss is reported once at most, and for such a bracket only if it has no other fault.
 - A quotation is compared code point by code point with the printed text directly before its note, so it leaves out glosses and notes. An empty one never matches.
 - A ※ that's quoted with a description matches only a glyph with exactly that description. Quoted without one, or escaped, it matches any ※, and that's how it's written.
 - A note that begins with 「 but asks for no known emphasis is reported and kept loose. That includes headings, 縦中横 and marks on the left side.
 - If a note ends in a known request but isn't one, its quotation marks are reported as missing or wrong, unless it begins with 「 and has a 」 for each 「.
-- Paired notes, such as ［＃傍点］…［＃傍点終わり］, are two loose notes, and aren't reported, unless one ends in a known request, as ［＃左に傍点］ does. Half-width `[#…]` is text.
+- Paired notes, such as ［＃傍点］…［＃傍点終わり］, are two loose notes, and aren't reported as such, unless one ends in a known request, as ［＃左に傍点］ does. Half-width `[#…]` is text.
 - A note may hold pairs of ［ ］, one level deep. A deeper one counts as unclosed, so a glyph whose description holds a pair has to be quoted without it.
 
 Writing

@@ -83,8 +83,11 @@ pub spec fn holds_note(reading: [Char]) -> Bool {
 
 // Where the first closing bracket is that closes no earlier opening one.
 pub spec fn first_unopened(chars: [Char], opening: Char, closing: Char) -> Int? {
-  range_list(0, chars.size)
-    .find_where(at => chars[..at + 1].count_of(closing) > chars[..at + 1].count_of(opening))
+  range_list(0, chars.size).find_where(at => open_count(chars[..at + 1], opening, closing) < 0)
+}
+
+pub spec fn open_count(chars: [Char], opening: Char, closing: Char) -> Int {
+  chars.count_of(opening) - chars.count_of(closing)
 }
 
 pub spec fn is_one_line(text: [Char]) -> Bool {

@@ -24,6 +24,11 @@ pub spec fn Token.piece(self) -> Piece {
   }
 }
 
+// How far into a token its faults are reported. A glyph's are at its ［.
+pub fn Token.report_offset(self) -> Int {
+  if self is :glyph(_) { 1 } else { 0 }
+}
+
 // The notation's own characters are written as ※ and a note that names them, with their place in
 // JIS X 0213, as in ※［＃縦線、1-1-35］.
 pub table Escape  | char: Char | body: List<Char> {
@@ -166,6 +171,24 @@ pub fn has_note(source: [Char]) -> Bool {
   }
 
   false
+}
+
+// Finds the first closing bracket that closes no earlier opening one.
+pub fn first_unopened(chars: [Char], opening: Char, closing: Char) -> Int? {
+  claim result == grammar.first_unopened(chars, opening, closing)
+
+  var depth = 0
+  for at, c in chars {
+    invariant depth >= 0 and depth == grammar.open_count(chars[..at], opening, closing)
+    invariant every i in 0..at { grammar.open_count(chars[..i + 1], opening, closing) >= 0 }
+
+    if c == opening { depth += 1 }
+    if c == closing { depth -= 1 }
+    prove depth == grammar.open_count(chars[..at + 1], opening, closing)
+    if depth < 0 { return at }
+  }
+
+  none
 }
 
 // Finds the ］ that ends a note, given what follows its ［＃. A note may hold pairs of brackets,

@@ -4,7 +4,8 @@ import ./classes { class_at, implied_start, is_last_word }
 import ./grammar { is_one_line, pieces }
 import ./meaning { State }
 import ./notation {
-  Request, Token, ends_in_request, first_in_title, first_token, has_note, is_line_break, request_in,
+  Request, Token, ends_in_request, first_in_title, first_token, first_unopened, has_note,
+  is_line_break, request_in,
 }
 import ./records {
   Emphasis, Gloss, Glyph, LooseNote, Record, Span, find_glyph, glosses_are_apart, glyphs_are_apart,
@@ -51,7 +52,7 @@ pub fn read(source: [Char]) -> Parsed {
     proof grammar.first_piece_is_valid(source[at..])
     proof grammar.piece_stays_on_its_line(source, at)
     if draft.add(token, rest) is some(kind) {
-      column = at - line_start + 1
+      column = at - line_start + 1 + token.report_offset()
       problems.push(Problem { kind, line, column })
       if kind == :gloss_without_word and token is :reading(title) {
         draft.add_title(title, edit problems, line, column + 1)
@@ -124,7 +125,10 @@ inline fn Draft.add(edit self, token: Token, rest: [Char]) -> ProblemKind? {
     } else {
       @record.text.push(c)
     }
-    :glyph(description) => add_glyph(edit @record, description)
+    :glyph(description) => {
+      add_glyph(edit @record, description)
+      return bracket_problem(description)
+    }
     :stray(c) => {
       @record.text.push(c)
       return :stray_bracket
@@ -145,6 +149,7 @@ inline fn Draft.add(edit self, token: Token, rest: [Char]) -> ProblemKind? {
       }
 
       if has_note(reading) { return :note_in_gloss }
+      if reading.has('≫') { return :mistyped_bracket }
     }
     :note(body) => {
       proof if grammar.is_note_body(body) { grammar.quotation_is_one_line(body) }
@@ -186,7 +191,10 @@ fn Draft.add_title(
 
     (token, size) = first_in_title(title[at..])
     proof grammar.first_piece_is_valid(title[at..])
-    if @add(token, []) is some(kind) { problems.push(Problem { kind, line, column: column + at }) }
+    if @add(token, []) is some(kind) {
+      problems.push(Problem { kind, line, column: column + at + token.report_offset() })
+    }
+
     at += size
   }
 
@@ -284,7 +292,14 @@ fn add_note(edit record: Record, body: [Char]) -> ProblemKind? {
   record.loose_notes.push(LooseNote { at, body })
   if request is not none { return :unmatched_quotation }
   if not is_quoted(body) and ends_in_request(body) { return :bad_quotation_marks }
-  if body.first() == '「' { :unknown_request } else { none }
+  if body.first() == '「' { :unknown_request } else { bracket_problem(body) }
+}
+
+// A ] that closes nothing may have been meant to end the note, which then hides what follows it.
+fn bracket_problem(body: [Char]) -> ProblemKind? {
+  claim result == meaning.bracket_problem(body)
+
+  if first_unopened(body, '[', ']') is none { none } else { :mistyped_bracket }
 }
 
 // Whether a note begins with 「, and has a 」 for each 「, as 「猫」の左に傍点 does.

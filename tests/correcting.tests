@@ -204,6 +204,12 @@ test "a replacement's mistyped brackets are reported" {
       + " #0:1:2 mistyped_bracket #1:1:3 mistyped_bracket #1:1:8 mistyped_bracket"
 }
 
+test "so is its gloss on hiragana" {
+  expect after("猫だ", [change(1, 1, "は《罪と罰》")])
+    == "猫は《罪と罰》だ #0:1:2 gloss_on_hiragana"
+  expect after("猫だ", [change(1, 1, "|は《罪と罰》")]) == "猫は《罪と罰》だ"
+}
+
 fn gloss(start: Int, end: Int) -> Gloss { Gloss { span: Span { start, end }, reading: ['よ'] } }
 
 test "a record that can't be written is refused for that, before any bad correction" {

@@ -1,5 +1,6 @@
 // Text that was meant to be printed can end up in a note or a reading, and that's reported.
 
+import furigana { Span, parse, write }
 import ./showing { emphases_of, glosses_of, glyphs_of, loose_notes_of, problems_of, text_of }
 
 test "a note that runs on past a half-width ] is reported, and kept as it is" {
@@ -81,4 +82,38 @@ test "whichever brackets are mistyped, all of the text is printed or there's a r
   is_whole = prints(text_of(manuscript), line.map(typed => "{typed.part.printed}").join(""))
   expect (manuscript, is_whole or not problems_of(manuscript).is_empty()) == (manuscript, true)
   expect problems_of(line.map(typed => "{typed.part.typed}").join("")).is_empty()
+}
+
+test "a gloss on hiragana with no start mark is reported, and is still a gloss" {
+  (manuscript, start, end, column) = each(
+    ("彼は《罪と罰》を読んだ", 1, 2, 3),
+    ("美しい《うつくしい》", 1, 3, 4),
+    ("彼は［＃注］《罪と罰》", 1, 2, 7),
+    ("あゝ《嗚呼》", 0, 2, 3),
+    ("彼か\u{3099}《罪と罰》", 1, 3, 4),
+  )
+  expect parse(manuscript).record.glosses.map(gloss => gloss.span) == [Span { start, end }]
+  expect problems_of(manuscript) == ["1:{column} gloss_on_hiragana"]
+}
+
+test "one on another class isn't, and nor is one with a start mark" {
+  manuscript = each(
+    "名作《罪と罰》",
+    "テレビ《てれび》",
+    "すげー《凄》",
+    "の※［＃甲］《よみ》",
+    "|あいつ《宿敵》",
+    "｜あいつ《宿敵》",
+  )
+  expect glosses_of(manuscript).size == 1 and problems_of(manuscript).is_empty()
+}
+
+test "a needless start mark on hiragana is dropped, though rereading then reports the gloss" {
+  written = write(parse("｜あいつ《宿敵》").record)
+  expect written == "あいつ《宿敵》" and problems_of(written) == ["1:4 gloss_on_hiragana"]
+}
+
+test "a gloss on hiragana that has another fault is reported for just that" {
+  expect problems_of("は《罪［＃注］≫》") == ["1:2 note_in_gloss"]
+  expect problems_of("は《》") == ["1:2 empty_gloss"]
 }

@@ -1,7 +1,7 @@
 // What a manuscript means, for claims to use. None of this runs, and it shares only the grammar's
 // tables and `class_of` with the code that it checks.
 
-import ./classes { is_last_word }
+import ./classes { class_at, is_last_word }
 import ./grammar { Piece, breaks_line, holds_note, request_in }
 import ./reader { ProblemKind }
 import ./records { Style, glosses_are_apart }
@@ -220,7 +220,15 @@ pub spec fn State.with_reading(self, reading: [Char]) -> (State, ProblemKind?) {
   glosses = @record.glosses + [Gloss { start, end, reading }]
   glossed = State { record: Record { ..@record, glosses } }
   if holds_note(reading) { return (glossed, :note_in_gloss) }
-  (glossed, if reading.has('≫') { :mistyped_bracket } else { none })
+  if reading.has('≫') { return (glossed, :mistyped_bracket) }
+
+  is_on_hiragana = @marked is none and is_hiragana(@record.letters()[start..])
+  (glossed, if is_on_hiragana { :gloss_on_hiragana } else { none })
+}
+
+// Whether a word has just hiragana, and the marks that belong to them.
+pub spec fn is_hiragana(word: [Char]) -> Bool {
+  every at in 0..word.size { class_at(word, at) == :hiragana }
 }
 
 pub spec fn Record.unglossed_from(self) -> Int { @glosses.last()?.end else 0 }

@@ -22,6 +22,7 @@ pub table ProblemKind | message: Str {
   unknown_request     | "this note quotes some text, but doesn't ask for a known kind of emphasis"
   bad_quotation_marks | "this note asks for emphasis, but its quotation marks are missing or wrong"
   mistyped_bracket    | "this note or gloss holds a ] or ≫ that may have been meant to close it"
+  gloss_on_hiragana   | "this gloss is on hiragana and has no start mark, so it may be a title"
 }
 
 // A slip in the notation. Its line and column in the manuscript count code points, from 1.

@@ -2,6 +2,7 @@
 
 import furigana { Span, parse, write }
 import ./showing { emphases_of, glosses_of, glyphs_of, loose_notes_of, problems_of, text_of }
+import ./slips { manuscript_from }
 
 test "a note that runs on past a half-width ] is reported, and kept as it is" {
   manuscript = "［＃ここから太字]重要な猫《ねこ》[＃ここで太字終わり］です"
@@ -116,4 +117,17 @@ test "a needless start mark on hiragana is dropped, though rereading then report
 test "a gloss on hiragana that has another fault is reported for just that" {
   expect problems_of("は《罪［＃注］≫》") == ["1:2 note_in_gloss"]
   expect problems_of("は《》") == ["1:2 empty_gloss"]
+}
+
+test "a title after any hiragana is reported, whatever comes before that" (keys: List<u8>) {
+  before =
+    manuscript_from(keys).replace("｜", "").replace("|", "").replace("［", "").replace("《", "")
+  for code in 0x3041..=0x3096 {
+    kana = Char.of(u32(code)) else panic("it's a hiragana")
+    for between in ["", "ゝ", "゛", "［＃注］"] {
+      manuscript = "{before}{kana}{between}《罪と罰》を"
+      expect (manuscript, parse(manuscript).problems.last()?.kind)
+        == (manuscript, :gloss_on_hiragana)
+    }
+  }
 }

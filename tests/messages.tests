@@ -29,6 +29,8 @@ fn slip(kind: ProblemKind) -> (Str, Int, Str) {
     )
     :mistyped_bracket =>
       ("猫［＃注]］", 2, "this note or gloss holds a ] or ≫ that may have been meant to close it")
+    :gloss_on_hiragana =>
+      ("は《罪と罰》", 2, "this gloss is on hiragana and has no start mark, so it may be a title")
   }
 }
 

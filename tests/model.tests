@@ -73,7 +73,10 @@ test "the reader agrees with the model" (steps: List<Step>) {
   for step in steps {
     match step {
       :typed(first, second) => for letter in [first, second] { model.type_in(letter) }
-      :gloss => model.gloss(model.run)
+      :gloss => {
+        if model.class == "hiragana" and model.run > 0 { model.problem_count += 1 }
+        model.gloss(model.run)
+      }
       :marked_gloss(first, second) => {
         model.manuscript.add("｜")
         for letter in [first, second] { model.type_in(letter) }

@@ -137,7 +137,7 @@ fn expect_problems_in_place(manuscript: Str) {
     beginnings = match problem.kind {
       :stray_bracket => "《》［"
       :unused_start_mark => "｜"
-      :empty_gloss | :gloss_without_word | :note_in_gloss => "《"
+      :empty_gloss | :gloss_without_word | :note_in_gloss | :gloss_on_hiragana => "《"
       :unmatched_quotation | :unknown_request | :bad_quotation_marks => "［"
       :mistyped_bracket => "《［"
     }

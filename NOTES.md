@@ -34,7 +34,8 @@ Reading
 - Inside a 《…》 that has no word to gloss, each whole note, glyph and escape is read and reported as it would be anywhere else. A ｜ or an unclosed ［＃ there stays text, with no report of its own.
 - A reading is taken as it's written. A note inside one is reported, and stays in the reading.
 - A loose note or a description is reported if it holds a `]` that closes no earlier `[` in it, and so is a gloss whose reading holds ≫. The report is at the opening ［ or 《, and changes nothing in the record. A description is reported for nothing else.
-- A note or a gloss is reported once at most, and for such a bracket only if it has no other fault.
+- A gloss is reported at its 《 if it has no start mark and its word is hiragana, since it may be a title. It's still a gloss.
+- A note or a gloss is reported once at most: for any other fault first, then for a `]` or ≫, and last for being on hiragana.
 - A quotation is compared code point by code point with the printed text directly before its note, so it leaves out glosses and notes. An empty one never matches.
 - A ※ that's quoted with a description matches only a glyph with exactly that description. Quoted without one, or escaped, it matches any ※, and that's how it's written.
 - A note that begins with 「 but asks for no known emphasis is reported and kept loose. That includes headings, 縦中横 and marks on the left side.
@@ -43,7 +44,8 @@ Reading
 - A note may hold pairs of ［ ］, one level deep. A deeper one counts as unclosed, so a glyph whose description holds a pair has to be quoted without it.
 
 Writing
-- Needless start marks are dropped, and notation that stayed in the text is written with escapes, so it isn't reported again.
+- Needless start marks are dropped, even on hiragana, where rereading then reports the gloss.
+- Notation that stayed in the text is written with escapes, so it isn't reported again.
 - Start marks are written full-width, and a `|` that's text is written plain. Where that `|` would be read as a start mark, the gloss gets a ｜, even if its word is the implied one: `A|B｜漢字《かんじ》`, and `|｜漢字《かんじ》`.
 - What falls in one place is written in this order: a glyph's description, reading, emphasis, loose notes, start mark.
 - A printed ※ is escaped only where the note that's written directly after it would make it a glyph or an escape.

@@ -222,13 +222,13 @@ pub spec fn State.with_reading(self, reading: [Char]) -> (State, ProblemKind?) {
   if holds_note(reading) { return (glossed, :note_in_gloss) }
   if reading.has('≫') { return (glossed, :mistyped_bracket) }
 
-  is_on_hiragana = @marked is none and is_hiragana(@record.letters()[start..])
-  (glossed, if is_on_hiragana { :gloss_on_hiragana } else { none })
+  (glossed, if @marked is none and @record.ends_in_hiragana() { :gloss_on_hiragana } else { none })
 }
 
-// Whether a word has just hiragana, and the marks that belong to them.
-pub spec fn is_hiragana(word: [Char]) -> Bool {
-  every at in 0..word.size { class_at(word, at) == :hiragana }
+// Whether the last word since the previous gloss is hiragana.
+pub spec fn Record.ends_in_hiragana(self) -> Bool {
+  from = @unglossed_from()
+  0 <= from <= @text.size and class_at(@letters()[from..], @text.size - from - 1) == :hiragana
 }
 
 pub spec fn Record.unglossed_from(self) -> Int { @glosses.last()?.end else 0 }

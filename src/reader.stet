@@ -1,6 +1,6 @@
 // Turns a manuscript into a record.
 
-import ./classes { class_at, implied_start, is_last_word }
+import ./classes { class_at, class_of, implied_start, is_last_word }
 import ./grammar { is_one_line, pieces }
 import ./meaning { State }
 import ./notation {
@@ -143,6 +143,7 @@ inline fn Draft.add(edit self, token: Token, rest: [Char]) -> ProblemKind? {
       @marked = @record.text.size
     }
     :reading(reading) => {
+      is_implied = @marked is none
       if @add_gloss(reading) is some(problem) {
         @record.text.push('《')
         if problem == :empty_gloss { @record.text.push('》') }
@@ -151,6 +152,7 @@ inline fn Draft.add(edit self, token: Token, rest: [Char]) -> ProblemKind? {
 
       if has_note(reading) { return :note_in_gloss }
       if reading.has('≫') { return :mistyped_bracket }
+      if is_implied and @last_gloss_begins_with_hiragana() { return :gloss_on_hiragana }
     }
     :note(body) => {
       proof if grammar.is_note_body(body) { grammar.quotation_is_one_line(body) }
@@ -220,6 +222,10 @@ fn Draft.add_gloss(edit self, reading: [Char]) -> ProblemKind? {
       }
   }
 
+  claim if result is none and old @marked is none {
+    @last_gloss_begins_with_hiragana() == meaning.of_record(old @record).ends_in_hiragana()
+  }
+
   // It's only turned down if it has no reading, or nothing to cover.
   claim (result is not none)
     == (reading.is_empty()
@@ -247,6 +253,11 @@ fn Draft.implied_gloss_start(self) -> Int? {
   )
 
   implied_start(@record.text, @record.glyphs, unglossed_from(@record.glosses))
+}
+
+// An implied word has one class, so its first character speaks for all of it.
+fn Draft.last_gloss_begins_with_hiragana(self) -> Bool {
+  @record.glosses.last() is some(gloss) and class_of(@record.text[gloss.span.start]) == :hiragana
 }
 
 fn add_glyph(edit record: Record, description: [Char]) {

@@ -31,7 +31,13 @@ pub data Removed {
   glyphs: List<Glyph> = [],
 }
 
-pub data Corrected { record: Record, removed: Removed, problems: List<ReplacementProblem> }
+pub data Corrected {
+  record: Record,
+  removed: Removed,
+  problems: List<ReplacementProblem>,
+  // The old record's loose notes that may no longer mean what they did, with their old places.
+  notes_to_check: List<LooseNote> = [],
+}
 
 // Whether none of the loose notes would be read as emphasis.
 pub spec fn is_settled(record: Record) -> Bool {

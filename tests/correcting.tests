@@ -5,7 +5,7 @@ import furigana {
 }
 import ./splicing as splicing_tests { change }
 
-fn respell(start: Int, end: Int, replacement: Str) -> Correction {
+pub fn respell(start: Int, end: Int, replacement: Str) -> Correction {
   Correction { ..change(start, end, replacement), is_respelling: true }
 }
 

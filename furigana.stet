@@ -157,6 +157,25 @@ export fn correct(record: Record, corrections: [Correction]) -> Corrected
     }
   }
 
+  // Just the loose notes that a correction disturbs are listed, each once, in the text's order.
+  claim if succeeds {
+    is_permutation(
+      result.notes_to_check,
+      record.loose_notes.filter(note => changes.is_disturbed(all, note.at)),
+    )
+      and every i in 1..result.notes_to_check.size {
+        result.notes_to_check[i - 1].at <= result.notes_to_check[i].at
+      }
+  }
+
+  // A loose note never ends up beside other text without being listed.
+  claim if succeeds {
+    every note in record.loose_notes {
+      result.notes_to_check.has(note)
+        or changes.keeps_neighbors(all, record.text, note.at, result.record.text)
+    }
+  }
+
   corrected = correcting.correct(record.ordered(), corrections)
   prove corrected.follows(all, record)
   proof correcting.emphases_stay_whole(all, record, corrected)

@@ -221,3 +221,26 @@ pub spec fn notes_follow(changes: [Change], notes: [LooseNote], now: Record) -> 
     meaning.of_record(now).has_note(new_note_place(changes, note.at), note.body)
   }
 }
+
+// Whether it changes some text at a note's place. A respelling has to be on both sides of it.
+pub spec fn Change.disturbs(self, at: Int) -> Bool {
+  if @is_respelling {
+    @start < at < @end
+  } else {
+    @start <= at <= @end and (@start < @end or @size > 0)
+  }
+}
+
+pub spec fn is_disturbed(changes: [Change], at: Int) -> Bool {
+  any one in changes { one.disturbs(at) }
+}
+
+// Whether a note that stood at `at` has the same character on each side, or the same end of the
+// text, unless there's a respelling on that side.
+pub spec fn keeps_neighbors(changes: [Change], before: [Char], at: Int, after: [Char]) -> Bool {
+  place = new_note_place(changes, at)
+  (after.get(place - 1) == before.get(at - 1)
+      or any one in changes { one.is_respelling and one.start < one.end == at })
+    and (after.get(place) == before.get(at)
+      or any one in changes { one.is_respelling and one.start == at })
+}

@@ -137,6 +137,27 @@ fn Model.problems(self) -> List<ReplacementProblem> {
   problems
 }
 
+// Whether a correction counts against a note that stood before the character at `at`.
+fn disturbs(correction: Correction, at: Int) -> Bool {
+  replaced = chars_of(correction.span)
+  if correction.is_respelling { return replaced.has(at - 1) and replaced.has(at) }
+
+  replaced.has(at - 1)
+    or replaced.has(at)
+    or (correction.span.start == at and parse(correction.replacement).record.text.size > 0)
+}
+
+fn Model.notes_to_check(self, original: Record) -> List<LooseNote> {
+  var listed = List<LooseNote>()
+  for at in 0..=original.text.size {
+    for note in original.loose_notes.filter(note => note.at == at) {
+      if @corrections.any(one => disturbs(one, at)) { listed.push(note) }
+    }
+  }
+
+  listed
+}
+
 fn modeled(original: Record, corrections: [Correction]) -> Corrected {
   var model = Model { corrections }
   model.lay_out(original)
@@ -160,7 +181,12 @@ fn modeled(original: Record, corrections: [Correction]) -> Corrected {
 
   // Rereading attaches the notes that match, and puts everything in order.
   record = parse(write(model.record)).record
-  Corrected { record, removed: model.removed, problems: model.problems() }
+  Corrected {
+    record,
+    removed: model.removed,
+    problems: model.problems(),
+    notes_to_check: model.notes_to_check(original),
+  }
 }
 
 fn expect_as_modeled(original: Record, corrections: [Correction]) {

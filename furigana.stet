@@ -158,15 +158,7 @@ export fn correct(record: Record, corrections: [Correction]) -> Corrected
   }
 
   // Just the loose notes that a correction disturbs are listed, each once, in the text's order.
-  claim if succeeds {
-    is_permutation(
-      result.notes_to_check,
-      record.loose_notes.filter(note => changes.is_disturbed(all, note.at)),
-    )
-      and every i in 1..result.notes_to_check.size {
-        result.notes_to_check[i - 1].at <= result.notes_to_check[i].at
-      }
-  }
+  claim if succeeds { changes.lists_notes(all, record, result.notes_to_check) }
 
   // A loose note never ends up beside other text without being listed.
   claim if succeeds {
@@ -179,6 +171,13 @@ export fn correct(record: Record, corrections: [Correction]) -> Corrected
   corrected = correcting.correct(record.ordered(), corrections)
   prove corrected.follows(all, record)
   proof correcting.emphases_stay_whole(all, record, corrected)
+  prove every note in record.loose_notes {
+    corrected.notes_to_check.has(note)
+      or changes.keeps_neighbors(all, record.text, note.at, corrected.record.text)
+  } by {
+    correcting.neighbors_stay(all, record.text, note.at, corrected.record.text)
+  }
+
   corrected
 }
 

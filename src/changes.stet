@@ -235,6 +235,12 @@ pub spec fn is_disturbed(changes: [Change], at: Int) -> Bool {
   any one in changes { one.disturbs(at) }
 }
 
+// Whether the list has just the record's loose notes that need checking, in the text's order.
+pub spec fn lists_notes(changes: [Change], original: Record, listed: [LooseNote]) -> Bool {
+  is_permutation(listed, original.loose_notes.filter(note => is_disturbed(changes, note.at)))
+    and every i in 1..listed.size { listed[i - 1].at <= listed[i].at }
+}
+
 // Whether a note that stood at `at` has the same character on each side, or the same end of the
 // text, unless there's a respelling on that side.
 pub spec fn keeps_neighbors(changes: [Change], before: [Char], at: Int, after: [Char]) -> Bool {

@@ -7,6 +7,7 @@ import ./changes {
   is_emphasized, is_line_of, is_moved_gloss, is_moved_glyph, is_new_text, is_replaced, is_touched,
   new_end, new_note_place, new_start, notes_follow,
 }
+import ./checking
 import ./edits {
   Edit, added_text_is_new, are_added, are_in_order, changes_of, char_is_kept, lead_from, meeting,
   moved_char, moved_note, moved_span, order_is_kept, places_are_inside, text_is_kept,
@@ -36,7 +37,7 @@ pub data Corrected {
   removed: Removed,
   problems: List<ReplacementProblem>,
   // The old record's loose notes that may no longer mean what they did, with their old places.
-  notes_to_check: List<LooseNote> = [],
+  notes_to_check: List<LooseNote>,
 }
 
 // Whether none of the loose notes would be read as emphasis.
@@ -53,6 +54,7 @@ pub spec fn Corrected.follows(self, all: [Change], original: Record) -> Bool {
     and glyphs_follow(all, original, @record.glyphs, @removed.glyphs)
     and emphases_follow(all, original.emphases, @record.text, @record.emphases, @removed.emphases)
     and notes_follow(all, original.loose_notes, @record)
+    and changes.lists_notes(all, original, @notes_to_check)
     and changes.untouched_spans_follow(all, original.text, @record.text)
 }
 
@@ -87,6 +89,7 @@ pub fn correct(record: Record, corrections: [Correction]) -> Corrected
 
   // That's the order in which they'd be read.
   corrected.emphases.sort_by_int(emphasis => emphasis.span.end)
+  notes_to_check = checking.notes_to_check(record, edits, corrected)
   proof {
     text_is_kept(edits, record.text, corrected.text)
     more_emphases_follow(
@@ -102,10 +105,11 @@ pub fn correct(record: Record, corrections: [Correction]) -> Corrected
       record: corrected,
       removed,
       problems: remaining,
+      notes_to_check,
     })
   }
 
-  Corrected { record: corrected, removed, problems: remaining }
+  Corrected { record: corrected, removed, problems: remaining, notes_to_check }
 }
 
 // Adds the old record's glosses to the replacements' own, and returns those that are removed.

@@ -109,3 +109,24 @@ pub proof fn emphases_stay_whole(all: [Change], original: Record, corrected: Cor
     }
   }
 }
+
+// Only a correction that disturbs a note, or a respelling, changes the text beside it.
+pub proof fn neighbors_stay(all: [Change], before: [Char], at: Int, after: [Char]) {
+  require changes.text_follows(all, before, after), 0 <= at <= before.size
+  require every one in all { 0 <= one.start <= one.end <= before.size and one.size >= 0 }
+  claim changes.is_disturbed(all, at) or changes.keeps_neighbors(all, before, at, after)
+
+  if not changes.is_disturbed(all, at) {
+    if not all.any(one => one.is_respelling and one.start == at) {
+      sum_same(all, one => one.note_shift(at), one => one.start_shift(at))
+      prove not is_replaced(all, at)
+    }
+
+    if at == 0 {
+      sum_same(all, one => one.note_shift(at), _ => 0)
+    } else if not all.any(one => one.is_respelling and one.start < one.end == at) {
+      sum_same(all, one => one.note_shift(at), one => one.start_shift(at - 1))
+      prove not is_replaced(all, at - 1)
+    }
+  }
+}

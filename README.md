@@ -46,22 +46,25 @@ Manuscripts are UTF-8. A record's text is UTF-32, so a span is a pair of indexes
 
 ## Correcting the text
 
-`correct` takes a record and a list of corrections. It returns the corrected record, the annotations that it removed, and any slips in the replacements. Your own record isn't changed.
+`correct` takes a record and a list of corrections. It returns the corrected record, the annotations that it removed, any slips in the replacements, and the loose notes that an editor must check. Your own record isn't changed.
 
 ```cpp
-auto record = furigana::parse("生れた外國《がいこく》の猫《ねこ》").record;
-auto [corrected, removed, problems] = furigana::correct(record, {
+auto record = furigana::parse("生れた外國《がいこく》の猫《ねこ》［＃改行］").record;
+auto [corrected, removed, problems, notes_to_check] = furigana::correct(record, {
     {{1, 1}, "ま"},          // An insertion.
     {{4, 5}, "国", true},    // A respelling, so the gloss keeps its reading.
     {{6, 7}, "犬《いぬ》"},  // A replacement, in manuscript notation.
 });
-std::cout << furigana::write(corrected) << "\n";  // 生まれた外国《がいこく》の犬《いぬ》
+std::cout << furigana::write(corrected) << "\n";  // 生まれた外国《がいこく》の犬《いぬ》［＃改行］
 
 for (auto &gloss : removed.glosses) {
   std::cout << gloss.span.start << ".." << gloss.span.end << "\n";  // 6..7, where ねこ was
 }
 for (auto &[index, problem] : problems) {
   std::cerr << "correction " << index << ", " << problem.line << ":" << problem.column << ": " << problem.message << "\n";
+}
+for (auto &note : notes_to_check) {
+  std::cout << note.at << "\n";  // 7, where 改行 was, beside the 猫 that was replaced
 }
 ```
 

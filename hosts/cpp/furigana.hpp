@@ -95,6 +95,8 @@ struct Corrected {
   Record record;
   Removed removed;
   std::vector<ReplacementProblem> problems;
+  // The old record's loose notes that may no longer mean what they did, with their old places.
+  std::vector<LooseNote> notes_to_check = {};
 };
 
 // Why a list of corrections can't be made, and the index of one that's at fault.
@@ -256,7 +258,8 @@ inline Corrected correct(const Record &record, const std::vector<Correction> &co
   const furigana_Removed &removed = result.ok.removed;
   return {copy(result.ok.record),
           {copy_each(removed.glosses), copy_each(removed.emphases), copy_each(removed.glyphs)},
-          copy_each(result.ok.problems)};
+          copy_each(result.ok.problems),
+          copy_each(result.ok.notes_to_check)};
 } catch (const std::bad_alloc &) {
   throw detail::out_of_memory;
 }

@@ -1,5 +1,6 @@
 // Runs a very long book through the library, and then single lines that are built to make a careless
 // parser quadratic. Each would take many minutes if it were, so the script's time limit is the test of that.
+#include <algorithm>
 #include <chrono>
 #include <cstdlib>
 #include <iostream>
@@ -34,7 +35,8 @@ static void run(const char *name, const std::string &manuscript, std::size_t glo
 
 // Makes one correction again and again, `step` characters apart, and lists them last to first.
 static void run_corrections(const char *name, const std::string &manuscript, furigana::Correction first, int count,
-                            int step, const std::string &expected, std::size_t removed_glosses = 0) {
+                            int step, const std::string &expected, std::size_t removed_glosses = 0,
+                            std::size_t notes_to_check = 0) {
   std::vector<furigana::Correction> corrections;
   for (int i = count - 1; i >= 0; i--) {
     corrections.push_back(first);
@@ -50,7 +52,10 @@ static void run_corrections(const char *name, const std::string &manuscript, fur
   std::cout << name << ": " << count << " corrections in " << ms(was_corrected - was_read) << " ms, read and written in "
             << ms((was_read - began) + (Clock::now() - was_corrected)) << " ms" << std::endl;
 
-  if (written != expected || corrected.removed.glosses.size() != removed_glosses || !corrected.problems.empty()) {
+  auto &listed = corrected.notes_to_check;
+  bool is_in_order = std::is_sorted(listed.begin(), listed.end(), [](auto &a, auto &b) { return a.at < b.at; });
+  if (written != expected || corrected.removed.glosses.size() != removed_glosses || !corrected.problems.empty() ||
+      listed.size() != notes_to_check || !is_in_order) {
     std::cerr << name << ": failed\n";
     std::exit(1);
   }
@@ -59,6 +64,7 @@ static void run_corrections(const char *name, const std::string &manuscript, fur
 static void correct_books() {
   const int n = 100000;
   run_corrections("insertions", repeat("漢字《かんじ》を", n), {{0, 0}, "新"}, n, 3, repeat("新｜漢字《かんじ》を", n));
+  run_corrections("indented lines", repeat("［＃３字下げ］次。\n", n), {{0, 0}, "新"}, n, 3, repeat("［＃３字下げ］新次。\n", n), 0, n);
 
   std::string rest = "《がいこく》の猫である［＃「猫である」に傍点］。12月に一番｜獰悪《どうあく》な種族を見た。\n";
   int line_size = furigana::parse("外國" + rest).record.text.size();
@@ -71,7 +77,9 @@ static void correct_long_lines() {
   run_corrections("one long word", old_kanji + "《くに》［＃「" + old_kanji + "」に傍線］", {{0, 1}, "国", true}, n, 1,
                   new_kanji + "《くに》［＃「" + new_kanji + "」に傍線］");
   run_corrections("one place", "外國《くに》", {{1, 1}, "※［＃甲］", true}, n, 0, "外" + repeat("※［＃甲］", n) + "國《くに》");
-  run_corrections("one deletion", repeat("字《じ》［＃注］", n), {{0, n}, ""}, 1, 0, repeat("［＃注］", n), n);
+  run_corrections("one deletion", repeat("字《じ》［＃注］", n), {{0, n}, ""}, 1, 0, repeat("［＃注］", n), n, n);
+  run_corrections("notes in one place", repeat("［＃注］", n), {{0, 0}, "［＃新］"}, n, 0,
+                  repeat("［＃注］", n) + repeat("［＃新］", n));
   run_corrections("new requests", repeat("字", n), {{1, 1}, "［＃「字」に傍点］"}, n, 1, repeat("字［＃「字」に傍点］", n));
   run_corrections("new marks", repeat("字", n), {{0, 1}, "|の字《じ》"}, n, 1, repeat("｜の字《じ》", n));
   run_corrections("new lines", "字［＃「字」に傍点］", {{0, 1}, repeat("字\n", n)}, 1, 0, repeat("字［＃「字」に傍点］\n", n));

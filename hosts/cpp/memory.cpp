@@ -51,7 +51,7 @@ int main() {
   const std::string manuscript = "12時に吾輩《わがはい》は猫である［＃「猫である」に傍点］。［＃「犬である」に傍点］※［＃「てへん＋劣」］";
   const furigana::Record record = furigana::parse(manuscript).record;
   const furigana::Record refused = {U"字", {{{0, 2}, U"じ"}}, {}, {}};
-  const std::vector<furigana::Correction> corrections = {{{4, 6}, "私《わたくし》》"}}, reversed = {{{1, 0}, ""}};
+  const std::vector<furigana::Correction> corrections = {{{4, 6}, "私《わたくし》》"}, {{12, 12}, "犬"}}, reversed = {{{1, 0}, ""}};
 
   starve("parse", [&] {
     auto parsed = furigana::parse(manuscript);
@@ -68,7 +68,8 @@ int main() {
   });
   starve("correct", [&] {
     auto corrected = furigana::correct(record, corrections);
-    return corrected.removed.glosses.size() == 1 && corrected.problems.size() == 1;
+    return corrected.removed.glosses.size() == 1 && corrected.problems.size() == 1 &&
+           corrected.notes_to_check.size() == 1;
   });
   starve("bad correction", [&] {
     try {

@@ -105,7 +105,7 @@ static void refuses_a_bad_record() {
 static void corrects_a_record() {
   const std::string manuscript = "外國《がいこく》の※［＃甲］と猫《ねこ》［＃「猫」に波線］だ［＃改行］";
   const furigana::Record record = furigana::parse(manuscript).record;
-  auto [corrected, removed, problems] =
+  auto [corrected, removed, problems, notes_to_check] =
       furigana::correct(record, {{{5, 6}, ""}, {{1, 2}, "国", true}, {{3, 4}, "犬《いぬ》\n子》"}});
   EXPECT(furigana::write(corrected) == "外国《がいこく》の犬《いぬ》\n子※［＃終わり二重山括弧、1-1-53］とだ［＃改行］");
   EXPECT(removed.glosses.size() == 1 && covered(record, removed.glosses[0].span) == U"猫");
@@ -116,9 +116,17 @@ static void corrects_a_record() {
   EXPECT(problems.size() == 1 && problems[0].index == 2);
   EXPECT(problems[0].problem.line == 2 && problems[0].problem.column == 2);
   EXPECT(problems[0].problem.message == "this bracket has no partner on its line");
+  EXPECT(notes_to_check.empty());
 
   EXPECT(furigana::write(record) == manuscript);  // The caller's record is as it was.
   EXPECT(furigana::correct({}, {}).record.text.empty());
+}
+
+static void lists_notes_to_check() {
+  auto corrected = furigana::correct(furigana::parse("本文\n［＃地付き］署名\n続き［＃改丁］").record, {{{0, 1}, ""}, {{3, 6}, ""}});
+  EXPECT(furigana::write(corrected.record) == "文\n［＃地付き］続き［＃改丁］");
+  EXPECT(corrected.notes_to_check.size() == 1);
+  EXPECT(corrected.notes_to_check[0].at == 3 && corrected.notes_to_check[0].body == U"地付き");
 }
 
 static void refuses_to_correct() {
@@ -180,6 +188,7 @@ int main() {
   writes_an_edited_record();
   refuses_a_bad_record();
   corrects_a_record();
+  lists_notes_to_check();
   refuses_to_correct();
   says_which_argument_is_invalid();
   finds_upright_runs();

@@ -1,6 +1,6 @@
 // Which of a record's loose notes `correct` lists for an editor to check.
 
-import furigana { Correction, LooseNote, Record, correct, parse, write }
+import furigana { Correction, Emphasis, LooseNote, Record, Span, correct, parse, write }
 import ./correcting as correcting_tests { respell }
 import ./splicing as splicing_tests { change }
 
@@ -61,4 +61,74 @@ test "notes are listed in the order in which they'd be written, even if they're 
     [(2, '丙'), (1, '乙'), (1, '甲'), (1, '乙')].map(((at, c)) => LooseNote { at, body: [c] })
   record = Record { text: "一二".char_list(), loose_notes }
   expect shown(correct(record, [change(0, 2)]).notes_to_check) == "1 乙, 1 甲, 1 乙, 2 丙"
+}
+
+const heading = "第一章［＃「第一章」は大見出し］"
+
+test "a note is listed when its quotation stops matching, even by a respelling" {
+  expect written(heading, [change(1, 2, "二")]) == "第二章［＃「第一章」は大見出し］"
+  correction = each(change(1, 2, "二"), respell(1, 2, "壱"), change(0, 1), change(1, 1, "\n"))
+  expect listed(heading, [correction]) == "3 「第一章」は大見出し"
+}
+
+test "it isn't while the quotation matches as it did" {
+  expect listed(heading, [each(change(0, 0, "序"), change(1, 2, "一"))]) == ""
+  expect listed("第二章［＃「第一章」は大見出し］", [change(1, 2, "三")]) == ""
+}
+
+test "a quotation ends at the 」 that pairs with its 「" {
+  expect listed("「甲」の話［＃「「甲」の話」は中見出し］", [change(1, 2, "乙")])
+    == "5 「「甲」の話」は中見出し"
+  expect listed("彼の吹喋［＃「吹喋」に「ママ」の注記］", [change(2, 3, "口")])
+    == "4 「吹喋」に「ママ」の注記"
+  expect listed("彼の吹喋［＃「吹喋」に「ママ」の注記］", [change(0, 1, "私")]) == ""
+  expect listed("甲乙［＃「甲乙」「丙」の左に傍点］", [change(0, 1, "丙")])
+    == "2 「甲乙」「丙」の左に傍点"
+}
+
+test "a note has none if it doesn't begin with a pair, or that's empty" {
+  body = each("「甲乙", "「「甲乙」は見出し", "注「甲乙」", "「」は見出し", "")
+  expect listed("「甲乙［＃{body}］", [change(1, 2, "丙")]) == ""
+}
+
+test "but a request's ends at its last 」" {
+  expect listed("甲」と「丙だ［＃「甲」と「乙だ」に傍点］", [change(4, 5, "乙")])
+    == "6 「甲」と「乙だ」に傍点"
+  expect listed("甲だ［＃「甲だ」と「乙」に傍点］", [change(0, 1, "丙")]) == ""
+}
+
+test "a note is listed when its quotation begins to match, though it becomes emphasis" {
+  manuscript = "金がない。名も無い［＃「ない」に傍線］。"
+  expect written(manuscript, [change(4, 9)]) == "金がない［＃「ない」に傍線］。"
+  for (correction, start) in [(change(4, 9), 2), (change(7, 8, "な"), 7)] {
+    expect correct(parse(manuscript).record, [correction]).record.emphases
+      == [Emphasis { span: Span { start, end: start + 2 }, style: :line }]
+    expect listed(manuscript, [correction]) == "9 「ない」に傍線"
+  }
+
+  expect listed(manuscript, [change(0, 1, "家")]) == ""
+  expect listed("第二章［＃「第一章」は大見出し］", [change(1, 2, "一")])
+    == "3 「第一章」は大見出し"
+}
+
+test "a request that matched already isn't listed for becoming emphasis" {
+  var record = parse("ねご［＃「ねこ」に傍点］").record
+  record.text[1] = 'こ'
+  expect correct(record, []).notes_to_check.is_empty()
+  expect correct(record, [change(0, 1, "た")]).notes_to_check == record.loose_notes
+}
+
+test "any quotation may hold escapes, and describe glyphs" {
+  body = "「※［＃「甲」の略］の※［＃縦線、1-1-35］章」は大見出し"
+  manuscript = "※［＃「甲」の略］の※［＃縦線、1-1-35］章［＃{body}］"
+  expect listed(manuscript, [respell(0, 1, each("※［＃乙］", "※"))]) == "4 {body}"
+  expect listed(manuscript, [respell(0, 1, "※［＃「甲」の略］")]) == ""
+  expect listed("※［＃甲］章［＃「※章」は大見出し］", [respell(0, 1, "※［＃乙］")]) == ""
+}
+
+test "notes that are listed for either reason, or both, come once each and in order" {
+  expect listed("第一章［＃「第一章」は大見出し］［＃注］本［＃改丁］文［＃「文」は小見出し］", [
+    change(4, 5, "論"),
+    change(0, 1, "その"),
+  ]) == "3 「第一章」は大見出し, 4 改丁, 5 「文」は小見出し"
 }

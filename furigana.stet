@@ -157,14 +157,26 @@ export fn correct(record: Record, corrections: [Correction]) -> Corrected
     }
   }
 
-  // Just the loose notes that a correction disturbs are listed, each once, in the text's order.
-  claim if succeeds { changes.lists_notes(all, record, result.notes_to_check) }
+  // A loose note is listed just if a correction disturbs it, or its quotation starts or stops
+  // matching. Each is listed once, in the text's order.
+  claim if succeeds { changes.lists_notes(all, record, result.record, result.notes_to_check) }
 
   // A loose note never ends up beside other text without being listed.
   claim if succeeds {
     every note in record.loose_notes {
       result.notes_to_check.has(note)
         or changes.keeps_neighbors(all, record.text, note.at, result.record.text)
+    }
+  }
+
+  // Nor does one turn into emphasis, unless it already quoted the text before it.
+  claim if succeeds {
+    every note in record.loose_notes {
+      result.notes_to_check.has(note)
+        or meaning.of_record(record).emphasis_at(note.at, note.body) is not none
+        or result.record.loose_notes.any(
+          kept => kept.body == note.body and kept.at == changes.new_note_place(all, note.at)
+        )
     }
   }
 

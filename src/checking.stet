@@ -7,7 +7,7 @@ import ./records { LooseNote, Record, Span }
 // Returns them as they were, in the order in which they'd be written.
 pub fn notes_to_check(original: Record, edits: [Edit], corrected: Record) -> List<LooseNote> {
   proved require lead_from(edits, original.text, corrected.text)
-  claim changes.lists_notes(changes_of(edits), original, result)
+  claim changes.lists_notes(changes_of(edits), original, corrected, result)
 
   places = disturbed_places(edits)
   var listed = List<LooseNote>()

@@ -54,7 +54,7 @@ pub spec fn Corrected.follows(self, all: [Change], original: Record) -> Bool {
     and glyphs_follow(all, original, @record.glyphs, @removed.glyphs)
     and emphases_follow(all, original.emphases, @record.text, @record.emphases, @removed.emphases)
     and notes_follow(all, original.loose_notes, @record)
-    and changes.lists_notes(all, original, @notes_to_check)
+    and changes.lists_notes(all, original, @record, @notes_to_check)
     and changes.untouched_spans_follow(all, original.text, @record.text)
 }
 

@@ -178,6 +178,18 @@ pub spec fn request_in(body: [Char]) -> Request? {
   Request { quotation: unescaped(rest[..end]), glyphs: glyphs_in(rest[..end], 0), style }
 }
 
+// The quotation that a note begins with, as it's typed. A request's ends at the last 」, and any
+// other at the 」 that pairs with its 「.
+pub spec fn quotation_in(body: [Char]) -> [Char]? {
+  if body.first() != '「' { return none }
+  rest = body[1..]
+  if request_in(body) is none {
+    rest[..try first_unopened(rest, '「', '」')]
+  } else {
+    rest[..try last_closing_quote(rest)]
+  }
+}
+
 pub spec fn style_asked_by(words: [Char]) -> Style? {
   opaque
 

@@ -265,15 +265,20 @@ pub spec fn last_word_start(text: [Char], from: Int) -> Int? {
   none
 }
 
-// A request that quotes the text before it emphasizes exactly those characters. Each glyph that it
-// describes has to be there, with that description.
+// Whether the text ends with a quotation that isn't empty. Each glyph that it describes has to be
+// there, with that description.
+pub spec fn ends_with_quotation(text: [Char], glyphs: [Glyph], quotation: [Char], described: [Glyph]) -> Bool {
+  start = text.size - quotation.size
+  0 <= start < text.size
+    and text[start..] == quotation
+    and every quoted in described { glyphs.has(Glyph { ..quoted, at: start + quoted.at }) }
+}
+
+// A request that quotes the text before it emphasizes exactly those characters.
 pub spec fn emphasis_after(text: [Char], glyphs: [Glyph], body: [Char]) -> Emphasis? {
   request = try request_in(body)
-  start = text.size - request.quotation.size
-  if 0 <= start < text.size
-      and text[start..] == request.quotation
-      and every quoted in request.glyphs { glyphs.has(Glyph { ..quoted, at: start + quoted.at }) } {
-    Emphasis { start, end: text.size, style: request.style }
+  if ends_with_quotation(text, glyphs, request.quotation, request.glyphs) {
+    Emphasis { start: text.size - request.quotation.size, end: text.size, style: request.style }
   } else {
     none
   }
@@ -303,6 +308,13 @@ pub spec fn Record.note_count(self) -> Int { @emphases.size + @loose_notes.size 
 // The emphasis that a note before `text[at]` would be read as.
 pub spec fn Record.emphasis_at(self, at: Int, body: [Char]) -> Emphasis? {
   if 0 <= at <= @text.size { emphasis_after(@text[..at], @glyphs, body) } else { none }
+}
+
+// Whether a note before `text[at]` begins with a quotation that matches there.
+pub spec fn Record.matches_at(self, at: Int, body: [Char]) -> Bool {
+  0 <= at <= @text.size
+    and grammar.quotation_in(body) is some(typed)
+    and ends_with_quotation(@text[..at], @glyphs, grammar.unescaped(typed), grammar.glyphs_in(typed, 0))
 }
 
 // Whether the record has a note that stood before `text[at]`: as emphasis if it quotes the text

@@ -3,7 +3,7 @@
 
 import furigana {
   BadCorrection, Corrected, Correction, Emphasis, Gloss, Glyph, LooseNote, Record, Removed,
-  ReplacementProblem, Span, correct, parse, write,
+  ReplacementProblem, Span, Style, correct, parse, write,
 }
 import ./round_trip as round_trip_tests { Step, record_from }
 
@@ -116,8 +116,25 @@ fn Model.follow_gloss(edit self, gloss: Gloss) {
 }
 
 // Whether a reader would attach this note, if it were the only one.
-fn Model.would_attach(self, note: LooseNote) -> Bool {
-  parse(write(Record { ..@record, loose_notes: [note] })).record.loose_notes.is_empty()
+fn would_attach(record: Record, note: LooseNote) -> Bool {
+  parse(write(Record { ..record, loose_notes: [note] })).record.loose_notes.is_empty()
+}
+
+// Whether a note's quotation matches. One that's no request is tried as the quotation of a request.
+fn matches(record: Record, note: LooseNote) -> Bool {
+  body = note.body
+  if body.first() != '「' { return false }
+  if Style.all.any(style => Text.from_chars(body).ends_with("」{style.request}")) {
+    return would_attach(record, note)
+  }
+
+  for end in 1..=body.size {
+    if body[..end].count(c => c == '「') == body[..end].count(c => c == '」') {
+      return would_attach(record, LooseNote { ..note, body: body[..end] + "に傍点".char_list() })
+    }
+  }
+
+  false
 }
 
 fn Model.problems(self) -> List<ReplacementProblem> {
@@ -129,7 +146,10 @@ fn Model.problems(self) -> List<ReplacementProblem> {
     }
 
     for problem in parse(correction.replacement).problems {
-      if problem.kind == :unmatched_quotation and @would_attach(requests.remove(0)) { continue }
+      if problem.kind == :unmatched_quotation and would_attach(@record, requests.remove(0)) {
+        continue
+      }
+
       problems.push(ReplacementProblem { index, problem })
     }
   }
@@ -148,10 +168,14 @@ fn disturbs(correction: Correction, at: Int) -> Bool {
 }
 
 fn Model.notes_to_check(self, original: Record) -> List<LooseNote> {
-  var listed = List<LooseNote>()
-  for at in 0..=original.text.size {
-    for note in original.loose_notes.filter(note => note.at == at) {
-      if @corrections.any(one => disturbs(one, at)) { listed.push(note) }
+  var listed = List<LooseNote>(), own = original.loose_notes.sorted_by(note => note.at)
+  for i, moved in @record.loose_notes {
+    if @note_owners[i] is not none { continue }
+
+    note = own.remove(0)
+    if @corrections.any(one => disturbs(one, note.at))
+        or matches(original, note) != matches(@record, moved) {
+      listed.push(note)
     }
   }
 
@@ -231,6 +255,7 @@ test "correcting agrees with the model" (steps: List<Step>, choices: List<Choice
 test "so does every pair of small corrections to a crowded line" {
   original = parse(
     "一［＃注］｜二※［＃甲］四《よ》［＃「※四」に傍線］［＃「一字」に傍点］五《ご》［＃「四五」は太字］"
+      + "［＃「※［＃甲］四五」は「見出し」］［＃「字五」は見出し］"
   ).record
   var all = List<Correction>()
   for end in 0..=original.text.size {
@@ -248,4 +273,33 @@ test "so does every pair of small corrections to a crowded line" {
       expect_as_modeled(original, [first, second])
     }
   }
+}
+
+type Place = Int where 0 <= it <= 6
+data Quoting { start: Place, end: Place, has_slip: Bool, ending: u8 }
+
+const endings: List<Text> = ["に傍点", "は大見出し", "に「ママ」の注記", "の左に傍点"]
+
+test "and so does correcting a line whose notes quote it" (
+  quotings: List<Quoting>,
+  start: Place,
+  end: Place,
+  keys: Keys,
+  is_respelling: Bool,
+) {
+  typed: List<Text> = ["字", "「", "※［＃甲］", "字", "」", "か"]
+  var original = parse(typed.join("")).record
+  for one in quotings {
+    at = max(one.start, one.end)
+    var quotation = typed[min(one.start, one.end)..at].join("")
+    if one.has_slip { quotation = quotation.replace("字", "無") }
+    body = "「{quotation}」{endings[Int(one.ending) % endings.size]}"
+    original.loose_notes.push(LooseNote { at, body: body.char_list() })
+  }
+
+  span = Span { start: min(start, end), end: max(start, end) }
+  replacement = keys.map(key => fragments[Int(key) % fragments.size]).join("")
+  corrections = [Correction { span, replacement, is_respelling }]
+  expect correct(original, corrections).notes_to_check
+    == modeled(original, corrections).notes_to_check
 }

@@ -65,6 +65,7 @@ Correcting
 - The corrected record lists its annotations as reading would. Of emphases that end in one place, the record's own come first, then the replacements', and then those that were loose notes.
 - Removed glosses and glyphs are listed in the text's order, and removed emphases in the record's.
 - One of the record's own loose notes is listed for checking if its place is in a correction's span, or at either edge of it, and that correction replaces, deletes or inserts some text. A respelling counts only if the note is between two of the characters that it replaces.
+- One is listed too if it begins with a quotation that matched before the call and doesn't after it, or the reverse. Respellings count for that. A request's quotation ends at its last 」. Any other note's, even that of `「猫」の左に傍点`, ends at the 」 that pairs with its opening 「, if there is one. Every 「 and 」 counts in that pairing, even in a quoted description.
 - Each such note is listed once, as it was and with its old place, in the order in which the old record's would be written, even if it has become emphasis. Listing changes no text or annotation.
 - A record that can't be written is refused first, just as writing refuses it. Next is the first correction whose span is reversed or outside the text. Last are two spans that share a character, or an insertion, even of nothing, between two characters of a replaced span. The one that's blamed starts later, or else ends later, or else is later in the list.
 

@@ -159,7 +159,9 @@ export fn correct(record: Record, corrections: [Correction]) -> Corrected
 
   // A loose note is listed just if a correction disturbs it, or its quotation starts or stops
   // matching. Each is listed once, in the text's order.
-  claim if succeeds { changes.lists_notes(all, record, result.record, result.notes_to_check) }
+  claim if succeeds {
+    changes.lists_notes(all, record, result.record, result.notes_to_check)
+  }
 
   // A loose note never ends up beside other text without being listed.
   claim if succeeds {
@@ -181,6 +183,7 @@ export fn correct(record: Record, corrections: [Correction]) -> Corrected
   }
 
   corrected = correcting.correct(record.ordered(), corrections)
+  proof correcting.ordering_lists_alike(all, record, record.ordered(), corrected)
   prove corrected.follows(all, record)
   proof correcting.emphases_stay_whole(all, record, corrected)
   prove every note in record.loose_notes {

@@ -236,7 +236,12 @@ pub spec fn is_disturbed(changes: [Change], at: Int) -> Bool {
 }
 
 // Whether a note's quotation matches the new text just if it matched the old.
-pub spec fn matches_alike(changes: [Change], original: Record, now: Record, note: LooseNote) -> Bool {
+pub spec fn matches_alike(
+  changes: [Change],
+  original: Record,
+  now: Record,
+  note: LooseNote,
+) -> Bool {
   meaning.of_record(now).matches_at(new_note_place(changes, note.at), note.body)
     == meaning.of_record(original).matches_at(note.at, note.body)
 }
@@ -246,9 +251,16 @@ pub spec fn needs_check(changes: [Change], original: Record, now: Record, note: 
 }
 
 // Whether the list has just the record's loose notes that need checking, in the text's order.
-pub spec fn lists_notes(changes: [Change], original: Record, now: Record, listed: [LooseNote]) -> Bool {
-  is_permutation(listed, original.loose_notes.filter(note => needs_check(changes, original, now, note)))
-    and every i in 1..listed.size { listed[i - 1].at <= listed[i].at }
+pub spec fn lists_notes(
+  changes: [Change],
+  original: Record,
+  now: Record,
+  listed: [LooseNote],
+) -> Bool {
+  is_permutation(
+    listed,
+    original.loose_notes.filter(note => needs_check(changes, original, now, note)),
+  ) and every i in 1..listed.size { listed[i - 1].at <= listed[i].at }
 }
 
 // Whether a note that stood at `at` has the same character on each side, or the same end of the

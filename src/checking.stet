@@ -1,25 +1,45 @@
 // Finds the loose notes that an editor has to check after a list of corrections.
 
-import ./changes { is_disturbed }
-import ./edits { Edit, are_in_order, changes_of, lead_from }
-import ./records { LooseNote, Record, Span }
+import ./changes { is_disturbed, needs_check }
+import ./edits { Edit, are_in_order, changes_of, lead_from, moved_note, places_are_inside }
+import ./notation { quotation_in }
+import ./reader
+import ./records { LooseNote, Record, Span, glyphs_are_apart }
+import ./refusals { is_ready }
 
 // Returns them as they were, in the order in which they'd be written.
 pub fn notes_to_check(original: Record, edits: [Edit], corrected: Record) -> List<LooseNote> {
-  proved require lead_from(edits, original.text, corrected.text)
+  proved require is_ready(original),
+    is_ready(corrected),
+    lead_from(edits, original.text, corrected.text)
   claim changes.lists_notes(changes_of(edits), original, corrected, result)
 
   places = disturbed_places(edits)
   var listed = List<LooseNote>()
   for i, note in original.loose_notes {
-    invariant listed
-      == original.loose_notes[..i].filter(one => is_disturbed(changes_of(edits), one.at))
+    invariant listed == original.loose_notes[..i].filter(
+      one => needs_check(changes_of(edits), original, corrected, one)
+    )
 
-    if is_among(places, note.at) { listed.push(note) }
+    if is_among(places, note.at) or not matches_alike(note, original, edits, corrected) {
+      listed.push(note)
+    }
   }
 
   listed.sort_by_int(note => note.at)
   listed
+}
+
+// Whether a note's quotation, if it has one, matches the corrected text just if it matched the old.
+fn matches_alike(note: LooseNote, original: Record, edits: [Edit], corrected: Record) -> Bool {
+  proved require glyphs_are_apart(original.glyphs), glyphs_are_apart(corrected.glyphs)
+  proved require lead_from(edits, original.text, corrected.text), 0 <= note.at <= original.text.size
+  claim result == changes.matches_alike(changes_of(edits), original, corrected, note)
+
+  quotation = quotation_in(note.body) else return true
+  proof places_are_inside(edits, original.text, corrected.text, note.at)
+  reader.matches_at(quotation, original, note.at)
+    == reader.matches_at(quotation, corrected, moved_note(edits, note.at))
 }
 
 // Whether the spans' starts are in order, and so are their ends.

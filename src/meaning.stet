@@ -267,7 +267,12 @@ pub spec fn last_word_start(text: [Char], from: Int) -> Int? {
 
 // Whether the text ends with a quotation that isn't empty. Each glyph that it describes has to be
 // there, with that description.
-pub spec fn ends_with_quotation(text: [Char], glyphs: [Glyph], quotation: [Char], described: [Glyph]) -> Bool {
+pub spec fn ends_with_quotation(
+  text: [Char],
+  glyphs: [Glyph],
+  quotation: [Char],
+  described: [Glyph],
+) -> Bool {
   start = text.size - quotation.size
   0 <= start < text.size
     and text[start..] == quotation
@@ -314,7 +319,12 @@ pub spec fn Record.emphasis_at(self, at: Int, body: [Char]) -> Emphasis? {
 pub spec fn Record.matches_at(self, at: Int, body: [Char]) -> Bool {
   0 <= at <= @text.size
     and grammar.quotation_in(body) is some(typed)
-    and ends_with_quotation(@text[..at], @glyphs, grammar.unescaped(typed), grammar.glyphs_in(typed, 0))
+    and ends_with_quotation(
+      @text[..at],
+      @glyphs,
+      grammar.unescaped(typed),
+      grammar.glyphs_in(typed, 0),
+    )
 }
 
 // Whether the record has a note that stood before `text[at]`: as emphasis if it quotes the text

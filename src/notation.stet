@@ -92,11 +92,17 @@ proof fn requests_are_listed() {
   }
 }
 
-// Returns the characters that a quotation stands for, and the glyphs that it describes among them.
-fn read_quotation(source: [Char]) -> (List<Char>, List<Glyph>) {
-  claim result.0 == grammar.unescaped(source)
-  claim result.1.map(of_glyph) == grammar.glyphs_in(source, 0)
-  claim every glyph in result.1 { 0 <= glyph.at < result.0.size }
+// The characters that a quotation stands for, and the glyphs that it describes among them.
+pub data Quotation { chars: List<Char>, glyphs: List<Glyph> }
+
+pub spec fn Quotation.is_typed_as(self, source: [Char]) -> Bool {
+  @chars == grammar.unescaped(source)
+    and @glyphs.map(of_glyph) == grammar.glyphs_in(source, 0)
+    and every glyph in @glyphs { 0 <= glyph.at < @chars.size }
+}
+
+fn read_quotation(source: [Char]) -> Quotation {
+  claim result.is_typed_as(source)
 
   var chars = List<Char>(), glyphs = List<Glyph>(), rest = source
   while not rest.is_empty() {
@@ -115,7 +121,7 @@ fn read_quotation(source: [Char]) -> (List<Char>, List<Glyph>) {
     }
   }
 
-  (chars, glyphs)
+  Quotation { chars, glyphs }
 }
 
 pub fn is_line_break(c: Char) -> Bool { c is '\n' | '\r' }
@@ -214,25 +220,37 @@ pub fn note_end(inside: [Char]) -> Int? {
   none
 }
 
-// What a note such as 「ここ」に傍点 asks for. Its glyphs' positions are in the quotation.
-pub data Request { quotation: List<Char>, glyphs: List<Glyph>, style: Style }
+// What a note such as 「ここ」に傍点 asks for.
+pub data Request { quotation: Quotation, style: Style }
 
 // Returns none if the note isn't a request for emphasis.
 pub fn request_in(body: [Char]) -> Request? {
   claim (result is none) == (grammar.request_in(body) is none)
   claim if result is some(request) {
     grammar.request_in(body) is some(meant)
-      and request.quotation == meant.quotation
-      and request.glyphs.map(of_glyph) == meant.glyphs
+      and request.quotation.chars == meant.quotation
+      and request.quotation.glyphs.map(of_glyph) == meant.glyphs
       and request.style == meant.style
-      and every glyph in request.glyphs { 0 <= glyph.at < request.quotation.size }
+      and every glyph in request.quotation.glyphs { 0 <= glyph.at < request.quotation.chars.size }
   }
 
   rest = try body.strip_prefix(['「'])
   end = try rest.find_last('」')
   style = try style_asked_by(rest[end + 1..])
-  (quotation, glyphs) = read_quotation(rest[..end])
-  Request { quotation, glyphs, style }
+  Request { quotation: read_quotation(rest[..end]), style }
+}
+
+// Returns the quotation that a note begins with. Unless the note is a request, that ends at the 」
+// that pairs with its 「, so 「吹喋」に「ママ」の注記 quotes 吹喋.
+pub fn quotation_in(body: [Char]) -> Quotation? {
+  claim (result is none) == (grammar.quotation_in(body) is none)
+  claim if result is some(quotation) {
+    grammar.quotation_in(body) is some(typed) and quotation.is_typed_as(typed)
+  }
+
+  rest = try body.strip_prefix(['「'])
+  if request_in(body) is some(request) { return request.quotation }
+  read_quotation(rest[..try first_unopened(rest, '「', '」')])
 }
 
 fn style_asked_by(chars: [Char]) -> Style? {

@@ -4,7 +4,7 @@ import ./classes { class_at, class_of, implied_start, is_last_word }
 import ./grammar { is_one_line, pieces }
 import ./meaning { State }
 import ./notation {
-  Request, Token, ends_in_request, first_in_title, first_token, first_unopened, has_note,
+  Quotation, Token, ends_in_request, first_in_title, first_token, first_unopened, has_note,
   is_line_break, request_in,
 }
 import ./records {
@@ -273,8 +273,9 @@ fn add_note(edit record: Record, body: [Char]) -> ProblemKind? {
   spec end = before.text.size
 
   // A request that quotes the text before it emphasizes exactly those characters.
-  claim if request_in(body) is some(request) and is_quoting(request, before.text, before.glyphs) {
-    span = Span { start: end - request.quotation.size, end }
+  claim if request_in(body) is some(request)
+      and is_quoting(request.quotation, before.text, before.glyphs) {
+    span = Span { start: end - request.quotation.chars.size, end }
     result is none
       and record.emphases == before.emphases + [Emphasis { span, style: request.style }]
       and record.loose_notes == before.loose_notes
@@ -296,7 +297,8 @@ fn add_note(edit record: Record, body: [Char]) -> ProblemKind? {
 
   at = record.text.size
   request = request_in(body)
-  if request is some(asked) and quoted_start(asked, record.text, record.glyphs) is some(start) {
+  if request is some(asked)
+      and quoted_start(asked.quotation, record.text, record.glyphs) is some(start) {
     record.emphases.push(Emphasis { span: Span { start, end: at }, style: asked.style })
     return none
   }
@@ -336,21 +338,35 @@ pub fn emphasis_from(note: LooseNote, record: Record) -> Emphasis? {
 
   proof if grammar.is_note_body(note.body) { grammar.quotation_is_one_line(note.body) }
   request = try request_in(note.body)
-  start = try quoted_start(request, record.text[..note.at], record.glyphs)
+  start = try quoted_start(request.quotation, record.text[..note.at], record.glyphs)
   Emphasis { span: Span { start, end: note.at }, style: request.style }
 }
 
-// If the text ends with what a request quotes, returns where that begins.
-fn quoted_start(request: Request, text: [Char], glyphs: [Glyph]) -> Int? {
+// Whether a quotation matches the text that's directly before `text[at]`.
+pub fn matches_at(quotation: Quotation, record: Record, at: Int) -> Bool {
+  proved require glyphs_are_apart(record.glyphs), 0 <= at <= record.text.size
+  proved require every glyph in quotation.glyphs { 0 <= glyph.at < quotation.chars.size }
+  claim result == meaning.ends_with_quotation(
+    record.text[..at],
+    record.glyphs.map(meaning.of_glyph),
+    quotation.chars,
+    quotation.glyphs.map(meaning.of_glyph),
+  )
+
+  quoted_start(quotation, record.text[..at], record.glyphs) is not none
+}
+
+// If the text ends with a quotation, returns where that begins.
+fn quoted_start(quotation: Quotation, text: [Char], glyphs: [Glyph]) -> Int? {
   proved require glyphs_are_apart(glyphs)
-  proved require every glyph in request.glyphs { 0 <= glyph.at < request.quotation.size }
-  claim (result is not none) == is_quoting(request, text, glyphs)
-  claim if result is some(start) { start == text.size - request.quotation.size }
+  proved require every glyph in quotation.glyphs { 0 <= glyph.at < quotation.chars.size }
+  claim (result is not none) == is_quoting(quotation, text, glyphs)
+  claim if result is some(start) { start == text.size - quotation.chars.size }
 
-  if request.quotation.is_empty() or not text.ends_with(request.quotation) { return none }
+  if quotation.chars.is_empty() or not text.ends_with(quotation.chars) { return none }
 
-  start = text.size - request.quotation.size
-  for quoted in request.glyphs {
+  start = text.size - quotation.chars.size
+  for quoted in quotation.glyphs {
     i = try find_glyph(glyphs, start + quoted.at)
     if glyphs[i].description != quoted.description { return none }
   }
@@ -358,9 +374,9 @@ fn quoted_start(request: Request, text: [Char], glyphs: [Glyph]) -> Int? {
   start
 }
 
-spec fn is_quoting(request: Request, text: [Char], glyphs: [Glyph]) -> Bool {
-  start = text.size - request.quotation.size
-  0 <= start < text.size and text[start..] == request.quotation and every quoted in request.glyphs {
+spec fn is_quoting(quotation: Quotation, text: [Char], glyphs: [Glyph]) -> Bool {
+  start = text.size - quotation.chars.size
+  0 <= start < text.size and text[start..] == quotation.chars and every quoted in quotation.glyphs {
     any glyph in glyphs {
       glyph.at == start + quoted.at and glyph.description == quoted.description
     }

@@ -65,6 +65,8 @@ static void correct_books() {
   const int n = 100000;
   run_corrections("insertions", repeat("漢字《かんじ》を", n), {{0, 0}, "新"}, n, 3, repeat("新｜漢字《かんじ》を", n));
   run_corrections("indented lines", repeat("［＃３字下げ］次。\n", n), {{0, 0}, "新"}, n, 3, repeat("［＃３字下げ］新次。\n", n), 0, n);
+  std::string heading = "章［＃「第一章」は大見出し］\n";
+  run_corrections("headings", repeat("第一" + heading, n), {{1, 2}, "二"}, n, 4, repeat("第二" + heading, n), 0, n);
 
   std::string rest = "《がいこく》の猫である［＃「猫である」に傍点］。12月に一番｜獰悪《どうあく》な種族を見た。\n";
   int line_size = furigana::parse("外國" + rest).record.text.size();
@@ -80,6 +82,8 @@ static void correct_long_lines() {
   run_corrections("one deletion", repeat("字《じ》［＃注］", n), {{0, n}, ""}, 1, 0, repeat("［＃注］", n), n, n);
   run_corrections("notes in one place", repeat("［＃注］", n), {{0, 0}, "［＃新］"}, n, 0,
                   repeat("［＃注］", n) + repeat("［＃新］", n));
+  std::string nested = repeat("「", n) + repeat("」", n), note = "［＃「国" + nested + "」は見出し］";
+  run_corrections("one long heading", "國" + nested + note, {{0, 1}, "国", true}, 1, 0, "国" + nested + note, 0, 1);
   run_corrections("new requests", repeat("字", n), {{1, 1}, "［＃「字」に傍点］"}, n, 1, repeat("字［＃「字」に傍点］", n));
   run_corrections("new marks", repeat("字", n), {{0, 1}, "|の字《じ》"}, n, 1, repeat("｜の字《じ》", n));
   run_corrections("new lines", "字［＃「字」に傍点］", {{0, 1}, repeat("字\n", n)}, 1, 0, repeat("字［＃「字」に傍点］\n", n));
@@ -111,6 +115,8 @@ int main() {
   run("quoted glyphs", repeat("※［＃甲］", n) + "［＃「" + repeat("※［＃甲］", n - 1) + "※［＃乙］」に傍点］", 0, 1);
   run("titles", repeat("《題［＃「題」に傍点］》", n), 0, n);
   run("one title", "《" + repeat("｜［＃※［＃甲］［＃「の」に傍点］［", n) + "》", 0, n + 1);
+  run("mistyped brackets", "［＃" + repeat("[", n) + repeat("]", n + 1) + "］", 0, 1);
+  run("glosses on hiragana", repeat("は《題》", n), n, n);
   run("mismatches", repeat("字［＃「の字」に傍点］", n), 0, n);
 
   correct_books();

@@ -130,3 +130,27 @@ pub proof fn neighbors_stay(all: [Change], before: [Char], at: Int, after: [Char
     }
   }
 }
+
+// The order of a record's glyphs has no bearing on which notes are listed.
+pub proof fn ordering_lists_alike(
+  all: [Change],
+  record: Record,
+  ordered: Record,
+  corrected: Corrected,
+) {
+  require ordered.text == record.text, ordered.loose_notes == record.loose_notes
+  require is_permutation(ordered.glyphs, record.glyphs)
+  require changes.lists_notes(all, ordered, corrected.record, corrected.notes_to_check)
+  claim changes.lists_notes(all, record, corrected.record, corrected.notes_to_check)
+
+  prove every note in record.loose_notes {
+    meaning.of_record(ordered).matches_at(note.at, note.body)
+      == meaning.of_record(record).matches_at(note.at, note.body)
+  }
+
+  filter_same(
+    record.loose_notes,
+    note => changes.needs_check(all, ordered, corrected.record, note),
+    note => changes.needs_check(all, record, corrected.record, note),
+  )
+}

@@ -154,7 +154,24 @@ pub spec fn glyph_at(source: [Char]) -> [Char]? {
 
 // Whether a note with this body makes a glyph of a ※ that's directly before it.
 pub spec fn can_describe(body: [Char]) -> Bool {
-  named_by(body) is none and not ends_in_request(body)
+  named_by(body) is none and not ends_in_request(body) and not is_paired(body)
+}
+
+// Whether a note opens or closes a pair.
+pub spec fn is_paired(body: [Char]) -> Bool {
+  opaque
+
+  "ここから".char_list().is_prefix_of(body)
+    or ends_with(body, "終わり".char_list())
+    or (any style in Style.all {
+      style.request.char_list() == ['に'] + body or style.request.char_list() == ['は'] + body
+    })
+    or body == "縦中横".char_list()
+    or body == "割り注".char_list()
+    or body == "上付き小文字".char_list()
+    or body == "下付き小文字".char_list()
+    or body == "行右小書き".char_list()
+    or body == "行左小書き".char_list()
 }
 
 pub spec fn ends_in_request(body: [Char]) -> Bool {

@@ -1,6 +1,6 @@
 // A note that opens or closes a pair is never a glyph's description.
 
-import furigana { Refusal, Span, parse, write }
+import furigana { LooseNote, Record, Refusal, Span, parse, write }
 import ./showing { glosses_of, glyphs_of, loose_notes_of, problems_of, text_of }
 
 test "a ※ beside a pair of notes is printed, and is written back as it was" {
@@ -34,4 +34,45 @@ test "a glyph that's described by one of a pair is refused" {
   var record = parse("※［＃太字の丸］").record
   record.glyphs[0].description = "太字".char_list()
   expect write(record) fails Refusal { reason: :bad_description, span: Span { start: 0, end: 1 } }
+}
+
+const names: List<Text> = [
+  "傍点", "白ゴマ傍点", "丸傍点", "白丸傍点", "黒三角傍点", "白三角傍点", "二重丸傍点",
+  "蛇の目傍点", "ばつ傍点", "傍線", "二重傍線", "鎖線", "破線", "波線", "太字", "斜体", "縦中横",
+  "割り注", "上付き小文字", "下付き小文字", "行右小書き", "行左小書き",
+]
+
+type Piece = printed | glyph | word | gloss
+
+fn typed(pieces: [Piece]) -> Text {
+  pieces
+    .map(piece => match piece {
+      :printed => "※"
+      :glyph => "※［＃甲］"
+      :word => "注意"
+      :gloss => "字《じ》"
+    })
+    .join("")
+}
+
+test "putting any pair into a manuscript adds two loose notes, and changes nothing else" (
+  before: List<Piece>,
+  inside: List<Piece>,
+) {
+  bare = parse(typed(before + inside)).record
+  start = parse(typed(before)).record.text.size
+  for name in names {
+    for (opening, closing) in [
+      ("{name}", "{name}終わり"),
+      ("ここから{name}", "ここで{name}終わり"),
+    ] {
+      manuscript = "{typed(before)}［＃{opening}］{typed(inside)}［＃{closing}］"
+      loose_notes = [
+        LooseNote { at: start, body: opening.char_list() },
+        LooseNote { at: bare.text.size, body: closing.char_list() },
+      ]
+      expect (manuscript, parse(manuscript).record) == (manuscript, Record { ..bare, loose_notes })
+      expect write(Record { ..bare, loose_notes }) == manuscript
+    }
+  }
 }

@@ -6,7 +6,11 @@ import ./slips { manuscript_from }
 // A few characters of each kind, and all that mean something to the notation.
 const alphabet: List<Char> = "漢字漢字かカa○\u{3099}。\n\r《》｜|［］＃※「」".char_list()
 const readings: List<Text> = ["よみ", "a b", "［＃注］", "］", "※"]
-const bodies: List<Text> = ["改行", "", "「無」に傍点", "縦線、1-1-35", "※［＃注］", "《注》"]
+
+const bodies: List<Text> = [
+  "改行", "", "「無」に傍点", "縦線、1-1-35", "※［＃注］", "《注》", "太字", "太字終わり",
+]
+
 const descriptions: List<Text> = ["甲", "", "「乙」の略", "※［＃甲］の略", "《甲》"]
 const escaped_mark: List<Char> = "※［＃米印、1-2-8］".char_list()
 

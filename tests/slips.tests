@@ -8,6 +8,7 @@ const fragments: List<Text> = [
   "「", "［＃「字」に傍点］", "［＃「", "」は太字］", "［＃改行］", "［＃縦線、1-1-35］",
   "※［＃米印、1-2-8］", "※［＃縦線、1-1-35］", "［＃「※［＃縦線、1-1-35］」に傍点］",
   "［＃「犬」に傍店］", "※［＃甲］", "に傍線］", "［＃「※［＃甲］」に傍点］", "|", "]", "≫",
+  "［＃太字］",
 ]
 
 pub fn manuscript_from(keys: [u8]) -> Text {

@@ -25,7 +25,8 @@ Words
 - Other punctuation and spaces are never an implied word, so a gloss on them needs a start mark.
 
 Reading
-- A ※ is a glyph when it's unescaped and directly followed by a note that is no escape and doesn't end in a known request, such as に傍点. That note is its description, even if it's empty, and isn't loose. Every other ※ is printed.
+- A ※ is a glyph when it's unescaped and directly followed by a note that is no escape, doesn't end in a known request such as に傍点, and doesn't open or close a pair. That note is its description, even if it's empty, and isn't loose. Every other ※ is printed.
+- A note opens or closes a pair if it begins with ここから, ends in 終わり, or is just a known request without its に or は, or 縦中横, 割り注, 上付き小文字, 下付き小文字, 行右小書き or 行左小書き. It needn't have a partner. In a quotation it's no description either, so it's compared as typed.
 - No gloss or note crosses a line break. LF, CR LF and CR each end a line, and they stay in the text as they were, as does a byte order mark.
 - An unpaired 《 or 》, an unclosed ［＃, an unused ｜, an empty gloss and a gloss with no word are reported, and stay in the text. An unpaired ］ is just text. Of two ｜ before one gloss, the second is used.
 - A gloss's *stretch* goes back from its 《 to the previous 《…》, even an empty one or one with no word, or else to the start of the line. If it has no ｜, its last `|` is the start mark, wherever a ｜ in that place would be used. Every other `|` is text, counts as a symbol, and isn't reported.
@@ -49,7 +50,7 @@ Writing
 - Start marks are written full-width, and a `|` that's text is written plain. Where that `|` would be read as a start mark, the gloss gets a ｜, even if its word is the implied one: `A|B｜漢字《かんじ》`, and `|｜漢字《かんじ》`.
 - What falls in one place is written in this order: a glyph's description, reading, emphasis, loose notes, start mark.
 - A printed ※ is escaped only where the note that's written directly after it would make it a glyph or an escape.
-- Each glyph needs a ※ of its own in the text, and a description that wouldn't be read as an escape or a request.
+- Each glyph needs a ※ of its own in the text, and a description that wouldn't be read as an escape, a request or a note that opens or closes a pair.
 - A loose note is written as it was. If the text has been edited to match its quotation, it's attached when it's next read.
 - A reading can't be empty, or hold 《, 》 or a line break.
 

@@ -161,17 +161,17 @@ pub spec fn can_describe(body: [Char]) -> Bool {
 pub spec fn is_paired(body: [Char]) -> Bool {
   opaque
 
-  "ここから".char_list().is_prefix_of(body)
-    or ends_with(body, "終わり".char_list())
+  (body.size >= 4 and body[..4] == ['こ', 'こ', 'か', 'ら'])
+    or ends_with(body, ['終', 'わ', 'り'])
     or (any style in Style.all {
       style.request.char_list() == ['に'] + body or style.request.char_list() == ['は'] + body
     })
-    or body == "縦中横".char_list()
-    or body == "割り注".char_list()
-    or body == "上付き小文字".char_list()
-    or body == "下付き小文字".char_list()
-    or body == "行右小書き".char_list()
-    or body == "行左小書き".char_list()
+    or body == ['縦', '中', '横']
+    or body == ['割', 'り', '注']
+    or body == ['上', '付', 'き', '小', '文', '字']
+    or body == ['下', '付', 'き', '小', '文', '字']
+    or body == ['行', '右', '小', '書', 'き']
+    or body == ['行', '左', '小', '書', 'き']
 }
 
 pub spec fn ends_in_request(body: [Char]) -> Bool {

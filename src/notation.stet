@@ -73,7 +73,25 @@ fn note_after_mark(source: [Char]) -> [Char]? {
 }
 
 // Whether a note with this body makes a glyph of a ※ that's directly before it.
-pub fn can_describe(body: [Char]) -> Bool { escaped_by(body) is none and not ends_in_request(body) }
+pub fn can_describe(body: [Char]) -> Bool {
+  escaped_by(body) is none and not ends_in_request(body) and not is_paired(body)
+}
+
+// Besides those of the styles, these notes open a pair, as in ［＃縦中横］12［＃縦中横終わり］.
+const openings: List<List<Char>> =
+  "縦中横 割り注 上付き小文字 下付き小文字 行右小書き 行左小書き".words()
+    .map(word => word.char_list())
+
+// Whether a note opens or closes a pair. A style's pair opens with its request, less the に or は.
+fn is_paired(body: [Char]) -> Bool {
+  claim result == grammar.is_paired(body)
+
+  proof style_names_are_listed(body)
+  body.starts_with(['こ', 'こ', 'か', 'ら'])
+    or body.ends_with(['終', 'わ', 'り'])
+    or requests.any(request => request[1..] == body)
+    or openings.any(opening => opening == body)
+}
 
 const requests: List<List<Char>> = Style.all.map(style => style.request.char_list())
 
@@ -89,6 +107,26 @@ proof fn requests_are_listed() {
   claim requests.size == Style.all.size
   claim every i in 0..Style.all.size { requests[i] == Style.all[i].request.char_list() } by {
     cases i
+  }
+}
+
+proof fn style_names_are_listed(body: [Char]) {
+  claim requests.all(request => request.size > 0)
+  claim requests.any(request => request[1..] == body) == any style in Style.all {
+    style.request.char_list() == ['に'] + body or style.request.char_list() == ['は'] + body
+  }
+
+  requests_are_listed()
+  prove every style in Style.all {
+    words = style.request.char_list()
+    words.size > 0 and (words[0] == 'に' or words[0] == 'は')
+  } by {
+    cases style
+  }
+
+  prove every style in Style.all {
+    words = style.request.char_list()
+    (words[1..] == body) == (words == ['に'] + body or words == ['は'] + body)
   }
 }
 
@@ -320,7 +358,7 @@ pub fn add_note(edit out: List<Char>, body: [Char]) {
   claim out == old out + spelling.guard(old out, :note(body)) + spelling.of_note(body)
 
   // A printed ※ and this note would read as a glyph or an escape, so that ※ is escaped.
-  if out.last() == '※' and not ends_in_request(body) {
+  if out.last() == '※' and not ends_in_request(body) and not is_paired(body) {
     add_in_brackets(edit out, Escape.reference_mark.body)
   }
 

@@ -11,7 +11,7 @@ pub table Reason      | message: Str {
   bad_reading         | "a reading is empty, or holds a line break or a double angle bracket"
   bad_note            | "a note holds a line break, or square brackets that aren't in simple pairs"
   misplaced_glyph     | "a glyph doesn't have a ※ of its own in the text"
-  bad_description     | "a glyph's description would be read as an escape or a request for emphasis"
+  bad_description     | "a glyph's description would be read as an escape, a request or a paired note"
 }
 
 // Why a record can't be written, and the span of the annotation at fault. A loose note's is empty,

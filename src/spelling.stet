@@ -3,7 +3,7 @@
 
 import ./grammar {
   Piece, body_size, ends_in_request, escape_at, first_piece, glyph_at, is_note_body, is_one_line,
-  named_by, note_at, opens_note, pieces,
+  is_paired, named_by, note_at, opens_note, pieces,
 }
 import ./notation { Escape }
 import ./records { Style }
@@ -91,7 +91,10 @@ pub spec fn has_escape(c: Char) -> Bool { c is '《' | '》' | '［' | '］' | '
 
 // What keeps a ※ at the end of `before` from making a glyph or an escape with the next piece.
 pub spec fn guard(before: [Char], next: Piece) -> [Char] {
-  if before.last() == '※' and next is :note(body) and not ends_in_request(body) {
+  if before.last() == '※'
+      and next is :note(body)
+      and not ends_in_request(body)
+      and not is_paired(body) {
     of_note(name_of('※'))
   } else {
     []
@@ -125,6 +128,7 @@ pub proof fn reads_as_woven(text: [Char], placed: [Placed], done: Int) {
     if next.piece is :note(body) {
       note_reads_back(body, later)
       escape_is_no_request(body)
+      escape_is_not_paired(body)
     }
 
     text_reads_back(before, guard(before, next.piece), rest)
@@ -191,6 +195,8 @@ proof fn notation_reads_back(piece: Piece, rest: [Char]) {
 proof fn escape_is_no_request(body: [Char]) {
   claim named_by(body) is none or not ends_in_request(body)
 }
+
+proof fn escape_is_not_paired(body: [Char]) { claim named_by(body) is none or not is_paired(body) }
 
 proof fn note_reads_back(body: [Char], rest: [Char]) {
   require is_note_body(body)

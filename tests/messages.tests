@@ -77,7 +77,7 @@ fn spoil(edit record: Record, reason: Reason) -> Str {
     }
     :bad_description => {
       record.glyphs.push(Glyph { at: 1, description: "甲に傍点".char_list() })
-      "a glyph's description would be read as an escape or a request for emphasis, at 1..2"
+      "a glyph's description would be read as an escape, a request or a paired note, at 1..2"
     }
   }
 }

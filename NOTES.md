@@ -8,9 +8,9 @@ None.
 2. A start mark is written only where the gloss would cover the wrong characters without one. That includes where a `|` of the text would be taken for its start mark.
 3. A gloss with no start mark covers the whole run of one class of characters before it, and nothing that another gloss covers.
 4. Emphasis lands only on the words that its note quotes. A note that doesn't match is reported and left unattached, and a note that ends in a known request is either attached or reported.
-5. A slip in my notation never costs me text or a note, and never crashes or hangs the typesetter.
+5. A slip in my notation never crashes or hangs the typesetter, and the record still holds all the text and notes that I typed. A slip can put some of them in a loose note, a description or a reading. That's reported if the note or description holds a `]` that closes no `[`, the reading holds ≫ or a note, or the gloss is on hiragana with no start mark. Otherwise it may not be.
 6. Only a whole short number stands upright, and never a piece of a longer number or word.
-7. A correction never moves an annotation onto other words. Each one that it doesn't touch keeps exactly its characters, and none vanishes without being listed.
+7. A gloss, an emphasis or a glyph that no correction touches keeps exactly its characters. One that's touched takes in only the text of corrections inside it, and none vanishes without being listed. A loose note is never lost. One that isn't listed keeps the characters on both sides of it, respellings aside, and its quotation matches just if it did before. Text further off, such as the rest of its line or its pair, may change unlisted.
 8. A corrected record can always be written, and reads back with the same text and annotations.
 9. A half-width start mark gives the same text and annotations as a full-width one in its place.
 10. Half-width start marks make no difference to how a manuscript or a record with no `|` in it is read or written.
@@ -41,7 +41,7 @@ Reading
 - A ※ that's quoted with a description matches only a glyph with exactly that description. Quoted without one, or escaped, it matches any ※, and that's how it's written.
 - A note that begins with 「 but asks for no known emphasis is reported and kept loose. That includes headings, 縦中横 and marks on the left side.
 - If a note ends in a known request but isn't one, its quotation marks are reported as missing or wrong, unless it begins with 「 and has a 」 for each 「.
-- Paired notes, such as ［＃傍点］…［＃傍点終わり］, are two loose notes, and aren't reported as such, unless one ends in a known request, as ［＃左に傍点］ does. Half-width `[#…]` is text.
+- Paired notes, such as ［＃傍点］…［＃傍点終わり］, are two loose notes, and are reported only as any other would be. So ［＃左に傍点］ is, since it ends in a known request. Half-width `[#…]` is text.
 - A note may hold pairs of ［ ］, one level deep. A deeper one counts as unclosed, so a glyph whose description holds a pair has to be quoted without it.
 
 Writing

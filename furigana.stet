@@ -184,7 +184,6 @@ export fn correct(record: Record, corrections: [Correction]) -> Corrected
 
   corrected = correcting.correct(record.ordered(), corrections)
   proof correcting.ordering_lists_alike(all, record, record.ordered(), corrected)
-  prove corrected.follows(all, record)
   proof correcting.emphases_stay_whole(all, record, corrected)
   prove every note in record.loose_notes {
     corrected.notes_to_check.has(note)

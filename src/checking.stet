@@ -1,7 +1,7 @@
 // Finds the loose notes that an editor has to check after a list of corrections.
 
 import ./changes { is_disturbed, needs_check }
-import ./edits { Edit, are_in_order, changes_of, lead_from, moved_note, places_are_inside }
+import ./edits { Edit, are_in_order, changes_of, lead_from, moved_note }
 import ./notation { quotation_in }
 import ./reader
 import ./records { LooseNote, Record, Span, glyphs_are_apart }
@@ -37,7 +37,6 @@ fn matches_alike(note: LooseNote, original: Record, edits: [Edit], corrected: Re
   claim result == changes.matches_alike(changes_of(edits), original, corrected, note)
 
   quotation = quotation_in(note.body) else return true
-  proof places_are_inside(edits, original.text, corrected.text, note.at)
   reader.matches_at(quotation, original, note.at)
     == reader.matches_at(quotation, corrected, moved_note(edits, note.at))
 }

@@ -117,17 +117,6 @@ proof fn style_names_are_listed(body: [Char]) {
   }
 
   requests_are_listed()
-  prove every style in Style.all {
-    words = style.request.char_list()
-    words.size > 0 and (words[0] == 'に' or words[0] == 'は')
-  } by {
-    cases style
-  }
-
-  prove every style in Style.all {
-    words = style.request.char_list()
-    (words[1..] == body) == (words == ['に'] + body or words == ['は'] + body)
-  }
 }
 
 // The characters that a quotation stands for, and the glyphs that it describes among them.
@@ -223,6 +212,7 @@ pub fn first_unopened(chars: [Char], opening: Char, closing: Char) -> Int? {
 
   var depth = 0
   for at, c in chars {
+    // The depth is how many brackets are open, and it has never been negative.
     invariant depth >= 0 and depth == grammar.open_count(chars[..at], opening, closing)
     invariant every i in 0..at { grammar.open_count(chars[..i + 1], opening, closing) >= 0 }
 

@@ -119,14 +119,10 @@ pub proof fn neighbors_stay(all: [Change], before: [Char], at: Int, after: [Char
   if not changes.is_disturbed(all, at) {
     if not all.any(one => one.is_respelling and one.start == at) {
       sum_same(all, one => one.note_shift(at), one => one.start_shift(at))
-      prove not is_replaced(all, at)
     }
 
-    if at == 0 {
-      sum_same(all, one => one.note_shift(at), _ => 0)
-    } else if not all.any(one => one.is_respelling and one.start < one.end == at) {
+    if at > 0 and not all.any(one => one.is_respelling and one.start < one.end == at) {
       sum_same(all, one => one.note_shift(at), one => one.start_shift(at - 1))
-      prove not is_replaced(all, at - 1)
     }
   }
 }
@@ -147,10 +143,4 @@ pub proof fn ordering_lists_alike(
     meaning.of_record(ordered).matches_at(note.at, note.body)
       == meaning.of_record(record).matches_at(note.at, note.body)
   }
-
-  filter_same(
-    record.loose_notes,
-    note => changes.needs_check(all, ordered, corrected.record, note),
-    note => changes.needs_check(all, record, corrected.record, note),
-  )
 }

@@ -51,7 +51,7 @@ Writing
 - What falls in one place is written in this order: a glyph's description, reading, emphasis, loose notes, start mark.
 - A printed ※ is escaped only where the note that's written directly after it would make it a glyph or an escape.
 - Each glyph needs a ※ of its own in the text, and a description that wouldn't be read as an escape, a request or a note that opens or closes a pair.
-- A loose note is written as it was. If the text has been edited to match its quotation, it's attached when it's next read.
+- A loose note is written as it was. If it's a request, and the text has been edited to match its quotation, it's attached when it's next read.
 - A reading can't be empty, or hold 《, 》 or a line break.
 
 Correcting
@@ -62,7 +62,7 @@ Correcting
 - Emphasis keeps its remaining characters, and takes in the text of each correction inside it, and no other. It's split into one emphasis for each line that has some of it. With no characters left, or only line breaks, it's removed.
 - A glyph is removed when its ※ is replaced, even by another ※.
 - Loose notes are never removed or reworded, and keep the order in which they'd be written. One at an insertion's place, or at a replaced span's start, stays before the new text and its notes. One further into the span, or at its end, goes after the replacement and its notes.
-- Any loose note whose quotation matches the corrected text becomes emphasis, even with no corrections. If it came from a replacement, it isn't reported. The record's own notes are never reported again.
+- Any loose request whose quotation matches the corrected text becomes emphasis, even with no corrections. If it came from a replacement, it isn't reported. The record's own notes are never reported again.
 - The corrected record lists its annotations as reading would. Of emphases that end in one place, the record's own come first, then the replacements', and then those that were loose notes.
 - Removed glosses and glyphs are listed in the text's order, and removed emphases in the record's.
 - One of the record's own loose notes is listed for checking if its place is in a correction's span, or at either edge of it, and that correction replaces, deletes or inserts some text. A respelling counts only if the note is between two of the characters that it replaces.

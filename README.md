@@ -143,7 +143,7 @@ Below, a *request* is a note that ends in the words for a known emphasis, such a
 
 **Proved of writing**
 - Writing a record and reading it again gives the same text, glosses and glyphs, so a printed ※ stays printed.
-- Each emphasis and each loose note comes back too, and their total number is the same. A loose note comes back as emphasis if its quotation now matches.
+- Each emphasis and each loose note comes back too, and their total number is the same. A loose request comes back as emphasis if its quotation now matches.
 - A start mark is written just where a gloss would otherwise cover the wrong characters, or take a `|` of the text for its mark.
 - `write` accepts whatever `parse` returns. It refuses a record just when:
   - an annotation is outside the text

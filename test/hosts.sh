@@ -29,5 +29,20 @@ test "$(cat $out/sample.err)" = "3:8: this note's quotation doesn't match the te
 $out/annotations --rewrite < examples/sample.txt > $out/rewritten.txt 2> /dev/null || test $? = 1
 cmp examples/sample.txt $out/rewritten.txt
 
+# Expects the small caller to stop with this message and no output, given the other arguments.
+expect_stop() {
+  message=$1
+  shift
+  status=0
+  $out/annotations "$@" > $out/stopped.out 2> $out/stopped.err || status=$?
+  test $status = 2
+  test ! -s $out/stopped.out
+  test "$(cat $out/stopped.err)" = "$message"
+}
+
+expect_stop "usage: annotations [--rewrite] < MANUSCRIPT" --help < /dev/null
+printf '\212\277' > $out/shift_jis.txt
+expect_stop "the manuscript isn't UTF-8" < $out/shift_jis.txt
+
 compile large -O2
 timeout 100 $out/large

@@ -1,7 +1,8 @@
 // How each kind of annotation follows a correction.
 
 import furigana {
-  Correction, Emphasis, Gloss, Glyph, LooseNote, Record, Refusal, Span, correct, parse, write,
+  Correction, Emphasis, Gloss, Glyph, LooseNote, Record, Refusal, Removed, Span, correct, parse,
+  write,
 }
 import ./splicing as splicing_tests { change }
 
@@ -138,6 +139,15 @@ test "a replacement's own emphasis joins the record's" {
   ]) == "ア［＃「ア」に波線］いうえン［＃「うえン」に傍線］［＃「ン」は太字］か"
 }
 
+test "it does so even if the two are the same" {
+  manuscript = "猫［＃「猫」に傍点］だ"
+  corrections = [change(0, 1, "犬［＃「犬」に傍点］")]
+  corrected = correct(parse(manuscript).record, corrections)
+  dots = Emphasis { span: Span { start: 0, end: 1 }, style: :sesame_dots }
+  expect corrected.record.emphases == [dots, dots] and corrected.notes_to_check.is_empty()
+  expect after(manuscript, corrections) == "犬［＃「犬」に傍点］［＃「犬」に傍点］だ"
+}
+
 const noted = "一［＃甲］二［＃乙］三［＃丙］四"
 
 test "loose notes stay before new text that starts at their place, and otherwise go after it" {
@@ -198,6 +208,24 @@ test "slips are reported in the list's order, at their place in the replacement"
       + " #0:2:2 unknown_request #1:1:1 unmatched_quotation #1:1:23 unmatched_quotation"
 }
 
+test "only the request that matches loses its report, though another is inside a title" {
+  corrections = [change(1, 1, "《［＃「犬」に傍点］》［＃「猫《》」に傍線］［＃「鳥」に傍点］")]
+  corrected = correct(parse("猫だ").record, corrections)
+  expect corrected.record == Record {
+    text: "猫《》だ".char_list(),
+    emphases: [Emphasis { span: Span { start: 0, end: 3 }, style: :line }],
+    loose_notes: [
+      LooseNote { at: 2, body: "「犬」に傍点".char_list() },
+      LooseNote { at: 3, body: "「鳥」に傍点".char_list() },
+    ],
+  }
+
+  expect corrected.removed == Removed {} and corrected.notes_to_check.is_empty()
+  expect after("猫だ", corrections)
+    == write(corrected.record)
+      + " #0:1:1 gloss_without_word #0:1:2 unmatched_quotation #0:1:23 unmatched_quotation"
+}
+
 test "a replacement's mistyped brackets are reported" {
   expect after("猫だ", [change(2, 2, "※［＃甲]］"), change(1, 1, "と犬《いぬ≫》［＃注]］")])
     == "猫と犬《いぬ≫》［＃注]］だ※［＃甲]］"
@@ -230,4 +258,18 @@ test "a record's glosses and glyphs may be in any order" {
 
   expect correct(record, [change(1, 1, "と")]).record
     == parse("※［＃甲］《よ》と※［＃乙］《よ》").record
+}
+
+test "removed glosses are listed in the text's order, and removed emphases in the record's" {
+  first = Gloss { span: Span { start: 0, end: 1 }, reading: "こう".char_list() }
+  last = Gloss { span: Span { start: 2, end: 3 }, reading: "へい".char_list() }
+  emphases = [
+    Emphasis { span: last.span, style: :sesame_dots },
+    Emphasis { span: first.span, style: :line },
+  ]
+  record = Record { text: "甲乙丙".char_list(), glosses: [last, first], emphases }
+  corrected = correct(record, [change(0, 3)])
+  expect corrected.removed == Removed { glosses: [first, last], emphases }
+  expect corrected.record == Record {}
+  expect corrected.problems.is_empty() and corrected.notes_to_check.is_empty()
 }

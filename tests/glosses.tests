@@ -71,3 +71,16 @@ test "a word that mixes classes or holds punctuation needs a start mark" {
   expect glosses_of("{word}《よみ》") == ["{implied}=よみ"]
   expect glosses_of("｜{word}《よみ》") == ["{word}=よみ"]
 }
+
+test "a word goes by its characters' classes, even where a reader would see another" {
+  (manuscript, start, end) = each(
+    ("関ケ原《せきがはら》", 2, 3),
+    ("上〓下《した》", 2, 3),
+    ("葛\u{ad}飾《かつしか》", 2, 3),
+    ("葛\u{2060}飾《かつしか》", 2, 3),
+    ("関ヶ原《せきがはら》", 0, 3),
+    ("すげーテレビ《てれび》", 2, 6),
+  )
+  expect parse(manuscript).record.glosses.map(gloss => gloss.span) == [Span { start, end }]
+  expect problems_of(manuscript).is_empty()
+}

@@ -36,6 +36,21 @@ test "a glyph that's described by one of a pair is refused" {
   expect write(record) fails Refusal { reason: :bad_description, span: Span { start: 0, end: 1 } }
 }
 
+test "a quotation that holds a ※ and one of a pair is compared as typed" {
+  manuscript = "※［＃太字］［＃「※［＃太字］」に傍点］"
+  expect text_of(manuscript) == "※" and glyphs_of(manuscript).is_empty()
+  expect loose_notes_of(manuscript) == ["1 太字", "1 「※［＃太字］」に傍点"]
+  expect problems_of(manuscript) == ["1:7 unmatched_quotation"]
+  expect write(parse(manuscript).record) == manuscript
+}
+
+test "a pair's opening note is reported if it ends in a known request" {
+  manuscript = "［＃左に傍点］猫［＃左に傍点終わり］"
+  expect loose_notes_of(manuscript) == ["0 左に傍点", "1 左に傍点終わり"]
+  expect problems_of(manuscript) == ["1:1 bad_quotation_marks"]
+  expect write(parse(manuscript).record) == manuscript
+}
+
 const names: List<Text> = [
   "傍点", "白ゴマ傍点", "丸傍点", "白丸傍点", "黒三角傍点", "白三角傍点", "二重丸傍点",
   "蛇の目傍点", "ばつ傍点", "傍線", "二重傍線", "鎖線", "破線", "波線", "太字", "斜体", "縦中横",

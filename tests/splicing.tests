@@ -68,3 +68,18 @@ test "an insertion inside a replaced span is refused, even of nothing" {
     index: 0,
   }
 }
+
+test "a span is blamed for being reversed, then for being outside, and last for overlapping" {
+  expect spliced([change(5, 4)]) fails BadCorrection { fault: :reversed_span, index: 0 }
+  expect spliced([change(0, 2), change(1, 3), change(3, 4)]) fails BadCorrection {
+    fault: :outside_text,
+    index: 2,
+  }
+}
+
+test "of two spans that start together, the longer is blamed" {
+  expect spliced([change(0, 3), change(0, 2)]) fails BadCorrection {
+    fault: :overlapping_spans,
+    index: 0,
+  }
+}

@@ -122,6 +122,21 @@ static void corrects_a_record() {
   EXPECT(furigana::correct({}, {}).record.text.empty());
 }
 
+static void keeps_a_gloss_only_for_a_respelling() {
+  const furigana::Record record = furigana::parse("外國《がいこく》へ").record;
+  auto changed = furigana::correct(record, {{{1, 2}, "人"}});
+  EXPECT(furigana::write(changed.record) == "外人へ" && changed.removed.glosses.size() == 1);
+  const furigana::Gloss &gloss = changed.removed.glosses[0];
+  EXPECT(gloss.reading == U"がいこく" && gloss.span.start == 0 && gloss.span.end == 2);
+
+  auto respelled = furigana::correct(record, {{{1, 2}, "人", true}});
+  EXPECT(furigana::write(respelled.record) == "外人《がいこく》へ" && respelled.removed.glosses.empty());
+  for (auto &corrected : {changed, respelled}) {
+    EXPECT(corrected.removed.emphases.empty() && corrected.removed.glyphs.empty());
+    EXPECT(corrected.problems.empty() && corrected.notes_to_check.empty());
+  }
+}
+
 static void lists_notes_to_check() {
   auto corrected = furigana::correct(furigana::parse("本文\n［＃地付き］署名\n続き［＃改丁］").record, {{{0, 1}, ""}, {{3, 6}, ""}});
   EXPECT(furigana::write(corrected.record) == "文\n［＃地付き］続き［＃改丁］");
@@ -188,6 +203,7 @@ int main() {
   writes_an_edited_record();
   refuses_a_bad_record();
   corrects_a_record();
+  keeps_a_gloss_only_for_a_respelling();
   lists_notes_to_check();
   refuses_to_correct();
   says_which_argument_is_invalid();

@@ -63,7 +63,8 @@ export fn parse(manuscript: Str) -> Parsed {
   // Every annotation is inside the text and on one line, so `write` accepts the record.
   claim refusals.is_writable(result.record)
 
-  reader.read(manuscript.char_list())
+  reader.Outcome { record, problems, .. } = reader.read(manuscript.char_list())
+  Parsed { record, problems }
 }
 
 // Writes a record as a manuscript, with a start mark wherever a gloss needs one. Its annotations

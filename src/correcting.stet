@@ -15,14 +15,12 @@ import ./edits {
 }
 import ./grammar
 import ./meaning
-import ./notation { is_line_break, request_in }
+import ./notation { is_line_break }
 import ./reader { emphasis_from }
 import ./records {
   Emphasis, Gloss, Glyph, LooseNote, Record, Span, glosses_are_apart, glyphs_are_apart,
 }
-import ./refusals {
-  Refusal, is_in_one_line, is_ready, is_writable_glyph, is_writable_note, overlap,
-}
+import ./refusals { Refusal, is_in_one_line, is_ready, is_writable_glyph, overlap }
 import ./splicing { BadCorrection, Correction, ReplacementProblem, Splice, TracedNote }
 
 // The annotations that were taken out, as they were and with their places in the old text.
@@ -75,7 +73,6 @@ pub fn correct(record: Record, corrections: [Correction]) -> Corrected
   removed.glosses = add_glosses(edit corrected, record, edits)
   removed.glyphs = add_glyphs(edit corrected, record, edits)
   removed.emphases = add_emphases(edit corrected, record, edits)
-  remaining = remaining_problems(problems, added, corrected)
   notes = merged_notes(record.loose_notes, edits, added)
   prove every note in record.loose_notes {
     0 <= new_note_place(changes_of(edits), note.at) <= corrected.text.size
@@ -84,7 +81,7 @@ pub fn correct(record: Record, corrections: [Correction]) -> Corrected
   }
 
   spec moved = corrected.emphases
-  add_notes(edit corrected, notes)
+  remaining = add_notes(edit corrected, notes, problems)
   spec unsorted = corrected
 
   // That's the order in which they'd be read.
@@ -360,75 +357,68 @@ fn add_by_line(edit emphases: List<Emphasis>, whole: Emphasis, text: [Char]) {
 }
 
 // Moves the old record's loose notes, and puts them in order among the replacements' own.
-fn merged_notes(notes: [LooseNote], edits: [Edit], added: [TracedNote]) -> List<LooseNote> {
+fn merged_notes(notes: [LooseNote], edits: [Edit], added: [TracedNote]) -> List<TracedNote> {
   proved require are_in_order(edits), every note in notes { 0 <= note.at <= Size.largest() }
   claim every one in result {
-    (any note in added { note.loose == one }) or any note in notes {
-      one.body == note.body and one.at == new_note_place(changes_of(edits), note.at)
+    added.has(one) or any note in notes {
+      one.report is none
+        and one.loose.body == note.body
+        and one.loose.at == new_note_place(changes_of(edits), note.at)
     }
   }
 
   claim every note in notes {
     any one in result {
-      one.body == note.body and one.at == new_note_place(changes_of(edits), note.at)
+      one.loose.body == note.body and one.loose.at == new_note_place(changes_of(edits), note.at)
     }
   }
 
   var merged = notes.map(note => TracedNote {
-    origin: note.at,
     loose: LooseNote { ..note, at: moved_note(edits, note.at) },
+    origin: note.at,
   })
 
   // The sort is stable, so a note at an edit's start stays before that edit's own.
   merged.extend(added)
   merged.sort_by_int(note => note.origin)
-  merged.map(note => note.loose)
+  merged
 }
 
 // Adds each note as it would be read: as emphasis if its quotation matches, and otherwise loose.
-fn add_notes(edit corrected: Record, notes: [LooseNote]) {
+// Returns the replacements' problems in the list's order, less the reports of notes that now match.
+fn add_notes(
+  edit corrected: Record,
+  notes: [TracedNote],
+  problems: [ReplacementProblem],
+) -> List<ReplacementProblem> {
   proved require is_ready(corrected), corrected.loose_notes.size == 0
-  proved require every note in notes { is_writable_note(note, corrected.text) }
+  proved require every note in notes { note.is_sound(corrected.text, problems) }
   claim is_ready(corrected) and is_settled(corrected)
   claim corrected.text == old corrected.text
     and corrected.glosses == old corrected.glosses
     and corrected.glyphs == old corrected.glyphs
   claim (old corrected.emphases).is_prefix_of(corrected.emphases)
-  claim every note in notes { meaning.of_record(corrected).has_note(note.at, note.body) }
+  claim every note in notes {
+    meaning.of_record(corrected).has_note(note.loose.at, note.loose.body)
+  }
 
+  var is_withdrawn = List.filled(problems.size, false)
   for i, note in notes {
-    invariant every done in notes[..i] { meaning.of_record(corrected).has_note(done.at, done.body) }
+    invariant every done in notes[..i] {
+      meaning.of_record(corrected).has_note(done.loose.at, done.loose.body)
+    }
 
-    if emphasis_from(note, corrected) is some(emphasis) {
+    if emphasis_from(note.loose, corrected) is some(emphasis) {
       corrected.emphases.push(emphasis)
+      if note.report is some(report) { is_withdrawn[report] = true }
     } else {
-      corrected.loose_notes.push(note)
+      corrected.loose_notes.push(note.loose)
     }
   }
-}
 
-// The replacements' problems in the list's order, without those of notes that now match.
-fn remaining_problems(
-  problems: [ReplacementProblem],
-  notes: [TracedNote],
-  corrected: Record,
-) -> List<ReplacementProblem> {
-  proved require glyphs_are_apart(corrected.glyphs),
-    every note in notes { is_writable_note(note.loose, corrected.text) }
-  proved require splicing.reports_each_request(problems, notes)
-
-  // Reading reports one unmatched quotation for each request that it leaves loose, in order.
-  requests = notes.filter(note => request_in(note.loose.body) is not none)
-  var remaining = List<ReplacementProblem>(), seen = 0
+  var remaining = List<ReplacementProblem>()
   for i, found in problems {
-    invariant seen == problems[..i].count(one => one.problem.kind == :unmatched_quotation)
-
-    if found.problem.kind == :unmatched_quotation {
-      seen += 1
-      if emphasis_from(requests[seen - 1].loose, corrected) is not none { continue }
-    }
-
-    remaining.push(found)
+    if not is_withdrawn[i] { remaining.push(found) }
   }
 
   remaining.sort_by_int(found => found.index)

@@ -30,23 +30,33 @@ pub data Problem { kind: ProblemKind, line: Int, column: Int }
 
 pub data Parsed { record: Record, problems: List<Problem> }
 
-pub fn read(source: [Char]) -> Parsed {
+// A request that was left loose, and its report, by their indexes among the loose notes and the
+// problems. A correction withdraws that report if it puts the request after the text that it
+// quotes.
+pub data Mismatch { note: Size, problem: Size }
+
+pub spec fn Mismatch.is_in(self, record: Record, problems: [Problem]) -> Bool {
+  @note < record.loose_notes.size and problems.get(@problem)?.kind == :unmatched_quotation
+}
+
+pub data Outcome { record: Record, problems: List<Problem>, mismatches: List<Mismatch> }
+
+pub fn read(source: [Char]) -> Outcome {
   claim glosses_are_apart(result.record.glosses, result.record.text.size)
   claim glyphs_are_apart(result.record.glyphs)
   claim each_is_writable(result.record)
   claim meaning.of_record(result.record) == meaning.of_manuscript(source)
   claim result.problems.map(meaning.of_problem) == meaning.problems_in(source)
-  claim unmatched_count(result.problems) == request_count(result.record.loose_notes)
+  claim every mismatch in result.mismatches { mismatch.is_in(result.record, result.problems) }
 
-  var draft = Draft {}, problems = List<Problem>()
+  var draft = Draft {}
   var at = 0, line = 1, line_start = 0
   while at < source.size {
     invariant draft.is_sound_before(pieces(source[at..]))
     invariant draft.state().after(pieces(source[at..])).record == meaning.of_manuscript(source)
     invariant grammar.line_and_column(source, at) == (line, at - line_start + 1)
-    invariant problems.map(meaning.of_problem) + draft.state().problems(source, at)
+    invariant draft.problems.map(meaning.of_problem) + draft.state().problems(source, at)
       == meaning.problems_in(source)
-    invariant unmatched_count(problems) == request_count(draft.record.loose_notes)
 
     (token, size) = first_token(source[at..])
     rest = source[at + size..]
@@ -54,9 +64,9 @@ pub fn read(source: [Char]) -> Parsed {
     proof grammar.piece_stays_on_its_line(source, at)
     if draft.add(token, rest) is some(kind) {
       column = at - line_start + 1 + token.report_offset()
-      problems.push(Problem { kind, line, column })
+      draft.report(Problem { kind, line, column })
       if kind == :gloss_without_word and token is :reading(title) {
-        draft.add_title(title, edit problems, line, column + 1)
+        draft.add_title(title, line, column + 1)
       }
     }
 
@@ -67,22 +77,21 @@ pub fn read(source: [Char]) -> Parsed {
     }
   }
 
-  Parsed { record: take draft.record, problems }
-}
-
-pub spec fn unmatched_count(problems: [Problem]) -> Int {
-  problems.count(problem => problem.kind == :unmatched_quotation)
-}
-
-pub spec fn request_count(notes: [LooseNote]) -> Int {
-  notes.count(note => grammar.request_in(note.body) is not none)
+  Draft { record, problems, mismatches, .. } = take draft
+  Outcome { record, problems, mismatches }
 }
 
 // CR LF counts as one line break.
 fn ends_line(c: Char, rest: [Char]) -> Bool { c == '\n' or (c == '\r' and rest.first() != '\n') }
 
 // The record so far. `marked` is where a start mark stood, until its gloss arrives.
-type Draft { record: Record = Record {}, marked: Int? = none }
+type Draft {
+  record: Record = Record {},
+  marked: Int? = none,
+  problems: List<Problem> = [],
+  mismatches: List<Mismatch> = [],
+}
+  claim every mismatch in @mismatches { mismatch.is_in(@record, @problems) }
   claim glosses_are_apart(@record.glosses, @record.text.size)
   claim glyphs_are_apart(@record.glyphs)
   claim every glyph in @record.glyphs { glyph.at < @record.text.size }
@@ -116,9 +125,6 @@ inline fn Draft.add(edit self, token: Token, rest: [Char]) -> ProblemKind? {
   claim if token.piece().is_valid() and (old self).is_sound_before([token.piece()] + pieces(rest)) {
     @is_sound_before(pieces(rest))
   }
-
-  claim request_count(@record.loose_notes)
-    == request_count(old @record.loose_notes) + if result == :unmatched_quotation { 1 } else { 0 }
 
   match token {
     :plain(c) => if c == '|' and @marked is none and leads_to_gloss(rest, is_half_width: true) {
@@ -165,43 +171,44 @@ inline fn Draft.add(edit self, token: Token, rest: [Char]) -> ProblemKind? {
 
 // Adds what's inside a 《…》 that has no word to gloss, and then its 》. It begins at this line and
 // column.
-fn Draft.add_title(
-  edit self,
-  title: [Char],
-  edit problems: List<Problem>,
-  line: Int,
-  column: Size,
-) {
+fn Draft.add_title(edit self, title: [Char], line: Int, column: Size) {
   proved require @marked is none, each_is_writable(@record)
   claim @marked is none and each_is_writable(@record)
   claim @state() == (old self).state().with_title(title)
-  claim problems.map(meaning.of_problem)
-    == (old problems).map(meaning.of_problem)
+  claim @problems.map(meaning.of_problem)
+    == (old @problems).map(meaning.of_problem)
       + (old self).state().problems_in_title(title, line, column)
-  claim unmatched_count(problems) - request_count(@record.loose_notes)
-    == unmatched_count(old problems) - request_count(old @record.loose_notes)
 
   var at = 0
   while at < title.size {
     invariant @marked is none and each_is_writable(@record)
     invariant @state().with_title(title[at..]) == (old self).state().with_title(title)
-    invariant problems.map(meaning.of_problem)
+    invariant @problems.map(meaning.of_problem)
         + @state().problems_in_title(title[at..], line, column + at)
-      == (old problems).map(meaning.of_problem)
+      == (old @problems).map(meaning.of_problem)
         + (old self).state().problems_in_title(title, line, column)
-    invariant unmatched_count(problems) - request_count(@record.loose_notes)
-      == unmatched_count(old problems) - request_count(old @record.loose_notes)
 
     (token, size) = first_in_title(title[at..])
     proof grammar.first_piece_is_valid(title[at..])
     if @add(token, []) is some(kind) {
-      problems.push(Problem { kind, line, column: column + at + token.report_offset() })
+      @report(Problem { kind, line, column: column + at + token.report_offset() })
     }
 
     at += size
   }
 
   @record.text.push('》')
+}
+
+// Reports a problem with the token that was just added.
+fn Draft.report(edit self, problem: Problem) {
+  proved require problem.kind != :unmatched_quotation or @record.loose_notes.size > 0
+
+  if problem.kind == :unmatched_quotation {
+    @mismatches.push(Mismatch { note: @record.loose_notes.size - 1, problem: @problems.size })
+  }
+
+  @problems.push(problem)
 }
 
 // Adds a gloss that ends where the text does, or returns why it can't.

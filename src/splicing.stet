@@ -4,7 +4,6 @@ part proofs/splicing
 
 import ./changes { Change, can_be_made, of_correction }
 import ./edits { Edit, are_added, changes_of, lead_from }
-import ./grammar
 import ./reader { Problem }
 import ./records { Emphasis, Gloss, Glyph, LooseNote, Record, Span }
 import ./refusals { is_ready }
@@ -30,8 +29,19 @@ BadCorrection is Shown {
 // A slip in the replacement of the correction with this index. Its line and column count there.
 pub data ReplacementProblem { index: Int, problem: Problem }
 
-// A loose note of the corrected text, and the place in the old text that decides its order.
-pub data TracedNote { origin: Int, loose: LooseNote }
+// A loose note of the corrected text.
+pub data TracedNote {
+  loose: LooseNote,
+  // The place in the old text that decides its order.
+  origin: Int,
+  // If it's a request that didn't match in its replacement, the index of the problem that says so.
+  report: Size? = none,
+}
+
+pub spec fn TracedNote.is_sound(self, text: [Char], problems: [ReplacementProblem]) -> Bool {
+  refusals.is_writable_note(@loose, text)
+    and if @report is some(i) { i < problems.size } else { true }
+}
 
 pub data Splice {
   // The corrected text, with just the replacements' own glosses, emphases and glyphs.
@@ -46,16 +56,9 @@ pub data Splice {
 pub spec fn Splice.is_sound(self) -> Bool {
   is_ready(@record)
     and @record.loose_notes.size == 0
-    and reports_each_request(@problems, @notes)
-    and (every note in @notes { refusals.is_writable_note(note.loose, @record.text) })
+    and (every note in @notes { note.is_sound(@record.text, @problems) })
     and (every gloss in @record.glosses { are_added(@edits, gloss.span.start, gloss.span.end) })
     and every glyph in @record.glyphs { are_added(@edits, glyph.at, glyph.at + 1) }
-}
-
-// Whether there's one unmatched quotation for each note that asks for emphasis.
-pub spec fn reports_each_request(problems: [ReplacementProblem], notes: [TracedNote]) -> Bool {
-  problems.count(found => found.problem.kind == :unmatched_quotation)
-    == notes.count(note => grammar.request_in(note.loose.body) is not none)
 }
 
 pub fn splice(text: [Char], corrections: [Correction]) -> Splice fails BadCorrection {
@@ -117,11 +120,20 @@ fn Splice.add(edit self, correction: Correction, index: Int) {
     is_respelling: correction.is_respelling,
   })
 
-  @notes.append(parsed.record.loose_notes.map(note => TracedNote {
-    origin: correction.span.start,
+  var notes = parsed.record.loose_notes.map(note => TracedNote {
     loose: LooseNote { ..note, at: start + note.at },
-  }))
+    origin: correction.span.start,
+  })
 
+  for mismatch in parsed.mismatches {
+    invariant every note in notes {
+      if note.report is some(i) { i < @problems.size + parsed.problems.size }
+    }
+
+    notes[mismatch.note].report = @problems.size + mismatch.problem
+  }
+
+  @notes.append(notes)
   @problems.append(parsed.problems.map(problem => ReplacementProblem { index, problem }))
 }
 

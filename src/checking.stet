@@ -2,8 +2,7 @@
 
 import ./changes { is_disturbed, needs_check }
 import ./edits { Edit, are_in_order, changes_of, lead_from, moved_note }
-import ./notation { quotation_in }
-import ./reader
+import ./quotations { quotation_in }
 import ./records { LooseNote, Record, Span, glyphs_are_apart }
 import ./refusals { is_ready }
 
@@ -37,8 +36,8 @@ fn matches_alike(note: LooseNote, original: Record, edits: [Edit], corrected: Re
   claim result == changes.matches_alike(changes_of(edits), original, corrected, note)
 
   quotation = quotation_in(note.body) else return true
-  reader.matches_at(quotation, original, note.at)
-    == reader.matches_at(quotation, corrected, moved_note(edits, note.at))
+  quotations.matches_at(quotation, original, note.at)
+    == quotations.matches_at(quotation, corrected, moved_note(edits, note.at))
 }
 
 // Whether the spans' starts are in order, and so are their ends.

@@ -16,7 +16,7 @@ import ./edits {
 import ./grammar
 import ./meaning
 import ./notation { is_line_break }
-import ./reader { emphasis_from }
+import ./quotations { emphasis_from }
 import ./records {
   Emphasis, Gloss, Glyph, LooseNote, Record, Span, glosses_are_apart, glyphs_are_apart,
 }

@@ -1,8 +1,7 @@
 // How the notation is spelled.
 
 import ./grammar { Piece }
-import ./meaning { of_glyph }
-import ./records { Glyph, Style }
+import ./records { Style }
 import ./spelling
 
 pub type Token =
@@ -49,7 +48,7 @@ pub fn escaped_by(body: [Char]) -> Char? {
 }
 
 // Returns the character and size of the escape that `source` begins with, if there is one.
-fn first_escape(source: [Char]) -> (Char, Int)? {
+pub fn first_escape(source: [Char]) -> (Char, Int)? {
   claim if result is some((_, size)) { 1 <= size <= source.size }
   claim result == grammar.escape_at(source)
 
@@ -58,7 +57,7 @@ fn first_escape(source: [Char]) -> (Char, Int)? {
 }
 
 // Returns the description of the glyph that `source` begins with, if there is one.
-fn first_glyph(source: [Char]) -> [Char]? {
+pub fn first_glyph(source: [Char]) -> [Char]? {
   claim if result is some(description) { description.size + 4 <= source.size }
   claim result == grammar.glyph_at(source)
 
@@ -117,38 +116,6 @@ proof fn style_names_are_listed(body: [Char]) {
   }
 
   requests_are_listed()
-}
-
-// The characters that a quotation stands for, and the glyphs that it describes among them.
-pub data Quotation { chars: List<Char>, glyphs: List<Glyph> }
-
-pub spec fn Quotation.is_typed_as(self, source: [Char]) -> Bool {
-  @chars == grammar.unescaped(source)
-    and @glyphs.map(of_glyph) == grammar.glyphs_in(source, 0)
-    and every glyph in @glyphs { 0 <= glyph.at < @chars.size }
-}
-
-fn read_quotation(source: [Char]) -> Quotation {
-  claim result.is_typed_as(source)
-
-  var chars = List<Char>(), glyphs = List<Glyph>(), rest = source
-  while not rest.is_empty() {
-    invariant chars + grammar.unescaped(rest) == grammar.unescaped(source)
-    invariant glyphs.map(of_glyph) + grammar.glyphs_in(rest, chars.size)
-      == grammar.glyphs_in(source, 0)
-
-    if first_glyph(rest) is some(description) {
-      glyphs.push(Glyph { at: chars.size, description })
-      chars.push('※')
-      rest = rest[description.size + 4..]
-    } else {
-      (c, size) = first_escape(rest) else (rest[0], 1)
-      chars.push(c)
-      rest = rest[size..]
-    }
-  }
-
-  Quotation { chars, glyphs }
 }
 
 pub fn is_line_break(c: Char) -> Bool { c is '\n' | '\r' }
@@ -246,60 +213,6 @@ pub fn note_end(inside: [Char]) -> Int? {
   }
 
   none
-}
-
-// What a note such as 「ここ」に傍点 asks for.
-pub data Request { quotation: Quotation, style: Style }
-
-// Returns none if the note isn't a request for emphasis.
-pub fn request_in(body: [Char]) -> Request? {
-  claim (result is none) == (grammar.request_in(body) is none)
-  claim if result is some(request) {
-    grammar.request_in(body) is some(meant)
-      and request.quotation.chars == meant.quotation
-      and request.quotation.glyphs.map(of_glyph) == meant.glyphs
-      and request.style == meant.style
-      and every glyph in request.quotation.glyphs { 0 <= glyph.at < request.quotation.chars.size }
-  }
-
-  rest = try body.strip_prefix(['「'])
-  end = try rest.find_last('」')
-  style = try style_asked_by(rest[end + 1..])
-  Request { quotation: read_quotation(rest[..end]), style }
-}
-
-// Returns the quotation that a note begins with. Unless the note is a request, that ends at the 」
-// that pairs with its 「, so 「吹喋」に「ママ」の注記 quotes 吹喋.
-pub fn quotation_in(body: [Char]) -> Quotation? {
-  claim (result is none) == (grammar.quotation_in(body) is none)
-  claim if result is some(quotation) {
-    grammar.quotation_in(body) is some(typed) and quotation.is_typed_as(typed)
-  }
-
-  rest = try body.strip_prefix(['「'])
-  if request_in(body) is some(request) { return request.quotation }
-  read_quotation(rest[..try first_unopened(rest, '「', '」')])
-}
-
-fn style_asked_by(chars: [Char]) -> Style? {
-  claim result == grammar.style_asked_by(chars)
-
-  words = Text.from_chars(chars)
-  prove every style in Style.all {
-    (style.request == words) == (style.request.char_list() == chars)
-  } by {
-    same_text(style.request, words, chars)
-  }
-
-  Style.all.first_where(style => style.request == words)
-}
-
-// Comparing two texts comes to the same as comparing their characters.
-proof fn same_text(a: Str, b: Str, chars: [Char]) {
-  require utf8_chars(b) == chars.map(c => Int(u32(c)))
-  claim (a == b) == (a.char_list() == chars)
-
-  utf8_back(a, b)
 }
 
 // Writes text, with an escape for each character that would be taken for notation.

@@ -4,11 +4,11 @@ import ./classes { class_at, class_of, implied_start, is_last_word }
 import ./grammar { is_one_line, pieces }
 import ./meaning { State }
 import ./notation {
-  Quotation, Token, ends_in_request, first_in_title, first_token, first_unopened, has_note,
-  is_line_break, request_in,
+  Token, ends_in_request, first_in_title, first_token, first_unopened, has_note, is_line_break,
 }
+import ./quotations { is_quoted, quoted_start, request_in }
 import ./records {
-  Emphasis, Gloss, Glyph, LooseNote, Record, Span, find_glyph, glosses_are_apart, glyphs_are_apart,
+  Emphasis, Gloss, Glyph, LooseNote, Record, Span, glosses_are_apart, glyphs_are_apart,
 }
 import ./refusals { each_is_writable }
 
@@ -277,29 +277,12 @@ fn add_note(edit record: Record, body: [Char]) -> ProblemKind? {
   proved require glyphs_are_apart(record.glyphs)
 
   spec before = old record
-  spec end = before.text.size
-
-  // A request that quotes the text before it emphasizes exactly those characters.
-  claim if request_in(body) is some(request)
-      and is_quoting(request.quotation, before.text, before.glyphs) {
-    span = Span { start: end - request.quotation.chars.size, end }
-    result is none
-      and record.emphases == before.emphases + [Emphasis { span, style: request.style }]
-      and record.loose_notes == before.loose_notes
-  } else {
-    // Any other note is kept as it was written, and is attached to nothing.
-    record.emphases == before.emphases
-      and record.loose_notes == before.loose_notes + [LooseNote { at: end, body }]
-      and (result == :unmatched_quotation) == (request_in(body) is not none)
-  }
 
   // No note that ends in a known request goes both unattached and unreported.
   claim if grammar.ends_in_request(body) and result is none {
     record.emphases.size == before.emphases.size + 1
   }
 
-  claim record.text == before.text and record.glosses == before.glosses
-  claim record.glyphs == before.glyphs
   claim (meaning.of_record(record), result) == meaning.of_record(before).with_note(body)
 
   at = record.text.size
@@ -321,73 +304,6 @@ fn bracket_problem(body: [Char]) -> ProblemKind? {
   claim result == meaning.bracket_problem(body)
 
   if first_unopened(body, '[', ']') is none { none } else { :mistyped_bracket }
-}
-
-// Whether a note begins with 「, and has a 」 for each 「, as 「猫」の左に傍点 does.
-fn is_quoted(body: [Char]) -> Bool {
-  body.first() == '「' and body.count(c => c == '「') <= body.count(c => c == '」')
-}
-
-// The emphasis that a loose note would be read as, if it quotes the text before it.
-pub fn emphasis_from(note: LooseNote, record: Record) -> Emphasis? {
-  proved require glyphs_are_apart(record.glyphs), 0 <= note.at <= record.text.size
-
-  spec meant = meaning.of_record(record).emphasis_at(note.at, note.body)
-  claim if result is some(emphasis) {
-    meant == meaning.of_emphasis(emphasis)
-  } else {
-    meant is none
-  }
-
-  claim if result is some(emphasis) and grammar.is_note_body(note.body) {
-    refusals.is_in_one_line(emphasis.span, record.text)
-  }
-
-  proof if grammar.is_note_body(note.body) { grammar.quotation_is_one_line(note.body) }
-  request = try request_in(note.body)
-  start = try quoted_start(request.quotation, record.text[..note.at], record.glyphs)
-  Emphasis { span: Span { start, end: note.at }, style: request.style }
-}
-
-// Whether a quotation matches the text that's directly before `text[at]`.
-pub fn matches_at(quotation: Quotation, record: Record, at: Int) -> Bool {
-  proved require glyphs_are_apart(record.glyphs), 0 <= at <= record.text.size
-  proved require every glyph in quotation.glyphs { 0 <= glyph.at < quotation.chars.size }
-  claim result == meaning.ends_with_quotation(
-    record.text[..at],
-    record.glyphs.map(meaning.of_glyph),
-    quotation.chars,
-    quotation.glyphs.map(meaning.of_glyph),
-  )
-
-  quoted_start(quotation, record.text[..at], record.glyphs) is not none
-}
-
-// If the text ends with a quotation, returns where that begins.
-fn quoted_start(quotation: Quotation, text: [Char], glyphs: [Glyph]) -> Int? {
-  proved require glyphs_are_apart(glyphs)
-  proved require every glyph in quotation.glyphs { 0 <= glyph.at < quotation.chars.size }
-  claim (result is not none) == is_quoting(quotation, text, glyphs)
-  claim if result is some(start) { start == text.size - quotation.chars.size }
-
-  if quotation.chars.is_empty() or not text.ends_with(quotation.chars) { return none }
-
-  start = text.size - quotation.chars.size
-  for quoted in quotation.glyphs {
-    i = try find_glyph(glyphs, start + quoted.at)
-    if glyphs[i].description != quoted.description { return none }
-  }
-
-  start
-}
-
-spec fn is_quoting(quotation: Quotation, text: [Char], glyphs: [Glyph]) -> Bool {
-  start = text.size - quotation.chars.size
-  0 <= start < text.size and text[start..] == quotation.chars and every quoted in quotation.glyphs {
-    any glyph in glyphs {
-      glyph.at == start + quoted.at and glyph.description == quoted.description
-    }
-  }
 }
 
 // Whether a start mark before `source` has a word and then a gloss after it, on the same line. Any

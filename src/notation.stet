@@ -23,11 +23,6 @@ pub spec fn Token.piece(self) -> Piece {
   }
 }
 
-// How far into a token its faults are reported. A glyph's are at its ［.
-pub fn Token.report_offset(self) -> Int {
-  if self is :glyph(_) { 1 } else { 0 }
-}
-
 // The notation's own characters are written as ※ and a note that names them, with their place in
 // JIS X 0213, as in ※［＃縦線、1-1-35］.
 pub table Escape  | char: Char | body: List<Char> {
@@ -151,16 +146,6 @@ pub fn first_token(source: [Char]) -> (Token, Int) {
     '※' if first_glyph(source) is some(description) => (:glyph(description), description.size + 4)
     c => (:plain(c), 1)
   }
-}
-
-// The same, inside a title, where a start mark or an unclosed note is just text.
-pub fn first_in_title(title: [Char]) -> (Token, Int) {
-  require not title.is_empty()
-  claim 1 <= result.1 <= title.size
-  claim (result.0.piece(), result.1) == grammar.first_in_title(title)
-
-  (token, size) = first_token(title)
-  if token is :start_mark | :reading(_) | :stray(_) { (:plain(title[0]), 1) } else { (token, size) }
 }
 
 pub fn has_note(source: [Char]) -> Bool {

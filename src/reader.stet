@@ -1,11 +1,9 @@
 // Turns a manuscript into a record.
 
 import ./classes { class_at, class_of, implied_start, is_last_word }
-import ./grammar { is_one_line, pieces }
+import ./grammar { Piece, is_one_line, pieces }
 import ./meaning { State }
-import ./notation {
-  Token, ends_in_request, first_in_title, first_token, first_unopened, has_note, is_line_break,
-}
+import ./notation { Token, ends_in_request, first_token, first_unopened, has_note, is_line_break }
 import ./quotations { is_quoted, quoted_start, request_in }
 import ./records {
   Emphasis, Gloss, Glyph, LooseNote, Record, Span, glosses_are_apart, glyphs_are_apart,
@@ -55,21 +53,13 @@ pub fn read(source: [Char]) -> Outcome {
     invariant draft.is_sound_before(pieces(source[at..]))
     invariant draft.state().after(pieces(source[at..])).record == meaning.of_manuscript(source)
     invariant grammar.line_and_column(source, at) == (line, at - line_start + 1)
-    invariant draft.problems.map(meaning.of_problem) + draft.state().problems(source, at)
-      == meaning.problems_in(source)
+    invariant draft.reports() + draft.state().problems(source, at) == meaning.problems_in(source)
 
     (token, size) = first_token(source[at..])
     rest = source[at + size..]
     proof grammar.first_piece_is_valid(source[at..])
     proof grammar.piece_stays_on_its_line(source, at)
-    if draft.add(token, rest) is some(kind) {
-      column = at - line_start + 1 + token.report_offset()
-      draft.report(Problem { kind, line, column })
-      if kind == :gloss_without_word and token is :reading(title) {
-        draft.add_title(title, line, column + 1)
-      }
-    }
-
+    draft.add(token, rest, Place { line, column: at - line_start + 1 })
     at += size
     if token is :plain(c) and ends_line(c, rest) {
       line += 1
@@ -84,7 +74,17 @@ pub fn read(source: [Char]) -> Outcome {
 // CR LF counts as one line break.
 fn ends_line(c: Char, rest: [Char]) -> Bool { c == '\n' or (c == '\r' and rest.first() != '\n') }
 
-// The record so far. `marked` is where a start mark stood, until its gloss arrives.
+// Where a token begins in the manuscript.
+data Place { line: Int, column: Int }
+
+fn Place.after(self, count: Size) -> Place {
+  proved require @column <= Int.max_value() - count
+
+  Place { ..self, column: @column + count }
+}
+
+// The record and its problems so far. `marked` is where a start mark stood, until its gloss
+// arrives.
 type Draft {
   record: Record = Record {},
   marked: Int? = none,
@@ -103,9 +103,19 @@ spec fn Draft.state(self) -> State {
   State { record: meaning.of_record(@record), marked: @marked }
 }
 
+spec fn Draft.reports(self) -> [meaning.Problem] { @problems.map(meaning.of_problem) }
+
+// Whether this is an earlier draft with one more piece read and reported, as meaning.stet says.
+spec fn Draft.has_read(self, earlier: Draft, piece: Piece, later: [Piece], place: Place) -> Bool {
+  state = earlier.state()
+  @state() == state.with_piece(piece, later)
+    and @reports()
+      == earlier.reports() + state.problems_with(piece, later, place.line, place.column)
+}
+
 // Whether the annotations so far can be written, and a start mark will reach its gloss on this
 // line.
-spec fn Draft.is_sound_before(self, later: [grammar.Piece]) -> Bool {
+spec fn Draft.is_sound_before(self, later: [Piece]) -> Bool {
   each_is_writable(@record)
     and if @marked is some(start) {
       is_one_line(@record.text[start..])
@@ -117,14 +127,17 @@ spec fn Draft.is_sound_before(self, later: [grammar.Piece]) -> Bool {
 
 fn unglossed_from(glosses: [Gloss]) -> Int { glosses.last()?.span.end else 0 }
 
-// Adds a token, and returns what's wrong with it. Notation that can't be used is kept as text. Of a
-// gloss with no word, this adds just the 《, and leaves the rest to `add_title`. It's inline
-// because it runs for every character.
-inline fn Draft.add(edit self, token: Token, rest: [Char]) -> ProblemKind? {
-  claim (@state(), result) == (old self).state().step(token.piece(), pieces(rest))
-  claim if token.piece().is_valid() and (old self).is_sound_before([token.piece()] + pieces(rest)) {
-    @is_sound_before(pieces(rest))
-  }
+fn Draft.report(edit self, kind: ProblemKind, place: Place) {
+  @problems.push(Problem { kind, line: place.line, column: place.column })
+}
+
+// Adds a token, and reports what's wrong with it. Notation that can't be used is kept as text. It's
+// inline because it runs for every character.
+inline fn Draft.add(edit self, token: Token, rest: [Char], place: Place) {
+  proved require token.piece().is_valid(), @is_sound_before([token.piece()] + pieces(rest))
+  proved require place.column <= Size.largest()
+  claim @has_read(old self, token.piece(), pieces(rest), place)
+  claim @is_sound_before(pieces(rest))
 
   match token {
     :plain(c) => if c == '|' and @marked is none and leads_to_gloss(rest, is_half_width: true) {
@@ -132,66 +145,102 @@ inline fn Draft.add(edit self, token: Token, rest: [Char]) -> ProblemKind? {
     } else {
       @record.text.push(c)
     }
-    :glyph(description) => {
-      add_glyph(edit @record, description)
-      return bracket_problem(description)
+    :start_mark => if leads_to_gloss(rest, is_half_width: false) {
+      @marked = @record.text.size
+    } else {
+      @record.text.push('｜')
+      @report(:unused_start_mark, place)
     }
     :stray(c) => {
       @record.text.push(c)
-      return :stray_bracket
+      @report(:stray_bracket, place)
     }
-    :start_mark => {
-      if not leads_to_gloss(rest, is_half_width: false) {
-        @record.text.push('｜')
-        return :unused_start_mark
-      }
+    :reading(reading) => @add_reading(reading, place)
+    :glyph(description) => @add_glyph(description, place)
+    :note(body) => @add_note(body, place)
+  }
+}
 
-      @marked = @record.text.size
-    }
-    :reading(reading) => {
-      is_implied = @marked is none
-      if @add_gloss(reading) is some(problem) {
-        @record.text.push('《')
-        if problem == :empty_gloss { @record.text.push('》') }
-        return problem
-      }
+// Adds a 《…》: as a gloss that ends where the text does, or as text if it's empty or has no word.
+fn Draft.add_reading(edit self, reading: [Char], place: Place) {
+  proved require Piece.reading(reading).is_valid(), @is_sound_before([Piece.reading(reading)])
+  proved require place.column <= Size.largest()
+  claim @has_read(old self, :reading(reading), [], place)
+  claim @marked is none and each_is_writable(@record)
 
-      if has_note(reading) { return :note_in_gloss }
-      if reading.has('≫') { return :mistyped_bracket }
-      if is_implied and @last_gloss_begins_with_hiragana() { return :gloss_on_hiragana }
-    }
-    :note(body) => {
-      proof if grammar.is_note_body(body) { grammar.quotation_is_one_line(body) }
-      return add_note(edit @record, body)
-    }
+  if reading.is_empty() {
+    @record.text.extend(['《', '》'])
+    @report(:empty_gloss, place)
+  } else if @gloss_start() is some(start) {
+    if @gloss_problem(start, reading) is some(kind) { @report(kind, place) }
+    @marked = none
+    @record.glosses.push(Gloss { span: Span { start, end: @record.text.size }, reading })
+  } else {
+    @report(:gloss_without_word, place)
+    @add_title(reading, place)
+  }
+}
+
+// Where a gloss that ends with the text would begin, if it has anything to cover.
+fn Draft.gloss_start(self) -> Int? {
+  spec text = meaning.of_record(@record).letters()
+  spec from = @record.glosses.last()?.span.end else 0
+
+  proved require @marked != @record.text.size
+
+  // It begins at its start mark, or else covers the last word since the previous gloss.
+  claim result == (@marked else meaning.last_word_start(text, from))
+  claim if @marked is none and result is some(start) { is_last_word(text[from..], start - from) }
+  claim (result is none)
+    == (@marked is none and class_at(text[from..], text.size - from - 1) == :separator)
+
+  // An implied word has one class, so its first character speaks for all of it.
+  claim if @marked is none and result is some(start) {
+    (class_of(@record.text[start]) == :hiragana) == meaning.of_record(@record).ends_in_hiragana()
   }
 
+  @marked else implied_start(@record.text, @record.glyphs, unglossed_from(@record.glosses))
+}
+
+// What's wrong with a gloss that's about to be added, and begins at `start`.
+fn Draft.gloss_problem(self, start: Size, reading: [Char]) -> ProblemKind? {
+  proved require start < @record.text.size
+
+  if has_note(reading) { return :note_in_gloss }
+  if reading.has('≫') { return :mistyped_bracket }
+  if @marked is none and class_of(@record.text[start]) == :hiragana { return :gloss_on_hiragana }
   none
 }
 
-// Adds what's inside a 《…》 that has no word to gloss, and then its 》. It begins at this line and
-// column.
-fn Draft.add_title(edit self, title: [Char], line: Int, column: Size) {
-  proved require @marked is none, each_is_writable(@record)
-  claim @marked is none and each_is_writable(@record)
-  claim @state() == (old self).state().with_title(title)
-  claim @problems.map(meaning.of_problem)
-    == (old @problems).map(meaning.of_problem)
-      + (old self).state().problems_in_title(title, line, column)
+// A 《…》 with no word to gloss is usually a title. Its notes, glyphs and escapes are read, and all
+// else is text, even a start mark or an unclosed note.
+fn Draft.add_title(edit self, title: [Char], place: Place) {
+  spec opened = (old self).state().with_text(['《'])
+  spec reports =
+    (old self).reports() + opened.problems_in_title(title, place.line, place.column + 1)
 
+  proved require Piece.reading(title).is_valid(), @marked is none, each_is_writable(@record)
+  proved require place.column <= Size.largest()
+  claim @marked is none and each_is_writable(@record)
+  claim @state() == opened.with_title(title) and @reports() == reports
+
+  @record.text.push('《')
   var at = 0
   while at < title.size {
     invariant @marked is none and each_is_writable(@record)
-    invariant @state().with_title(title[at..]) == (old self).state().with_title(title)
-    invariant @problems.map(meaning.of_problem)
-        + @state().problems_in_title(title[at..], line, column + at)
-      == (old @problems).map(meaning.of_problem)
-        + (old self).state().problems_in_title(title, line, column)
+    invariant @state().with_title(title[at..]) == opened.with_title(title)
+    invariant @reports()
+        + @state().problems_in_title(title[at..], place.line, place.column + 1 + at)
+      == reports
 
-    (token, size) = first_in_title(title[at..])
+    (token, size) = first_token(title[at..])
+    inside = place.after(1 + at)
     proof grammar.first_piece_is_valid(title[at..])
-    if @add(token, []) is some(kind) {
-      @report(Problem { kind, line, column: column + at + token.report_offset() })
+    match token {
+      :glyph(description) => @add_glyph(description, inside)
+      :note(body) => @add_note(body, inside)
+      :plain(c) => @record.text.push(c)
+      else => @record.text.push(title[at])
     }
 
     at += size
@@ -200,101 +249,48 @@ fn Draft.add_title(edit self, title: [Char], line: Int, column: Size) {
   @record.text.push('》')
 }
 
-// Reports a problem with the token that was just added.
-fn Draft.report(edit self, problem: Problem) {
-  proved require problem.kind != :unmatched_quotation or @record.loose_notes.size > 0
+fn Draft.add_glyph(edit self, description: [Char], place: Place) {
+  proved require Piece.glyph(description).is_valid(), each_is_writable(@record)
+  proved require place.column < Int.max_value()
+  claim @has_read(old self, :glyph(description), [], place) and each_is_writable(@record)
 
-  if problem.kind == :unmatched_quotation {
-    @mismatches.push(Mismatch { note: @record.loose_notes.size - 1, problem: @problems.size })
-  }
+  @record.glyphs.push(Glyph { at: @record.text.size, description })
+  @record.text.push('※')
 
-  @problems.push(problem)
+  // Its fault is reported at the ［ that follows its ※.
+  if bracket_problem(description) is some(kind) { @report(kind, place.after(1)) }
 }
 
-// Adds a gloss that ends where the text does, or returns why it can't.
-fn Draft.add_gloss(edit self, reading: [Char]) -> ProblemKind? {
-  spec text = meaning.of_record(old @record).letters()
-  spec from = (old @record.glosses).last()?.span.end else 0
-
-  // The gloss begins at its start mark, or else covers the last word since the previous gloss.
-  claim if result is none {
-    @record.glosses.last() is some(gloss)
-      and @record.glosses == old @record.glosses + [gloss]
-      and gloss.reading == reading
-      and gloss.span.end == text.size
-      and if old @marked is some(mark) {
-        gloss.span.start == mark
-      } else {
-        is_last_word(text[from..], gloss.span.start - from)
-      }
-  }
-
-  claim if result is none and old @marked is none {
-    @last_gloss_begins_with_hiragana() == meaning.of_record(old @record).ends_in_hiragana()
-  }
-
-  // It's only turned down if it has no reading, or nothing to cover.
-  claim (result is not none)
-    == (reading.is_empty()
-      or if old @marked is some(mark) {
-        mark == text.size
-      } else {
-        class_at(text[from..], text.size - from - 1) == :separator
-      })
-
-  if reading.is_empty() { return :empty_gloss }
-
-  end = @record.text.size
-  start = @marked.take() else @implied_gloss_start() else end
-  if start == end { return :gloss_without_word }
-
-  @record.glosses.push(Gloss { span: Span { start, end }, reading })
-  none
-}
-
-// An implied word never reaches back into the previous gloss.
-fn Draft.implied_gloss_start(self) -> Int? {
-  claim result == meaning.last_word_start(
-    meaning.of_record(@record).letters(),
-    unglossed_from(@record.glosses),
-  )
-
-  implied_start(@record.text, @record.glyphs, unglossed_from(@record.glosses))
-}
-
-// An implied word has one class, so its first character speaks for all of it.
-fn Draft.last_gloss_begins_with_hiragana(self) -> Bool {
-  @record.glosses.last() is some(gloss) and class_of(@record.text[gloss.span.start]) == :hiragana
-}
-
-fn add_glyph(edit record: Record, description: [Char]) {
-  record.glyphs.push(Glyph { at: record.text.size, description })
-  record.text.push('※')
-}
-
-// Adds a note that stands at the end of the text, and returns what's wrong with it.
-fn add_note(edit record: Record, body: [Char]) -> ProblemKind? {
-  proved require glyphs_are_apart(record.glyphs)
-
-  spec before = old record
+// Adds a note that stands at the end of the text: as emphasis if it's a request that quotes the
+// text before it, and otherwise loose.
+fn Draft.add_note(edit self, body: [Char], place: Place) {
+  proved require grammar.is_note_body(body), each_is_writable(@record)
+  claim @has_read(old self, :note(body), [], place) and each_is_writable(@record)
 
   // No note that ends in a known request goes both unattached and unreported.
-  claim if grammar.ends_in_request(body) and result is none {
-    record.emphases.size == before.emphases.size + 1
+  claim if grammar.ends_in_request(body) and @problems.size == (old @problems).size {
+    @record.emphases.size == (old @record.emphases).size + 1
   }
 
-  claim (meaning.of_record(record), result) == meaning.of_record(before).with_note(body)
+  proof grammar.quotation_is_one_line(body)
+  at = @record.text.size
+  if request_in(body) is some(request) {
+    if quoted_start(request.quotation, @record.text, @record.glyphs) is some(start) {
+      @record.emphases.push(Emphasis { span: Span { start, end: at }, style: request.style })
+      return
+    }
 
-  at = record.text.size
-  request = request_in(body)
-  if request is some(asked)
-      and quoted_start(asked.quotation, record.text, record.glyphs) is some(start) {
-    record.emphases.push(Emphasis { span: Span { start, end: at }, style: asked.style })
-    return none
+    @report(:unmatched_quotation, place)
+    @mismatches.push(Mismatch { note: @record.loose_notes.size, problem: @problems.size - 1 })
+  } else if note_problem(body) is some(kind) {
+    @report(kind, place)
   }
 
-  record.loose_notes.push(LooseNote { at, body })
-  if request is not none { return :unmatched_quotation }
+  @record.loose_notes.push(LooseNote { at, body })
+}
+
+// What's wrong with a note that isn't a well-formed request.
+fn note_problem(body: [Char]) -> ProblemKind? {
   if not is_quoted(body) and ends_in_request(body) { return :bad_quotation_marks }
   if body.first() == '「' { :unknown_request } else { bracket_problem(body) }
 }

@@ -124,7 +124,7 @@ A note or a gloss is reported once at most, and any other fault comes first. The
 
 ## How sure it is
 
-The claims are on `parse`, `write`, `correct` and `upright_runs` themselves, in [furigana.stet](furigana.stet). They compare the code with rules that are written out separately, most of them in [src/grammar.stet](src/grammar.stet), [src/meaning.stet](src/meaning.stet) and [src/changes.stet](src/changes.stet). All four functions are proved to finish, and never to panic.
+The claims are on `parse`, `write`, `correct` and `upright_runs` themselves, in [furigana.stet](furigana.stet). They compare the code with rules that are written out separately, most of them in [src/rules/grammar.stet](src/rules/grammar.stet), [src/rules/meaning.stet](src/rules/meaning.stet) and [src/rules/changes.stet](src/rules/changes.stet). All four functions are proved to finish, and never to panic.
 
 Below, a *request* is a note that ends in the words for a known emphasis, such as に傍点.
 

@@ -4,18 +4,18 @@ pub module
 
 must only panic explicitly
 
-import ./src/changes
 import ./src/classes
 import ./src/correcting
-import ./src/grammar
-import ./src/meaning
+import ./src/proofs/half_width
 import ./src/reader
 import ./src/records
 import ./src/refusals
+import ./src/rules/changes
+import ./src/rules/grammar
+import ./src/rules/meaning
 import ./src/splicing
 import ./src/upright
 import ./src/writer
-import ./src/half_width
 
 pub type Change = changes.Change
 

@@ -1,10 +1,10 @@
 // Finds the loose notes that an editor has to check after a list of corrections.
 
-import ./changes { is_disturbed, needs_check }
 import ./edits { Edit, are_in_order, changes_of, lead_from, moved_note }
 import ./quotations { quotation_in }
 import ./records { LooseNote, Record, Span, glyphs_are_apart }
 import ./refusals { is_ready }
+import ./rules/changes { is_disturbed, needs_check }
 
 // Returns them as they were, in the order in which they'd be written.
 pub fn notes_to_check(original: Record, edits: [Edit], corrected: Record) -> List<LooseNote> {

@@ -1,8 +1,8 @@
 // Sorts characters into classes, which decide where a glossed word begins.
 
 import unicode
-import ./meaning { of_glyph, with_kanji }
 import ./records { Glyph, find_glyph, glyphs_are_apart }
+import ./rules/meaning { of_glyph, with_kanji }
 
 pub type Class =
   | kanji

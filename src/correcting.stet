@@ -2,25 +2,25 @@
 
 part proofs/correcting
 
-import ./changes {
-  Change, can_be_made, emphases_follow, glosses_follow, glyphs_follow, has_only_breaks,
-  is_emphasized, is_line_of, is_moved_gloss, is_moved_glyph, is_new_text, is_replaced, is_touched,
-  new_end, new_note_place, new_start, notes_follow,
-}
 import ./checking
 import ./edits {
   Edit, added_text_is_new, are_added, are_in_order, changes_of, char_is_kept, lead_from, meeting,
   moved_char, moved_note, moved_span, order_is_kept, places_are_inside, text_is_kept,
   untouched_is_kept,
 }
-import ./grammar
-import ./meaning
 import ./notation { is_line_break }
 import ./quotations { emphasis_from }
 import ./records {
   Emphasis, Gloss, Glyph, LooseNote, Record, Span, glosses_are_apart, glyphs_are_apart,
 }
 import ./refusals { Refusal, is_in_one_line, is_ready, is_writable_glyph, overlap }
+import ./rules/changes {
+  Change, can_be_made, emphases_follow, glosses_follow, glyphs_follow, has_only_breaks,
+  is_emphasized, is_line_of, is_moved_gloss, is_moved_glyph, is_new_text, is_replaced, is_touched,
+  new_end, new_note_place, new_start, notes_follow,
+}
+import ./rules/grammar
+import ./rules/meaning
 import ./splicing { BadCorrection, Correction, ReplacementProblem, Splice, TracedNote }
 
 // The annotations that were taken out, as they were and with their places in the old text.

@@ -3,8 +3,8 @@
 
 part proofs/edits
 
-import ./changes { Change, is_replaced, new_end, new_note_place, new_start }
 import ./records { Span }
+import ./rules/changes { Change, is_replaced, new_end, new_note_place, new_start }
 
 // A correction that has been made: its span in the old text, and its replacement's in the new.
 pub data Edit { before: Span, after: Span, is_respelling: Bool }

@@ -1,8 +1,8 @@
 // How the notation is spelled.
 
-import ./grammar { Piece }
+import ./proofs/written
 import ./records { Style }
-import ./spelling
+import ./rules/grammar { Piece }
 
 pub type Token =
   | plain(Char)
@@ -202,7 +202,7 @@ pub fn note_end(inside: [Char]) -> Int? {
 
 // Writes text, with an escape for each character that would be taken for notation.
 pub fn add_text(edit out: List<Char>, text: [Char]) {
-  claim out == old out + spelling.of_text(text)
+  claim out == old out + written.of_text(text)
 
   for at, c in text {
     if c is '《' | '》' | '｜' or (c == '［' and text.get(at + 1) == '＃') {
@@ -225,7 +225,7 @@ pub fn add_reading(edit out: List<Char>, reading: [Char]) {
 }
 
 pub fn add_request(edit out: List<Char>, quotation: [Char], style: Style) {
-  claim out == old out + spelling.of_note(spelling.of_request(quotation, style))
+  claim out == old out + written.of_note(written.of_request(quotation, style))
 
   out.extend(['［', '＃', '「'])
   add_quotation(edit out, quotation)
@@ -235,7 +235,7 @@ pub fn add_request(edit out: List<Char>, quotation: [Char], style: Style) {
 }
 
 fn add_quotation(edit out: List<Char>, quotation: [Char]) {
-  claim out == old out + spelling.of_quotation(quotation)
+  claim out == old out + written.of_quotation(quotation)
 
   for c in quotation {
     if c is '《' | '》' | '｜' | '［' | '］' { add_escape(edit out, c) } else { out.push(c) }
@@ -243,7 +243,7 @@ fn add_quotation(edit out: List<Char>, quotation: [Char]) {
 }
 
 pub fn add_note(edit out: List<Char>, body: [Char]) {
-  claim out == old out + spelling.guard(old out, :note(body)) + spelling.of_note(body)
+  claim out == old out + written.guard(old out, :note(body)) + written.of_note(body)
 
   // A printed ※ and this note would read as a glyph or an escape, so that ※ is escaped.
   if out.last() == '※' and not ends_in_request(body) and not is_paired(body) {
@@ -254,8 +254,8 @@ pub fn add_note(edit out: List<Char>, body: [Char]) {
 }
 
 fn add_escape(edit out: List<Char>, c: Char) {
-  proved require spelling.has_escape(c)
-  claim out == old out + spelling.of_escape(c)
+  proved require written.has_escape(c)
+  claim out == old out + written.of_escape(c)
 
   escape = Escape.all.first_where(escape => escape.char == c) else panic("{c} has no escape")
   out.push('※')
@@ -263,7 +263,7 @@ fn add_escape(edit out: List<Char>, c: Char) {
 }
 
 fn add_in_brackets(edit out: List<Char>, body: [Char]) {
-  claim out == old out + spelling.of_note(body)
+  claim out == old out + written.of_note(body)
 
   out.extend(['［', '＃'])
   out.extend(body)

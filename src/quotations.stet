@@ -1,10 +1,11 @@
 // Reads the quotation that a note begins with, and matches it against the text before the note.
 
-import ./grammar
-import ./meaning { of_glyph }
 import ./notation { first_escape, first_glyph, first_unopened }
+import ./proofs/grammar_lemmas
 import ./records { Emphasis, Glyph, LooseNote, Record, Span, Style, find_glyph, glyphs_are_apart }
 import ./refusals
+import ./rules/grammar
+import ./rules/meaning { of_glyph }
 
 // The characters that a quotation stands for, and the glyphs that it describes among them.
 pub data Quotation { chars: List<Char>, glyphs: List<Glyph> }
@@ -112,7 +113,7 @@ pub fn emphasis_from(note: LooseNote, record: Record) -> Emphasis? {
     refusals.is_in_one_line(emphasis.span, record.text)
   }
 
-  proof if grammar.is_note_body(note.body) { grammar.quotation_is_one_line(note.body) }
+  proof if grammar.is_note_body(note.body) { grammar_lemmas.quotation_is_one_line(note.body) }
   request = try request_in(note.body)
   start = try quoted_start(request.quotation, record.text[..note.at], record.glyphs)
   Emphasis { span: Span { start, end: note.at }, style: request.style }

@@ -1,14 +1,15 @@
 // Turns a manuscript into a record.
 
 import ./classes { class_at, class_of, implied_start, is_last_word }
-import ./grammar { Piece, is_one_line, pieces }
-import ./meaning { State }
 import ./notation { Token, ends_in_request, first_token, first_unopened, has_note, is_line_break }
+import ./proofs/grammar_lemmas
 import ./quotations { is_quoted, quoted_start, request_in }
 import ./records {
   Emphasis, Gloss, Glyph, LooseNote, Record, Span, glosses_are_apart, glyphs_are_apart,
 }
 import ./refusals { each_is_writable }
+import ./rules/grammar { Piece, is_one_line, pieces }
+import ./rules/meaning { State }
 
 pub table ProblemKind | message: Str {
   stray_bracket       | "this bracket has no partner on its line"
@@ -57,8 +58,8 @@ pub fn read(source: [Char]) -> Outcome {
 
     (token, size) = first_token(source[at..])
     rest = source[at + size..]
-    proof grammar.first_piece_is_valid(source[at..])
-    proof grammar.piece_stays_on_its_line(source, at)
+    proof grammar_lemmas.first_piece_is_valid(source[at..])
+    proof grammar_lemmas.piece_stays_on_its_line(source, at)
     draft.add(token, rest, Place { line, column: at - line_start + 1 })
     at += size
     if token is :plain(c) and ends_line(c, rest) {
@@ -235,7 +236,7 @@ fn Draft.add_title(edit self, title: [Char], place: Place) {
 
     (token, size) = first_token(title[at..])
     inside = place.after(1 + at)
-    proof grammar.first_piece_is_valid(title[at..])
+    proof grammar_lemmas.first_piece_is_valid(title[at..])
     match token {
       :glyph(description) => @add_glyph(description, inside)
       :note(body) => @add_note(body, inside)
@@ -272,7 +273,7 @@ fn Draft.add_note(edit self, body: [Char], place: Place) {
     @record.emphases.size == (old @record.emphases).size + 1
   }
 
-  proof grammar.quotation_is_one_line(body)
+  proof grammar_lemmas.quotation_is_one_line(body)
   at = @record.text.size
   if request_in(body) is some(request) {
     if quoted_start(request.quotation, @record.text, @record.glyphs) is some(start) {

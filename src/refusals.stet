@@ -1,8 +1,8 @@
 // Decides whether the notation can express a record that a caller has edited.
 
-import ./grammar { fits_in_reading, is_note_body, is_one_line }
 import ./notation { can_describe, ends_reading, is_line_break, note_end }
 import ./records { Gloss, Glyph, LooseNote, Record, Span, glosses_are_apart, glyphs_are_apart }
+import ./rules/grammar { fits_in_reading, is_note_body, is_one_line }
 
 pub table Reason      | message: Str {
   outside_text        | "an annotation covers no characters, or isn't inside the text"

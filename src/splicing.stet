@@ -2,11 +2,11 @@
 
 part proofs/splicing
 
-import ./changes { Change, can_be_made, of_correction }
 import ./edits { Edit, are_added, changes_of, lead_from }
 import ./reader { Problem }
 import ./records { Emphasis, Gloss, Glyph, LooseNote, Record, Span }
 import ./refusals { is_ready }
+import ./rules/changes { Change, can_be_made, of_correction }
 
 // Replaces a span of the text, which may be empty. The replacement is in manuscript notation. A
 // respelling, such as 國 to 国, doesn't change how the word is read.

@@ -1,15 +1,15 @@
 // Turns a record back into a manuscript.
 
 import ./classes { implied_start }
-import ./grammar { Piece, pieces }
-import ./meaning { needed_marks }
 import ./notation
+import ./proofs/round_trip {
+  for_glosses, glossing, glyph_of, letters_of, mark_at, notation_of, reading_of, request_of,
+}
+import ./proofs/written { Placed, spelled, woven }
 import ./records { Record, Style }
 import ./refusals { Refusal, is_ready }
-import ./round_trip {
-  glossing, glyph_of, letters_of, mark_at, notation_of, reading_of, request_of, for_glosses,
-}
-import ./spelling { Placed, spelled, woven }
+import ./rules/grammar { Piece, pieces }
+import ./rules/meaning { needed_marks }
 
 // Notation that goes before `text[at]`, or for a glyph, in its place.
 data Insertion { at: Size, item: Item }
@@ -30,7 +30,7 @@ spec fn Insertion.placed(self) -> Placed {
   piece: Piece = match @item {
     :loose_note(body) => :note(body)
     :reading(reading) => :reading(reading)
-    :emphasis(quotation, style) => :note(spelling.of_request(quotation, style))
+    :emphasis(quotation, style) => :note(written.of_request(quotation, style))
     :start_mark => :start_mark
     :glyph(description) => :glyph(description)
   }
@@ -83,7 +83,7 @@ pub fn write(record: Record) -> List<Char> fails Refusal {
 // Writes the text, with each insertion in its place.
 fn with_insertions(text: [Char], list: [Insertion]) -> List<Char> {
   spec placed = all_placed(list)
-  proved require spelling.fits(placed, 0, text)
+  proved require written.fits(placed, 0, text)
   claim pieces(result) == woven(text, placed, 0)
 
   var out = List<Char>(), done = 0
@@ -96,7 +96,7 @@ fn with_insertions(text: [Char], list: [Insertion]) -> List<Char> {
   }
 
   notation.add_text(edit out, text[done..])
-  proof spelling.reads_as_woven(text, placed, 0)
+  proof written.reads_as_woven(text, placed, 0)
   out
 }
 
@@ -105,7 +105,7 @@ fn add_up_to(edit out: List<Char>, before: [Char], insertion: Insertion) {
   spec piece = insertion.placed().piece
   proved require out.last() != '※'
   claim out
-    == old out + spelling.of_text(before) + spelling.guard(before, piece) + spelling.of_piece(piece)
+    == old out + written.of_text(before) + written.guard(before, piece) + written.of_piece(piece)
   claim out.last() != '※'
 
   notation.add_text(edit out, before)
@@ -122,7 +122,7 @@ fn add_up_to(edit out: List<Char>, before: [Char], insertion: Insertion) {
 // fall in one place, they keep the order in which they're added.
 fn insertions(record: Record) -> List<Insertion> {
   proved require is_ready(record)
-  claim spelling.fits(all_placed(result), 0, record.text)
+  claim written.fits(all_placed(result), 0, record.text)
   claim for_glosses(all_placed(result)) == glossing(letters_of(record), record.glosses, 0)
   claim round_trip.for_glyphs(all_placed(result)) == record.glyphs.map(glyph_of)
   claim is_permutation(all_placed(result), notation_of(record))

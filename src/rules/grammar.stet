@@ -1,11 +1,9 @@
 // The notation's grammar, for claims to use. None of this runs, and it shares only the tables of
 // escapes and styles with the code that it checks.
 
-part proofs/grammar
-
+import ../notation { Escape }
+import ../records { Style }
 import ./meaning { Glyph }
-import ./notation { Escape }
-import ./records { Style }
 
 pub spec type Piece =
   | plain(Char)
@@ -213,7 +211,7 @@ pub spec fn style_asked_by(words: [Char]) -> Style? {
   Style.all.first_where(style => style.request.char_list() == words)
 }
 
-spec fn last_closing_quote(chars: [Char]) -> Int? {
+pub spec fn last_closing_quote(chars: [Char]) -> Int? {
   decreases chars.size
   claim (result is none) == not chars.has('」')
   claim if result is some(at) {

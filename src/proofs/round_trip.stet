@@ -1,14 +1,13 @@
 // The proof that the writer's pieces mean the record that they were made from. None
 // of this runs, and the library's own claims don't mention it.
 
-import ./grammar { Piece, is_one_line }
-import ./meaning {
-  State, bar_reaches, is_implied, last_word_start, leads_to_gloss, marks_among, needed_marks,
-  of_gloss, of_glyph,
+import ../records { Emphasis, Gloss, Glyph, LooseNote, Record, glosses_are_apart, glyphs_are_apart }
+import ../refusals { is_ready, is_writable_gloss }
+import ../rules/grammar { Piece, is_one_line }
+import ../rules/meaning {
+  State, bar_reaches, is_implied, leads_to_gloss, marks_among, needed_marks, of_gloss, of_glyph,
 }
-import ./records { Emphasis, Gloss, Glyph, LooseNote, Record, glosses_are_apart, glyphs_are_apart }
-import ./refusals { is_ready, is_writable_gloss }
-import ./spelling { Placed, fits, is_notation, plain, woven }
+import ./written { Placed, fits, plain, woven }
 
 pub spec fn letters_of(record: Record) -> [Char] { meaning.of_record(record).letters() }
 
@@ -38,7 +37,7 @@ pub spec fn reading_of(gloss: Gloss) -> Placed {
 pub spec fn request_of(text: [Char], emphasis: Emphasis) -> Placed {
   span = emphasis.span
   quotation = if 0 <= span.start <= span.end <= text.size { text[span.start..span.end] } else { [] }
-  Placed { at: span.end, piece: :note(spelling.of_request(quotation, emphasis.style)) }
+  Placed { at: span.end, piece: :note(written.of_request(quotation, emphasis.style)) }
 }
 
 pub spec fn note_of(note: LooseNote) -> Placed { Placed { at: note.at, piece: :note(note.body) } }
@@ -474,7 +473,7 @@ pub proof fn notation_is_sound(record: Record) {
 
   text = record.text
   prove every emphasis in record.emphases { request_of(text, emphasis).is_in(text) } by {
-    spelling.request_is_note(text[emphasis.span.start..emphasis.span.end], emphasis.style)
+    written.request_is_note(text[emphasis.span.start..emphasis.span.end], emphasis.style)
   }
 
   prove every one in needed_marks(letters_of(record), record.glosses).map(mark_at) {
@@ -575,7 +574,7 @@ pub proof fn has_all_notes(record: Record, placed: [Placed], reread: meaning.Rec
     reread.emphases.has(meaning.of_emphasis(emphasis))
   } by {
     prove notation_of(record).has(request_of(record.text, emphasis))
-    spelling.request_reads_back(record.text[emphasis.span.start..emphasis.span.end], emphasis.style)
+    written.request_reads_back(record.text[emphasis.span.start..emphasis.span.end], emphasis.style)
   }
 }
 

@@ -1,6 +1,9 @@
 // Lemmas about the grammar.
 
-part of grammar
+import ../rules/grammar {
+  body_size, breaks_line, first_piece, first_quoted, glyph_at, is_note_body, is_one_line,
+  last_closing_quote, line_and_column, note_at, request_in, unescaped,
+}
 
 pub proof fn first_piece_is_valid(source: [Char]) {
   require source.size > 0

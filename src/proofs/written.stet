@@ -1,12 +1,13 @@
-// How the writer spells a text and its notation, and the proof that the grammar cuts that into the
-// same pieces again. None of this runs, and the library's own claims don't mention it.
+// The characters that the writer is claimed to write, and the proof that the grammar cuts those
+// into the pieces that it meant. None of this runs, and the library's own claims don't mention it.
 
-import ./grammar {
-  Piece, body_size, ends_in_request, escape_at, first_piece, glyph_at, is_note_body, is_one_line,
-  is_paired, named_by, note_at, opens_note, pieces,
+import ../notation { Escape }
+import ../records { Style }
+import ../rules/grammar {
+  Piece, body_size, ends_in_request, escape_at, glyph_at, is_note_body, is_one_line, is_paired,
+  named_by, note_at, opens_note, pieces,
 }
-import ./notation { Escape }
-import ./records { Style }
+import ./grammar_lemmas
 
 // A piece of notation that goes before `text[at]`, or for a glyph, in its place.
 pub spec data Placed { at: Int, piece: Piece }
@@ -202,7 +203,7 @@ proof fn note_reads_back(body: [Char], rest: [Char]) {
   require is_note_body(body)
   claim note_at(of_note(body) + rest) == body
 
-  grammar.body_ignores_the_rest(body + ['］'], (of_note(body) + rest)[2..], false)
+  grammar_lemmas.body_ignores_the_rest(body + ['］'], (of_note(body) + rest)[2..], false)
 }
 
 // Whether some characters have no square bracket and no line break.

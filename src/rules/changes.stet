@@ -1,10 +1,10 @@
 // What a list of corrections means, for claims to use. None of this runs, and none of it depends on
 // the list's order.
 
+import ../records { Emphasis, Gloss, Glyph, LooseNote, Record, Span }
+import ../splicing { Correction }
 import ./grammar { breaks_line }
 import ./meaning
-import ./records { Emphasis, Gloss, Glyph, LooseNote, Record, Span }
-import ./splicing { Correction }
 
 // A correction, with just the size of its replacement's text.
 pub spec data Change { start: Int, end: Int, size: Int, is_respelling: Bool }

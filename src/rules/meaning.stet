@@ -1,10 +1,10 @@
 // What a manuscript means, for claims to use. None of this runs, and it shares only the grammar's
 // tables and `class_of` with the code that it checks.
 
-import ./classes { class_at, is_last_word }
+import ../classes { class_at, is_last_word }
+import ../reader { ProblemKind }
+import ../records { Style, glosses_are_apart }
 import ./grammar { Piece, breaks_line, holds_note, request_in }
-import ./reader { ProblemKind }
-import ./records { Style, glosses_are_apart }
 
 // These are the library's own types, without the limits that code's numbers and lists have.
 pub spec data Gloss { start: Int, end: Int, reading: [Char] }

@@ -1,7 +1,7 @@
 // The proof that a half-width start mark means what a full-width one would. None of this runs.
 
-import ./grammar { Piece, body_size, first_piece, note_at, pieces, reading_at }
-import ./meaning { State, bar_reaches, leads_to_gloss, widened }
+import ../rules/grammar { Piece, body_size, first_piece, note_at, pieces, reading_at }
+import ../rules/meaning { State, bar_reaches, leads_to_gloss, widened }
 
 pub proof fn reads_as_full_width(state: State, source: [Char], at: Int) {
   require state.takes_bar_at(source, at)

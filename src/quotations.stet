@@ -1,11 +1,12 @@
 // Reads the quotation that a note begins with, and matches it against the text before the note.
 
-import ./notation { first_escape, first_glyph, first_unopened }
+import ./notation { first_unopened }
 import ./proofs/grammar_lemmas
 import ./records { Emphasis, Glyph, LooseNote, Record, Span, Style, find_glyph, glyphs_are_apart }
 import ./refusals
 import ./rules/grammar
 import ./rules/meaning { of_glyph }
+import ./tokens { first_escape, first_glyph }
 
 // The characters that a quotation stands for, and the glyphs that it describes among them.
 pub data Quotation { chars: List<Char>, glyphs: List<Glyph> }

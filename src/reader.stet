@@ -1,7 +1,7 @@
 // Turns a manuscript into a record.
 
 import ./classes { class_at, class_of, implied_start, is_last_word }
-import ./notation { Token, ends_in_request, first_token, first_unopened, has_note, is_line_break }
+import ./notation { ends_in_request, first_unopened, has_note, is_line_break }
 import ./proofs/grammar_lemmas
 import ./quotations { is_quoted, quoted_start, request_in }
 import ./records {
@@ -10,6 +10,7 @@ import ./records {
 import ./refusals { each_is_writable }
 import ./rules/grammar { Piece, is_one_line, pieces }
 import ./rules/meaning { State }
+import ./tokens { Token, first_token }
 
 pub table ProblemKind | message: Str {
   stray_bracket       | "this bracket has no partner on its line"

@@ -1,7 +1,7 @@
 // Turns a record back into a manuscript.
 
 import ./classes { implied_start }
-import ./notation
+import ./notation { is_line_break }
 import ./proofs/round_trip {
   for_glosses, glossing, glyph_of, letters_of, mark_at, notation_of, reading_of, request_of,
 }
@@ -10,6 +10,7 @@ import ./records { Record, Style }
 import ./refusals { Refusal, is_ready }
 import ./rules/grammar { Piece, pieces }
 import ./rules/meaning { needed_marks }
+import ./spelling
 
 // Notation that goes before `text[at]`, or for a glyph, in its place.
 data Insertion { at: Size, item: Item }
@@ -95,7 +96,7 @@ fn with_insertions(text: [Char], list: [Insertion]) -> List<Char> {
     done = insertion.end()
   }
 
-  notation.add_text(edit out, text[done..])
+  spelling.put_text(edit out, text[done..])
   proof written.reads_as_woven(text, placed, 0)
   out
 }
@@ -108,13 +109,13 @@ fn add_up_to(edit out: List<Char>, before: [Char], insertion: Insertion) {
     == old out + written.of_text(before) + written.guard(before, piece) + written.of_piece(piece)
   claim out.last() != '※'
 
-  notation.add_text(edit out, before)
+  spelling.put_text(edit out, before)
   match insertion.item {
-    :loose_note(body) => notation.add_note(edit out, body)
-    :reading(reading) => notation.add_reading(edit out, reading)
-    :emphasis(quotation, style) => notation.add_request(edit out, quotation, style)
+    :loose_note(body) => spelling.put_note(edit out, body)
+    :reading(reading) => spelling.put_reading(edit out, reading)
+    :emphasis(quotation, style) => spelling.put_request(edit out, quotation, style)
     :start_mark => out.push('｜')
-    :glyph(description) => notation.add_glyph(edit out, description)
+    :glyph(description) => spelling.put_glyph(edit out, description)
   }
 }
 
@@ -232,6 +233,6 @@ fn would_lose_bar(text: [Char]) -> Bool {
   claim result == meaning.loses_bar(text)
 
   if not text.has('|') { return false }  // This is quicker, and most text has none.
-  at = text.find_last_where(c => c == '|' or notation.is_line_break(c)) else return false
+  at = text.find_last_where(c => c == '|' or is_line_break(c)) else return false
   text[at] == '|' and at < text.size - 1
 }

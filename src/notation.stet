@@ -26,9 +26,10 @@ pub fn escaped_by(body: [Char]) -> Char? {
 }
 
 // Whether a note with this body makes a glyph of a ※ that's directly before it.
-pub fn can_describe(body: [Char]) -> Bool {
-  escaped_by(body) is none and not ends_in_request(body) and not is_paired(body)
-}
+pub fn can_describe(body: [Char]) -> Bool { escaped_by(body) is none and joins_mark(body) }
+
+// Whether a note is read as one with a ※ that's directly before it, as an escape or a glyph.
+pub fn joins_mark(body: [Char]) -> Bool { not ends_in_request(body) and not is_paired(body) }
 
 // Besides those of the styles, these notes open a pair, as in ［＃縦中横］12［＃縦中横終わり］.
 const openings: List<List<Char>> =
@@ -36,7 +37,7 @@ const openings: List<List<Char>> =
     .map(word => word.char_list())
 
 // Whether a note opens or closes a pair. A style's pair opens with its request, less the に or は.
-pub fn is_paired(body: [Char]) -> Bool {
+fn is_paired(body: [Char]) -> Bool {
   claim result == grammar.is_paired(body)
 
   proof style_names_are_listed(body)

@@ -1,6 +1,6 @@
 // Spells text and annotations in the notation, for the writer.
 
-import ./notation { Escape, ends_in_request, is_paired }
+import ./notation { Escape, joins_mark }
 import ./proofs/written
 import ./records { Style }
 
@@ -50,7 +50,7 @@ pub fn put_note(edit out: List<Char>, body: [Char]) {
   claim out == old out + written.guard(old out, :note(body)) + written.of_note(body)
 
   // A printed ※ and this note would read as a glyph or an escape, so that ※ is escaped.
-  if out.last() == '※' and not ends_in_request(body) and not is_paired(body) {
+  if out.last() == '※' and joins_mark(body) {
     put_in_brackets(edit out, Escape.reference_mark.body)
   }
 

@@ -5,7 +5,7 @@ import ../notation { Escape }
 import ../records { Style }
 import ../rules/grammar {
   Piece, body_size, ends_in_request, escape_at, glyph_at, is_note_body, is_one_line, is_paired,
-  named_by, note_at, opens_note, pieces,
+  joins_mark, named_by, note_at, opens_note, pieces,
 }
 import ./grammar_lemmas
 
@@ -92,10 +92,7 @@ pub spec fn has_escape(c: Char) -> Bool { c is '《' | '》' | '［' | '］' | '
 
 // What keeps a ※ at the end of `before` from making a glyph or an escape with the next piece.
 pub spec fn guard(before: [Char], next: Piece) -> [Char] {
-  if before.last() == '※'
-      and next is :note(body)
-      and not ends_in_request(body)
-      and not is_paired(body) {
+  if before.last() == '※' and next is :note(body) and joins_mark(body) {
     of_note(name_of('※'))
   } else {
     []

@@ -151,9 +151,10 @@ pub spec fn glyph_at(source: [Char]) -> [Char]? {
 }
 
 // Whether a note with this body makes a glyph of a ※ that's directly before it.
-pub spec fn can_describe(body: [Char]) -> Bool {
-  named_by(body) is none and not ends_in_request(body) and not is_paired(body)
-}
+pub spec fn can_describe(body: [Char]) -> Bool { named_by(body) is none and joins_mark(body) }
+
+// Whether a note is read as one with a ※ that's directly before it, as an escape or a glyph.
+pub spec fn joins_mark(body: [Char]) -> Bool { not ends_in_request(body) and not is_paired(body) }
 
 // Whether a note opens or closes a pair.
 pub spec fn is_paired(body: [Char]) -> Bool {

@@ -6,7 +6,7 @@ import ./records { Emphasis, Glyph, LooseNote, Record, Span, Style, find_glyph, 
 import ./refusals
 import ./rules/grammar
 import ./rules/meaning { of_glyph }
-import ./tokens { first_escape, first_glyph }
+import ./tokens { first_marked }
 
 // The characters that a quotation stands for, and the glyphs that it describes among them.
 pub data Quotation { chars: List<Char>, glyphs: List<Glyph> }
@@ -26,14 +26,16 @@ fn read_quotation(source: [Char]) -> Quotation {
     invariant glyphs.map(of_glyph) + grammar.glyphs_in(rest, chars.size)
       == grammar.glyphs_in(source, 0)
 
-    if first_glyph(rest) is some(description) {
-      glyphs.push(Glyph { at: chars.size, description })
-      chars.push('※')
-      rest = rest[description.size + 4..]
+    if first_marked(rest) is some(marked) {
+      if marked.description is some(description) {
+        glyphs.push(Glyph { at: chars.size, description })
+      }
+
+      chars.push(marked.char)
+      rest = rest[marked.size..]
     } else {
-      (c, size) = first_escape(rest) else (rest[0], 1)
-      chars.push(c)
-      rest = rest[size..]
+      chars.push(rest[0])
+      rest = rest[1..]
     }
   }
 

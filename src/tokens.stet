@@ -1,6 +1,6 @@
 // Cuts a manuscript into tokens.
 
-import ./notation { can_describe, ends_reading, escaped_by, note_end }
+import ./notation { ends_reading, escaped_by, joins_mark, note_end }
 import ./rules/grammar { Piece }
 
 pub type Token =
@@ -22,6 +22,10 @@ pub spec fn Token.piece(self) -> Piece {
   }
 }
 
+// How many characters the brackets take, around a reading and around a note's body.
+const reading_brackets = 2  // 《》
+const note_brackets = 3     // ［＃］
+
 // Returns the token that `source` begins with, and how many characters it takes.
 pub fn first_token(source: [Char]) -> (Token, Int) {
   require not source.is_empty()
@@ -33,7 +37,7 @@ pub fn first_token(source: [Char]) -> (Token, Int) {
     '《' => {
       inside = source[1..]
       if inside.find_where(ends_reading) is some(size) and inside[size] == '》' {
-        (:reading(inside[..size]), size + 2)
+        (:reading(inside[..size]), size + reading_brackets)
       } else {
         (:stray('《'), 1)
       }
@@ -42,37 +46,35 @@ pub fn first_token(source: [Char]) -> (Token, Int) {
     '［' if source.get(1) == '＃' => {
       inside = source[2..]
       if note_end(inside) is some(size) {
-        (:note(inside[..size]), size + 3)
+        (:note(inside[..size]), size + note_brackets)
       } else {
         (:stray('［'), 1)
       }
     }
-    '※' if first_escape(source) is some((c, size)) => (:plain(c), size)
-    '※' if first_glyph(source) is some(description) => (:glyph(description), description.size + 4)
+    '※' if first_marked(source) is some(marked) => {
+      if marked.description is some(description) { return (:glyph(description), marked.size) }
+      (:plain(marked.char), marked.size)
+    }
     c => (:plain(c), 1)
   }
 }
 
-// Returns the character and size of the escape that `source` begins with, if there is one.
-pub fn first_escape(source: [Char]) -> (Char, Int)? {
-  claim if result is some((_, size)) { 1 <= size <= source.size }
-  claim result == grammar.escape_at(source)
+// A ※ and a note that stand for one character, and how many characters they take. It's a glyph if
+// it has a description, and otherwise an escape.
+pub data Marked { char: Char, description: [Char]?, size: Int }
 
-  body = try note_after_mark(source)
-  (try escaped_by(body), body.size + 4)
-}
+// Returns the escape or the glyph that `source` begins with, if there is one.
+pub fn first_marked(source: [Char]) -> Marked? {
+  claim (result is none) == (grammar.escape_at(source) is none and grammar.glyph_at(source) is none)
+  claim if result is some(marked) {
+    (marked.char, marked.size) == grammar.first_quoted(source)
+      and marked.description == grammar.glyph_at(source)
+      and 1 <= marked.size <= source.size
+  }
 
-// Returns the description of the glyph that `source` begins with, if there is one.
-pub fn first_glyph(source: [Char]) -> [Char]? {
-  claim if result is some(description) { description.size + 4 <= source.size }
-  claim result == grammar.glyph_at(source)
-
-  body = try note_after_mark(source)
-  if can_describe(body) { body } else { none }
-}
-
-// If `source` begins with a ※ and a note, returns that note's body.
-fn note_after_mark(source: [Char]) -> [Char]? {
   inside = try source.strip_prefix(['※', '［', '＃'])
-  inside[..try note_end(inside)]
+  body = inside[..try note_end(inside)]
+  size = 1 + note_brackets + body.size
+  if escaped_by(body) is some(char) { return Marked { char, description: none, size } }
+  if joins_mark(body) { Marked { char: '※', description: body, size } } else { none }
 }

@@ -1,6 +1,6 @@
 // The proof that a half-width start mark means what a full-width one would. None of this runs.
 
-import ../rules/grammar { Piece, body_size, first_piece, note_at, pieces, reading_at }
+import ../rules/grammar { Piece, body_size, first_piece, marked_size, note_at, pieces, reading_at }
 import ../rules/meaning { State, bar_reaches, leads_to_gloss, widened }
 
 pub proof fn reads_as_full_width(state: State, source: [Char], at: Int) {
@@ -72,7 +72,7 @@ spec fn is_same_size(a: [Char]?, b: [Char]?) -> Bool { a?.size == b?.size }
 proof fn cut_before_bar(source: [Char], wide: [Char], at: Int) {
   require 0 <= at < source.size, source[at] == '|', wide == widened(source, at)
   require at >= first_piece(source).1
-  require if source[0] == '※' and note_at(source[1..]) is some(body) { body.size + 4 <= at }
+  require if source[0] == '※' and note_at(source[1..]) is some(body) { marked_size(body) <= at }
   require is_same_size(note_at(source), note_at(wide)),
     is_same_size(note_at(source[1..]), note_at(wide[1..]))
   require is_same_size(reading_at(source), reading_at(wide))
@@ -82,7 +82,7 @@ proof fn cut_before_bar(source: [Char], wide: [Char], at: Int) {
 // A start mark isn't inside the note after a ※, whether or not the two are one piece.
 proof fn is_outside_note(state: State, source: [Char], at: Int) {
   require state.takes_bar_at(source, at)
-  claim if source[0] == '※' and note_at(source[1..]) is some(body) { body.size + 4 <= at }
+  claim if source[0] == '※' and note_at(source[1..]) is some(body) { marked_size(body) <= at }
 }
 
 proof fn reading_is_alike(source: [Char], wide: [Char], at: Int) {

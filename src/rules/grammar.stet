@@ -38,15 +38,27 @@ pub spec fn Piece.report_offset(self) -> Int {
   if self is :glyph(_) { 1 } else { 0 }
 }
 
+// How many characters 《reading》 takes.
+spec fn reading_size(reading: [Char]) -> Int { reading.size + 2 }
+
+// How many ［＃body］ takes.
+spec fn note_size(body: [Char]) -> Int { body.size + 3 }
+
+// How many ※［＃body］ takes, as an escape or a glyph.
+pub spec fn marked_size(body: [Char]) -> Int { 1 + note_size(body) }
+
 // The piece that `source` begins with, and its size.
 pub spec fn first_piece(source: [Char]) -> (Piece, Int) {
   require source.size > 0
   claim 1 <= result.1 <= source.size
 
   if escape_at(source) is some((c, size)) { return (:plain(c), size) }
-  if glyph_at(source) is some(description) { return (:glyph(description), description.size + 4) }
-  if reading_at(source) is some(reading) { return (:reading(reading), reading.size + 2) }
-  if note_at(source) is some(body) { return (:note(body), body.size + 3) }
+  if glyph_at(source) is some(description) {
+    return (:glyph(description), marked_size(description))
+  }
+
+  if reading_at(source) is some(reading) { return (:reading(reading), reading_size(reading)) }
+  if note_at(source) is some(body) { return (:note(body), note_size(body)) }
   if source[0] == '｜' { return (:start_mark, 1) }
   if source[0] is '《' | '》' or opens_note(source) { return (:stray(source[0]), 1) }
   (:plain(source[0]), 1)
@@ -94,7 +106,7 @@ pub spec fn is_one_line(text: [Char]) -> Bool {
 
 // What's between the 《 that `source` begins with and its 》.
 pub spec fn reading_at(source: [Char]) -> [Char]? {
-  claim if result is some(reading) { reading.size + 2 <= source.size }
+  claim if result is some(reading) { reading_size(reading) <= source.size }
 
   if source.first() != '《' { return none }
   inside = source[1..]
@@ -106,7 +118,7 @@ pub spec fn opens_note(source: [Char]) -> Bool { source.get(0) == '［' and sour
 
 // What's between the ［＃ that `source` begins with and its ］.
 pub spec fn note_at(source: [Char]) -> [Char]? {
-  claim if result is some(body) { body.size + 3 <= source.size }
+  claim if result is some(body) { note_size(body) <= source.size }
 
   if not opens_note(source) { return none }
   source[2..][..try body_size(source[2..], false)]
@@ -129,11 +141,11 @@ pub spec fn body_size(inside: [Char], is_in_pair: Bool) -> Int? {
 
 // The character and the size of the escape that `source` begins with.
 pub spec fn escape_at(source: [Char]) -> (Char, Int)? {
-  claim if result is some((_, size)) { 4 <= size <= source.size }
+  claim if result is some((_, size)) { marked_size([]) <= size <= source.size }
 
   if source.first() != '※' { return none }
   body = try note_at(source[1..])
-  (try named_by(body), body.size + 4)
+  (try named_by(body), marked_size(body))
 }
 
 // The character that an escape with this body stands for.
@@ -143,7 +155,7 @@ pub spec fn named_by(body: [Char]) -> Char? {
 
 // The description of the glyph that `source` begins with.
 pub spec fn glyph_at(source: [Char]) -> [Char]? {
-  claim if result is some(description) { description.size + 4 <= source.size }
+  claim if result is some(description) { marked_size(description) <= source.size }
 
   if source.first() != '※' { return none }
   body = try note_at(source[1..])
@@ -230,7 +242,7 @@ pub spec fn first_quoted(source: [Char]) -> (Char, Int) {
   require source.size > 0
   claim 1 <= result.1 <= source.size
 
-  if glyph_at(source) is some(description) { return ('※', description.size + 4) }
+  if glyph_at(source) is some(description) { return ('※', marked_size(description)) }
   escape_at(source) else (source[0], 1)
 }
 

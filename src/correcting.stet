@@ -1,14 +1,21 @@
-// Corrects a record's text, and has its annotations follow.
+// Corrects a record's text, and has its annotations follow. The job has four parts:
+// - splicing.stet puts the caller's corrections into the text, and records each one as an Edit.
+// - edits.stet uses those to find where a place in the old text has gone.
+// - This file moves each of the old annotations there, or removes it.
+// - notes_to_check.stet then lists the loose notes that may no longer mean what they did.
+//
+// The claims compare all of that with rules/changes.stet, which never runs. There, a correction is
+// a Change.
 
 part proofs/correcting
 
-import ./checking
 import ./edits {
   Edit, added_text_is_new, are_added, are_in_order, changes_of, char_is_kept, lead_from, meeting,
   moved_char, moved_note, moved_span, order_is_kept, places_are_inside, text_is_kept,
   untouched_is_kept,
 }
 import ./notation { is_line_break }
+import ./notes_to_check
 import ./quotations { emphasis_from }
 import ./records {
   Emphasis, Gloss, Glyph, LooseNote, Record, Span, glosses_are_apart, glyphs_are_apart,
@@ -86,7 +93,7 @@ pub fn correct(record: Record, corrections: [Correction]) -> Corrected
 
   // That's the order in which they'd be read.
   corrected.emphases.sort_by_int(emphasis => emphasis.span.end)
-  notes_to_check = checking.notes_to_check(record, edits, corrected)
+  listed = notes_to_check.find(record, edits, corrected)
   proof {
     text_is_kept(edits, record.text, corrected.text)
     more_emphases_follow(
@@ -102,11 +109,11 @@ pub fn correct(record: Record, corrections: [Correction]) -> Corrected
       record: corrected,
       removed,
       problems: remaining,
-      notes_to_check,
+      notes_to_check: listed,
     })
   }
 
-  Corrected { record: corrected, removed, problems: remaining, notes_to_check }
+  Corrected { record: corrected, removed, problems: remaining, notes_to_check: listed }
 }
 
 // Adds the old record's glosses to the replacements' own, and returns those that are removed.

@@ -142,12 +142,12 @@ inline fn Draft.add(edit self, token: Token, rest: [Char], place: Place) {
   claim @is_sound_before(pieces(rest))
 
   match token {
-    :plain(c) => if c == '|' and @marked is none and leads_to_gloss(rest, is_half_width: true) {
+    :plain(c) => if c == '|' and @marked is none and finds_gloss(rest, is_half_width: true) {
       @marked = @record.text.size
     } else {
       @record.text.push(c)
     }
-    :start_mark => if leads_to_gloss(rest, is_half_width: false) {
+    :start_mark => if finds_gloss(rest, is_half_width: false) {
       @marked = @record.text.size
     } else {
       @record.text.push('｜')
@@ -306,18 +306,18 @@ fn bracket_problem(body: [Char]) -> ProblemKind? {
 
 // Whether a start mark before `source` has a word and then a gloss after it, on the same line. Any
 // mark gives way to a later ｜, and a half-width one to a later | too.
-fn leads_to_gloss(source: [Char], is_half_width: Bool) -> Bool {
+fn finds_gloss(source: [Char], is_half_width: Bool) -> Bool {
   claim result
     == if is_half_width {
-      meaning.bar_reaches(pieces(source), false)
+      meaning.bar_reaches(pieces(source), has_word: false)
     } else {
-      meaning.leads_to_gloss(pieces(source), false)
+      meaning.leads_to_gloss(pieces(source), has_word: false)
     }
 
   var rest = source, has_word = false
   while not rest.is_empty() {
     invariant meaning.leads_to_gloss(pieces(rest), has_word)
-      == meaning.leads_to_gloss(pieces(source), false)
+      == meaning.leads_to_gloss(pieces(source), has_word: false)
     invariant if is_half_width {
       meaning.has_bar_before_gloss(pieces(rest)) == meaning.has_bar_before_gloss(pieces(source))
     }

@@ -233,7 +233,7 @@ proof fn bar_is_kept(record: Record, placed: [Placed], at: Int, k: Int) {
   require 0 <= k <= glosses.size, k == 0 or glosses[k - 1].span.end <= at
   require for_glosses(placed) == glossing(letters_of(record), glosses, k)
 
-  claim not bar_reaches(woven(record.text, placed, at + 1), false)
+  claim not bar_reaches(woven(record.text, placed, at + 1), has_word: false)
 
   bar_needs_clear_way(record.text, placed, at + 1, false)
   if k < glosses.size

@@ -135,7 +135,7 @@ pub spec fn State.step(self, piece: Piece, later: [Piece]) -> (State, ProblemKin
     :glyph(description) =>
       (State { ..self, record: @record.with_glyph(description) }, bracket_problem(description))
     :stray(c) => (@with_text([c]), :stray_bracket)
-    :start_mark => if leads_to_gloss(later, false) {
+    :start_mark => if leads_to_gloss(later, has_word: false) {
       (State { ..self, marked: @record.text.size }, none)
     } else {
       (@with_text(['｜']), :unused_start_mark)
@@ -156,7 +156,8 @@ pub spec fn Record.with_glyph(self, description: [Char]) -> Record {
   Record { ..self, text: @text + ['※'], glyphs: @glyphs + [Glyph { at: @text.size, description }] }
 }
 
-// Whether some text and then a gloss come before the next start mark or line break.
+// Whether some text and then a gloss come before the next start mark or line break. `has_word` says
+// that some text has been passed already.
 pub spec fn leads_to_gloss(pieces: [Piece], has_word: Bool) -> Bool {
   decreases pieces.size
 
@@ -164,8 +165,8 @@ pub spec fn leads_to_gloss(pieces: [Piece], has_word: Bool) -> Bool {
   match piece {
     :reading(reading) => has_word and reading.size > 0
     :start_mark => false
-    :plain(c) => not breaks_line(c) and leads_to_gloss(pieces[1..], true)
-    :glyph(_) | :stray(_) => leads_to_gloss(pieces[1..], true)
+    :plain(c) => not breaks_line(c) and leads_to_gloss(pieces[1..], has_word: true)
+    :glyph(_) | :stray(_) => leads_to_gloss(pieces[1..], has_word: true)
     :note(_) => leads_to_gloss(pieces[1..], has_word)
   }
 }
@@ -173,7 +174,7 @@ pub spec fn leads_to_gloss(pieces: [Piece], has_word: Bool) -> Bool {
 // Whether a | that comes next is a start mark: its gloss has no ｜ and no later |, and a ｜ in its
 // place would be used.
 pub spec fn State.takes_bar(self, later: [Piece]) -> Bool {
-  @marked is none and bar_reaches(later, false)
+  @marked is none and bar_reaches(later, has_word: false)
 }
 
 // Whether a | before these pieces would reach a gloss as its last bar.

@@ -7,7 +7,7 @@ import ./refusals { is_ready }
 import ./rules/changes { is_disturbed, needs_check }
 
 // Returns them as they were, in the order in which they'd be written.
-pub fn notes_to_check(original: Record, edits: [Edit], corrected: Record) -> List<LooseNote> {
+pub fn find(original: Record, edits: [Edit], corrected: Record) -> List<LooseNote> {
   proved require is_ready(original),
     is_ready(corrected),
     lead_from(edits, original.text, corrected.text)

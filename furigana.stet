@@ -17,8 +17,6 @@ import ./src/splicing
 import ./src/upright
 import ./src/writer
 
-pub type Change = changes.Change
-
 pub type Span = records.Span
 pub type Gloss = records.Gloss
 pub type Style = records.Style
@@ -46,7 +44,8 @@ export fn parse(manuscript: Str) -> Parsed {
   claim records.glosses_are_apart(result.record.glosses, result.record.text.size)
   claim records.glyphs_are_apart(result.record.glyphs)
 
-  // It reads every manuscript, and reports its slips, just as the rules in meaning.stet say.
+  // It reads every manuscript, and reports its slips, just as the rules in src/rules/meaning.stet
+  // say.
   claim meaning.of_record(result.record) == meaning.of_manuscript(manuscript.char_list())
   claim result.problems.map(meaning.of_problem) == meaning.problems_in(manuscript.char_list())
 
@@ -136,8 +135,8 @@ export fn correct(record: Record, corrections: [Correction]) -> Corrected
     has_same_annotations(parse(write(result.record)).record, result.record)
   }
 
-  // The text and each annotation follow, just as the rules in changes.stet say.
-  claim if succeeds { result.follows(all, record) }
+  // The text and each annotation follow, just as the rules in src/rules/changes.stet say.
+  claim if succeeds { correcting.follows(all, record, result) }
 
   // A gloss or an emphasis that isn't touched keeps exactly its characters.
   claim if succeeds {
@@ -164,7 +163,8 @@ export fn correct(record: Record, corrections: [Correction]) -> Corrected
     changes.lists_notes(all, record, result.record, result.notes_to_check)
   }
 
-  // A loose note never ends up beside other text without being listed.
+  // A loose note that isn't listed keeps the character on each side of it, unless there's a
+  // respelling on that side.
   claim if succeeds {
     every note in record.loose_notes {
       result.notes_to_check.has(note)
@@ -172,7 +172,7 @@ export fn correct(record: Record, corrections: [Correction]) -> Corrected
     }
   }
 
-  // Nor does one turn into emphasis, unless it already quoted the text before it.
+  // It doesn't turn into emphasis either, unless it already quoted the text before it.
   claim if succeeds {
     every note in record.loose_notes {
       result.notes_to_check.has(note)

@@ -52,15 +52,18 @@ pub spec fn is_settled(record: Record) -> Bool {
   }
 }
 
-// Whether the text and each annotation have followed these changes.
-pub spec fn Corrected.follows(self, all: [Change], original: Record) -> Bool {
-  changes.text_follows(all, original.text, @record.text)
-    and glosses_follow(all, original, @record.glosses, @removed.glosses)
-    and glyphs_follow(all, original, @record.glyphs, @removed.glyphs)
-    and emphases_follow(all, original.emphases, @record.text, @record.emphases, @removed.emphases)
-    and notes_follow(all, original.loose_notes, @record)
-    and changes.lists_notes(all, original, @record, @notes_to_check)
-    and changes.untouched_spans_follow(all, original.text, @record.text)
+// Whether the text and each annotation have followed these changes. As a method, it would be part
+// of the library's interface, and so would Change.
+pub spec fn follows(all: [Change], original: Record, corrected: Corrected) -> Bool {
+  now = corrected.record
+  removed = corrected.removed
+  changes.text_follows(all, original.text, now.text)
+    and glosses_follow(all, original, now.glosses, removed.glosses)
+    and glyphs_follow(all, original, now.glyphs, removed.glyphs)
+    and emphases_follow(all, original.emphases, now.text, now.emphases, removed.emphases)
+    and notes_follow(all, original.loose_notes, now)
+    and changes.lists_notes(all, original, now, corrected.notes_to_check)
+    and changes.untouched_spans_follow(all, original.text, now.text)
 }
 
 // The record's glosses and its glyphs have to be in order.
@@ -69,7 +72,7 @@ pub fn correct(record: Record, corrections: [Correction]) -> Corrected
   claim succeeds == (is_ready(record) and can_be_made(corrections, record.text.size))
   claim if succeeds { is_ready(result.record) and is_settled(result.record) }
   claim if succeeds {
-    result.follows(corrections.map(changes.of_correction), record)
+    follows(corrections.map(changes.of_correction), record, result)
   }
 
   refusals.check(record)

@@ -83,8 +83,8 @@ proof fn sorting_keeps_notes(all: [Change], notes: [LooseNote], unsorted: Record
 
 // What holds of the changes in the text's order holds of them in the list's.
 proof fn order_is_ignored(sorted: [Change], all: [Change], original: Record, corrected: Corrected) {
-  require is_permutation(sorted, all), corrected.follows(sorted, original)
-  claim corrected.follows(all, original)
+  require is_permutation(sorted, all), follows(sorted, original, corrected)
+  claim follows(all, original, corrected)
 
   prove every at: Int {
     new_start(sorted, at) == new_start(all, at)
@@ -98,7 +98,7 @@ proof fn order_is_ignored(sorted: [Change], all: [Change], original: Record, cor
 
 // An emphasis that isn't touched has no line break, so it's still in one piece.
 pub proof fn emphases_stay_whole(all: [Change], original: Record, corrected: Corrected) {
-  require corrected.follows(all, original),
+  require follows(all, original, corrected),
     every emphasis in original.emphases { is_in_one_line(emphasis.span, original.text) }
   claim every emphasis in original.emphases {
     is_touched(all, emphasis.span) or any kept in corrected.record.emphases {

@@ -39,6 +39,7 @@ pub spec fn Mismatch.is_in(self, record: Record, problems: [Problem]) -> Bool {
   @note < record.loose_notes.size and problems.get(@problem)?.kind == :unmatched_quotation
 }
 
+// What `parse` returns, along with the mismatches, which only correcting needs.
 pub data Outcome { record: Record, problems: List<Problem>, mismatches: List<Mismatch> }
 
 pub fn read(source: [Char]) -> Outcome {
@@ -61,12 +62,19 @@ pub fn read(source: [Char]) -> Outcome {
     rest = source[at + size..]
     proof grammar_lemmas.first_piece_is_valid(source[at..])
     proof grammar_lemmas.piece_stays_on_its_line(source, at)
-    draft.add(token, rest, Place { line, column: at - line_start + 1 })
-    at += size
-    if token is :plain(c) and ends_line(c, rest) {
-      line += 1
-      line_start = at
+
+    // Nearly every token is just text, and it's quicker to keep those out of `add`.
+    if token is :plain(c) and c != '|' {
+      draft.record.text.push(c)
+      if ends_line(c, rest) {
+        line += 1
+        line_start = at + size
+      }
+    } else {
+      draft.add(token, rest, Place { line, column: at - line_start + 1 })
     }
+
+    at += size
   }
 
   Draft { record, problems, mismatches, .. } = take draft
@@ -134,7 +142,7 @@ fn Draft.report(edit self, kind: ProblemKind, place: Place) {
 }
 
 // Adds a token, and reports what's wrong with it. Notation that can't be used is kept as text. It's
-// inline because it runs for every character.
+// inline to save a call for each token.
 inline fn Draft.add(edit self, token: Token, rest: [Char], place: Place) {
   proved require token.piece().is_valid(), @is_sound_before([token.piece()] + pieces(rest))
   proved require place.column <= Size.largest()

@@ -74,6 +74,7 @@ pub fn splice(text: [Char], corrections: [Correction]) -> Splice fails BadCorrec
   spec all = corrections.map(of_correction)
   order = text_order(corrections, text.size)
   var made = Splice {}, done = 0
+  made.edits.reserve(order.size)
   for i, index in order {
     invariant made.is_sound() and lead_from(made.edits, text[..done], made.record.text)
     invariant made.edits.size == i
@@ -120,21 +121,19 @@ fn Splice.add(edit self, correction: Correction, index: Int) {
     is_respelling: correction.is_respelling,
   })
 
-  var notes = parsed.record.loose_notes.map(note => TracedNote {
-    loose: LooseNote { ..note, at: start + note.at },
-    origin: correction.span.start,
-  })
-
-  for mismatch in parsed.mismatches {
-    invariant every note in notes {
-      if note.report is some(i) { i < @problems.size + parsed.problems.size }
-    }
-
-    notes[mismatch.note].report = @problems.size + mismatch.problem
+  first_note = @notes.size
+  for note in parsed.record.loose_notes {
+    loose = LooseNote { ..note, at: start + note.at }
+    @notes.push(TracedNote { loose, origin: correction.span.start })
   }
 
-  @notes.append(notes)
-  @problems.append(parsed.problems.map(problem => ReplacementProblem { index, problem }))
+  first_problem = @problems.size
+  for problem in parsed.problems { @problems.push(ReplacementProblem { index, problem }) }
+  for mismatch in parsed.mismatches {
+    invariant @is_sound()
+
+    @notes[first_note + mismatch.note].report = first_problem + mismatch.problem
+  }
 }
 
 // Adds another record's text, and all of its annotations but the loose notes.

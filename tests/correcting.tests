@@ -4,11 +4,7 @@ import furigana {
   Correction, Emphasis, Gloss, Glyph, LooseNote, Record, Refusal, Removed, Span, correct, parse,
   write,
 }
-import ./splicing as splicing_tests { change }
-
-pub fn respell(start: Int, end: Int, replacement: Str) -> Correction {
-  Correction { ..change(start, end, replacement), is_respelling: true }
-}
+import ./building { change, gloss, respell }
 
 fn place(span: Span) -> Text { "{span.start}..{span.end}" }
 
@@ -238,8 +234,6 @@ test "so is its gloss on hiragana" {
   expect after("猫だ", [change(1, 1, "|は《罪と罰》")]) == "猫は《罪と罰》だ"
 }
 
-fn gloss(start: Int, end: Int) -> Gloss { Gloss { span: Span { start, end }, reading: ['よ'] } }
-
 test "a record that can't be written is refused for that, before any bad correction" {
   record = Record { text: "甲乙丙".char_list(), glosses: [gloss(1, 3), gloss(0, 2)] }
   corrections: List<Correction> = each([], [change(2, 1)])
@@ -252,7 +246,7 @@ test "a record that can't be written is refused for that, before any bad correct
 test "a record's glosses and glyphs may be in any order" {
   record = Record {
     text: "※※".char_list(),
-    glosses: [gloss(1, 2), gloss(0, 1)],
+    glosses: [gloss(1, 2, "よ"), gloss(0, 1, "よ")],
     glyphs: [Glyph { at: 1, description: ['乙'] }, Glyph { at: 0, description: ['甲'] }],
   }
 

@@ -5,7 +5,7 @@ import furigana {
   BadCorrection, Corrected, Correction, Emphasis, Gloss, Glyph, LooseNote, Record, Removed,
   ReplacementProblem, Span, Style, correct, parse, write,
 }
-import ./round_trip as round_trip_tests { Step, record_from }
+import ./generating { Step, picked, record_from }
 
 // The old text's character at a position, or one from the correction with an index.
 type Source = kept(Int) | added(Int)
@@ -236,7 +236,7 @@ test "correcting agrees with the model" (steps: List<Step>, choices: List<Choice
     start = Int(choice.start) % (original.text.size + 1)
     correction = Correction {
       span: Span { start, end: min(start + choice.length, original.text.size) },
-      replacement: choice.keys.map(key => fragments[Int(key) % fragments.size]).join(""),
+      replacement: picked(fragments, choice.keys).join(""),
       is_respelling: choice.is_respelling,
     }
 
@@ -298,7 +298,7 @@ test "and so does correcting a line whose notes quote it" (
   }
 
   span = Span { start: min(start, end), end: max(start, end) }
-  replacement = keys.map(key => fragments[Int(key) % fragments.size]).join("")
+  replacement = picked(fragments, keys).join("")
   corrections = [Correction { span, replacement, is_respelling }]
   expect correct(original, corrections).notes_to_check
     == modeled(original, corrections).notes_to_check

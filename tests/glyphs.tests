@@ -1,9 +1,9 @@
 // A ※ is either printed, or stands for a glyph that has no code.
 
 import furigana { Span, Style, parse, write }
-import ./showing { emphases_of, glosses_of, glyphs_of, loose_notes_of, problems_of, text_of }
-
-fn rewritten(manuscript: Str) -> Text { write(parse(manuscript).record) }
+import ./showing {
+  emphases_of, glosses_of, glyphs_of, loose_notes_of, problems_of, rewritten, text_of,
+}
 
 test "a printed ※ isn't part of the word after it" {
   manuscript = each("※注意《ちゅうい》", "※［＃米印、1-2-8］注意《ちゅうい》")

@@ -1,15 +1,16 @@
 // Which half-width bars are start marks.
 
-import furigana { Record, parse, write }
-import ./showing { emphases_of, glosses_of, glyphs_of, loose_notes_of, problems_of, text_of }
+import furigana { Record, parse }
+import ./generating { picked }
+import ./showing {
+  emphases_of, glosses_of, glyphs_of, loose_notes_of, problems_of, rewritten, text_of,
+}
 
 // The text, and then each gloss's span and each problem.
 fn reading_of(manuscript: Str) -> Text {
   spans = parse(manuscript).record.glosses.map(gloss => "{gloss.span.start}..{gloss.span.end}")
   ([text_of(manuscript)] + spans + problems_of(manuscript)).join(" ")
 }
-
-fn rewritten(manuscript: Str) -> Text { write(parse(manuscript).record) }
 
 test "a half-width start mark is read, and written in house style" {
   (manuscript, reading, written) = each(
@@ -118,7 +119,7 @@ fn expect_as_restated(typed: [Text]) {
 test "each bar is read as a full-width start mark or as a symbol, as the model says" (
   keys: List<u8>,
 ) {
-  expect_as_restated(keys.map(key => fragments[Int(key) % fragments.size]))
+  expect_as_restated(picked(fragments, keys))
 }
 
 test "so is each bar among any four fragments before a gloss" {

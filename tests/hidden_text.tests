@@ -1,8 +1,8 @@
 // Text that was meant to be printed can end up in a note or a reading, and that's reported.
 
 import furigana { Span, parse, write }
+import ./generating { manuscript_from }
 import ./showing { emphases_of, glosses_of, glyphs_of, loose_notes_of, problems_of, text_of }
-import ./slips { manuscript_from }
 
 test "a note that runs on past a half-width ] is reported, and kept as it is" {
   manuscript = "［＃ここから太字]重要な猫《ねこ》[＃ここで太字終わり］です"

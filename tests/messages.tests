@@ -2,9 +2,10 @@
 // here.
 
 import furigana {
-  BadCorrection, Correction, Fault, Gloss, Glyph, LooseNote, ProblemKind, Reason, Record, Refusal,
-  Span, bad_correction_message, correct, parse, problem_message, refusal_message, write,
+  BadCorrection, Correction, Fault, Glyph, LooseNote, ProblemKind, Reason, Record, Refusal, Span,
+  bad_correction_message, correct, parse, problem_message, refusal_message, write,
 }
+import ./building { gloss }
 
 // A manuscript with one slip, and the column and the message that an editor should be given.
 fn slip(kind: ProblemKind) -> (Str, Int, Str) {
@@ -42,10 +43,6 @@ test "each slip is reported with its own message" {
     == [(kind, 1, column)]
   expect problem_message(problems[0].kind) == message
   expect ProblemKind.all.count(other => problem_message(other) == message) == 1
-}
-
-fn gloss(start: Int, end: Int, reading: Str = "よみ") -> Gloss {
-  Gloss { span: Span { start, end }, reading: reading.char_list() }
 }
 
 // Gives the text 字※, a line break and 字 one fault, and returns the message that it should get.

@@ -1,8 +1,7 @@
 // Which of a record's loose notes `correct` lists for an editor to check.
 
 import furigana { Correction, Emphasis, LooseNote, Record, Span, correct, parse, write }
-import ./correcting as correcting_tests { respell }
-import ./splicing as splicing_tests { change }
+import ./building { change, respell }
 
 fn shown(notes: [LooseNote]) -> Text {
   notes.map(note => "{note.at} {Text.from_chars(note.body)}").join(", ")

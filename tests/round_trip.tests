@@ -1,58 +1,9 @@
 // Tries the writer and the reader against each other, on generated records and manuscripts.
 
-import furigana { Emphasis, Gloss, Glyph, LooseNote, Record, Span, Style, parse, write }
-import ./slips { manuscript_from }
+import furigana { Gloss, Record, Span, parse, write }
+import ./generating { Step, manuscript_from, record_from }
 
-// A few characters of each kind, and all that mean something to the notation.
-const alphabet: List<Char> = "漢字漢字かカa○\u{3099}。\n\r《》｜|［］＃※「」".char_list()
-const readings: List<Text> = ["よみ", "a b", "［＃注］", "］", "※"]
-
-const bodies: List<Text> = [
-  "改行", "", "「無」に傍点", "縦線、1-1-35", "※［＃注］", "《注》", "太字", "太字終わり",
-]
-
-const descriptions: List<Text> = ["甲", "", "「乙」の略", "※［＃甲］の略", "《甲》"]
 const escaped_mark: List<Char> = "※［＃米印、1-2-8］".char_list()
-
-pub type Length = Int where 1 <= it <= 4
-
-// An annotation covers the last few characters that were typed.
-pub type Step = typed(List<u8>) | gloss(Length, u8) | emphasis(Length, Style) | note(u8) | glyph(u8)
-
-pub fn record_from(steps: [Step]) -> Record {
-  var record = Record {}
-  for step in steps {
-    end = record.text.size
-    line_start = (record.text.find_last_where(c => c is '\n' | '\r') else -1) + 1
-    match step {
-      :typed(keys) => for key in keys { record.text.push(alphabet[Int(key) % alphabet.size]) }
-      :gloss(length, choice) => {
-        start = max(max(end - length, line_start), record.glosses.last()?.span.end else 0)
-        reading = readings[Int(choice) % readings.size].char_list()
-        if start < end {
-          record.glosses.push(Gloss { span: Span { start, end }, reading })
-        }
-      }
-      :emphasis(length, style) => {
-        start = max(end - length, line_start)
-        if start < end {
-          record.emphases.push(Emphasis { span: Span { start, end }, style })
-        }
-      }
-      :note(choice) => {
-        body = bodies[Int(choice) % bodies.size].char_list()
-        record.loose_notes.push(LooseNote { at: end, body })
-      }
-      :glyph(choice) => {
-        description = descriptions[Int(choice) % descriptions.size].char_list()
-        record.glyphs.push(Glyph { at: end, description })
-        record.text.push('※')
-      }
-    }
-  }
-
-  record
-}
 
 // The record reads back whole, and wouldn't if any one start mark or escape of a ※ were left out.
 fn expect_round_trip(record: Record) {

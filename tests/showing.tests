@@ -1,12 +1,14 @@
 // Shows records as short strings, for tests to compare.
 
-import furigana { Record, Span, parse }
+import furigana { Record, Span, parse, write }
 
 pub fn covered(record: Record, span: Span) -> Text {
   Text.from_chars(record.text[span.start..span.end])
 }
 
 pub fn text_of(manuscript: Str) -> Text { Text.from_chars(parse(manuscript).record.text) }
+
+pub fn rewritten(manuscript: Str) -> Text { write(parse(manuscript).record) }
 
 // Each gloss, as "word=reading".
 pub fn glosses_of(manuscript: Str) -> List<Text> {

@@ -1,21 +1,9 @@
 // A slip in the notation never costs any text or any note.
 
 import furigana { Problem, Record, Style, parse }
+import ./generating { manuscript_from, slip_fragments }
 
-// Pieces of notation, which are mostly slips when they're put together at random.
-const fragments: List<Text> = [
-  "字", "字", "か", "。", "\n", "\r", "｜", "《", "》", "《よみ》", "［", "＃", "］", "［＃", "※",
-  "「", "［＃「字」に傍点］", "［＃「", "」は太字］", "［＃改行］", "［＃縦線、1-1-35］",
-  "※［＃米印、1-2-8］", "※［＃縦線、1-1-35］", "［＃「※［＃縦線、1-1-35］」に傍点］",
-  "［＃「犬」に傍店］", "※［＃甲］", "に傍線］", "［＃「※［＃甲］」に傍点］", "|", "]", "≫",
-  "［＃太字］",
-]
-
-pub fn manuscript_from(keys: [u8]) -> Text {
-  keys.map(key => fragments[Int(key) % fragments.size]).join("")
-}
-
-// The escapes that those fragments can make.
+// The escapes that `slip_fragments` can make.
 const escapes: List<(Text, Char)> = [("※［＃米印、1-2-8］", '※'), ("※［＃縦線、1-1-35］", '｜')]
 
 // Returns what follows `text` in a manuscript that begins by quoting it: plainly, with escapes, or
@@ -155,9 +143,9 @@ test "every character of a manuscript is accounted for, in order, whatever its s
 }
 
 test "so is every character of any three fragments, before a gloss or not" {
-  for first in fragments {
-    for second in fragments {
-      for third in fragments {
+  for first in slip_fragments {
+    for second in slip_fragments {
+      for third in slip_fragments {
         manuscript = "{first}{second}{third}"
         expect_nothing_lost(manuscript)
         expect_nothing_lost("{manuscript}字《じ》")

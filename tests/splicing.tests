@@ -1,11 +1,7 @@
 // Where replacements go in the text, and which lists of corrections are refused.
 
-import ../src/records { Span }
 import ../src/splicing { BadCorrection, Correction, splice }
-
-pub fn change(start: Int, end: Int, replacement: Str = "") -> Correction {
-  Correction { span: Span { start, end }, replacement }
-}
+import ./building { change }
 
 fn spliced(corrections: [Correction]) -> Text {
   Text.from_chars(splice("甲乙丙".char_list(), corrections).record.text)

@@ -1,8 +1,8 @@
 // A 《…》 that has no word to gloss is usually a title, and stays in the text.
 
 import furigana { Record, parse, write }
+import ./generating { manuscript_from }
 import ./showing { emphases_of, glosses_of, glyphs_of, problems_of, text_of }
-import ./slips { manuscript_from }
 
 test "a note inside a title is read, and survives writing" {
   manuscript = "「《題名［＃「題名」に傍点］》」"

@@ -1,8 +1,5 @@
 import furigana { Emphasis, Gloss, Glyph, LooseNote, Reason, Record, Refusal, Span, parse, write }
-
-fn gloss(start: Int, end: Int, reading: Str = "よみ") -> Gloss {
-  Gloss { span: Span { start, end }, reading: reading.char_list() }
-}
+import ./building { gloss }
 
 fn dots(start: Int, end: Int) -> Emphasis {
   Emphasis { span: Span { start, end }, style: :sesame_dots }

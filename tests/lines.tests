@@ -40,17 +40,17 @@ test "an accent at the start of a line doesn't join it to the line above" {
 
 test "no annotation is written with a line break in it" {
   lines = "上{each(Ending.all).text}下".char_list()
-  all = Span { start: 0, end: lines.size }
+  crossing = Span { start: 0, end: each(2, lines.size) }  // It ends with a break, or after one.
   first = Span { start: 0, end: 1 }
 
   expect write(Record {
     text: lines,
-    glosses: [Gloss { span: all, reading: ['よ'] }],
+    glosses: [Gloss { span: crossing, reading: ['よ'] }],
   }) fails Refusal { reason: :crosses_line, .. }
 
   expect write(Record {
     text: lines,
-    emphases: [Emphasis { span: all, style: :bold }],
+    emphases: [Emphasis { span: crossing, style: :bold }],
   }) fails Refusal { reason: :crosses_line, .. }
 
   expect write(Record {

@@ -93,30 +93,19 @@ test "a span outside the text is refused" {
 }
 
 test "an annotation that the notation can't express is refused" {
-  lines = glossed(each("上\n下", "上\r下"), [])
-  expect write(Record { ..lines, glosses: [gloss(0, 3)] }) fails Refusal {
-    reason: :crosses_line,
-    ..,
-  }
-
-  expect write(Record { ..lines, emphases: [dots(0, 2)] }) fails Refusal {
-    reason: :crosses_line,
-    ..,
-  }
-
   expect write(glossed("上中下", [gloss(1, 3), gloss(each(0, 1), 2)])) fails Refusal {
     reason: :overlapping_glosses,
     ..,
   }
 
-  expect write(glossed("上", [gloss(0, 1, each("", "う》", "《う", "う\nえ"))])) fails Refusal {
+  expect write(glossed("上", [gloss(0, 1, each("", "う》", "《う"))])) fails Refusal {
     reason: :bad_reading,
     ..,
   }
 }
 
 test "a note that wouldn't end at its own bracket is refused" {
-  body = each("］", "［", "］［", "［［］］", "一\n二")
+  body = each("］", "［", "］［", "［［］］")
   expect write(Record { loose_notes: [note(0, body)] }) fails Refusal { reason: :bad_note, .. }
 }
 

@@ -120,13 +120,17 @@ fn would_attach(record: Record, note: LooseNote) -> Bool {
   parse(write(Record { ..record, loose_notes: [note] })).record.loose_notes.is_empty()
 }
 
+// Whether a note is a quotation and then the words for a style, as 「猫」に傍点 is.
+fn is_request(body: [Char]) -> Bool {
+  body.first() == '「'
+    and Style.all.any(style => Text.from_chars(body).ends_with("」{style.request}"))
+}
+
 // Whether a note's quotation matches. One that's no request is tried as the quotation of a request.
 fn matches(record: Record, note: LooseNote) -> Bool {
   body = note.body
+  if is_request(body) { return would_attach(record, note) }
   if body.first() != '「' { return false }
-  if Style.all.any(style => Text.from_chars(body).ends_with("」{style.request}")) {
-    return would_attach(record, note)
-  }
 
   for end in 1..=body.size {
     if body[..end].count(c => c == '「') == body[..end].count(c => c == '」') {
@@ -137,12 +141,14 @@ fn matches(record: Record, note: LooseNote) -> Bool {
   false
 }
 
+// Reading a replacement reports each request that it leaves loose, in order. That report is dropped
+// if the request matches the corrected text.
 fn Model.problems(self) -> List<ReplacementProblem> {
   var problems = List<ReplacementProblem>()
   for index, correction in @corrections {
     var requests = List<LooseNote>()
     for i, note in @record.loose_notes {
-      if @note_owners[i] == index and note.body.last() == '点' { requests.push(note) }
+      if @note_owners[i] == index and is_request(note.body) { requests.push(note) }
     }
 
     for problem in parse(correction.replacement).problems {

@@ -7,19 +7,34 @@ stet build --lib c furigana.stet -o $out
 cc -O2 -c $out/furigana_try.c -o $out/furigana_try.o
 
 compile() {
-  name=$1
+  source=$1
   shift
-  c++ -std=c++17 -Wall -Wextra -Werror "$@" -I$out hosts/cpp/$name.cpp \
-    $out/furigana_try.o $out/libfurigana.a -pthread -o $out/$name
+  c++ -std=c++17 -Wall -Wextra -Werror "$@" -I$out -Ihosts/cpp $source \
+    $out/furigana_try.o $out/libfurigana.a -pthread -o $out/$(basename $source .cpp)
 }
 
-compile tests -g -fsanitize=undefined -fno-sanitize-recover=all
+# Prints README.md's nth block of code in a language.
+readme_block() {
+  awk -v fence='```'$1 -v n=$2 '
+    /^```/ { is_inside = $0 == fence && ++count == n; next }
+    is_inside' README.md
+}
+
+compile hosts/cpp/tests.cpp -g -fsanitize=undefined -fno-sanitize-recover=all
 $out/tests
 
-compile memory -g
+compile hosts/cpp/memory.cpp -g
 $out/memory
 
-compile annotations -O2
+# Each C++ program in README.md has to print the text that's shown after it.
+for n in 1 2; do
+  readme_block cpp $n > $out/readme$n.cpp
+  compile $out/readme$n.cpp
+  $out/readme$n > $out/readme$n.out
+  readme_block text $n | diff - $out/readme$n.out
+done
+
+compile hosts/cpp/annotations.cpp -O2
 status=0
 $out/annotations < examples/sample.txt > $out/sample.out 2> $out/sample.err || status=$?
 test $status = 1
@@ -44,5 +59,5 @@ expect_stop "usage: annotations [--rewrite] < MANUSCRIPT" --help < /dev/null
 printf '\212\277' > $out/shift_jis.txt
 expect_stop "the manuscript isn't UTF-8" < $out/shift_jis.txt
 
-compile large -O2
+compile hosts/cpp/large.cpp -O2
 timeout 100 $out/large

@@ -131,17 +131,3 @@ test "a title after any hiragana is reported, whatever comes before that" (keys:
     }
   }
 }
-
-test "the slips that README.md says aren't caught are read as it says" {
-  (manuscript, text) = each(
-    ("猫《ねこ〉と犬〈いぬ》", "猫"),
-    ("［＃太字】猫【＃太字終わり］", ""),
-    ("［＃注[1]猫[＃改行］", ""),
-    ("猫[＃「猫」に傍点]", "猫[＃「猫」に傍点]"),
-    ("名作《罪と罰》", "名作"),
-  )
-  expect text_of(manuscript) == text and problems_of(manuscript).is_empty()
-
-  body = each("改ページ", "「※」は上付き小文字", "大見出し")
-  expect glyphs_of("※［＃{body}］") == ["0 {body}"] and problems_of("※［＃{body}］").is_empty()
-}

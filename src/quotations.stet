@@ -1,5 +1,7 @@
 // Reads the quotation that a note begins with, and matches it against the text before the note.
 
+part proofs/quotations
+
 import ./notation { first_unopened }
 import ./proofs/grammar_lemmas
 import ./records { Emphasis, Glyph, LooseNote, Record, Span, Style, find_glyph, glyphs_are_apart }
@@ -86,14 +88,6 @@ fn style_asked_by(chars: [Char]) -> Style? {
   }
 
   Style.all.first_where(style => style.request == words)
-}
-
-// Comparing two texts comes to the same as comparing their characters.
-proof fn same_text(a: Str, b: Str, chars: [Char]) {
-  require utf8_chars(b) == chars.map(c => Int(u32(c)))
-  claim (a == b) == (a.char_list() == chars)
-
-  utf8_back(a, b)
 }
 
 // Whether a note begins with 「, and has a 」 for each 「, as 「猫」の左に傍点 does.

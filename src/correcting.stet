@@ -142,10 +142,6 @@ fn add_glosses(edit corrected: Record, original: Record, edits: [Edit]) -> List<
     }
 
     invariant glosses_are_apart(kept, corrected.text.size)
-    invariant every one in kept {
-      every own in corrected.glosses { not overlap(one, own) }
-    }
-
     invariant if kept.last() is some(last) {
       i > 0 and every at in glosses[i - 1].span.end..original.text.size {
         last.span.end <= new_start(all, at)
@@ -174,8 +170,6 @@ fn add_glosses(edit corrected: Record, original: Record, edits: [Edit]) -> List<
 
   prove every own in corrected.glosses {
     is_new_text(all, original.text.size, own.span.start, own.span.end)
-  } by {
-    added_text_is_new(edits, original.text, corrected.text, own.span.start, own.span.end)
   }
 
   corrected.glosses.append(kept)

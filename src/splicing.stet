@@ -77,13 +77,12 @@ pub fn splice(text: [Char], corrections: [Correction]) -> Splice fails BadCorrec
   made.edits.reserve(order.size)
   for i, index in order {
     invariant made.is_sound() and lead_from(made.edits, text[..done], made.record.text)
-    invariant made.edits.size == i
-    invariant every k in 0..i { made.edits[k].change() == all[order[k]] }
+
+    // Each correction so far has become one edit, in the text's order.
+    invariant made.edits.size == i and every k in 0..i { made.edits[k].change() == all[order[k]] }
 
     correction = corrections[index]
-    spec earlier = made
     made.record.text.extend(text[done..correction.span.start])
-    proof kept_text_is_sound(earlier, made, text[..done], text[..correction.span.start])
     spec reached = made
     made.add(correction, index)
     proof edits.one_more_leads(
@@ -130,8 +129,6 @@ fn Splice.add(edit self, correction: Correction, index: Int) {
   first_problem = @problems.size
   for problem in parsed.problems { @problems.push(ReplacementProblem { index, problem }) }
   for mismatch in parsed.mismatches {
-    invariant @is_sound()
-
     @notes[first_note + mismatch.note].report = first_problem + mismatch.problem
   }
 }

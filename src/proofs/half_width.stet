@@ -60,8 +60,6 @@ proof fn is_cut_alike(state: State, source: [Char], at: Int) {
   if at > 0 {
     note_is_alike(source, wide, at)
     note_is_alike(source[1..], wide[1..], at - 1)
-    reading_is_alike(source, wide, at)
-    is_outside_note(state, source, at)
     cut_before_bar(source, wide, at)
   }
 }
@@ -77,17 +75,6 @@ proof fn cut_before_bar(source: [Char], wide: [Char], at: Int) {
     is_same_size(note_at(source[1..]), note_at(wide[1..]))
   require is_same_size(reading_at(source), reading_at(wide))
   claim first_piece(wide) == first_piece(source)
-}
-
-// A start mark isn't inside the note after a ※, whether or not the two are one piece.
-proof fn is_outside_note(state: State, source: [Char], at: Int) {
-  require state.takes_bar_at(source, at)
-  claim if source[0] == '※' and note_at(source[1..]) is some(body) { marked_size(body) <= at }
-}
-
-proof fn reading_is_alike(source: [Char], wide: [Char], at: Int) {
-  require 0 <= at < source.size, source[at] == '|', wide == widened(source, at)
-  claim is_same_size(reading_at(source), reading_at(wide))
 }
 
 proof fn note_is_alike(source: [Char], wide: [Char], at: Int) {

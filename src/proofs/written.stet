@@ -150,7 +150,6 @@ proof fn text_reads_back(text: [Char], guard: [Char], rest: [Char]) {
     later = of_text(text[1..]) + (guard + rest)
     prove plain(text) == [Piece.plain(c)] + plain(text[1..])
     if text.size == 1 and guard.size > 0 {
-      prove of_text(text) + (guard + rest) == of_escape('※') + rest
       escape_reads_back('※', rest)
     } else if c is '《' | '》' | '｜' or opens_note(text) {
       text_reads_back(text[1..], guard, rest)
